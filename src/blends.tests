@@ -1,0 +1,52 @@
+fn grid_of(settings: Size, step: Step) -> Grid {
+  Grid.of(settings, step) else panic("the grid is small enough")
+}
+
+// Lists every way to split `total`, in dictionary order.
+fn splits(total: Int, settings: Int, step: Step) -> List<List<Share>> {
+  if settings == 1 { return [[Share(total)]] }
+  var found = List<List<Share>>()
+  for first in 0..=total by step {
+    head: List<Share> = [Share(first)]
+    for rest in splits(total - first, settings - 1, step) { found.push(head + rest) }
+  }
+
+  found
+}
+
+test "a grid has every blend once, whether it's found by number or by advancing" {
+  (settings, step) = each((1, 1), (2, 1), (3, 2), (4, 10), (6, 25), (9, 100))
+  grid = grid_of(settings, step)
+  expected = splits(100, settings, step)
+  expect grid.size == expected.size
+
+  var walker = grid.blend(0)
+  for number, shares in expected {
+    if number > 0 { grid.advance(edit walker) }
+    expect walker.shares == shares
+    expect grid.blend(number).shares == shares
+  }
+}
+
+test "numbering and advancing agree far into a huge grid" (position: u32) {
+  grid = grid_of(10, 1)
+  number = Int(position) * 991
+  var blend = grid.blend(number)
+  grid.advance(edit blend)
+  expect blend == grid.blend(number + 1)
+}
+
+test "a grid is refused only when its blends can't be numbered" {
+  expect grid_of(5, 1).size == 4_598_126
+  largest = grid_of(14, 1)
+  expect largest.blend(largest.size - 1) == Blend.unmixed(14, 0)
+  expect Grid.of(15, 1) is none
+  expect grid_of(1000, 50).size == 500_500
+}
+
+test "shares have to total 100" {
+  expect Blend.of([30, 0, 70]) is not none
+  expect Blend.of([30, 69]) is none
+  expect Blend.of([100, 1]) is none
+  expect Blend.of([]) is none
+}
