@@ -1,0 +1,63 @@
+// What the chemists supply. Every range is checked here, as the file is read.
+import json { Json }
+
+// A physical quantity, in the unit that its field names. The range is far wider than any lab's, and
+// keeps every ratio that the simulation forms inside the range of its floats.
+pub type Amount = F64 where 1e-9 <= it <= 1e9, "must be from 1e-9 to 1e9"
+
+// It's 0 for a probe that measures in the vessel.
+pub type SampleVolume = F64 where it >= 0.0, "can't be negative"
+
+pub type Hundredths = Decimal(2)
+pub type Percent = Hundredths where 0 <= it <= 100
+pub type MassPercent = F64 where 0.0 <= it <= 100.0, "must be from 0 to 100"
+pub type Name = Text where not it.is_blank(), "can't be blank"
+
+// The grain sizes that one milling setting gives. A measured table is rounded, so its total may be
+// a little off 100.
+pub data Setting { name: Name, diameters_um: List<Amount>, mass_percent: List<MassPercent> }
+  where diameters_um.size == mass_percent.size, "needs one mass_percent for each diameter",
+    is_near_100(mass_percent), "mass_percent must total from 99 to 101"
+
+// A sampling time and its acceptance band, in percent of the dose released.
+pub data Sampling { minute: Amount, low: Percent, reference: Percent, high: Percent }
+  where low <= reference <= high, "needs low <= reference <= high"
+
+pub data Study {
+  dose_mg: Amount,
+  solubility_mg_per_ml: Amount,
+  density_g_per_ml: Amount = 1.3,
+  diffusion_cm2_per_s: Amount = 5e-6,
+  max_layer_um: Amount = 30.0,
+  vessel_ml: Amount,
+  sample_ml: SampleVolume,
+  replace_samples: Bool = true,
+  settings: List<Setting>,
+  timetable: List<Sampling>,
+}
+  where settings.size > 0, "needs at least one milling setting",
+    has_distinct_names(settings), "has two milling settings with the same name",
+    timetable.size > 0, "needs at least one sampling time",
+    is_in_order(timetable), "needs each sampling time to be later than the one before",
+    sample_ml * (if replace_samples { 1.0 } else { F64(timetable.size) }) < vessel_ml,
+    "has samples that would empty the vessel"
+
+Study is Json
+
+pub fn parse(source: [u8]) -> Study { json.decode_strict<Study>(source, accepts_non_finite: false) }
+
+// Returns the volume of liquid in the vessel once `taken` samples have been withdrawn.
+pub fn Study.volume_ml(self, taken: Size) -> F64 {
+  if @replace_samples { @vessel_ml } else { @vessel_ml - F64(taken) * @sample_ml }
+}
+
+// The 1e-9 keeps rounding from refusing a total of exactly 99 or 101.
+fn is_near_100(percents: [MassPercent]) -> Bool { (percents.sum() - 100.0).abs() <= 1.0 + 1e-9 }
+
+fn has_distinct_names(settings: [Setting]) -> Bool {
+  Set.of(settings.map(setting => setting.name)).size == settings.size
+}
+
+fn is_in_order(timetable: [Sampling]) -> Bool {
+  every i in 1..timetable.size { timetable[i - 1].minute < timetable[i].minute }
+}
