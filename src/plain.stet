@@ -1,0 +1,94 @@
+// The plain version, which simulates one blend at a time. It says what the right answers are.
+import ./blends { Blend }
+import ./grains { Mass, Stage }
+import ./ledgers { Ledger }
+import ./trials { Interval, Trial }
+
+// `mass` and `sink_minutes` are what's left of the stage that the grains are in.
+type Vessel { ledger: Ledger, stage: Size, mass: Mass, sink_minutes: F32 }
+
+// Returns where the dose is at each sampling time, just before the sample is withdrawn.
+pub fn curve(trial: Trial, blend: Blend) -> List<Ledger> {
+  claim result.size == trial.intervals.size
+
+  // The curve never falls, and it only rises if the liquid can hold what dissolves.
+  claim every i in 0..result.size { result[i].solid <= solid_before(result, i) }
+  claim every i in 0..result.size {
+    result[i].dissolved <= trial.intervals[i].capacity or result[i].solid == solid_before(result, i)
+  }
+
+  var ledgers = List<Ledger>()
+  var vessel = Vessel { ledger: Ledger.new(), stage: 0, mass: 0, sink_minutes: 0.0 }
+  vessel.enter(0, trial.stages, blend)
+  for at, interval in trial.intervals {
+    invariant ledgers.size == at and vessel.ledger.solid == solid_before(ledgers, at)
+
+    vessel.stir(interval, trial.stages, blend)
+    ledgers.push(vessel.ledger)
+    vessel.ledger.withdraw(rounded_down(F64(vessel.ledger.dissolved) * interval.sampled))
+  }
+
+  ledgers
+}
+
+spec fn solid_before(ledgers: [Ledger], sample: Int) -> Int {
+  if sample == 0 { grains.dose } else { ledgers[sample - 1].solid }
+}
+
+fn Vessel.enter(edit self, stage: Size, stages: [Stage], blend: Blend) {
+  @stage = stage
+  @sink_minutes = stages[stage].sink_minutes
+  @mass = 0
+  for setting, share in blend.shares { @mass += share * stages[stage].losses[setting] }
+}
+
+// Goes through as many whole stages as there's time and room for, and then part of the next.
+fn Vessel.stir(edit self, interval: Interval, stages: [Stage], blend: Blend) {
+  claim @ledger.solid <= old @ledger.solid
+  claim @ledger.dissolved <= interval.capacity or @ledger == old @ledger
+
+  var minutes = interval.minutes
+  while @mass <= @room(interval) and @minutes_to_finish(interval) <= minutes {
+    minutes -= @minutes_to_finish(interval)
+    @ledger.dissolve(@mass)
+    @enter(@stage + 1, stages, blend)
+  }
+
+  done = @part_done_in(minutes, interval)
+  mass = min(rounded_down(done * F32(@mass)), @room(interval))
+  @ledger.dissolve(mass)
+  @mass -= mass
+  @sink_minutes *= 1.0 - done
+}
+
+// If a sample isn't replaced, rounding can leave the liquid a unit above its new capacity.
+fn Vessel.room(self, interval: Interval) -> Mass { max(interval.capacity - @ledger.dissolved, 0) }
+
+// How fast grains shrink, from 1 in fresh liquid to 0 in saturated liquid.
+fn pace(room: Mass, interval: Interval) -> F32 {
+  F32(room) * interval.pace_per_mass + interval.pace_at_capacity
+}
+
+// The pace falls in a straight line through a stage, and this integrates 1 / pace by the two-point
+// Gauss rule. In saturated liquid it may be NaN, which no time is enough for.
+fn Vessel.minutes_to_finish(self, interval: Interval) -> F32 {
+  first = pace(@room(interval), interval)
+  last = pace(@room(interval) - @mass, interval)
+  sum = first + last
+  @sink_minutes * (3.0 * sum / (sum * sum + 2.0 * first * last))
+}
+
+// Solves the rule of `minutes_to_finish` for the fraction of the stage that takes `minutes`.
+fn Vessel.part_done_in(self, minutes: F32, interval: Interval) -> F32 {
+  needed = @sink_minutes / minutes            // The steady pace that would just finish the stage.
+  fall = F32(@mass) * interval.pace_per_mass  // What finishing it would take off the pace.
+  drag = 0.5 * (needed + fall + (needed * needed + fall * fall / 3.0).sqrt())
+
+  // Dividing by `fall` gives the point at which the liquid is saturated.
+  done = pace(@room(interval), interval) / if drag < fall { fall } else { drag }
+
+  // A stage that takes no time gives 0 / 0, and is done too.
+  if done < 1.0 { done } else { 1.0 }
+}
+
+fn rounded_down(mass: F64) -> Mass { Mass(mass.floor().to_int() else panic("a mass is finite")) }
