@@ -1,4 +1,5 @@
 // Studies for the other modules' tests.
+import random { Rng }
 import ./studies { Amount, Sampling, Setting, Study }
 
 pub const example_json: [u8] = embed "../examples/study.json"
@@ -26,3 +27,39 @@ pub fn one_size(diameter_um: Amount, dose_mg: Amount, minutes: [Amount]) -> Stud
     timetable: open_bands(minutes),
   }
 }
+
+// Returns a study that a lab might run, from a sink to a dose of 20 times what can dissolve.
+pub fn any_study(edit rng: Rng) -> Study {
+  var settings = List<Setting>(), minutes = List<Amount>(), minute = 0.0
+  for i in 0..=rng.below(4) { settings.push(any_setting(edit rng, "mill{i}")) }
+  for _ in 0..=rng.below(8) {
+    minute += any_amount(edit rng, 0.1, 200.0)
+    minutes.push(minute)
+  }
+
+  vessel_ml = any_amount(edit rng, 50.0, 1000.0)
+  solubility_mg_per_ml = any_amount(edit rng, 0.005, 5.0)
+  Study {
+    dose_mg: vessel_ml * solubility_mg_per_ml * any_amount(edit rng, 0.05, 20.0),
+    solubility_mg_per_ml,
+    density_g_per_ml: any_amount(edit rng, 1.0, 2.0),
+    diffusion_cm2_per_s: any_amount(edit rng, 1e-6, 1e-5),
+    max_layer_um: any_amount(edit rng, 10.0, 60.0),
+    vessel_ml,
+    sample_ml: vessel_ml * F64(rng.below(11)) / 100.0,
+    replace_samples: rng.chance(0.5),
+    settings,
+    timetable: open_bands(minutes),
+  }
+}
+
+fn any_setting(edit rng: Rng, name: Str) -> Setting {
+  weights = List.filled_by(1 + rng.below(4), _ => any_amount(edit rng, 1.0, 300.0))
+  Setting {
+    name,
+    diameters_um: weights.map(_ => any_amount(edit rng, 0.5, 500.0)),
+    mass_percent: weights.map(weight => studies.MassPercent(weight / weights.sum() * 100.0)),
+  }
+}
+
+fn any_amount(edit rng: Rng, low: F64, high: F64) -> Amount { low * (high / low).pow(rng.float()) }
