@@ -1,11 +1,57 @@
 // The plain version, which simulates one blend at a time. It says what the right answers are.
-import ./blends { Blend }
+import ./blends { Blend, Grid }
 import ./grains { Mass, Stage }
 import ./ledgers { Ledger }
-import ./trials { Interval, Trial }
+import ./trials { Interval, Pass, Trial }
 
 // `mass` and `sink_minutes` are what's left of the stage that the grains are in.
 type Vessel { ledger: Ledger, stage: Size, mass: Mass, sink_minutes: F32 }
+
+// Returns the blends numbered `first..end` that pass, in order.
+pub fn passes(trial: Trial, grid: Grid, first: Size, end: Size) -> List<Pass> {
+  require first < end <= grid.size
+
+  claim every pass in result {
+    first <= pass.number < end and stays_in_bands(trial, curve(trial, grid.blend(pass.number)))
+  }
+
+  claim every number in first..end {
+    if stays_in_bands(trial, curve(trial, grid.blend(number))) {
+      any pass in result { pass.number == number }
+    }
+  }
+
+  var found = List<Pass>()
+  for number in first..end {
+    ledgers = curve(trial, grid.blend(number))
+    if is_accepted(trial, ledgers) { found.push(Pass { number, gap: gap(trial, ledgers) }) }
+  }
+
+  found
+}
+
+spec fn stays_in_bands(trial: Trial, ledgers: [Ledger]) -> Bool {
+  ledgers.size == trial.intervals.size and every i, interval in trial.intervals {
+    interval.band.low <= grains.dose - ledgers[i].solid <= interval.band.high
+  }
+}
+
+pub fn is_accepted(trial: Trial, ledgers: [Ledger]) -> Bool {
+  require ledgers.size == trial.intervals.size
+  claim result == stays_in_bands(trial, ledgers)
+
+  every i, interval in trial.intervals { interval.band.place(ledgers[i].released()) is :inside }
+}
+
+// Returns the furthest that a curve gets from the reference.
+pub fn gap(trial: Trial, ledgers: [Ledger]) -> Mass {
+  var widest: Mass = 0
+  for i, interval in trial.intervals {
+    widest = max(widest, (ledgers[i].released() - interval.band.reference).abs())
+  }
+
+  widest
+}
 
 // Returns where the dose is at each sampling time, just before the sample is withdrawn.
 pub fn curve(trial: Trial, blend: Blend) -> List<Ledger> {

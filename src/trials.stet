@@ -5,6 +5,12 @@ import ./studies { Percent, Study }
 // Limits on the mass that's been released. Both are inside the band.
 pub data Band { low: Mass, reference: Mass, high: Mass }
 
+pub type Place = below | inside | above
+
+pub fn Band.place(self, released: Mass) -> Place {
+  if released < @low { :below } else if released > @high { :above } else { :inside }
+}
+
 // The time from one sample, or the start, to the next sample.
 pub data Interval {
   minutes: F32,
@@ -17,7 +23,18 @@ pub data Interval {
 
 pub data Trial { stages: List<Stage>, intervals: List<Interval> }
 
+// A blend that stayed inside every band: its number in the grid, and the furthest that it got from
+// the reference.
+pub data Pass { number: Size, gap: Mass }
+
 pub fn Trial.new(study: Study) -> Trial {
+  // The bands are exactly the study's. A hundredth of a percent is 100,000 billionths.
+  claim result.intervals.size == study.timetable.size
+  claim every i, sampling in study.timetable {
+    result.intervals[i].band.low == sampling.low.units * 100_000
+      and result.intervals[i].band.high == sampling.high.units * 100_000
+  }
+
   Trial {
     stages: grains.stages(study),
     intervals: List.filled_by(study.timetable.size, i => interval_before(study, i)),
