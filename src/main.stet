@@ -2,23 +2,32 @@
 import cli
 import io
 import json
-import ./blends { Blend, Share }
+import ./blends { Blend, Grid, Share, Step }
 import ./plain
 import ./reports
 import ./studies { Study }
+import ./sweeps { Plan }
 import ./trials { Trial }
 
 // Simulates blends of milled powder dissolving in a test vessel.
 data Options { command: Command }
 
 type Command =
+  | sweep(study: cli.FileOrDash, Sweep)                // find the blends that stay inside the bands
   | curve(study: cli.FileOrDash, shares: List<Share>)  // show one blend, given each setting's share
 
-Options is cli.Cli { command as "COMMAND" }
+data Sweep {
+  step: Step = 1,  // try shares that are multiples of N percent
+  top: Size = 10,  // list the N passing blends closest to the reference
+}
 
-table Mistake | message: LogLine {
-  share_count | "give one share for each milling setting"
-  share_total | "the shares must total 100"
+Options is cli.Cli { command as "COMMAND" }
+Sweep is cli.Cli
+
+table Mistake     | message: LogLine {
+  share_count     | "give one share for each milling setting"
+  share_total     | "the shares must total 100"
+  too_many_blends | "there are too many blends to count, so use a larger --step"
 }
 
 type LostOutput { cause: io.Error }
@@ -41,8 +50,21 @@ fn main() -> u8 {
 // Returns whether any blend passed.
 fn run(command: Command) -> Bool {
   match command {
+    :sweep(file, options) => sweep(read_study(file), options)
     :curve(file, shares) => show_curve(read_study(file), shares)
   }
+}
+
+fn sweep(study: Study, options: Sweep) -> Bool {
+  grid = Grid.of(study.settings.size, options.step) else fail Mistake.too_many_blends
+  trial = Trial.new(study)
+  plan = Plan {}
+
+  // This comes first, so that nobody waits for a huge sweep without knowing its size.
+  print(reports.introduction(study, trial, grid))
+  ranking = sweeps.rank(trial, grid, plan, options.top)
+  print(reports.results(study, trial, grid, ranking))
+  ranking.pass_count > 0
 }
 
 fn show_curve(study: Study, shares: List<Share>) -> Bool {

@@ -11,6 +11,37 @@ fn refusal(message: Str) -> CommandResult {
   CommandResult { exit_code: 2, stderr: "dissolve: {message}\n" }
 }
 
+const sweep_report: Str = embed "../test/sweep.out"
+
+test "sweep shows the bands, the settings and the best blends" with scenarios {
+  with_tool(() => {
+    expect run_command("sweep study.json --step 5 --top 5")
+      == CommandResult { stdout: sweep_report }
+  })
+}
+
+test "sweep exits with 1 if no blend passes" with scenarios {
+  with_tool(() => {
+    outcome = run_command("sweep - --step 20", input: example.replace("0.35", "0.1"))
+    expect outcome.exit_code == 1
+    expect outcome.stdout.ends_with("Blends in steps of 20%: 21\nInside every band: 0\n")
+  })
+}
+
+test "a grid that can't be swept is refused" with scenarios {
+  var more = `"settings": [`
+  for i in 0..12 {
+    more += `{"diameters_um": [9], "mass_percent": [100], "name": "` + "{i}" + `"},`
+  }
+
+  with_tool(() => {
+    expect run_command("sweep -", input: example.replace(`"settings": [`, more))
+      == refusal("there are too many blends to count, so use a larger --step")
+    outcome = run_command("sweep study.json --step {each(0, 3, 200)}")
+    expect outcome.exit_code == 2 and outcome.stderr.contains("must divide 100")
+  })
+}
+
 const curve_report: Str = embed "../test/curve.out"
 
 test "curve shows a blend's ledger and verdict" with scenarios {

@@ -1,9 +1,38 @@
 // The text that the command prints.
 import unicode
+import ./blends { Blend, Grid }
 import ./grains { Mass, one_percent }
 import ./ledgers { Ledger }
+import ./plain
 import ./studies { Hundredths, Study }
-import ./trials { Trial }
+import ./sweeps { Ranking }
+import ./trials { Pass, Trial }
+
+// Shows the bands, the curve of each setting by itself, and the size of the sweep.
+pub fn introduction(study: Study, trial: Trial, grid: Grid) -> Text {
+  bands = trial.intervals.map(interval => interval.band)
+  var rows: List<List<Text>> = [
+    labeled("% released", minute_headings(study)),
+    labeled("high", bands.map(band => percent(band.high))),
+    labeled("reference", bands.map(band => percent(band.reference))),
+    labeled("low", bands.map(band => percent(band.low))),
+  ]
+
+  for i, setting in study.settings {
+    ledgers = plain.curve(trial, Blend.unmixed(grid.settings, i))
+    rows.push(labeled("all {setting.name}", released_cells(ledgers)))
+  }
+
+  "{aligned(rows)}\nBlends in steps of {grid.step}%: {grid.size.with_commas()}\n"
+}
+
+pub fn results(study: Study, trial: Trial, grid: Grid, ranking: Ranking) -> Text {
+  summary = "Inside every band: {ranking.pass_count.with_commas()}\n"
+  if ranking.best.is_empty() { return summary }
+  var rows: List<List<Text>> = [labeled("rank", pass_headings(study))]
+  for i, pass in ranking.best { rows.push(labeled("{i + 1}", pass_cells(trial, grid, pass))) }
+  "{summary}\n{aligned(rows)}"
+}
 
 // Shows where one blend's dose is at each sampling time, beside the band for that time.
 pub fn ledger_table(study: Study, trial: Trial, ledgers: [Ledger]) -> Text {
@@ -25,6 +54,30 @@ pub fn ledger_table(study: Study, trial: Trial, ledgers: [Ledger]) -> Text {
   }
 
   aligned(rows)
+}
+
+fn pass_headings(study: Study) -> List<Text> {
+  study.settings.map(setting => "{setting.name}") + minute_headings(study) + ["gap"]
+}
+
+// A sweep keeps no curves, so the plain version works out each one that's shown.
+fn pass_cells(trial: Trial, grid: Grid, pass: Pass) -> List<Text> {
+  blend = grid.blend(pass.number)
+  ledgers = plain.curve(trial, blend)
+  blend.shares.map(share => "{share}") + released_cells(ledgers) + [percent(pass.gap)]
+}
+
+fn minute_headings(study: Study) -> List<Text> {
+  study.timetable.map(sampling => "{sampling.minute} min")
+}
+
+fn released_cells(ledgers: [Ledger]) -> List<Text> {
+  ledgers.map(ledger => percent(ledger.released()))
+}
+
+fn labeled(label: Str, take cells: List<Text>) -> List<Text> {
+  cells.insert(0, label)
+  cells
 }
 
 // The first column holds labels, and the rest hold numbers.

@@ -21,6 +21,9 @@ expect_text() {
 here=$(dirname "$0")
 study=$here/../examples/study.json
 
+expect_exit 0 "$PROGRAM" sweep "$study" --step 5 --top 5
+diff "$here/sweep.out" out
+
 expect_exit 0 "$PROGRAM" curve "$study" 25 30 45
 diff "$here/curve.out" out
 

@@ -1,0 +1,27 @@
+import ./fixtures
+import ./studies { Study }
+
+fn small_grid() -> Grid { Grid.of(3, 10) else panic("the grid is small") }
+
+fn open_trial(minute: F64) -> Trial {
+  Trial.new(Study { ..fixtures.example(), timetable: fixtures.open_bands([minute]) })
+}
+
+test "every blend is tried once, however the grid is cut up" {
+  plan = Plan { blends_per_part: each(1, 7, 33, 100), parts_per_round: each(1, 2, 256) }
+  var numbers = List<Int>()
+  each_part(open_trial(5.0), small_grid(), plan, passes => {
+    for pass in passes { numbers.push(pass.number) }
+  })
+
+  expect numbers == List.filled_by(66, i => i)
+}
+
+test "the ranking is the start of the sorted passes, with ties in order" {
+  // By the later time every blend has dissolved, so they all tie.
+  trial = open_trial(each(5.0, 1e6))
+  top = each(0, 1, 10, 100)
+  sorted = plain.passes(trial, small_grid(), 0, 66).sorted_by(pass => pass.gap)
+  expect rank(trial, small_grid(), Plan { blends_per_part: 7, parts_per_round: 2 }, top)
+    == Ranking { pass_count: 66, best: sorted.first_items(top) }
+}
