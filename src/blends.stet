@@ -27,7 +27,7 @@ pub type Step = Int where 1 <= it <= 100 and 100 % it == 0, "must divide 100, as
 // All the blends whose shares are multiples of `step`. They're numbered from 0 in dictionary order:
 // 0/0/100, 0/1/99, and so on to 100/0/0.
 pub type Grid { pub readonly settings: Size, pub readonly step: Step, pub readonly size: Size }
-  where settings > 0
+  where settings > 0, ways_to_split(100 / step, settings) == size
 
 // Returns none if there are too many blends to number.
 pub fn Grid.of(settings: Size, step: Step) -> Grid? {

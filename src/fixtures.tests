@@ -63,3 +63,18 @@ fn any_setting(edit rng: Rng, name: Str) -> Setting {
 }
 
 fn any_amount(edit rng: Rng, low: F64, high: F64) -> Amount { low * (high / low).pow(rng.float()) }
+
+pub const extreme_count = 1 << 7
+
+// Each bit of `corner` puts one quantity at the bottom or the top of its range.
+pub fn extreme_study(corner: Int) -> Study {
+  ends = List.filled_by(7, bit => Amount(if (corner >> bit) & 1 == 0 { 1e-9 } else { 1e9 }))
+  Study {
+    ..one_size(ends[0], ends[1], [1e-9, 1.0, 1e9]),
+    solubility_mg_per_ml: ends[2],
+    density_g_per_ml: ends[3],
+    diffusion_cm2_per_s: ends[4],
+    max_layer_um: ends[5],
+    vessel_ml: ends[6],
+  }
+}

@@ -19,6 +19,7 @@ type Command =
 data Sweep {
   step: Step = 1,  // try shares that are multiples of N percent
   top: Size = 10,  // list the N passing blends closest to the reference
+  plain: Bool,     // simulate one blend at a time, without SIMD
 }
 
 Options is cli.Cli { command as "COMMAND" }
@@ -58,7 +59,7 @@ fn run(command: Command) -> Bool {
 fn sweep(study: Study, options: Sweep) -> Bool {
   grid = Grid.of(study.settings.size, options.step) else fail Mistake.too_many_blends
   trial = Trial.new(study)
-  plan = Plan {}
+  plan = Plan { is_plain: options.plain }
 
   // This comes first, so that nobody waits for a huge sweep without knowing its size.
   print(reports.introduction(study, trial, grid))

@@ -15,7 +15,7 @@ const sweep_report: Str = embed "../test/sweep.out"
 
 test "sweep shows the bands, the settings and the best blends" with scenarios {
   with_tool(() => {
-    expect run_command("sweep study.json --step 5 --top 5")
+    expect run_command("sweep study.json --step 5 --top 5{each("", " --plain")}")
       == CommandResult { stdout: sweep_report }
   })
 }

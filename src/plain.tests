@@ -32,15 +32,7 @@ test "a saturated vessel only dissolves more when a sample is replaced" {
 }
 
 test "every corner of the allowed ranges gives a curve" {
-  study = Study {
-    ..one_size(each(1e-9, 1e9), each(1e-9, 1e9), [1e-9, 1.0, 1e9]),
-    solubility_mg_per_ml: each(1e-9, 1e9),
-    density_g_per_ml: each(1e-9, 1e9),
-    diffusion_cm2_per_s: each(1e-9, 1e9),
-    max_layer_um: each(1e-9, 1e9),
-    vessel_ml: each(1e-9, 1e9),
-  }
-
+  study = fixtures.extreme_study(each(0..fixtures.extreme_count))
   soluble = 100.0 * study.solubility_mg_per_ml * study.vessel_ml / study.dose_mg
   expect curve_of(study).all(ledger => percent(ledger.released()) <= soluble + 1e-9)
 }

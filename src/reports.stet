@@ -64,6 +64,10 @@ fn pass_headings(study: Study) -> List<Text> {
 fn pass_cells(trial: Trial, grid: Grid, pass: Pass) -> List<Text> {
   blend = grid.blend(pass.number)
   ledgers = plain.curve(trial, blend)
+  if not plain.is_accepted(trial, ledgers) or plain.gap(trial, ledgers) != pass.gap {
+    panic("the sweep and the plain version disagree about a blend")
+  }
+
   blend.shares.map(share => "{share}") + released_cells(ledgers) + [percent(pass.gap)]
 }
 

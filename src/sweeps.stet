@@ -1,11 +1,12 @@
 // Runs a whole grid of blends on all cores, and ranks the ones that pass.
 import parallel
 import ./blends { Grid }
+import ./lanes
 import ./plain
 import ./trials { Pass, Trial }
 
 // A core takes a part at a time. Only one round's results are held, however large the grid is.
-pub data Plan { blends_per_part: Size = 4096, parts_per_round: Size = 256 }
+pub data Plan { is_plain: Bool = false, blends_per_part: Size = 4096, parts_per_round: Size = 256 }
   where blends_per_part > 0, parts_per_round > 0
 
 // Hands over every blend that passes, a part at a time and in the grid's order.
@@ -15,7 +16,11 @@ pub fn each_part<E>(trial: Trial, grid: Grid, plan: Plan, visit: fn([Pass]) fail
     parts = parallel.filled_by(min(plan.parts_per_round, part_count - done), part => {
       first = (done + part) * plan.blends_per_part
       end = min(first + plan.blends_per_part, grid.size)
-      plain.passes(trial, grid, first, end)
+      if plan.is_plain {
+        plain.passes(trial, grid, first, end)
+      } else {
+        lanes.passes(trial, grid, first, end)
+      }
     })
 
     for passes in parts { visit(passes) }

@@ -8,7 +8,12 @@ fn open_trial(minute: F64) -> Trial {
 }
 
 test "every blend is tried once, however the grid is cut up" {
-  plan = Plan { blends_per_part: each(1, 7, 33, 100), parts_per_round: each(1, 2, 256) }
+  plan = Plan {
+    is_plain: each(false, true),
+    blends_per_part: each(1, 7, 33, 100),
+    parts_per_round: each(1, 2, 256),
+  }
+
   var numbers = List<Int>()
   each_part(open_trial(5.0), small_grid(), plan, passes => {
     for pass in passes { numbers.push(pass.number) }

@@ -22,6 +22,7 @@ pub data Interval {
 }
 
 pub data Trial { stages: List<Stage>, intervals: List<Interval> }
+  where every stage in stages { stage.losses.size == stages[0].losses.size }
 
 // A blend that stayed inside every band: its number in the grid, and the furthest that it got from
 // the reference.

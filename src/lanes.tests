@@ -1,0 +1,77 @@
+import random { Rng }
+import ./fixtures
+import ./studies { Amount, Study }
+import ./plain
+
+// Draws the bands exactly through the curves of two blends, so that being a billionth out changes
+// what passes, and compares the two versions on a stretch of the grid that has both.
+fn expect_agreement(study: Study, edit rng: Rng) {
+  step = rng.choice([1, 5, 20]) else panic("there are steps")
+  grid = Grid.of(study.settings.size, step) else panic("the grid is small")
+  first = rng.below(grid.size)
+  end = min(first + 1 + rng.below(3 * width), grid.size)
+  var trial = Trial.new(study)
+  one = plain.curve(trial, grid.blend(first + rng.below(end - first)))
+  other = plain.curve(trial, grid.blend(first + rng.below(end - first)))
+  for i in 0..one.size {
+    (a, b) = (one[i].released(), other[i].released())
+    trial.intervals[i].band = Band { low: min(a, b), reference: a, high: max(a, b) }
+  }
+
+  found = passes(trial, grid, first, end)
+  expect found == plain.passes(trial, grid, first, end)
+  expect found.size > 0
+}
+
+test "the lanes pass the plain version's blends" (seed: u32) {
+  var rng = random.new(seed)
+  expect_agreement(fixtures.any_study(edit rng), edit rng)
+}
+
+test "they agree at every corner of the allowed ranges" {
+  var rng = random.new(1), study = fixtures.extreme_study(each(0..fixtures.extreme_count))
+  study.sample_ml = study.vessel_ml / 4.0
+  study.replace_samples = each(true, false)
+  expect_agreement(study, edit rng)
+}
+
+fn wild_amount(edit rng: Rng) -> Amount { F64(10).pow(17.9 * rng.float() - 8.95) }
+
+test "they agree on studies that no lab would run" (seed: u32) {
+  var rng = random.new(seed)
+  var study = fixtures.any_study(edit rng)
+  study.dose_mg = wild_amount(edit rng)
+  study.solubility_mg_per_ml = wild_amount(edit rng)
+  study.density_g_per_ml = wild_amount(edit rng)
+  study.diffusion_cm2_per_s = wild_amount(edit rng)
+  study.max_layer_um = wild_amount(edit rng)
+  for i in 0..study.settings.size { study.settings[i].diameters_um[0] = wild_amount(edit rng) }
+  expect_agreement(study, edit rng)
+}
+
+test "each lane's dissolved and withdrawn mass is in the plain version's ledger" (seed: u32) {
+  var rng = random.new(seed)
+  study = fixtures.any_study(edit rng)
+  grid = Grid.of(study.settings.size, 1) else panic("the grid is small")
+  chosen = List.filled_by(width, _ => grid.blend(rng.below(grid.size)))
+  var shares = List.filled(grid.settings, [i32(0); width])
+  for k, blend in chosen {
+    for setting, share in blend.shares { shares[setting][k] = i32(share) }
+  }
+
+  // A ledger is written before its sample is taken, so the last sample here takes nothing.
+  var trial = Trial.new(study)
+  last = trial.intervals.size - 1
+  trial.intervals[last].sampled = 0.0
+  batch = simulate(trial, shares)
+  for k, blend in chosen {
+    ledger = plain.curve(trial, blend)[last]
+    expect batch.dissolved[k] == ledger.dissolved and batch.withdrawn[k] == ledger.withdrawn
+  }
+}
+
+test "a lane that has dissolved everything stays in the last stage" {
+  trial = Trial.new(fixtures.one_size(20.0, 1.0, [60.0, 120.0]))
+  grid = Grid.of(1, 1) else panic("the grid is small")
+  expect passes(trial, grid, 0, 1) == [Pass { number: 0, gap: grains.dose / 2 }]
+}
