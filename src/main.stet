@@ -19,6 +19,7 @@ type Command =
 data Sweep {
   step: Step = 1,  // try shares that are multiples of N percent
   top: Size = 10,  // list the N passing blends closest to the reference
+  csv: Bool,       // print every passing blend as CSV, in place of the report
   plain: Bool,     // simulate one blend at a time, without SIMD
 }
 
@@ -60,12 +61,25 @@ fn sweep(study: Study, options: Sweep) -> Bool {
   grid = Grid.of(study.settings.size, options.step) else fail Mistake.too_many_blends
   trial = Trial.new(study)
   plan = Plan { is_plain: options.plain }
+  if options.csv { return export(study, trial, grid, plan) }
 
   // This comes first, so that nobody waits for a huge sweep without knowing its size.
   print(reports.introduction(study, trial, grid))
   ranking = sweeps.rank(trial, grid, plan, options.top)
   print(reports.results(study, trial, grid, ranking))
   ranking.pass_count > 0
+}
+
+fn export(study: Study, trial: Trial, grid: Grid, plan: Plan) -> Bool {
+  var has_passed = false
+  print(reports.csv_heading(study))
+  sweeps.each_part(trial, grid, plan, passes => {
+    if passes.is_empty() { return }
+    has_passed = true
+    print(reports.csv_rows(trial, grid, passes))
+  })
+
+  has_passed
 }
 
 fn show_curve(study: Study, shares: List<Share>) -> Bool {

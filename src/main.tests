@@ -28,6 +28,27 @@ test "sweep exits with 1 if no blend passes" with scenarios {
   })
 }
 
+test "--csv lists every passing blend, in the grid's order" with scenarios {
+  heading = "fine,medium,coarse,5 min,10 min,15 min,30 min,60 min,120 min,gap\n"
+  with_tool(() => {
+    outcome = run_command("sweep study.json --step 5 --csv")
+    expect outcome.exit_code == 0 and outcome.stdout.starts_with(heading)
+    rows = outcome.stdout.trim_prefix(heading).lines()
+    numbers = rows.map(row => row.split(',').map(cell => cell.to_float() else panic("a number")))
+    expect rows.size == 24 and numbers.is_sorted()
+    expect rows.has("30,15,55,37.34,47.24,53.05,65.10,77.97,89.76,2.76")
+    expect run_command("sweep study.json --step 100 --csv")
+      == CommandResult { exit_code: 1, stdout: heading }
+  })
+}
+
+test "a setting's name can't break the CSV or run as a formula" with scenarios {
+  with_tool(() => {
+    outcome = run_command("sweep - --step 100 --csv", input: example.replace("fine", "=a,b"))
+    expect outcome.stdout.starts_with(`"'=a,b",`)
+  })
+}
+
 test "a grid that can't be swept is refused" with scenarios {
   var more = `"settings": [`
   for i in 0..12 {

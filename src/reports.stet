@@ -1,4 +1,6 @@
 // The text that the command prints.
+import csv
+import parallel
 import unicode
 import ./blends { Blend, Grid }
 import ./grains { Mass, one_percent }
@@ -30,8 +32,14 @@ pub fn results(study: Study, trial: Trial, grid: Grid, ranking: Ranking) -> Text
   summary = "Inside every band: {ranking.pass_count.with_commas()}\n"
   if ranking.best.is_empty() { return summary }
   var rows: List<List<Text>> = [labeled("rank", pass_headings(study))]
-  for i, pass in ranking.best { rows.push(labeled("{i + 1}", pass_cells(trial, grid, pass))) }
+  for i, cells in pass_rows(trial, grid, ranking.best) { rows.push(labeled("{i + 1}", cells)) }
   "{summary}\n{aligned(rows)}"
+}
+
+pub fn csv_heading(study: Study) -> Text { as_csv([pass_headings(study)]) }
+
+pub fn csv_rows(trial: Trial, grid: Grid, passes: [Pass]) -> Text {
+  as_csv(pass_rows(trial, grid, passes))
 }
 
 // Shows where one blend's dose is at each sampling time, beside the band for that time.
@@ -58,6 +66,10 @@ pub fn ledger_table(study: Study, trial: Trial, ledgers: [Ledger]) -> Text {
 
 fn pass_headings(study: Study) -> List<Text> {
   study.settings.map(setting => "{setting.name}") + minute_headings(study) + ["gap"]
+}
+
+fn pass_rows(trial: Trial, grid: Grid, passes: [Pass]) -> List<List<Text>> {
+  parallel.map(passes, pass => pass_cells(trial, grid, pass))
 }
 
 // A sweep keeps no curves, so the plain version works out each one that's shown.
@@ -89,6 +101,12 @@ fn aligned(rows: [List<Text>]) -> Text {
   var alignments = List.filled(rows[0].size, unicode.Align.right)
   alignments[0] = :left
   unicode.format_table(rows, alignments)
+}
+
+fn as_csv(rows: [List<Text>]) -> Text {
+  var writer = csv.Writer.for_people(',', line_ending: :lf)
+  for row in rows { writer.write_row(row) }
+  writer.take_text()
 }
 
 fn percent(mass: Mass) -> Text {
