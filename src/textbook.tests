@@ -1,10 +1,10 @@
 // A check on the method itself. This model follows every size of grain through thousands of short
 // steps of time, in milligrams, centimeters and seconds, and calls nothing of the program's.
 import random
-import ./blends { Grid, Share }
+import ./blends { Blend, Grid, Share }
 import ./fixtures
 import ./plain
-import ./studies { Study }
+import ./studies { Amount, Study }
 import ./trials { Trial }
 
 data Grains { first_radius: F64, first_mg: F64, mg: F64 }
@@ -71,11 +71,7 @@ fn textbook_curve(study: Study, shares: [Share]) -> List<Beaker> {
   curve
 }
 
-test "curves are within 0.05% of the dose of a grain-by-grain model" (seed: u32) {
-  var rng = random.new(seed)
-  study = fixtures.any_study(edit rng)
-  grid = Grid.of(study.settings.size, 1) else panic("the grid is small")
-  blend = grid.blend(rng.below(grid.size))
+fn expect_close(study: Study, blend: Blend) {
   ledgers = plain.curve(Trial.new(study), blend)
   unit_mg = study.dose_mg / 1e9
   tolerance = 0.0005 * study.dose_mg
@@ -85,4 +81,23 @@ test "curves are within 0.05% of the dose of a grain-by-grain model" (seed: u32)
     expect beaker.dissolved_mg.is_near(F64(ledgers[i].dissolved) * unit_mg, tolerance)
     expect beaker.withdrawn_mg.is_near(F64(ledgers[i].withdrawn) * unit_mg, tolerance)
   }
+}
+
+test "curves are within 0.05% of the dose of a grain-by-grain model" (seed: u32) {
+  var rng = random.new(seed)
+  study = fixtures.any_study(edit rng)
+  grid = Grid.of(study.settings.size, 1) else panic("the grid is small")
+  expect_close(study, grid.blend(rng.below(grid.size)))
+}
+
+test "errors don't build up over a long timetable" {
+  // One dose dissolves completely, and the other keeps the vessel close to saturated.
+  study = Study {
+    ..fixtures.example(),
+    dose_mg: each(200.0, 3000.0),
+    sample_ml: each(0.0, 5.0),
+    timetable: fixtures.open_bands(List.filled_by(720, i => Amount(F64(i + 1)))),
+  }
+
+  expect_close(study, Blend.of([25, 30, 45]) else panic("that's 100"))
 }

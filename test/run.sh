@@ -35,3 +35,8 @@ expect_text err 'no such file or folder'
 
 expect_exit 0 "$PROGRAM" --help
 expect_text out usage
+
+if [ -w /dev/full ]; then
+  expect_exit 3 sh -c '"$0" sweep "$1" > /dev/full' "$PROGRAM" "$study"
+  expect_text err 'the output is incomplete'
+fi

@@ -1,0 +1,41 @@
+#!/usr/bin/env python3
+"""Runs the built program, $PROGRAM, on full-size studies, with its real vector instructions."""
+import json
+import math
+import os
+import pathlib
+import subprocess
+
+EXAMPLE = pathlib.Path(__file__).parent.parent / "examples" / "study.json"
+
+
+def study_with(setting_count):
+    """Returns the example with log-normal powders in 100 size classes, as a laser sizer gives."""
+    study = json.loads(EXAMPLE.read_text())
+    diameters = [0.5 * 1.08**i for i in range(100)]
+    study["settings"] = []
+    for i in range(setting_count):
+        median = 10 * 10 ** (i / (setting_count - 1))
+        weights = [math.exp(-((math.log(d / median) / 0.55) ** 2) / 2) for d in diameters]
+        percents = [100 * weight / sum(weights) for weight in weights]
+        study["settings"].append(
+            {"name": f"mill{i}", "diameters_um": diameters, "mass_percent": percents}
+        )
+    return study
+
+
+def sweep(study, *options):
+    command = [os.environ["PROGRAM"], "sweep", "-", *options]
+    return subprocess.check_output(command, input=json.dumps(study), text=True)
+
+
+# The lanes and the plain version pass the same blends, out of 176,851.
+passed = sweep(study_with(4), "--csv")
+assert 1000 < passed.count("\n") < 100_000
+assert passed == sweep(study_with(4), "--csv", "--plain")
+
+# With open bands no batch stops early, and every blend has to be counted.
+wide_open = study_with(5)
+for sampling in wide_open["timetable"]:
+    sampling.update(low=0, high=100)
+assert "Inside every band: 4,598,126\n" in sweep(wide_open)
