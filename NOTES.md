@@ -13,3 +13,14 @@
 4. The fast sweep passes the same blends as the plain version.
 5. A sweep tries every blend, and tries it once.
 6. A release curve never falls, and nothing dissolves into liquid that's already saturated.
+
+## Other rules
+- A band includes its edges. A blend is judged to a billionth of the dose, and not as it's printed, so 30.999 prints as 31.00 and is below a band that starts at 31.
+- Each printed figure is rounded by itself, so a printed ledger may total 99.99 or 100.01.
+- A curve is read just before each sample is withdrawn. A sample takes only liquid, as it would through a filter.
+- Blends with equal gaps, and all the rows of `--csv`, come in dictionary order of their shares. `--csv` ignores `--top`.
+- A setting's `mass_percent` may total from 99 to 101, and is scaled to 100. Its diameters may come in any order, and its name has to be its own.
+- Bands and references are from 0 to 100, with at most two decimal places.
+- Other quantities, including sampling times, are from 1e-9 to 1e9 in their units, which keeps the arithmetic in range. So there's no sample at minute 0. Only `sample_ml` may be smaller, and the samples have to leave some liquid in the vessel.
+- A field that the program doesn't know is refused, so that a misspelling can't silently leave a default in force.
+- `--step` has to divide 100. A sweep of more than 2^56 blends, such as 15 settings at 1%, is refused. Any smaller one is run, however long it takes, and the report gives its size before it starts.
