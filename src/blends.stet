@@ -70,8 +70,8 @@ fn Blend.transfer(edit self, from: Int, to: Int, amount: Share) {
 // Counts the ways to deal out `steps` among `settings`, which is a binomial coefficient.
 fn ways_to_split(steps: Share, settings: Size) -> Size? {
   var ways: Size = 1
-  for i in 1..=steps {
-    ways = try Size.of(try ways.mul_div(settings - 1 + i, i, :down))
+  for i in 1..=min(steps, settings - 1) {
+    ways = try Size.of(try ways.mul_div(max(steps, settings - 1) + i, i, :down))
   }
 
   ways

@@ -17,10 +17,10 @@ pub const dose = 100 * one_percent
 pub type Mass = Int where 0 <= it <= dose
 
 // The mass that one percent of the dose loses in a stage.
-pub type Loss = Int where 0 <= it <= one_percent
+pub type Loss = Int where 0 <= it <= max_loss
 
 // `losses` has an item for each setting.
-pub data Stage { sink_minutes: F32, losses: List<Loss> }
+pub data Stage { sink_minutes: F32, losses: List<Loss> } where sink_minutes >= 0.0
 
 // These trade accuracy for speed. In one stage, no setting loses more than 0.5% of its starting
 // mass, or is more than 0.002% off a straight line halfway through.

@@ -49,25 +49,22 @@ test "they agree on studies that no lab would run" (seed: u32) {
   expect_agreement(study, edit rng)
 }
 
-test "each lane's dissolved and withdrawn mass is in the plain version's ledger" (seed: u32) {
+test "lanes whose blends are far apart each follow the plain version's curve" (seed: u32) {
   var rng = random.new(seed)
-  study = fixtures.any_study(edit rng)
-  grid = Grid.of(study.settings.size, 1) else panic("the grid is small")
-  chosen = List.filled_by(width, _ => grid.blend(rng.below(grid.size)))
-  var shares = List.filled(grid.settings, [i32(0); width])
-  for k, blend in chosen {
-    for setting, share in blend.shares { shares[setting][k] = i32(share) }
+  trial = Trial.new(fixtures.any_study(edit rng))
+  grid = Grid.of(trial.settings(), 1) else panic("the grid is small")
+  var list = Shortlist.new(grid)
+  for _ in 0..width {
+    first = rng.below(grid.size)
+    list.add(shortlists.Run { first, size: 1 }, grid.blend(first).shares)
   }
 
-  // A ledger is written before its sample is taken, so the last sample here takes nothing.
-  var trial = Trial.new(study)
-  last = trial.intervals.size - 1
-  trial.intervals[last].sampled = 0.0
-  batch = simulate(trial, shares)
-  for k, blend in chosen {
-    ledger = plain.curve(trial, blend)[last]
-    expect batch.dissolved[k] == ledger.dissolved and batch.withdrawn[k] == ledger.withdrawn
-  }
+  Simulator.new(trial).each_batch(list, batch => {
+    for k, number in batch.numbers {
+      expect batch.released.map(row => Int(row[k]))
+        == plain.curve(trial, grid.blend(number)).map(ledger => Int(ledger.released()))
+    }
+  })
 }
 
 test "a lane that has dissolved everything stays in the last stage" {

@@ -20,9 +20,15 @@ pub data Interval {
   sampled: F64,           // The fraction of the liquid that the sample takes.
   band: Band,
 }
+  where 0.0 <= minutes <= 1e9,
+    0.0 <= pace_at_capacity <= 1.0,
+    0.0 < pace_per_mass < F32.infinity(),
+    0.0 <= sampled <= 1.0 + 1e-9  // Rounding can make a last sample a hair more than what's left.
 
 pub data Trial { stages: List<Stage>, intervals: List<Interval> }
-  where every stage in stages { stage.losses.size == stages[0].losses.size }
+  where stages.size > 0, every stage in stages { stage.losses.size == stages[0].losses.size }
+
+pub fn Trial.settings(self) -> Size { @stages[0].losses.size }
 
 // A blend that stayed inside every band: its number in the grid, and the furthest that it got from
 // the reference.

@@ -1,0 +1,22 @@
+test "a stretch of the grid is cut into runs that have each blend once" {
+  (settings, step) = each((1, 1), (2, 5), (3, 10), (5, 25), (6, 100))
+  grid = Grid.of(settings, step) else panic("the grid is small")
+  (first, end) = each((0, grid.size), (grid.size / 3, grid.size / 2 + 1))
+  list = Shortlist.between(grid, first, end)
+  var number = first
+  for i, run in list.runs {
+    expect run.first == number and run.size > 0
+    var shares = list.shares[i * settings..(i + 1) * settings].map(share => Int(share))
+    for along in 0..run.size {
+      if along > 0 {
+        shares[settings - 2] += step
+        shares[settings - 1] -= step
+      }
+
+      expect shares == grid.blend(number).shares.map(share => Int(share))
+      number += 1
+    }
+  }
+
+  expect number == end
+}
