@@ -53,6 +53,40 @@ pub fn any_study(edit rng: Rng) -> Study {
   }
 }
 
+// Returns such a study whose liquid could hold all of the dose, though perhaps only just.
+pub fn soluble_study(edit rng: Rng) -> Study {
+  study = any_study(edit rng)
+  capacity_mg = study.solubility_mg_per_ml * study.volume_ml(study.timetable.size - 1)
+  Study { ..study, dose_mg: capacity_mg * any_amount(edit rng, 0.1, 0.89) }
+}
+
+// Returns a study whose quantities may be anywhere in their ranges.
+pub fn wild_study(edit rng: Rng) -> Study {
+  var study = any_study(edit rng)
+  study.dose_mg = wild_amount(edit rng)
+  study.solubility_mg_per_ml = wild_amount(edit rng)
+  study.density_g_per_ml = wild_amount(edit rng)
+  study.diffusion_cm2_per_s = wild_amount(edit rng)
+  study.max_layer_um = wild_amount(edit rng)
+  for i in 0..study.settings.size { study.settings[i].diameters_um[0] = wild_amount(edit rng) }
+  study
+}
+
+fn wild_amount(edit rng: Rng) -> Amount { F64(10).pow(17.9 * rng.float() - 8.95) }
+
+// Returns a study of any of those three kinds. Some take samples of up to nearly the whole vessel.
+pub fn varied_study(edit rng: Rng) -> Study {
+  match rng.below(5) {
+    0 => any_study(edit rng)
+    1 => wild_study(edit rng)
+    2 => {
+      study = Study { ..soluble_study(edit rng), replace_samples: true }
+      Study { ..study, sample_ml: 0.99 * rng.float() * study.vessel_ml }
+    }
+    else => soluble_study(edit rng)
+  }
+}
+
 fn any_setting(edit rng: Rng, name: Str) -> Setting {
   weights = List.filled_by(1 + rng.below(4), _ => any_amount(edit rng, 1.0, 300.0))
   Setting {

@@ -24,7 +24,7 @@ pub data Stage { sink_minutes: F32, losses: List<Loss> } where sink_minutes >= 0
 
 // These trade accuracy for speed. In one stage, no setting loses more than 0.5% of its starting
 // mass, or is more than 0.002% off a straight line halfway through.
-const max_loss = one_percent / 200
+pub const max_loss = one_percent / 200
 const max_bend = one_percent / 50_000
 
 // What a stage's length is multiplied by each time that it proves too long.

@@ -1,6 +1,6 @@
 import random { Rng }
 import ./fixtures
-import ./studies { Amount, Study }
+import ./studies { Study }
 import ./plain
 
 // Draws the bands exactly through the curves of two blends, so that being a billionth out changes
@@ -35,18 +35,9 @@ test "they agree at every corner of the allowed ranges" {
   expect_agreement(study, edit rng)
 }
 
-fn wild_amount(edit rng: Rng) -> Amount { F64(10).pow(17.9 * rng.float() - 8.95) }
-
 test "they agree on studies that no lab would run" (seed: u32) {
   var rng = random.new(seed)
-  var study = fixtures.any_study(edit rng)
-  study.dose_mg = wild_amount(edit rng)
-  study.solubility_mg_per_ml = wild_amount(edit rng)
-  study.density_g_per_ml = wild_amount(edit rng)
-  study.diffusion_cm2_per_s = wild_amount(edit rng)
-  study.max_layer_um = wild_amount(edit rng)
-  for i in 0..study.settings.size { study.settings[i].diameters_um[0] = wild_amount(edit rng) }
-  expect_agreement(study, edit rng)
+  expect_agreement(fixtures.wild_study(edit rng), edit rng)
 }
 
 test "lanes whose blends are far apart each follow the plain version's curve" (seed: u32) {

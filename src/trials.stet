@@ -23,7 +23,16 @@ pub data Interval {
   where 0.0 <= minutes <= 1e9,
     0.0 <= pace_at_capacity <= 1.0,
     0.0 < pace_per_mass < F32.infinity(),
+    pace_at_capacity + pace_per_mass * F32(capacity) <= 1.001,  // It's 1, apart from rounding.
     0.0 <= sampled <= 1.0 + 1e-9  // Rounding can make a last sample a hair more than what's left.
+
+// The pace, with no rounding, when this fraction of the dose is dissolved.
+pub fn Interval.pace(self, dissolved: F64) -> F64 {
+  @pace_at_capacity + F64(@pace_per_mass) * (F64(@capacity) - dissolved * F64(dose))
+}
+
+// What dissolving the whole dose would take off the pace.
+pub fn Interval.fall(self) -> F64 { F64(@pace_per_mass) * F64(dose) }
 
 pub data Trial { stages: List<Stage>, intervals: List<Interval> }
   where stages.size > 0, every stage in stages { stage.losses.size == stages[0].losses.size }
