@@ -43,13 +43,16 @@ pub fn Grid.blend(self, number: Size) -> Blend {
   var blend = Blend.unmixed(@settings, last), to_skip = number
   for setting in 0..last {
     // Each step that this setting takes skips all the ways to split the rest among the later ones.
-    loop {
-      skipped = ways_to_split(blend.shares[last] / @step, last - setting)
-        else panic("a part of the grid is no larger than the whole")
-      if to_skip < skipped { break }
+    var steps = blend.shares[last] / @step
+    var skipped = ways_to_split(steps, last - setting)
+      else panic("a part of the grid is no larger than the whole")
+    while to_skip >= skipped {
       to_skip -= skipped
-      blend.transfer(last, setting, @step)
+      skipped = skipped * steps / (steps + last - setting - 1)
+      steps -= 1
     }
+
+    blend.transfer(last, setting, blend.shares[last] - steps * @step)
   }
 
   blend

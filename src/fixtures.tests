@@ -1,6 +1,9 @@
 // Studies for the other modules' tests.
 import random { Rng }
+import ./blends { Grid }
+import ./plain
 import ./studies { Amount, Sampling, Setting, Study }
+import ./trials { Band, Trial }
 
 pub const example_json: [u8] = embed "../examples/study.json"
 
@@ -87,6 +90,11 @@ pub fn varied_study(edit rng: Rng) -> Study {
   }
 }
 
+// Gives a study new settings, as many as are asked for.
+pub fn with_settings(study: Study, count: Size, edit rng: Rng) -> Study {
+  Study { ..study, settings: List.filled_by(count, i => any_setting(edit rng, "mill{i}")) }
+}
+
 fn any_setting(edit rng: Rng, name: Str) -> Setting {
   weights = List.filled_by(1 + rng.below(4), _ => any_amount(edit rng, 1.0, 300.0))
   Setting {
@@ -97,6 +105,25 @@ fn any_setting(edit rng: Rng, name: Str) -> Setting {
 }
 
 fn any_amount(edit rng: Rng, low: F64, high: F64) -> Amount { low * (high / low).pow(rng.float()) }
+
+// Draws each band through the curves of two of the blends `first..end`, so that being a billionth
+// out changes what passes.
+pub fn with_tight_bands(
+  take trial: Trial,
+  grid: Grid,
+  first: Size,
+  end: Size,
+  edit rng: Rng,
+) -> Trial {
+  one = plain.curve(trial, grid.blend(first + rng.below(end - first)))
+  other = plain.curve(trial, grid.blend(first + rng.below(end - first)))
+  for i in 0..one.size {
+    (a, b) = (one[i].released(), other[i].released())
+    trial.intervals[i].band = Band { low: min(a, b), reference: a, high: max(a, b) }
+  }
+
+  trial
+}
 
 pub const extreme_count = 1 << 7
 

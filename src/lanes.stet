@@ -38,9 +38,9 @@ pub type Batch {
 //
 // Those masses are whole numbers, and every sum of them is below 2^24. So they're exact as floats,
 // which multiply faster than integers.
-pub type Simulator { pub readonly trial: Trial, table: List<F32> }
+pub type Simulator { intervals: List<Interval>, table: List<F32> }
 
-pub fn Simulator.new(take trial: Trial) -> Simulator {
+pub fn Simulator.new(trial: Trial) -> Simulator {
   var table = List<F32>()
   last = trial.settings() - 1
   for stage in trial.stages {
@@ -49,7 +49,15 @@ pub fn Simulator.new(take trial: Trial) -> Simulator {
   }
 
   table.grow_by(2 * (last + 2), 0.0)  // `cross_stages` reads two stages ahead.
-  Simulator { trial, table }
+  Simulator { intervals: trial.intervals, table }
+}
+
+// Returns the same trial with other bands.
+pub fn Simulator.judging(self, bands: [Band]) -> Simulator {
+  Simulator {
+    ..self,
+    intervals: List.filled_by(bands.size, i => Interval { ..@intervals[i], band: bands[i] }),
+  }
 }
 
 // Returns the blends numbered `first..end` that pass, in order.
@@ -81,7 +89,7 @@ pub fn Simulator.each_batch(self, list: Shortlist, visit: fn(Batch)) {
   var batch = Batch {
     numbers: [0; width],
     shares: List.filled(list.grid.settings, [F32(0); width]),
-    released: List.filled(@trial.intervals.size, [i32(0); width]),
+    released: List.filled(@intervals.size, [i32(0); width]),
     gap: [0; width],
     passing: 0,
   }
@@ -89,7 +97,7 @@ pub fn Simulator.each_batch(self, list: Shortlist, visit: fn(Batch)) {
   var at = Position {}
   while at.run < list.runs.size {
     batch.load(list, edit at)
-    batch.simulate(@trial.intervals, @table)
+    batch.simulate(@intervals, @table)
     visit(batch)
   }
 }

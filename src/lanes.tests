@@ -3,21 +3,13 @@ import ./fixtures
 import ./studies { Study }
 import ./plain
 
-// Draws the bands exactly through the curves of two blends, so that being a billionth out changes
-// what passes, and compares the two versions on a stretch of the grid that has both.
+// Compares the two versions on a stretch of the grid that has blends on every edge.
 fn expect_agreement(study: Study, edit rng: Rng) {
   step = rng.choice([1, 5, 20]) else panic("there are steps")
   grid = Grid.of(study.settings.size, step) else panic("the grid is small")
   first = rng.below(grid.size)
   end = min(first + 1 + rng.below(3 * width), grid.size)
-  var trial = Trial.new(study)
-  one = plain.curve(trial, grid.blend(first + rng.below(end - first)))
-  other = plain.curve(trial, grid.blend(first + rng.below(end - first)))
-  for i in 0..one.size {
-    (a, b) = (one[i].released(), other[i].released())
-    trial.intervals[i].band = Band { low: min(a, b), reference: a, high: max(a, b) }
-  }
-
+  trial = fixtures.with_tight_bands(Trial.new(study), grid, first, end, edit rng)
   found = passes(trial, grid, first, end)
   expect found == plain.passes(trial, grid, first, end)
   expect found.size > 0

@@ -12,7 +12,7 @@ import ./trials { Pass, Trial }
 
 // Shows the bands, the curve of each setting by itself, and the size of the sweep.
 pub fn introduction(study: Study, trial: Trial, grid: Grid) -> Text {
-  bands = trial.intervals.map(interval => interval.band)
+  bands = trial.bands()
   var rows: List<List<Text>> = [
     labeled("% released", minute_headings(study)),
     labeled("high", bands.map(band => percent(band.high))),

@@ -1,16 +1,36 @@
 // Runs a whole grid of blends on all cores, and ranks the ones that pass.
 import parallel
 import ./blends { Grid }
-import ./lanes
+import ./lanes { Simulator }
 import ./plain
+import ./screens { Screen }
+import ./shortlists { Shortlist }
+import ./surveys { Survey }
 import ./trials { Pass, Trial }
 
 // A core takes a part at a time. Only one round's results are held, however large the grid is.
-pub data Plan { is_plain: Bool = false, blends_per_part: Size = 4096, parts_per_round: Size = 256 }
-  where blends_per_part > 0, parts_per_round > 0
+pub data Plan {
+  is_plain: Bool = false,
+  blends_per_part: Size = 4096,
+  parts_per_round: Size = 256,
+  least_screened: Size = 16_384,  // A smaller grid is quicker to simulate than to survey.
+  scouts: Size = 2048,
+} where blends_per_part > 0, parts_per_round > 0, scouts > 0
+
+// A screen's work grows with the square of the settings, and a simulation's only with their number.
+const most_screened_settings = 24
+
+fn screen_for(trial: Trial, simulator: Simulator, grid: Grid, plan: Plan) -> Screen? {
+  if plan.is_plain or grid.size < plan.least_screened { return none }
+  if not (3 <= grid.settings <= most_screened_settings) { return none }
+  survey = Survey.of(trial, simulator, grid, plan.scouts)
+  Screen.new(trial.bands(), survey.low, survey.high)
+}
 
 // Hands over every blend that passes, a part at a time and in the grid's order.
 pub fn each_part<E>(trial: Trial, grid: Grid, plan: Plan, visit: fn([Pass]) fails E) {
+  simulator = Simulator.new(trial)
+  screen = screen_for(trial, simulator, grid, plan)
   part_count = grid.size.ceil_div(plan.blends_per_part)
   for done in 0..part_count by plan.parts_per_round {
     parts = parallel.filled_by(min(plan.parts_per_round, part_count - done), part => {
@@ -18,8 +38,10 @@ pub fn each_part<E>(trial: Trial, grid: Grid, plan: Plan, visit: fn([Pass]) fail
       end = min(first + plan.blends_per_part, grid.size)
       if plan.is_plain {
         plain.passes(trial, grid, first, end)
+      } else if screen is some(sieve) {
+        simulator.passes(sieve.sift(grid, first, end, :list).list)
       } else {
-        lanes.passes(trial, grid, first, end)
+        simulator.passes(Shortlist.between(grid, first, end))
       }
     })
 

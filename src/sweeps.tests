@@ -12,6 +12,8 @@ test "every blend is tried once, however the grid is cut up" {
     is_plain: each(false, true),
     blends_per_part: each(1, 7, 33, 100),
     parts_per_round: each(1, 2, 256),
+    least_screened: each(0, 100),
+    scouts: 1,
   }
 
   var numbers = List<Int>()

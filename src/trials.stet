@@ -37,6 +37,8 @@ pub fn Interval.fall(self) -> F64 { F64(@pace_per_mass) * F64(dose) }
 pub data Trial { stages: List<Stage>, intervals: List<Interval> }
   where stages.size > 0, every stage in stages { stage.losses.size == stages[0].losses.size }
 
+pub fn Trial.bands(self) -> List<Band> { @intervals.map(interval => interval.band) }
+
 pub fn Trial.settings(self) -> Size { @stages[0].losses.size }
 
 // A blend that stayed inside every band: its number in the grid, and the furthest that it got from

@@ -1,0 +1,351 @@
+// Decides most blends from their envelopes, whole families at a time, and shortlists the rest.
+//
+// A family is all the blends that have the same first shares. Over a family, a form is again a form
+// in the other shares, and is between its least and most weight. So one look at the weights often
+// settles the family. If not, it's split by its next share, down to planes, which have three shares
+// free. Along each line of a plane, a form is a parabola, and its root says where blends start or
+// stop passing.
+import masks { bitmask_x16 }
+import cpu/simd512
+import ./blends { Grid, Share }
+import ./envelopes { Envelope }
+import ./forms { Form }
+import ./grains { Mass, dose }
+import ./rounding
+import ./shortlists { Run, Shortlist }
+import ./trials { Band }
+
+// Each edge of a band has two forms. A blend is surely on the right side of the edge if the first
+// isn't negative, and is surely on the wrong side if the second is.
+//
+// A row has one weight of the first form for each of 16 edges, and then of the second.
+const edges = 16
+type Row = [F32; 2 * edges]
+
+// `weights` has those for each pair of settings i <= j, in order. Each pair takes `depth` rows.
+pub type Screen { settings: Size, depth: Size, weights: List<Row> }
+
+// `near_low` and `near_high` have an envelope for each band, which should be tight at that edge.
+pub fn Screen.new(bands: [Band], near_low: [Envelope], near_high: [Envelope]) -> Screen {
+  require near_low[0].least.settings >= 3
+
+  settings = near_low[0].least.settings
+
+  // Spare lanes have weights of 0, which every blend satisfies. So do edges that none can cross.
+  depth = (2 * bands.size).ceil_div(edges)
+  weights = List.filled(pairs(settings) * depth, [F32(0); 2 * edges])
+  var screen = Screen { settings, depth, weights }
+  for i, band in bands {
+    if band.low > 0 {
+      screen.set_edge(2 * i, band.low, 1.0, near_low[i].least, near_low[i].most)
+    }
+
+    if band.high < dose {
+      screen.set_edge(2 * i + 1, band.high, -1.0, near_high[i].most, near_high[i].least)
+    }
+  }
+
+  screen
+}
+
+// `inward` is 1 if the band is above the edge, and -1 if it's below.
+fn Screen.set_edge(edit self, edge: Size, mass: Mass, inward: F64, worst: Form, best: Form) {
+  level = F64(mass) / F64(dose)
+
+  // Splitting a family rounds each weight by under 8 ulps of the largest, and the rest of the
+  // arithmetic by under 64.
+  margin = F64(8 * @settings + 64) * rounding.ulp * (max(worst.reach(), best.reach()) + level)
+  var at = edge / edges
+  for i in 0..@settings {
+    for j in i..@settings {
+      @weights[at][edge % edges] = F32(inward * (worst.weight(i, j) - level) - margin)
+      @weights[at][edge % edges + edges] = F32(inward * (best.weight(i, j) - level) + margin)
+      at += @depth
+    }
+  }
+}
+
+fn pairs(settings: Size) -> Size { settings * (settings + 1) / 2 }
+
+// What to do with a blend that surely passes.
+pub type Purpose = count | list
+
+// Of a stretch of the grid, `counted` blends surely pass, and any others that do are in `list`.
+pub data Sifted { counted: Size = 0, list: Shortlist }
+
+pub fn Screen.sift(self, grid: Grid, first: Size, end: Size, purpose: Purpose) -> Sifted {
+  require first < end <= grid.size, grid.settings == @settings
+
+  var walk = Walk {
+    first,
+    end,
+    purpose,
+    depth: @depth,
+    shares: List.filled(@settings, Share(0)),
+    found: Sifted { list: Shortlist.new(grid) },
+  }
+
+  var spare_size = 0
+  for free in 3..@settings { spare_size += pairs(free) * @depth }
+  var spare = List.filled(spare_size, [F32(0); 2 * edges])
+  everything = Family { free: @settings, steps: 100 / grid.step, first: 0, size: grid.size }
+  walk.visit(everything, @weights, edit spare)
+  take walk.found
+}
+
+type Walk {
+  first: Size,
+  end: Size,
+  purpose: Purpose,
+  depth: Size,
+  shares: List<Share>,
+  found: Sifted,
+}
+
+// Its last `free` settings share `steps` steps of the grid. `first` is its first blend's number.
+type Family { free: Size, steps: Share, first: Size, size: Size }
+
+// `spare` has room for the weights of each smaller family on the way down.
+simd fn Walk.visit(edit self, family: Family, weights: [Row], edit spare: [Row]) {
+  simd512.enable()
+
+  var is_sure = true
+  for layer in 0..@depth {
+    (unsure, hopeless) = judge(weights, layer, @depth)
+    if hopeless != 0 { return }
+    if unsure != 0 { is_sure = false }
+  }
+
+  if is_sure and @purpose is :count {
+    @found.counted += min(family.first + family.size, @end) - max(family.first, @first)
+    return
+  }
+
+  if family.free == 3 {
+    for line in 0..=family.steps by lines { @sift_lines(family, line, weights) }
+    return
+  }
+
+  free = family.free - 1
+  rows = pairs(free) * @depth
+  var first = family.first, size = family.size * free / (family.steps + free)
+  for taken in 0..=family.steps {
+    steps = family.steps - taken
+    if first >= @end { return }
+    if first + size > @first {
+      @shares[@shares.size - family.free] = taken * @found.list.grid.step
+      split(weights, free, @depth, taken, steps, edit spare[..rows])
+      @visit(Family { free, steps, first, size }, spare[..rows], edit spare[rows..])
+    }
+
+    first += size
+    size = size * steps / (steps + free - 1)
+  }
+}
+
+// Returns a bit for each edge of a layer that some of a family may be outside, and for each that
+// all of it is outside.
+inline fn judge(weights: [Row], layer: Size, depth: Size) -> (u16, u16) {
+  var least = [F32.infinity(); edges], most = [-F32.infinity(); edges], at = layer
+  while at < weights.size {
+    for k in 0..edges {
+      least[k] = smaller(least[k], weights[at][k])
+      most[k] = larger(most[k], weights[at][edges + k])
+    }
+
+    at += depth
+  }
+
+  (bitmask_x16(k => least[k] < 0.0), bitmask_x16(k => most[k] < 0.0))
+}
+
+// Works out the weights of the part of a family whose next setting takes `taken` steps, which
+// leaves `steps` for the `free` settings after it.
+inline fn split(weights: [Row], free: Size, depth: Size, taken: Int, steps: Int, edit part: [Row]) {
+  total = F32(max(taken + steps, 1))
+  (near, far) = (F32(taken) / total, (total - F32(taken)) / total)
+  (near_near, near_far, far_far) = (near * near, near * far, far * far)
+  rest = weights[(free + 1) * depth..]
+  for layer in 0..depth {
+    var at = layer
+    for i in 1..=free {
+      var start = [F32(0); 2 * edges]
+      for k in 0..2 * edges {
+        start[k] = near_far.mul_add(weights[i * depth + layer][k], near_near * weights[layer][k])
+      }
+
+      for j in i..=free {
+        (across, own) = (weights[j * depth + layer], rest[at])
+        for k in 0..2 * edges {
+          part[at][k] = far_far.mul_add(own[k], near_far.mul_add(across[k], start[k]))
+        }
+
+        at += depth
+      }
+    }
+  }
+}
+
+// A line of a plane goes in each lane. Along it, the last setting's share moves to the one before.
+const lines = 16
+type Floats = [F32; lines]
+type Ints = [i32; lines]
+
+// Part of each line, on a scale of 0 to 1. It's empty if `from` is beyond `to`.
+type Spans { from: Floats = [0.0; lines], to: Floats = [1.0; lines] }
+
+// A form along each line: start * (1 - t)^2 + 2 * middle * t * (1 - t) + end * t^2.
+type Parabolas { start: Floats, middle: Floats, end: Floats }
+
+// The products of each line's fixed fraction of its plane, and the fraction that's left.
+type Places { near_near: Floats, near_far: Floats, far_far: Floats }
+
+inline fn Walk.sift_lines(edit self, plane: Family, first_line: Share, weights: [Row]) {
+  var maybe = Spans {}, sure = Spans {}, lengths = [F32(0); lines]
+  var places = Places { near_near: lengths, near_far: lengths, far_far: lengths }
+  per_step = 1.0 / F32(max(plane.steps, 1))
+  for k in 0..lines {
+    lengths[k] = F32(plane.steps - first_line) - F32(k)
+    near = (F32(first_line) + F32(k)) * per_step
+    places.near_near[k] = near * near
+    places.near_far[k] = near * (1.0 - near)
+    places.far_far[k] = (1.0 - near) * (1.0 - near)
+    maybe.to[k] = if lengths[k] < 0.0 { -1.0 } else { 1.0 }
+  }
+
+  for layer in 0..@depth {
+    var unsure = u64(judge(weights, layer, @depth).0)
+    while unsure != 0 {
+      edge = masks.first_set_bit(unsure) % edges
+      unsure = masks.clear_first_set_bit(unsure)
+      worst = places.parabolas(weights[layer..], @depth, edge)
+      if not worst.may_dip_in(maybe) { continue }
+      maybe.narrow(places.parabolas(weights[layer..], @depth, edge + edges), keeps_doubtful: true)
+      if bitmask_x16(k => maybe.from[k] <= maybe.to[k]) == 0 { return }
+      if @purpose is :count { sure.narrow(worst, keeps_doubtful: false) }
+    }
+  }
+
+  @report(plane, first_line, maybe.blends(lengths), sure.blends(lengths))
+}
+
+inline fn Places.parabolas(self, plane: [Row], depth: Size, form: Int) -> Parabolas {
+  (aa, ab, ac) = (plane[0][form], plane[depth][form], plane[2 * depth][form])
+  (bb, bc, cc) = (plane[3 * depth][form], plane[4 * depth][form], plane[5 * depth][form])
+  var found = Parabolas { start: @near_near, middle: @near_near, end: @near_near }
+  for k in 0..lines {
+    fixed = @near_near[k] * aa
+    found.start[k] = @far_far[k].mul_add(cc, @near_far[k].mul_add(ac + ac, fixed))
+    found.middle[k] = @far_far[k].mul_add(bc, @near_far[k].mul_add(ab + ac, fixed))
+    found.end[k] = @far_far[k].mul_add(bb, @near_far[k].mul_add(ab + ab, fixed))
+  }
+
+  found
+}
+
+// Returns false if none of them is negative anywhere in its span.
+inline fn Parabolas.may_dip_in(self, spans: Spans) -> Bool {
+  dipping = bitmask_x16(k => {
+    (from, to) = (spans.from[k], spans.to[k])
+    (early, late) = (between(@start[k], @middle[k], from), between(@middle[k], @end[k], from))
+    last = between(between(@start[k], @middle[k], to), between(@middle[k], @end[k], to), to)
+    least = smaller(smaller(between(early, late, from), between(early, late, to)), last)
+    (from <= to) & (least < 0.0)
+  })
+
+  dipping != 0
+}
+
+// Cuts each span down to where its parabola isn't negative. A line whose parabola may cross 0 twice
+// is doubtful, and is kept or dropped whole.
+inline fn Spans.narrow(edit self, curves: Parabolas, keeps_doubtful: Bool) {
+  for k in 0..lines {
+    (start, middle, end) = (curves.start[k], curves.middle[k], curves.end[k])
+    (starts_in, ends_in) = (start >= 0.0, end >= 0.0)
+
+    // This way of finding a root never subtracts two numbers that are nearly equal.
+    wide = middle.abs() + larger(middle * middle - start * end, 0.0).sqrt()
+    is_late = (middle >= 0.0) == starts_in
+    (before, after) = if is_late { (wide, end.abs()) } else { (start.abs(), wide) }
+    root = before / (before + after)
+
+    is_kept = if keeps_doubtful { starts_in | (middle >= 0.0) } else { starts_in & (middle >= 0.0) }
+    to = if starts_in == ends_in {
+      if is_kept { 1.0 } else { -1.0 }
+    } else {
+      if starts_in { root } else { 1.0 }
+    }
+
+    @from[k] = larger(@from[k], if ends_in & (not starts_in) { root } else { 0.0 })
+    @to[k] = smaller(@to[k], to)
+  }
+}
+
+// The blends `first..end` of each line.
+type Stretches { first: Ints, end: Ints }
+
+inline fn Spans.blends(self, lengths: Floats) -> Stretches {
+  var found = Stretches { first: [0; lines], end: [0; lines] }
+  for k in 0..lines {
+    found.first[k] = i32((@from[k] * lengths[k]).ceil().to_int_clamped(0, 101))
+    last = i32((@to[k] * lengths[k]).to_int_clamped(0, 101))
+    found.end[k] = if @from[k] <= @to[k] { last + 1 } else { 0 }
+  }
+
+  found
+}
+
+inline fn Walk.report(
+  edit self,
+  plane: Family,
+  first_line: Share,
+  maybe: Stretches,
+  sure: Stretches,
+) {
+  wanted_first = i32(max(@first - plane.first, 0))
+  wanted_end = i32(min(@end - plane.first, plane.size))
+  var offsets = [i32(0); lines], counted: i32 = 0
+  var before = Stretches { first: offsets, end: offsets }, after = copy before
+  for k in 0..lines {
+    line = i32(first_line) + i32(k)
+    offsets[k] = (line * (2 * i32(plane.steps) + 3 - line)) >> 1
+    first = max(maybe.first[k], wanted_first -% offsets[k])
+    end = max(first, min(maybe.end[k], wanted_end -% offsets[k]))
+    sure_first = if @purpose is :count { min(max(sure.first[k], first), end) } else { end }
+    sure_end = max(min(sure.end[k], end), sure_first)
+    counted +%= sure_end -% sure_first
+    (before.first[k], before.end[k]) = (first, sure_first)
+    (after.first[k], after.end[k]) = (sure_end, end)
+  }
+
+  @found.counted += Int(counted)
+  var pending =
+    u64(bitmask_x16(k => (before.first[k] < before.end[k]) | (after.first[k] < after.end[k])))
+  while pending != 0 {
+    k = masks.first_set_bit(pending) % lines
+    pending = masks.clear_first_set_bit(pending)
+    @list(plane, first_line + k, offsets[k], before.first[k], before.end[k])
+    @list(plane, first_line + k, offsets[k], after.first[k], after.end[k])
+  }
+}
+
+// Shortlists the blends `first..end` of a line, which starts `offset` blends into its plane.
+inline fn Walk.list(edit self, plane: Family, line: Int, offset: Int, first: Int, end: Int) {
+  if first == end { return }
+  (at, step) = (@shares.size - 3, @found.list.grid.step)
+  @shares[at] = line * step
+  @shares[at + 1] = first * step
+  @shares[at + 2] = (plane.steps - line - first) * step
+  @found.list.add(Run { first: plane.first + offset + first, size: end - first }, @shares)
+}
+
+inline fn between(a: F32, b: F32, part: F32) -> F32 { (b - a).mul_add(part, a) }
+
+// Unlike min and max, these are one instruction. No weight is NaN.
+inline fn smaller(a: F32, b: F32) -> F32 {
+  if b < a { b } else { a }
+}
+
+inline fn larger(a: F32, b: F32) -> F32 {
+  if b > a { b } else { a }
+}

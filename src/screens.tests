@@ -1,0 +1,74 @@
+import random { Rng }
+import ./fixtures
+import ./lanes { Simulator }
+import ./plain
+import ./studies { Amount, Study }
+import ./surveys { Survey }
+import ./trials { Trial }
+
+fn screen_of(trial: Trial, grid: Grid, scouts: Size) -> Screen {
+  survey = Survey.of(trial, Simulator.new(trial), grid, scouts)
+  Screen.new(trial.bands(), survey.low, survey.high)
+}
+
+fn numbers(list: Shortlist) -> List<Int> {
+  list.runs.flat_map(run => List.filled_by(run.size, i => run.first + i))
+}
+
+fn expect_agreement(study: Study, edit rng: Rng) {
+  step = rng.choice([1, 2, 10, 25]) else panic("there are steps")
+  grid = Grid.of(study.settings.size, step) else panic("the grid is small")
+  first = rng.below(grid.size)
+  end = min(first + 1 + rng.below(150), grid.size)
+  trial = fixtures.with_tight_bands(Trial.new(study), grid, first, end, edit rng)
+  passing = plain.passes(trial, grid, first, end).map(pass => Int(pass.number))
+  screen = screen_of(trial, grid, 1)
+
+  listed = screen.sift(grid, first, end, :list)
+  expect listed.counted == 0 and numbers(listed.list).filter(n => passing.has(n)) == passing
+  counted = screen.sift(grid, first, end, :count)
+  expect counted.counted + numbers(counted.list).count(n => passing.has(n)) == passing.size
+
+  for list in [listed.list, counted.list] {
+    expect numbers(list).all(number => first <= number < end)
+    expect list.shares.map(share => Int(share))
+      == list.runs.flat_map(run => grid.blend(run.first).shares.map(share => Int(share)))
+  }
+}
+
+test "every blend that passes is counted or listed, once" (seed: u32) {
+  var rng = random.new(seed)
+  study = fixtures.varied_study(edit rng)
+  expect_agreement(fixtures.with_settings(study, 3 + rng.below(4), edit rng), edit rng)
+}
+
+test "that holds when the edges take more than one row" {
+  var rng = random.new(each(0..3))
+  timetable = fixtures.open_bands(List.filled_by(21, i => Amount(F64(3 * i + 1))))
+  expect_agreement(Study { ..fixtures.example(), timetable }, edit rng)
+}
+
+test "under a tenth of the example's blends are left to simulate" {
+  trial = Trial.new(fixtures.example())
+  grid = Grid.of(3, 1) else panic("the grid is small")
+  sifted = screen_of(trial, grid, 256).sift(grid, 0, grid.size, :count)
+  expect numbers(sifted.list).size < grid.size / 10
+  expect sifted.counted + Simulator.new(trial).passes(sifted.list).size == 597
+}
+
+test "open bands leave none" {
+  trial = Trial.new(Study { ..fixtures.example(), timetable: fixtures.open_bands([5.0, 1e6]) })
+  grid = Grid.of(3, 1) else panic("the grid is small")
+  expect screen_of(trial, grid, 1).sift(grid, 7, 5000, :count)
+    == Sifted { counted: 4993, list: Shortlist.new(grid) }
+}
+
+test "a parabola that may cross 0 twice is never sure, and is never ruled out" {
+  // Along the line, these are 1 - 6t + 6t^2 and its negative.
+  sign = F32(each(1, -1))
+  curves = Parabolas { start: [sign; lines], middle: [-2.0 * sign; lines], end: [sign; lines] }
+  var sure = Spans {}, maybe = Spans {}
+  sure.narrow(curves, keeps_doubtful: false)
+  maybe.narrow(curves, keeps_doubtful: true)
+  expect sure.from[0] > sure.to[0] and maybe == Spans {}
+}

@@ -1,0 +1,109 @@
+// Simulates a few blends from all over a grid, to find good centers for the envelopes. A poor
+// center only makes a sweep slower.
+import parallel
+import ./blends { Grid }
+import ./envelopes { Envelope }
+import ./grains { dose, one_percent }
+import ./lanes { Batch, Simulator, width }
+import ./shortlists { Run, Shortlist }
+import ./sinks { SinkCurves }
+import ./trials { Band, Trial }
+
+// Envelopes for each sample. Those in `low` are tight for blends that only just pass its band's low
+// edge, and so on.
+pub data Survey { low: List<Envelope>, high: List<Envelope> }
+
+type Level = low | high
+
+// Blends that are at this level in one of the samples `first..end`, and inside the other bands.
+type Target { level: Level, first: Size, end: Size }
+
+// In a longer timetable, neighboring samples share their centers.
+const max_groups = 8
+
+pub fn Survey.of(trial: Trial, simulator: Simulator, grid: Grid, scouts: Size) -> Survey {
+  samples = trial.intervals.size
+  var targets = List<Target>()
+  for first in 0..samples by samples.ceil_div(max_groups) {
+    end = min(first + samples.ceil_div(max_groups), samples)
+    for level in Level.all { targets.push(Target { level, first, end }) }
+  }
+
+  centers = find_centers(targets, trial.bands(), simulator, grid, scouts)
+  curves = SinkCurves.new(trial)
+  found = parallel.filled_by(targets.size, i => {
+    var all = envelopes.around(centers[i], trial.intervals[..targets[i].end], curves)
+    all.split_off(targets[i].first)
+  })
+
+  var survey = Survey { low: [], high: [] }
+  for i, target in targets {
+    match target.level {
+      :low => survey.low.extend(found[i])
+      :high => survey.high.extend(found[i])
+    }
+  }
+
+  survey
+}
+
+// Each center is the mean of the scouts, weighted heavily toward those that are nearest its target.
+fn find_centers(
+  targets: [Target],
+  bands: [Band],
+  simulator: Simulator,
+  grid: Grid,
+  scouts: Size,
+) -> List<List<F64>> {
+  unjudged = simulator.judging(bands.map(band => Band { ..band, low: 0, high: dose }))
+  batches = scouts.ceil_div(width)
+  parts = parallel.filled_by(batches, part => {
+    var list = Shortlist.new(grid), totals = List<F64>()
+    for i in part * width..(part + 1) * width {
+      first =
+        grid.size.mul_div(2 * i + 1, 2 * batches * width, :down) else panic("it's in the grid")
+      list.add(Run { first, size: 1 }, grid.blend(first).shares)
+    }
+
+    unjudged.each_batch(list, batch => { totals = weigh(batch, targets, bands) })
+    totals
+  })
+
+  List.filled_by(targets.size, i => {
+    totals = List.filled_by(grid.settings, s => parts.sum(part => part[i * grid.settings + s]))
+    totals.map(total => total / totals.sum())
+  })
+}
+
+// Returns the weighted total of each setting's shares, for each target.
+simd fn weigh(batch: Batch, targets: [Target], bands: [Band]) -> List<F64> {
+  var outside = [i32(0); width], totals = List<F64>()
+  for i, band in bands {
+    for k, released in batch.released[i] {
+      outside[k] = max(outside[k], max(i32(band.low) - released, released - i32(band.high)))
+    }
+  }
+
+  for target in targets {
+    var distance = [i32(dose); width], weights = [0.0; width]
+    for i in target.first..target.end {
+      level = i32(if target.level is :low { bands[i].low } else { bands[i].high })
+      for k, released in batch.released[i] {
+        distance[k] = min(distance[k], max(released - level, level - released))
+      }
+    }
+
+    for k in 0..width {
+      percent = F64(max(distance[k], outside[k])) / F64(one_percent)
+      weights[k] = 1.0 / (0.1 + percent * percent).powi(3)
+    }
+
+    for shares in batch.shares {
+      var total = 0.0
+      for k in 0..width { total += weights[k] * F64(shares[k]) }
+      totals.push(total)
+    }
+  }
+
+  totals
+}
