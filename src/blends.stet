@@ -36,6 +36,12 @@ pub fn Grid.of(settings: Size, step: Step) -> Grid? {
   Grid { settings, step, size: try ways_to_split(100 / step, settings) }
 }
 
+// Returns the next smaller grid whose blends are all in this one.
+pub fn Grid.coarser(self) -> Grid? {
+  step = try (Step.of(2 * @step) else Step.of(5 * @step))
+  Grid.of(@settings, step)
+}
+
 pub fn Grid.blend(self, number: Size) -> Blend {
   require number < @size
 

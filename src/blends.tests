@@ -50,3 +50,11 @@ test "shares have to total 100" {
   expect Blend.of([100, 1]) is none
   expect Blend.of([]) is none
 }
+
+test "a coarser grid's step is a multiple of this one's" {
+  for (step, coarser) in [(1, 2), (2, 4), (4, 20), (5, 10), (20, 100), (25, 50), (50, 100)] {
+    expect grid_of(3, step).coarser() == grid_of(3, coarser)
+  }
+
+  expect grid_of(3, 100).coarser() is none
+}

@@ -11,22 +11,26 @@ import ./trials { Band, Trial }
 
 // Envelopes for each sample. Those in `low` are tight for blends that only just pass its band's low
 // edge, and so on.
-pub data Survey { low: List<Envelope>, high: List<Envelope> }
+pub data Survey { low: List<Envelope>, reference: List<Envelope>, high: List<Envelope> }
 
-type Level = low | high
+type Level = low | reference | high
 
-// Blends that are at this level in one of the samples `first..end`, and inside the other bands.
+// Blends that pass, and are on this edge in one of the samples `first..end`, or are on the
+// reference in all of them.
 type Target { level: Level, first: Size, end: Size }
+
+// Returns false if the envelopes say nothing, since the liquid may be saturated from the start.
+pub fn Survey.is_useful(self) -> Bool { @reference[0].least.reach() > 0.0 }
 
 // In a longer timetable, neighboring samples share their centers.
 const max_groups = 8
 
 pub fn Survey.of(trial: Trial, simulator: Simulator, grid: Grid, scouts: Size) -> Survey {
   samples = trial.intervals.size
-  var targets = List<Target>()
+  var targets: List<Target> = [Target { level: :reference, first: 0, end: samples }]
   for first in 0..samples by samples.ceil_div(max_groups) {
     end = min(first + samples.ceil_div(max_groups), samples)
-    for level in Level.all { targets.push(Target { level, first, end }) }
+    for level in [Level.low, Level.high] { targets.push(Target { level, first, end }) }
   }
 
   centers = find_centers(targets, trial.bands(), simulator, grid, scouts)
@@ -36,10 +40,11 @@ pub fn Survey.of(trial: Trial, simulator: Simulator, grid: Grid, scouts: Size) -
     all.split_off(targets[i].first)
   })
 
-  var survey = Survey { low: [], high: [] }
+  var survey = Survey { low: [], reference: [], high: [] }
   for i, target in targets {
     match target.level {
       :low => survey.low.extend(found[i])
+      :reference => survey.reference.extend(found[i])
       :high => survey.high.extend(found[i])
     }
   }
@@ -85,11 +90,14 @@ simd fn weigh(batch: Batch, targets: [Target], bands: [Band]) -> List<F64> {
   }
 
   for target in targets {
-    var distance = [i32(dose); width], weights = [0.0; width]
-    for i in target.first..target.end {
-      level = i32(if target.level is :low { bands[i].low } else { bands[i].high })
-      for k, released in batch.released[i] {
-        distance[k] = min(distance[k], max(released - level, level - released))
+    var distance = copy batch.gap, weights = [0.0; width]
+    if target.level is not :reference {
+      distance = [i32(dose); width]
+      for i in target.first..target.end {
+        edge = i32(if target.level is :low { bands[i].low } else { bands[i].high })
+        for k, released in batch.released[i] {
+          distance[k] = min(distance[k], max(released - edge, edge - released))
+        }
       }
     }
 

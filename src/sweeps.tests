@@ -1,3 +1,4 @@
+import random
 import ./fixtures
 import ./studies { Study }
 
@@ -29,6 +30,18 @@ test "the ranking is the start of the sorted passes, with ties in order" {
   trial = open_trial(each(5.0, 1e6))
   top = each(0, 1, 10, 100)
   sorted = plain.passes(trial, small_grid(), 0, 66).sorted_by(pass => pass.gap)
-  expect rank(trial, small_grid(), Plan { blends_per_part: 7, parts_per_round: 2 }, top)
+  plan = Plan { blends_per_part: 7, parts_per_round: 2, least_screened: each(0, 100), scouts: 1 }
+  expect rank(trial, small_grid(), plan, top)
     == Ranking { pass_count: 66, best: sorted.first_items(top) }
+}
+
+test "a screened sweep counts and ranks as the plain one does" (seed: u32) {
+  var rng = random.new(seed)
+  (settings, step) = rng.choice([(3, 5), (3, 10), (4, 20), (5, 25)]) else panic("there are grids")
+  study = fixtures.with_settings(fixtures.varied_study(edit rng), settings, edit rng)
+  grid = Grid.of(settings, step) else panic("the grid is small")
+  trial = fixtures.with_tight_bands(Trial.new(study), grid, 0, grid.size, edit rng)
+  top = rng.below(5)
+  plan = Plan { blends_per_part: 1 + rng.below(100), least_screened: 0, scouts: 1 }
+  expect rank(trial, grid, plan, top) == rank(trial, grid, Plan { is_plain: true }, top)
 }

@@ -11,6 +11,15 @@ pub fn Band.place(self, released: Mass) -> Place {
   if released < @low { :below } else if released > @high { :above } else { :inside }
 }
 
+// Returns the part of the band that's within `gap` of the reference.
+pub fn Band.within(self, gap: Mass) -> Band {
+  Band {
+    low: max(@low, @reference - gap),
+    reference: @reference,
+    high: min(@high, @reference + gap),
+  }
+}
+
 // The time from one sample, or the start, to the next sample.
 pub data Interval {
   minutes: F32,
