@@ -1,12 +1,14 @@
 // The command line. This is the only module that reads or prints anything.
 import cli
+import cores
 import io
 import json
 import ./blends { Blend, Grid, Share, Step }
+import ./exports
 import ./plain
 import ./reports
 import ./studies { Study }
-import ./sweeps { Plan }
+import ./sweeps { Listing, Plan }
 import ./trials { Trial }
 
 // Simulates blends of milled powder dissolving in a test vessel.
@@ -70,14 +72,33 @@ fn sweep(study: Study, options: Sweep) -> Bool {
   ranking.pass_count > 0
 }
 
+// Cores work out the parts and take turns to print them, so that printing holds none of them up.
 fn export(study: Study, trial: Trial, grid: Grid, plan: Plan) -> Bool {
-  var has_passed = false
   print(reports.csv_heading(study))
-  sweeps.each_part(trial, grid, plan, passes => {
-    if passes.is_empty() { return }
-    has_passed = true
-    print(reports.csv_rows(trial, grid, passes))
-  })
+  listing = Listing.new(trial, grid, plan)
+  (has_passed, _) = cores.fold_stream(
+    0,
+    (edit next) => {
+      if next == grid.size { return none }
+      end = min(next + plan.blends_per_part, grid.size)
+      (replace(edit next, end), end)
+    },
+    :in_order,
+    false,
+    (take part) => {
+      (first, end) = part
+      if plan.is_plain {
+        reports.csv_rows(trial, grid, plain.passes(trial, grid, first, end)).into_bytes()
+      } else {
+        exports.rows(listing.simulator, listing.candidates(first, end))
+      }
+    },
+    (edit has_passed, take rows) => {
+      if rows.is_empty() { return }
+      has_passed = true
+      print(rows)
+    },
+  )
 
   has_passed
 }
@@ -97,6 +118,6 @@ fn read_study(file: cli.FileOrDash) -> Study {
   studies.parse(io.reader_or_stdin(file.path()).read_all())
 }
 
-fn print(text: Str) {
+fn print(text: [u8]) {
   io.write_stdout(text) catch cause { fail LostOutput { cause } }
 }

@@ -31,7 +31,7 @@ test "sweep exits with 1 if no blend passes" with scenarios {
 test "--csv lists every passing blend, in the grid's order" with scenarios {
   heading = "fine,medium,coarse,5 min,10 min,15 min,30 min,60 min,120 min,gap\n"
   with_tool(() => {
-    outcome = run_command("sweep study.json --step 5 --csv")
+    outcome = run_command("sweep study.json --step 5 --csv{each("", " --plain")}")
     expect outcome.exit_code == 0 and outcome.stdout.starts_with(heading)
     rows = outcome.stdout.trim_prefix(heading).lines()
     numbers = rows.map(row => row.split(',').map(cell => cell.to_float() else panic("a number")))

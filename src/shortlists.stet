@@ -8,6 +8,7 @@ pub data Run { first: Size, size: Size }
 // `shares` has those of each run's first blend, one run after another.
 pub type Shortlist {
   pub readonly grid: Grid,
+  pub readonly size: Size = 0,  // The number of blends.
   pub readonly runs: List<Run>,
   pub readonly shares: List<u8>,
 }
@@ -31,6 +32,7 @@ pub fn Shortlist.between(grid: Grid, first: Size, end: Size) -> Shortlist {
 pub fn Shortlist.add(edit self, run: Run, first_shares: [Share]) {
   require first_shares.size == @grid.settings
 
+  @size += run.size
   @runs.push(run)
   for share in first_shares { @shares.push(u8(share)) }
 }

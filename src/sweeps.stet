@@ -48,27 +48,21 @@ fn in_parts<T: Owned, E>(
   }
 }
 
-// Hands over every blend that passes, a part at a time and in the grid's order.
-pub fn each_part<E>(trial: Trial, grid: Grid, plan: Plan, visit: fn([Pass]) fails E) {
+// A grid that's ready to have its passing blends listed, in parts that cores can work on apart.
+pub type Listing { pub readonly simulator: Simulator, grid: Grid, screen: Screen? }
+
+pub fn Listing.new(trial: Trial, grid: Grid, plan: Plan) -> Listing {
   simulator = Simulator.new(trial)
   screen = survey_for(trial, simulator, grid, plan)
     .map(survey => { Screen.new(trial.bands(), survey.low, survey.high) })
 
-  in_parts(
-    grid,
-    plan.blends_per_part,
-    plan,
-    (first, end) => {
-      if plan.is_plain {
-        plain.passes(trial, grid, first, end)
-      } else if screen is some(sieve) {
-        simulator.passes(sieve.sift(grid, first, end, :list).list)
-      } else {
-        simulator.passes(Shortlist.between(grid, first, end))
-      }
-    },
-    passes => visit(passes),
-  )
+  Listing { simulator, grid, screen }
+}
+
+// Returns those of the blends `first..end` that may pass.
+pub fn Listing.candidates(self, first: Size, end: Size) -> Shortlist {
+  screen = @screen else return Shortlist.between(@grid, first, end)
+  screen.sift(@grid, first, end, :list).list
 }
 
 // `best` starts with the blend that's closest to the reference. Ties go in the grid's order.
@@ -84,7 +78,20 @@ pub fn rank(trial: Trial, grid: Grid, plan: Plan, top: Size) -> Ranking {
   }
 
   var podium = Podium { places: top }
-  each_part(trial, grid, plan, passes => podium.add(passes))
+  in_parts(
+    grid,
+    plan.blends_per_part,
+    plan,
+    (first, end) => {
+      if plan.is_plain {
+        plain.passes(trial, grid, first, end)
+      } else {
+        simulator.passes(Shortlist.between(grid, first, end))
+      }
+    },
+    passes => podium.add(passes),
+  )
+
   Ranking { pass_count: podium.entries, best: podium.into_list() }
 }
 

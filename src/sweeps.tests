@@ -17,12 +17,20 @@ test "every blend is tried once, however the grid is cut up" {
     scouts: 1,
   }
 
-  var numbers = List<Int>()
-  each_part(open_trial(5.0), small_grid(), plan, passes => {
-    for pass in passes { numbers.push(pass.number) }
-  })
+  trial = open_trial(5.0)
+  listing = Listing.new(trial, small_grid(), plan)
+  var listed = List<Int>()
+  in_parts(
+    small_grid(),
+    plan.blends_per_part,
+    plan,
+    (first, end) => { listing.simulator.passes(listing.candidates(first, end)) },
+    passes => listed.extend(passes.map(pass => Int(pass.number))),
+  )
 
-  expect numbers == List.filled_by(66, i => i)
+  ranking = rank(trial, small_grid(), plan, 100)
+  expect listed == List.filled_by(66, i => i)
+  expect ranking.pass_count == 66 and ranking.best.map(pass => Int(pass.number)).sorted() == listed
 }
 
 test "the ranking is the start of the sorted passes, with ties in order" {

@@ -39,3 +39,12 @@ wide_open = study_with(5)
 for sampling in wide_open["timetable"]:
     sampling.update(low=0, high=100)
 assert "Inside every band: 4,598,126\n" in sweep(wide_open)
+
+# A reader that goes away in the middle of an export stops every core.
+command = [os.environ["PROGRAM"], "sweep", "-", "--csv"]
+with subprocess.Popen(command, stdin=subprocess.PIPE, stdout=subprocess.PIPE, text=True) as export:
+    export.stdin.write(json.dumps(wide_open))
+    export.stdin.close()
+    export.stdout.read(1_000_000)
+    export.stdout.close()
+    assert export.wait() == 141
