@@ -1,6 +1,7 @@
 // Writes the rows of --csv straight from the lanes. They're the same as reports.csv_rows gives.
+import ./batches { Batch, Ints, LaneSet, Position, has, width }
 import ./grains { one_percent }
-import ./lanes { Batch, Simulator, width }
+import ./lanes { Simulator }
 import ./shortlists { Shortlist }
 
 // The text of a cell and its comma, first byte lowest, with its length in the top byte.
@@ -21,13 +22,15 @@ fn cell(text: Str) -> Cell {
 // Returns a row for each of the listed blends that passes.
 pub fn rows(simulator: Simulator, list: Shortlist) -> List<u8> {
   var text = List<u8>(), cells = List<[Cell; width]>()
-  simulator.each_batch(list, batch => {
-    if batch.passing == 0 { return }
+  var batch = Batch.new(list.grid.settings, simulator.intervals.size), at = Position.start()
+  while batch.load(list, edit at) {
+    simulator.simulate(edit batch)
+    if batch.passing == 0 { continue }
     cells.grow_to(batch.shares.size + batch.released.size + 1, [0; width])
     if text.is_empty() { text.reserve((list.size + width) * 8 * cells.size) }
     look_up(batch, edit cells)
     write(cells, batch.passing, edit text)
-  })
+  }
 
   text
 }
@@ -45,18 +48,18 @@ simd fn look_up(batch: Batch, edit cells: [[Cell; width]]) {
   look_up_percents(batch.gap, edit cells[cells.size - 1])
 }
 
-inline fn look_up_percents(masses: [i32; width], edit cells: [Cell; width]) {
+inline fn look_up_percents(masses: Ints, edit cells: [Cell; width]) {
   var rounded = [u32(0); width]
   for k in 0..width { rounded[k] = (u32(masses[k]) + hundredth / 2) / hundredth }
   for k in 0..width { cells[k] = percent_cells[rounded[k]] }
 }
 
 // Each cell is stored whole, and the next is written over its spare bytes.
-fn write(cells: [[Cell; width]], lanes: u32, edit text: List<u8>) {
+fn write(cells: [[Cell; width]], lanes: LaneSet, edit text: List<u8>) {
   var at = text.size
   text.grow_by(8 * cells.size * lanes.count_ones(), 0)
   for k in 0..width {
-    if (lanes >> k) & 1 == 0 { continue }
+    if not has(lanes, k) { continue }
     for column in cells {
       text.store_le64(at, column[k])
       at += Int(column[k] >> 56)

@@ -7,48 +7,30 @@
 // Every mass is at most the dose, which fits an i32, so the wrapping operators never wrap. They
 // keep overflow guards out of the vector code.
 import masks { bitmask_x32 }
+import masks { bitmask_x32 }
 import cpu/simd512
+import ./batches { Batch, Floats, Ints, LaneSet, Position, has, mix, width }
 import ./blends { Grid }
 import ./grains
 import ./plain
 import ./shortlists { Shortlist }
 import ./trials { Band, Interval, Pass, Trial }
 
-// This is more than one vector, so that their divisions overlap.
-pub const width = 32
-
-pub type Ints = [i32; width]
-pub type Floats = [F32; width]
-
-// A bit for each lane.
-type LaneSet = u32
-const all_lanes: LaneSet = 0xffff_ffff
-
-// Some blends, and what became of them.
-pub type Batch {
-  pub readonly numbers: [Size; width],
-  pub readonly shares: List<Floats>,  // A row for each setting.
-  pub readonly released: List<Ints>,  // A row for each sampling time.
-  pub readonly gap: Ints,
-  pub readonly passing: LaneSet,
-}
-
-// A trial, with its stages in one flat table. Each has its sink minutes, the mass that the last
-// setting alone would lose, and what each percent of each other setting adds to that.
+// A trial, with its stages in one flat table. Each has its sink minutes, and then the weights that
+// `mix` its losses.
 //
-// Those masses are whole numbers, and every sum of them is below 2^24. So they're exact as floats,
+// Those losses are whole numbers, and every sum of them is below 2^24. So they're exact as floats,
 // which multiply faster than integers.
-pub type Simulator { intervals: List<Interval>, table: List<F32> }
+pub type Simulator { pub readonly intervals: List<Interval>, pub readonly table: List<F32> }
 
 pub fn Simulator.new(trial: Trial) -> Simulator {
   var table = List<F32>()
-  last = trial.settings() - 1
   for stage in trial.stages {
-    table.extend([stage.sink_minutes, F32(100 * stage.losses[last])])
-    for loss in stage.losses[..last] { table.push(F32(loss - stage.losses[last])) }
+    table.push(stage.sink_minutes)
+    table.extend(batches.weights(stage.losses.map(loss => F64(loss))))
   }
 
-  table.grow_by(2 * (last + 2), 0.0)  // `cross_stages` reads two stages ahead.
+  table.grow_by(2 * (trial.settings() + 1), 0.0)  // `cross_stages` reads two stages ahead.
   Simulator { intervals: trial.intervals, table }
 }
 
@@ -70,91 +52,36 @@ pub fn passes(trial: Trial, grid: Grid, first: Size, end: Size) -> List<Pass> {
 
 // Returns the listed blends that pass, in order.
 pub fn Simulator.passes(self, list: Shortlist) -> List<Pass> {
-  var found = List<Pass>()
-  @each_batch(list, batch => {
-    for k in 0..width {
-      if batch.has_passed(k) {
-        found.push(Pass { number: batch.numbers[k], gap: batch.gap[k] })
-      }
+  var found = List<Pass>(), batch = Batch.new(list.grid.settings, @intervals.size)
+  var at = Position.start()
+  while batch.load(list, edit at) {
+    @simulate(edit batch)
+    for k, number in batch.numbers {
+      if has(batch.passing, k) { found.push(Pass { number, gap: batch.gap[k] }) }
     }
-  })
+  }
 
   found
 }
 
-pub fn Batch.has_passed(self, lane: masks.Lane32) -> Bool { (@passing >> lane) & 1 == 1 }
-
-// Simulates the listed blends, and hands them over in order.
-pub fn Simulator.each_batch(self, list: Shortlist, visit: fn(Batch)) {
-  var batch = Batch {
-    numbers: [0; width],
-    shares: List.filled(list.grid.settings, [F32(0); width]),
-    released: List.filled(@intervals.size, [i32(0); width]),
-    gap: [0; width],
-    passing: 0,
-  }
-
-  var at = Position {}
-  while at.run < list.runs.size {
-    batch.load(list, edit at)
-    batch.simulate(@intervals, @table)
-    visit(batch)
-  }
-}
-
-// How far into a shortlist the batches have got.
-type Position { run: Size = 0, blend: Size = 0 }
-
-// Any lanes that are left over repeat the last blend, and don't count as passing.
-simd fn Batch.load(edit self, list: Shortlist, edit at: Position) {
+// A lane stops as soon as it has left a band.
+pub simd fn Simulator.simulate(self, edit batch: Batch) {
   simd512.enable()
 
-  settings = list.grid.settings
-  var filled = 0
-  while filled < width and at.run < list.runs.size {
-    run = list.runs[at.run]
-    count = min(run.size - at.blend, width - filled)
-    (from, skipped, last) = (i32(filled), i32(at.blend), i32(count - 1))
-    var moved = [F32(0); width]
-    for k in 0..width {
-      moved[k] = F32(skipped +% min(i32(k) -% from, last)) * F32(list.grid.step)
-    }
-
-    for setting, share in list.shares[at.run * settings..(at.run + 1) * settings] {
-      direction = F32(Int(setting == settings - 2) - Int(setting == settings - 1))
-      edit row = @shares[setting]
-      for k in 0..width {
-        row[k] = if i32(k) >= from { F32(share) + direction * moved[k] } else { row[k] }
-      }
-    }
-
-    for k in 0..count { @numbers[filled + k] = run.first + at.blend + k }
-    filled += count
-    at.blend += count
-    if at.blend == run.size { at = Position { run: at.run + 1 } }
-  }
-
-  @passing = all_lanes >> (width - filled)
-}
-
-// Stops as soon as every lane has left a band.
-simd fn Batch.simulate(edit self, intervals: [Interval], table: [F32]) {
-  simd512.enable()
-
-  mixed = @shares[..@shares.size - 1]
-  var vessels = Vessels { mass: masses(table, mixed), sink_minutes: [table[0]; width] }
-  @gap = [0; width]
-  for i, interval in intervals {
-    vessels.stir(interval, table, mixed)
+  mixed = batch.shares[..batch.shares.size - 1]
+  var vessels = Vessels { mass: masses(@table, mixed), sink_minutes: [@table[0]; width] }
+  batch.gap = [0; width]
+  for i, interval in @intervals {
+    vessels.stir(batch.passing, interval, @table, mixed)
     var released = [i32(0); width]
     for k in 0..width { released[k] = vessels.dissolved[k] +% vessels.withdrawn[k] }
-    @released[i] = released
-    @passing &= inside(released, interval.band)
-    if @passing == 0 { break }
+    batch.released[i] = released
+    batch.passing &= inside(released, interval.band)
+    if batch.passing == 0 { break }
 
     reference = i32(interval.band.reference)
     for k in 0..width {
-      @gap[k] = max(@gap[k], max(released[k] -% reference, reference -% released[k]))
+      batch.gap[k] = max(batch.gap[k], max(released[k] -% reference, reference -% released[k]))
     }
 
     vessels.withdraw(interval.sampled)
@@ -173,7 +100,13 @@ type Vessels {
   withdrawn: Ints = [0; width],
 }
 
-inline fn Vessels.stir(edit self, interval: Interval, table: [F32], mixed: [Floats]) {
+inline fn Vessels.stir(
+  edit self,
+  wanted: LaneSet,
+  interval: Interval,
+  table: [F32],
+  mixed: [Floats],
+) {
   var minutes = [interval.minutes; width], room = [i32(0); width]
   for k in 0..width { room[k] = max(i32(interval.capacity) -% @dissolved[k], 0) }
   room_before = room
@@ -184,7 +117,7 @@ inline fn Vessels.stir(edit self, interval: Interval, table: [F32], mixed: [Floa
     room_after = room[k] -% @mass[k]
     (above, below) = slowness(pace(room[k], interval), pace(room_after, interval))
     needed = @sink_minutes[k] * (above / below)
-    finishes = (room_after >= 0) & (needed <= minutes[k])
+    finishes = has(wanted, k) & (room_after >= 0) & (needed <= minutes[k])
     minutes[k] = if finishes { minutes[k] - needed } else { minutes[k] }
     room[k] = if finishes { room_after } else { room[k] }
     start[k] = if finishes { @stage[k] +% 1 } else { stopped }
@@ -240,7 +173,7 @@ inline fn Vessels.cross_stages(
     stopping = going & now.started & ~finishing
     if stopping != 0 {
       for k in 0..width {
-        stops = (stopping >> k) & 1 == 1
+        stops = has(stopping, k)
         minutes[k] = if stops { minutes_left[k] } else { minutes[k] }
         room[k] = if stops { room_left[k] } else { room[k] }
         @stage[k] = if stops { stage } else { @stage[k] }
@@ -293,16 +226,10 @@ inline fn inside(released: Ints, band: Band) -> LaneSet {
   bitmask_x32(k => (i32(band.low) <= released[k]) & (released[k] <= i32(band.high)))
 }
 
-// Returns the mass that each lane's blend loses in the table's first stage. `mixed` has the shares
-// of every setting but the last.
+// Returns the mass that each lane's blend loses in the table's first stage.
 inline fn masses(table: [F32], mixed: [Floats]) -> Ints {
-  row = table[..mixed.size + 2]
-  var total = [row[1]; width], mass = [i32(0); width]
-  for setting, shares in mixed {
-    extra = row[setting + 2]
-    for k in 0..width { total[k] = shares[k].mul_add(extra, total[k]) }
-  }
-
+  total = mix(table[1..], mixed)
+  var mass = [i32(0); width]
   for k in 0..width { mass[k] = whole(total[k]) }
   mass
 }

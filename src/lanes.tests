@@ -42,12 +42,13 @@ test "lanes whose blends are far apart each follow the plain version's curve" (s
     list.add(shortlists.Run { first, size: 1 }, grid.blend(first).shares)
   }
 
-  Simulator.new(trial).each_batch(list, batch => {
-    for k, number in batch.numbers {
-      expect batch.released.map(row => Int(row[k]))
-        == plain.curve(trial, grid.blend(number)).map(ledger => Int(ledger.released()))
-    }
-  })
+  var batch = Batch.new(grid.settings, trial.intervals.size), at = Position.start()
+  expect batch.load(list, edit at)
+  Simulator.new(trial).simulate(edit batch)
+  for k, number in batch.numbers {
+    expect batch.released.map(row => Int(row[k]))
+      == plain.curve(trial, grid.blend(number)).map(ledger => Int(ledger.released()))
+  }
 }
 
 test "a lane that has dissolved everything stays in the last stage" {

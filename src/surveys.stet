@@ -1,10 +1,11 @@
 // Simulates a few blends from all over a grid, to find good centers for the envelopes. A poor
 // center only makes a sweep slower.
 import parallel
+import ./batches { Batch, Position, width }
 import ./blends { Grid }
 import ./envelopes { Envelope }
 import ./grains { dose, one_percent }
-import ./lanes { Batch, Simulator, width }
+import ./lanes { Simulator }
 import ./shortlists { Run, Shortlist }
 import ./sinks { SinkCurves }
 import ./trials { Band, Trial }
@@ -61,17 +62,19 @@ fn find_centers(
   scouts: Size,
 ) -> List<List<F64>> {
   unjudged = simulator.judging(bands.map(band => Band { ..band, low: 0, high: dose }))
-  batches = scouts.ceil_div(width)
-  parts = parallel.filled_by(batches, part => {
-    var list = Shortlist.new(grid), totals = List<F64>()
+  batch_count = scouts.ceil_div(width)
+  parts = parallel.filled_by(batch_count, part => {
+    var list = Shortlist.new(grid)
     for i in part * width..(part + 1) * width {
       first =
-        grid.size.mul_div(2 * i + 1, 2 * batches * width, :down) else panic("it's in the grid")
+        grid.size.mul_div(2 * i + 1, 2 * batch_count * width, :down) else panic("it's in the grid")
       list.add(Run { first, size: 1 }, grid.blend(first).shares)
     }
 
-    unjudged.each_batch(list, batch => { totals = weigh(batch, targets, bands) })
-    totals
+    var batch = Batch.new(grid.settings, bands.size), at = Position.start()
+    _ = batch.load(list, edit at)
+    unjudged.simulate(edit batch)
+    weigh(batch, targets, bands)
   })
 
   List.filled_by(targets.size, i => {

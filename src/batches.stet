@@ -1,0 +1,101 @@
+// Blends side by side, one in each SIMD lane.
+import masks
+import cpu/simd512
+import ./shortlists { Shortlist }
+
+// This is more than one vector, so that their divisions overlap.
+pub const width = 32
+
+pub type Ints = [i32; width]
+pub type Floats = [F32; width]
+
+// A bit for each lane.
+pub type LaneSet = u32
+
+pub inline fn has(set: LaneSet, lane: masks.Lane32) -> Bool { (set >> lane) & 1 == 1 }
+
+// Some blends, and what became of them. `released` and `gap` mean nothing in a lane that isn't
+// passing. A lane that has no blend never passes.
+pub data Batch {
+  numbers: [Size; width] = [0; width],
+  shares: List<Floats>,  // A row for each setting.
+  released: List<Ints>,  // A row for each sampling time.
+  gap: Ints = [0; width],
+  passing: LaneSet = 0,
+}
+
+pub fn Batch.new(settings: Size, samples: Size) -> Batch {
+  Batch {
+    shares: List.filled(settings, [F32(0); width]),
+    released: List.filled(samples, [i32(0); width]),
+  }
+}
+
+// How far into a shortlist the batches have got.
+pub type Position { run: Size = 0, blend: Size = 0 }
+
+pub fn Position.start() -> Position { Position {} }
+
+// Takes the next blends from a shortlist, all of them passing so far. Returns false if there are
+// none.
+pub simd fn Batch.load(edit self, list: Shortlist, edit at: Position) -> Bool {
+  simd512.enable()
+
+  settings = list.grid.settings
+  var filled = 0
+  while filled < width and at.run < list.runs.size {
+    run = list.runs[at.run]
+    shares = list.shares[at.run * settings..(at.run + 1) * settings]
+    count = min(run.size - at.blend, width - filled)
+    if run.size == 1 {
+      for setting, share in shares { @shares[setting][filled] = F32(share) }
+    } else {
+      @fill_from(filled, shares, at.blend, list.grid.step)
+    }
+
+    for k in 0..count { @numbers[filled + k] = run.first + at.blend + k }
+    filled += count
+    at.blend += count
+    if at.blend == run.size { at = Position { run: at.run + 1 } }
+  }
+
+  @passing = u32((u64(1) << filled) - 1)
+  filled > 0
+}
+
+// Fills the lanes from `first` on with a run, less the blends that are `skipped`. Any lanes that
+// are beyond the end of its line get the line's last blend.
+inline fn Batch.fill_from(edit self, first: Int, shares: [u8], skipped: Int, step: Int) {
+  var moved = [F32(0); width]
+  for k in 0..width {
+    moved[k] = F32(min((i32(k) + i32(skipped - first)) *% i32(step), i32(shares[shares.size - 1])))
+  }
+
+  for setting, share in shares {
+    direction = F32(Int(setting == shares.size - 2) - Int(setting == shares.size - 1))
+    edit row = @shares[setting]
+    for k in 0..width {
+      row[k] = if i32(k) >= i32(first) { F32(share) + direction * moved[k] } else { row[k] }
+    }
+  }
+}
+
+// Returns the weights that `mix` needs to total each setting's `amounts` for one percent: what the
+// last setting alone would give, and then what each percent of each other setting adds to that.
+pub fn weights(amounts: [F64]) -> List<F32> {
+  last = amounts[amounts.size - 1]
+  List.filled_by(amounts.size, i => F32(if i == 0 { 100.0 * last } else { amounts[i - 1] - last }))
+}
+
+// `mixed` has the shares of every setting but the last.
+pub inline fn mix(weights: [F32], mixed: [Floats]) -> Floats {
+  row = weights[..mixed.size + 1]
+  var total = [F32(0); width]
+  for k in 0..width { total[k] = row[0] }
+  for setting, shares in mixed {
+    extra = row[setting + 1]
+    for k in 0..width { total[k] = shares[k].mul_add(extra, total[k]) }
+  }
+
+  total
+}
