@@ -80,6 +80,16 @@ inline fn Batch.fill_from(edit self, first: Int, shares: [u8], skipped: Int, ste
   }
 }
 
+pub fn Batch.take_shares(edit self, lane: masks.Lane32, from: Batch, its_lane: masks.Lane32) {
+  for setting, row in from.shares { @shares[setting][lane] = row[its_lane] }
+}
+
+pub fn Batch.take_results(edit self, lane: masks.Lane32, from: Batch, its_lane: masks.Lane32) {
+  for sample, row in from.released { @released[sample][lane] = row[its_lane] }
+  @gap[lane] = from.gap[its_lane]
+  @passing = (@passing & ~(u32(1) << lane)) | (((from.passing >> its_lane) & 1) << lane)
+}
+
 // Returns the weights that `mix` needs to total each setting's `amounts` for one percent: what the
 // last setting alone would give, and then what each percent of each other setting adds to that.
 pub fn weights(amounts: [F64]) -> List<F32> {

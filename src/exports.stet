@@ -1,13 +1,12 @@
 // Writes the rows of --csv straight from the lanes. They're the same as reports.csv_rows gives.
-import ./batches { Batch, Ints, LaneSet, Position, has, width }
-import ./grains { one_percent }
-import ./lanes { Simulator }
+import ./batches { Batch, Ints, LaneSet, has, width }
+import ./grains { hundredth }
 import ./shortlists { Shortlist }
+import ./sketches { Sketcher }
 
 // The text of a cell and its comma, first byte lowest, with its length in the top byte.
 type Cell = u64
 
-const hundredth = one_percent / 100
 const share_cells: List<Cell> = List.filled_by(101, share => cell("{share},"))
 
 const percent_cells: List<Cell> =
@@ -20,17 +19,15 @@ fn cell(text: Str) -> Cell {
 }
 
 // Returns a row for each of the listed blends that passes.
-pub fn rows(simulator: Simulator, list: Shortlist) -> List<u8> {
+pub fn rows(sketcher: Sketcher, list: Shortlist) -> List<u8> {
   var text = List<u8>(), cells = List<[Cell; width]>()
-  var batch = Batch.new(list.grid.settings, simulator.intervals.size), at = Position.start()
-  while batch.load(list, edit at) {
-    simulator.simulate(edit batch)
-    if batch.passing == 0 { continue }
+  sketcher.each_batch(list, :hundredths, batch => {
+    if batch.passing == 0 { return }
     cells.grow_to(batch.shares.size + batch.released.size + 1, [0; width])
     if text.is_empty() { text.reserve((list.size + width) * 8 * cells.size) }
     look_up(batch, edit cells)
     write(cells, batch.passing, edit text)
-  }
+  })
 
   text
 }
@@ -42,15 +39,18 @@ simd fn look_up(batch: Batch, edit cells: [[Cell; width]]) {
   }
 
   for i, released in batch.released {
-    look_up_percents(released, edit cells[batch.shares.size + i])
+    look_up_percents(released, batch.passing, edit cells[batch.shares.size + i])
   }
 
-  look_up_percents(batch.gap, edit cells[cells.size - 1])
+  look_up_percents(batch.gap, batch.passing, edit cells[cells.size - 1])
 }
 
-inline fn look_up_percents(masses: Ints, edit cells: [Cell; width]) {
+inline fn look_up_percents(masses: Ints, passing: LaneSet, edit cells: [Cell; width]) {
   var rounded = [u32(0); width]
-  for k in 0..width { rounded[k] = (u32(masses[k]) + hundredth / 2) / hundredth }
+  for k in 0..width {
+    rounded[k] = if has(passing, k) { (u32(masses[k]) + hundredth / 2) / hundredth } else { 0 }
+  }
+
   for k in 0..width { cells[k] = percent_cells[rounded[k]] }
 }
 

@@ -7,7 +7,7 @@ import ./studies { Study }
 import ./trials { Trial }
 
 fn expect_plain_rows(trial: Trial, grid: Grid, first: Size, end: Size) {
-  expect rows(Simulator.new(trial), Shortlist.between(grid, first, end)).utf8_lossy()
+  expect rows(Sketcher.new(trial), Shortlist.between(grid, first, end)).utf8_lossy()
     == reports.csv_rows(trial, grid, plain.passes(trial, grid, first, end))
 }
 
@@ -32,6 +32,6 @@ test "cells of every length are written whole" {
 test "half a hundredth is rounded up" {
   var cells = [Cell(0); width], masses = [i32(0); width]
   masses[..3].copy_from([123_449_999, 123_450_000, 999_950_000])
-  look_up_percents(masses, edit cells)
+  look_up_percents(masses, 15, edit cells)
   expect cells[..4] == [cell("12.34,"), cell("12.35,"), cell("100.00,"), cell("0.00,")]
 }

@@ -12,6 +12,7 @@ import ./studies { Setting, Study }
 
 // Masses are whole billionths of the dose, so that moving them around loses nothing.
 pub const one_percent = 10_000_000
+pub const hundredth = one_percent / 100
 pub const dose = 100 * one_percent
 
 pub type Mass = Int where 0 <= it <= dose

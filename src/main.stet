@@ -90,7 +90,7 @@ fn export(study: Study, trial: Trial, grid: Grid, plan: Plan) -> Bool {
       if plan.is_plain {
         reports.csv_rows(trial, grid, plain.passes(trial, grid, first, end)).into_bytes()
       } else {
-        exports.rows(listing.simulator, listing.candidates(first, end))
+        exports.rows(listing.sketcher, listing.candidates(first, end))
       }
     },
     (edit has_passed, take rows) => {

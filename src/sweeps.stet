@@ -6,6 +6,7 @@ import ./lanes { Simulator }
 import ./plain
 import ./screens { Screen }
 import ./shortlists { Shortlist }
+import ./sketches { Sketcher }
 import ./surveys { Survey }
 import ./trials { Band, Pass, Trial }
 
@@ -49,14 +50,14 @@ fn in_parts<T: Owned, E>(
 }
 
 // A grid that's ready to have its passing blends listed, in parts that cores can work on apart.
-pub type Listing { pub readonly simulator: Simulator, grid: Grid, screen: Screen? }
+pub type Listing { pub readonly sketcher: Sketcher, grid: Grid, screen: Screen? }
 
 pub fn Listing.new(trial: Trial, grid: Grid, plan: Plan) -> Listing {
-  simulator = Simulator.new(trial)
-  screen = survey_for(trial, simulator, grid, plan)
+  sketcher = Sketcher.new(trial)
+  screen = survey_for(trial, sketcher.simulator, grid, plan)
     .map(survey => { Screen.new(trial.bands(), survey.low, survey.high) })
 
-  Listing { simulator, grid, screen }
+  Listing { sketcher, grid, screen }
 }
 
 // Returns those of the blends `first..end` that may pass.
@@ -69,10 +70,11 @@ pub fn Listing.candidates(self, first: Size, end: Size) -> Shortlist {
 pub data Ranking { pass_count: Size, best: List<Pass> }
 
 pub fn rank(trial: Trial, grid: Grid, plan: Plan, top: Size) -> Ranking {
-  simulator = Simulator.new(trial)
+  sketcher = Sketcher.new(trial)
+  simulator = sketcher.simulator
   if survey_for(trial, simulator, grid, plan) is some(survey) {
     bands = trial.bands()
-    pass_count = count(simulator, Screen.new(bands, survey.low, survey.high), grid, plan)
+    pass_count = count(sketcher, Screen.new(bands, survey.low, survey.high), grid, plan)
     if min(pass_count, top) == 0 { return Ranking { pass_count, best: [] } }
     return Ranking { pass_count, best: closest(simulator, bands, survey, grid, plan, top) }
   }
@@ -95,7 +97,7 @@ pub fn rank(trial: Trial, grid: Grid, plan: Plan, top: Size) -> Ranking {
   Ranking { pass_count: podium.entries, best: podium.into_list() }
 }
 
-fn count(simulator: Simulator, screen: Screen, grid: Grid, plan: Plan) -> Size {
+fn count(sketcher: Sketcher, screen: Screen, grid: Grid, plan: Plan) -> Size {
   var total = 0
   in_parts(
     grid,
@@ -103,7 +105,9 @@ fn count(simulator: Simulator, screen: Screen, grid: Grid, plan: Plan) -> Size {
     plan,
     (first, end) => {
       sifted = screen.sift(grid, first, end, :count)
-      sifted.counted + simulator.passes(sifted.list).size
+      var passed = sifted.counted
+      sketcher.each_batch(sifted.list, :verdicts, batch => { passed += batch.passing.count_ones() })
+      passed
     },
     passed => { total += passed },
   )

@@ -24,7 +24,9 @@ test "every blend is tried once, however the grid is cut up" {
     small_grid(),
     plan.blends_per_part,
     plan,
-    (first, end) => { listing.simulator.passes(listing.candidates(first, end)) },
+    (first, end) => {
+      listing.sketcher.simulator.passes(listing.candidates(first, end))
+    },
     passes => listed.extend(passes.map(pass => Int(pass.number))),
   )
 

@@ -1,0 +1,368 @@
+// A quick estimate of each lane's curve, with a limit on how far it is from the plain version's.
+//
+// A sketch follows the same smooth model as the plain version, but leaps over most of the stages.
+// The two differ as if one's clock had drifted from the other's, by the plain version's rounding,
+// the sketch's own, and the errors of the leaps. Each lane adds those up as it goes. That usually
+// leaves no doubt about a blend, and when it doesn't, the blend is simulated in full.
+//
+// Every mass is at most the dose, so the wrapping operators never wrap in a lane that's alive.
+import masks { bitmask_x32 }
+import cpu/simd512
+import ./batches { Batch, Floats, Ints, LaneSet, Position, has, mix, width }
+import ./grains { dose, hundredth, max_loss }
+import ./lanes { Simulator }
+import ./leaps { Leaps }
+import ./rounding
+import ./shortlists { Shortlist }
+import ./trials { Interval, Trial }
+
+// What has to be the same as in the plain version: which blends pass, or that and also their
+// released masses and gaps, when they're rounded to hundredths of a percent.
+pub type Accuracy = verdicts | hundredths
+
+pub type Sketcher { pub readonly simulator: Simulator, leaps: Leaps, legs: List<Leg> }
+
+// An interval, and its limits from the rounding module. Masses are in billionths.
+type Leg {
+  interval: Interval,
+  least_pace: F32,
+  minutes_per_stage: F32,
+  other_minutes: F32,
+  mass_error: F32,
+}
+
+pub fn Sketcher.new(trial: Trial) -> Sketcher {
+  legs = List.filled_by(trial.intervals.size, sample => {
+    interval = trial.intervals[sample]
+    Leg {
+      interval,
+      least_pace: F32(rounding.least_pace(interval)),
+      minutes_per_stage: F32(rounding.minutes_per_stage(interval)),
+      other_minutes: F32(rounding.other_minutes(interval, sample)),
+      mass_error: F32(rounding.mass(sample) * F64(dose)),
+    }
+  })
+
+  Sketcher { simulator: Simulator.new(trial), leaps: Leaps.new(trial), legs }
+}
+
+// The doubtful lanes of this many batches are simulated together, so that few lanes are spare.
+const group_size = 32
+
+// Hands over the listed blends in order, with results that are as accurate as asked.
+pub fn Sketcher.each_batch(self, list: Shortlist, accuracy: Accuracy, visit: fn(Batch)) {
+  blank = Batch.new(list.grid.settings, @legs.size)
+  var group = List.filled(min(group_size, list.size.ceil_div(width)), blank), spare = blank
+  var at = Position.start(), doubtful = List<(Size, masks.Lane32)>()
+  loop {
+    var size = 0
+    doubtful.clear()
+    while size < group.size and group[size].load(list, edit at) {
+      var lanes = u64(@sketch(edit group[size], accuracy))
+      while lanes != 0 {
+        doubtful.push((size, masks.first_set_bit(lanes)))
+        lanes = masks.clear_first_set_bit(lanes)
+      }
+
+      size += 1
+    }
+
+    if size == 0 { return }
+    for some_lanes in doubtful.chunks(width) {
+      for k, (i, lane) in some_lanes { spare.take_shares(k, group[i], lane) }
+      spare.passing = u32((u64(1) << some_lanes.size) - 1)
+      @simulator.simulate(edit spare)
+      for k, (i, lane) in some_lanes { group[i].take_results(lane, spare, k) }
+    }
+
+    for batch in group[..size] { visit(batch) }
+  }
+}
+
+const ulp = F32(rounding.ulp)
+
+// A lane is given up if its mass is less certain than this, so that the pace is known to a
+// thousandth. `headroom` covers that, and the rounding of the limits themselves.
+const most_error: F32 = 100_000.0
+const headroom: F32 = 1.003
+
+// A vessel in each lane. All of them are reckoned from the start of the same leap, which each
+// reaches `minutes` before its next sample.
+type Vessels {
+  leap: Size = 0,
+  minutes: Floats = [0.0; width],
+  withdrawn: Ints = [0; width],
+  stage: Floats = [0.0; width],  // At the last sample.
+
+  // Limits on the differences from the plain version.
+  drift: Floats = [0.0; width],  // In minutes.
+  withdrawn_error: Floats = [0.0; width],
+}
+
+// Where each lane is at a sample, counting from the start of the leap.
+type Stop {
+  minutes: Floats,  // Since the start of its own stage.
+  sink_before: Floats = [0.0; width],
+  mass_before: Floats = [0.0; width],
+  stages_before: Floats = [0.0; width],
+  sink_minutes: Floats = [0.0; width],  // Of its own stage.
+  mass: Floats = [0.0; width],
+}
+
+// Fills in a batch's results, and returns the lanes where they may not be accurate enough.
+simd fn Sketcher.sketch(self, edit batch: Batch, accuracy: Accuracy) -> LaneSet {
+  simd512.enable()
+
+  mixed = batch.shares[..batch.shares.size - 1]
+  var vessels = Vessels {}, alive = batch.passing, doubtful: LaneSet = 0
+  var least_gap = [i32(0); width], most_gap = [i32(0); width]
+  for i, leg in @legs {
+    reading = vessels.stir(alive, leg, @leaps, @simulator.table, mixed)
+    doubtful |= alive & ~reading.trusted
+    alive &= reading.trusted
+    batch.released[i] = reading.released
+
+    band = leg.interval.band
+    var least = [i32(0); width], most = [i32(0); width]
+    for k in 0..width {
+      least[k] = max(reading.released[k] -% reading.error[k], 0)
+      most[k] = min(reading.released[k] +% reading.error[k], dose)
+      gap = max(
+        reading.released[k] -% i32(band.reference),
+        i32(band.reference) -% reading.released[k],
+      )
+      least_gap[k] = max(least_gap[k], gap -% reading.error[k])
+      most_gap[k] = max(most_gap[k], gap +% reading.error[k])
+    }
+
+    failed = alive & bitmask_x32(k => (most[k] < i32(band.low)) | (least[k] > i32(band.high)))
+    (alive, doubtful) = (alive & ~failed, doubtful & ~failed)
+    doubtful |= alive & bitmask_x32(k => (least[k] < i32(band.low)) | (most[k] > i32(band.high)))
+    if accuracy is :hundredths { doubtful |= alive & rounded_apart(least, most) }
+    if alive == 0 { break }
+    vessels.take_sample(reading, leg.interval, @legs[min(i + 1, @legs.size - 1)].interval)
+  }
+
+  if accuracy is :hundredths { doubtful |= alive & rounded_apart(least_gap, most_gap) }
+  batch.gap = least_gap
+  batch.passing = alive
+  doubtful
+}
+
+inline fn rounded_apart(least: Ints, most: Ints) -> LaneSet {
+  bitmask_x32(k => {
+    rounded = (u32.wrap(most[k]) +% hundredth / 2) / hundredth
+    u32.wrap(least[k]) +% hundredth / 2 < rounded *% hundredth
+  })
+}
+
+// What a lane has released at a sample, which is within `error` of the plain version's if the lane
+// is `trusted`. The rest is about its way there from the start of its leap.
+type Reading {
+  trusted: LaneSet = 0,
+  released: Ints = [0; width],
+  error: Ints = [0; width],
+  start_mass: Ints,
+  start_pace: Floats,
+  sink_minutes: Floats = [0.0; width],
+  slowness: Floats = [0.0; width],   // 1 / the pace at the end of its stage.
+  looseness: Floats = [0.0; width],  // The relative error of its clock.
+}
+
+inline fn Vessels.stir(
+  edit self,
+  alive: LaneSet,
+  leg: Leg,
+  leaps: Leaps,
+  table: [F32],
+  mixed: [Floats],
+) -> Reading {
+  require alive != 0
+
+  interval = leg.interval
+  fall = interval.pace_per_mass
+  var fresh = [F32(0); width], given = [F32(0); width]
+  for k in 0..width {
+    fresh[k] = F32(i32(interval.capacity) +% @withdrawn[k]).mul_add(fall, interval.pace_at_capacity)
+    @minutes[k] += interval.minutes
+    given[k] = @minutes[k]
+  }
+
+  first_leap = @leap
+  roughness = @leap_on(alive, fresh, leg, leaps, mixed)
+  start_mass = mix_exactly(leaps.starts[@leap * (mixed.size + 1)..], mixed)
+  var reading = Reading { start_mass, start_pace: fresh }
+  for k in 0..width {
+    reading.start_pace[k] = F32(start_mass[k]).mul_add(-fall, fresh[k])
+  }
+
+  first_stage = leaps.all[@leap].first_stage
+  stop = step_on(
+    alive,
+    @minutes,
+    reading.start_pace,
+    leg,
+    table[first_stage * (mixed.size + 2)..],
+    mixed,
+  )
+
+  dose_fall = fall * F32(dose)
+  leap_ulps = F32(@leap - first_leap + 6)
+  mix_ulps = F32(mixed.size + 3) * dose_fall
+  var margin = [F32(0); width], errors = [F32(0); width], last_pace = [F32(0); width]
+  for k in 0..width {
+    first_pace = stop.mass_before[k].mul_add(-fall, reading.start_pace[k])
+    last_pace[k] = stop.mass[k].mul_add(-fall, first_pace)
+    slowness = 1.0 / last_pace[k]
+    drop = stop.mass[k] * fall * slowness
+    pace = 0.5 * (first_pace + last_pace[k])
+
+    // The stage goes faster at first, so more of it is done than its share of the time.
+    per_minute = pace / stop.sink_minutes[k]
+    timely = stop.minutes[k] * per_minute
+    boost = (0.5 * drop).mul_add(1.0 - timely, 1.0)
+    mass = (timely * boost).mul_add(stop.mass[k], stop.mass_before[k])
+    reading.released[k] = start_mass[k] +% whole(mass)
+    reading.sink_minutes[k] = (stop.minutes[k] * pace).mul_add(boost, stop.sink_before[k])
+    reading.slowness[k] = slowness
+
+    // How far a pace may be off, in ulps, and so a time that's worked out from it.
+    pace_ulps = fresh[k].mul_add(4.0, mix_ulps) * slowness
+    q = dose_fall * slowness
+    stage = F32(first_stage) + stop.stages_before[k]
+    @drift[k] += (stage - @stage[k]) * leg.minutes_per_stage
+      + leg.other_minutes
+      + given[k] * (ulp * (leap_ulps + pace_ulps) + fall * @withdrawn_error[k] * slowness)
+      + roughness * q * q * larger(q * q, 1.0) * slowness
+    @stage[k] = stage
+
+    // These errors are only in this reading, since the next starts again from the leap.
+    most_drop = fall * F32(100 * max_loss) * slowness
+    step_ulps = (stop.stages_before[k] + 4.0) * (2.0 + reading.start_pace[k] * slowness)
+    reading.looseness[k] = ulp.mul_add(step_ulps, 0.09 * most_drop * most_drop)
+    boost_error = 0.3 * drop * drop * stop.minutes[k]
+    time_error = headroom * @minutes[k].mul_add(reading.looseness[k], @drift[k] + boost_error)
+
+    // The limit only holds if the plain version is in the same stage.
+    part = time_error * per_minute
+    margin[k] = smaller(stop.minutes[k] - time_error, 1.0 - timely - part)
+    errors[k] = part * stop.mass[k] * (1.0 + drop) + ulp * step_ulps * mass + leg.mass_error + 2.0
+    reading.error[k] = whole(errors[k])
+  }
+
+  reading.trusted = bitmask_x32(
+    k => (last_pace[k] >= leg.least_pace) & (margin[k] > 0.0) & (errors[k] < most_error)
+  )
+  reading
+}
+
+// Takes as many leaps as all the lanes have time for, and returns their total roughness.
+inline fn Vessels.leap_on(
+  edit self,
+  alive: LaneSet,
+  fresh: Floats,
+  leg: Leg,
+  leaps: Leaps,
+  mixed: [Floats],
+) -> F32 {
+  fall = leg.interval.pace_per_mass
+  var roughness: F32 = 0.0
+  loop {
+    leap = leaps.all[@leap]
+    means = mix(leaps.means[@leap * (mixed.size + 1)..], mixed)
+    spreads = mix(leaps.spreads[@leap * (mixed.size + 1)..], mixed)
+    var paces = [F32(0); width], needed = [F32(0); width]
+    for k in 0..width {
+      (pace, spread) = (means[k].mul_add(-fall, fresh[k]), spreads[k] * fall)
+      paces[k] = pace
+      needed[k] = leap.sink_minutes * pace / spread.mul_add(-spread, pace * pace)
+    }
+
+    able = bitmask_x32(k => (paces[k] >= leg.least_pace) & (needed[k] < @minutes[k]))
+    if alive & ~able != 0 { return roughness }
+    for k in 0..width { @minutes[k] -= needed[k] }
+    roughness += leap.roughness
+    @leap += 1
+  }
+}
+
+// Takes single stages from the start of `table`, each at the pace that it has halfway.
+inline fn step_on(
+  alive: LaneSet,
+  minutes: Floats,
+  start_pace: Floats,
+  leg: Leg,
+  table: [F32],
+  mixed: [Floats],
+) -> Stop {
+  fall = leg.interval.pace_per_mass
+  var stop = Stop { minutes }, paces = copy start_pace, going = alive, rest = table
+  while going != 0 {
+    (sink_minutes, masses) = (rest[0], mix(rest[1..], mixed))
+    rest = rest[mixed.size + 2..]
+    var needed = [F32(0); width]
+    for k in 0..width {
+      needed[k] = sink_minutes / masses[k].mul_add(-0.5 * fall, paces[k])
+      paces[k] = masses[k].mul_add(-fall, paces[k])
+      if has(going, k) {
+        (stop.sink_minutes[k], stop.mass[k]) = (sink_minutes, masses[k])
+      }
+    }
+
+    going &= bitmask_x32(k => (paces[k] >= leg.least_pace) & (needed[k] < stop.minutes[k]))
+    for k in 0..width {
+      if has(going, k) {
+        stop.minutes[k] -= needed[k]
+        stop.sink_before[k] += sink_minutes
+        stop.mass_before[k] += masses[k]
+        stop.stages_before[k] += 1.0
+      }
+    }
+  }
+
+  stop
+}
+
+// Withdraws a sample. That changes the pace, so each lane's way from the start of the leap is timed
+// again, as if the sample had been taken before it.
+inline fn Vessels.take_sample(edit self, reading: Reading, interval: Interval, next: Interval) {
+  steeper = next.pace_per_mass / interval.pace_per_mass
+  for k in 0..width {
+    mass = F32(reading.released[k] -% @withdrawn[k]) * F32(interval.sampled)
+    @withdrawn[k] +%= whole(mass)
+    @withdrawn_error[k] += F32(interval.sampled) * F32(reading.error[k]) + 4.0 * ulp * mass + 2.0
+
+    room = i32(next.capacity) +% @withdrawn[k] -% reading.start_mass[k]
+    start_pace = F32(room).mul_add(next.pace_per_mass, next.pace_at_capacity)
+    mean_pace = reading.sink_minutes[k] / @minutes[k]
+    offset = start_pace - steeper * reading.start_pace[k]
+
+    // The new pace is `offset + steeper * pace`, and is never slower at the sample. If the offset
+    // were 0, neither the mean nor its error would matter.
+    fallen = reading.start_pace[k].mul_add(reading.slowness[k], -1.0)
+    sway = offset.abs() * reading.slowness[k] * fallen.mul_add(fallen, 2.0 * reading.looseness[k])
+    error = @minutes[k] * (sway + ulp * 16.0 * start_pace * reading.slowness[k])
+    @drift[k] = headroom * (@drift[k] + error)
+    @minutes[k] = reading.sink_minutes[k] / steeper.mul_add(mean_pace, offset)
+  }
+}
+
+inline fn mix_exactly(weights: [i32], mixed: [Floats]) -> Ints {
+  var total = [weights[0]; width]
+  for setting, shares in mixed {
+    extra = weights[setting + 1]
+    for k in 0..width { total[k] +%= whole(shares[k]) *% extra }
+  }
+
+  total
+}
+
+inline fn whole(mass: F32) -> i32 { i32(mass.to_int_clamped(0, 1 << 30)) }
+
+inline fn smaller(a: F32, b: F32) -> F32 {
+  if b < a { b } else { a }
+}
+
+inline fn larger(a: F32, b: F32) -> F32 {
+  if b > a { b } else { a }
+}

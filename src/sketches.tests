@@ -1,0 +1,107 @@
+import random { Rng }
+import ./blends { Grid }
+import ./fixtures
+import ./plain
+import ./shortlists { Run }
+import ./studies { Amount, Study }
+
+fn grid_for(trial: Trial) -> Grid { Grid.of(trial.settings(), 1) else panic("the grid is small") }
+
+// Returns a batch's worth of neighbors, or of blends from all over the grid.
+fn any_list(grid: Grid, edit rng: Rng) -> Shortlist {
+  start = rng.below(grid.size)
+  if rng.chance(0.5) {
+    return Shortlist.between(grid, start, min(start + width, grid.size))
+  }
+
+  var list = Shortlist.new(grid)
+  for _ in 0..width {
+    first = rng.below(grid.size)
+    list.add(Run { first, size: 1 }, grid.blend(first).shares)
+  }
+
+  list
+}
+
+fn loaded(list: Shortlist, trial: Trial) -> Batch {
+  var batch = Batch.new(trial.settings(), trial.intervals.size), at = Position.start()
+  expect batch.load(list, edit at)
+  batch
+}
+
+// The lanes stand in for the plain version here, since they agree with it to the last bit.
+fn expect_within_limits(study: Study, edit rng: Rng) {
+  trial = Trial.new(study)
+  sketcher = Sketcher.new(trial)
+  var exact = loaded(any_list(grid_for(trial), edit rng), trial)
+  sketcher.simulator.simulate(edit exact)
+  mixed = exact.shares[..trial.settings() - 1]
+  var vessels = Vessels {}, alive = exact.passing
+  for i, leg in sketcher.legs {
+    reading = vessels.stir(alive, leg, sketcher.leaps, sketcher.simulator.table, mixed)
+    alive &= reading.trusted
+    if alive == 0 { return }
+    for k in 0..width {
+      if has(alive, k) {
+        expect (reading.released[k] - exact.released[i][k]).abs() <= u32(reading.error[k])
+      }
+    }
+
+    vessels.take_sample(
+      reading,
+      leg.interval,
+      trial.intervals[min(i + 1, trial.intervals.size - 1)],
+    )
+  }
+}
+
+test "a sketch is as close to the full simulation as it says" (seed: u32) {
+  var rng = random.new(seed)
+  expect_within_limits(fixtures.varied_study(edit rng), edit rng)
+}
+
+test "it is at every corner of the allowed ranges" {
+  var rng = random.new(1), study = fixtures.extreme_study(each(0..fixtures.extreme_count))
+  study.sample_ml = study.vessel_ml / 4.0
+  study.replace_samples = each(true, false)
+  expect_within_limits(study, edit rng)
+}
+
+test "it is over a long timetable" {
+  var rng = random.new(1)
+  timetable = fixtures.open_bands(List.filled_by(400, i => Amount(F64(i + 1) / 8.0)))
+  expect_within_limits(
+    Study { ..fixtures.example(), sample_ml: each(0.0, 10.0), timetable },
+    edit rng,
+  )
+}
+
+test "blends on the edges of the bands get the plain version's verdicts" (seed: u32) {
+  var rng = random.new(seed), trial = Trial.new(fixtures.varied_study(edit rng))
+  grid = grid_for(trial)
+  first = rng.below(grid.size)
+  end = min(first + 1 + rng.below(3 * width), grid.size)
+  trial = fixtures.with_tight_bands(trial, grid, first, end, edit rng)
+  var passing = List<Int>()
+  Sketcher.new(trial).each_batch(Shortlist.between(grid, first, end), :verdicts, batch => {
+    for k, number in batch.numbers {
+      if has(batch.passing, k) { passing.push(number) }
+    }
+  })
+
+  expect passing == plain.passes(trial, grid, first, end).map(pass => Int(pass.number))
+}
+
+test "a list of several groups comes back whole, with few blends in doubt" {
+  trial = Trial.new(fixtures.example())
+  sketcher = Sketcher.new(trial)
+  list = Shortlist.between(grid_for(trial), 0, 5151)
+  var passed = 0, doubted = 0
+  sketcher.each_batch(list, :hundredths, batch => { passed += batch.passing.count_ones() })
+  var batch = Batch.new(3, 6), at = Position.start()
+  while batch.load(list, edit at) {
+    doubted += sketcher.sketch(edit batch, :hundredths).count_ones()
+  }
+
+  expect passed == 597 and doubted < passed / 3
+}
