@@ -2,6 +2,7 @@
 import masks
 import cpu/simd512
 import ./shortlists { Shortlist }
+import ./trials { Pass }
 
 // This is more than one vector, so that their divisions overlap.
 pub const width = 32
@@ -77,6 +78,12 @@ inline fn Batch.fill_from(edit self, first: Int, shares: [u8], skipped: Int, ste
     for k in 0..width {
       row[k] = if i32(k) >= i32(first) { F32(share) + direction * moved[k] } else { row[k] }
     }
+  }
+}
+
+pub fn Batch.add_passes(self, edit passes: List<Pass>) {
+  for k, number in @numbers {
+    if has(@passing, k) { passes.push(Pass { number, gap: @gap[k] }) }
   }
 }
 

@@ -36,10 +36,15 @@ pub fn Grid.of(settings: Size, step: Step) -> Grid? {
   Grid { settings, step, size: try ways_to_split(100 / step, settings) }
 }
 
-// Returns the next smaller grid whose blends are all in this one.
-pub fn Grid.coarser(self) -> Grid? {
-  step = try (Step.of(2 * @step) else Step.of(5 * @step))
-  Grid.of(@settings, step)
+// Returns the grids whose blends are all in this one, from the smallest up to this one itself.
+pub fn Grid.subgrids(self) -> List<Grid> {
+  var found = List<Grid>()
+  for step in reverse @step..=100 {
+    if step % @step != 0 or 100 % step != 0 { continue }
+    found.push(Grid.of(@settings, step) else panic("it's no larger than this grid"))
+  }
+
+  found
 }
 
 pub fn Grid.blend(self, number: Size) -> Blend {

@@ -51,10 +51,7 @@ test "shares have to total 100" {
   expect Blend.of([]) is none
 }
 
-test "a coarser grid's step is a multiple of this one's" {
-  for (step, coarser) in [(1, 2), (2, 4), (4, 20), (5, 10), (20, 100), (25, 50), (50, 100)] {
-    expect grid_of(3, step).coarser() == grid_of(3, coarser)
-  }
-
-  expect grid_of(3, 100).coarser() is none
+test "a subgrid's step is a multiple of its grid's" {
+  expect grid_of(3, 1).subgrids().map(grid => Int(grid.step)) == [100, 50, 25, 20, 10, 5, 4, 2, 1]
+  expect grid_of(3, 4).subgrids() == [grid_of(3, 100), grid_of(3, 20), grid_of(3, 4)]
 }

@@ -47,18 +47,12 @@ pub fn passes(trial: Trial, grid: Grid, first: Size, end: Size) -> List<Pass> {
   require first < end <= grid.size, grid.settings == trial.settings()
   tested claim same as plain.passes
 
-  Simulator.new(trial).passes(Shortlist.between(grid, first, end))
-}
-
-// Returns the listed blends that pass, in order.
-pub fn Simulator.passes(self, list: Shortlist) -> List<Pass> {
-  var found = List<Pass>(), batch = Batch.new(list.grid.settings, @intervals.size)
+  (simulator, list) = (Simulator.new(trial), Shortlist.between(grid, first, end))
+  var found = List<Pass>(), batch = Batch.new(grid.settings, trial.intervals.size)
   var at = Position.start()
   while batch.load(list, edit at) {
-    @simulate(edit batch)
-    for k, number in batch.numbers {
-      if has(batch.passing, k) { found.push(Pass { number, gap: batch.gap[k] }) }
-    }
+    simulator.simulate(edit batch)
+    batch.add_passes(edit found)
   }
 
   found

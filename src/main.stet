@@ -7,8 +7,9 @@ import ./blends { Blend, Grid, Share, Step }
 import ./exports
 import ./plain
 import ./reports
+import ./sketches { Sketcher }
 import ./studies { Study }
-import ./sweeps { Listing, Plan }
+import ./sweeps { Plan }
 import ./trials { Trial }
 
 // Simulates blends of milled powder dissolving in a test vessel.
@@ -75,22 +76,24 @@ fn sweep(study: Study, options: Sweep) -> Bool {
 // Cores work out the parts and take turns to print them, so that printing holds none of them up.
 fn export(study: Study, trial: Trial, grid: Grid, plan: Plan) -> Bool {
   print(reports.csv_heading(study))
-  listing = Listing.new(trial, grid, plan)
+  sketcher = Sketcher.new(trial)
+  listing = sweeps.Sweep.new(trial, sketcher, grid, plan)
   (has_passed, _) = cores.fold_stream(
     0,
     (edit next) => {
       if next == grid.size { return none }
-      end = min(next + plan.blends_per_part, grid.size)
-      (replace(edit next, end), end)
+      sifted = listing.sift(next, grid.size, :list)
+      next = sifted.end
+      sifted
     },
     :in_order,
     false,
-    (take part) => {
-      (first, end) = part
+    (take sifted) => {
       if plan.is_plain {
-        reports.csv_rows(trial, grid, plain.passes(trial, grid, first, end)).into_bytes()
+        passes = plain.passes(trial, grid, sifted.first, sifted.end)
+        reports.csv_rows(trial, grid, passes).into_bytes()
       } else {
-        exports.rows(listing.sketcher, listing.candidates(first, end))
+        exports.rows(sketcher, sifted.list)
       }
     },
     (edit has_passed, take rows) => {

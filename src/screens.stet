@@ -70,19 +70,26 @@ fn pairs(settings: Size) -> Size { settings * (settings + 1) / 2 }
 // What to do with a blend that surely passes.
 pub type Purpose = count | list
 
-// Of a stretch of the grid, `counted` blends surely pass, and any others that do are in `list`.
-pub data Sifted { counted: Size = 0, list: Shortlist }
+// Of the blends `first..end`, `counted` surely pass, and any others that do are in `list`.
+pub data Sifted { first: Size, end: Size, counted: Size = 0, list: Shortlist }
 
-pub fn Screen.sift(self, grid: Grid, first: Size, end: Size, purpose: Purpose) -> Sifted {
-  require first < end <= grid.size, grid.settings == @settings
+// Sifts the blends `first..end`, but stops soon after it has listed `enough` of them.
+pub fn Screen.sift(
+  self,
+  grid: Grid,
+  first: Size,
+  end: Size,
+  purpose: Purpose,
+  enough: Size,
+) -> Sifted {
+  require first < end <= grid.size, grid.settings == @settings, enough > 0
 
   var walk = Walk {
-    first,
-    end,
     purpose,
+    enough,
     depth: @depth,
     shares: List.filled(@settings, Share(0)),
-    found: Sifted { list: Shortlist.new(grid) },
+    found: Sifted { first, end, list: Shortlist.new(grid) },
   }
 
   var spare_size = 0
@@ -93,14 +100,7 @@ pub fn Screen.sift(self, grid: Grid, first: Size, end: Size, purpose: Purpose) -
   take walk.found
 }
 
-type Walk {
-  first: Size,
-  end: Size,
-  purpose: Purpose,
-  depth: Size,
-  shares: List<Share>,
-  found: Sifted,
-}
+type Walk { purpose: Purpose, enough: Size, depth: Size, shares: List<Share>, found: Sifted }
 
 // Its last `free` settings share `steps` steps of the grid. `first` is its first blend's number.
 type Family { free: Size, steps: Share, first: Size, size: Size }
@@ -117,7 +117,7 @@ simd fn Walk.visit(edit self, family: Family, weights: [Row], edit spare: [Row])
   }
 
   if is_sure and @purpose is :count {
-    @found.counted += min(family.first + family.size, @end) - max(family.first, @first)
+    @found.counted += min(family.first + family.size, @found.end) - max(family.first, @found.first)
     return
   }
 
@@ -131,8 +131,8 @@ simd fn Walk.visit(edit self, family: Family, weights: [Row], edit spare: [Row])
   var first = family.first, size = family.size * free / (family.steps + free)
   for taken in 0..=family.steps {
     steps = family.steps - taken
-    if first >= @end { return }
-    if first + size > @first {
+    if first >= @found.end { return }
+    if first + size > @found.first {
       @shares[@shares.size - family.free] = taken * @found.list.grid.step
       split(weights, free, @depth, taken, steps, edit spare[..rows])
       @visit(Family { free, steps, first, size }, spare[..rows], edit spare[rows..])
@@ -213,8 +213,12 @@ inline fn Walk.sift_lines(edit self, plane: Family, first_line: Share, weights: 
     maybe.to[k] = if lengths[k] < 0.0 { -1.0 } else { 1.0 }
   }
 
+  nearest = F32(first_line) * per_step
+  furthest = F32(min(first_line + lines - 1, plane.steps)) * per_step
   for layer in 0..@depth {
-    var unsure = u64(judge(weights, layer, @depth).0)
+    (crossing, hopeless) = judge_strip(weights[layer..], @depth, nearest, furthest)
+    if hopeless != 0 { return }
+    var unsure = u64(crossing)
     while unsure != 0 {
       edge = masks.first_set_bit(unsure) % edges
       unsure = masks.clear_first_set_bit(unsure)
@@ -227,6 +231,31 @@ inline fn Walk.sift_lines(edit self, plane: Family, first_line: Share, weights: 
   }
 
   @report(plane, first_line, maybe.blends(lengths), sure.blends(lengths))
+}
+
+// Does what `judge` does, for the strip of a plane whose lines have a fixed fraction of `a` to `b`.
+inline fn judge_strip(plane: [Row], depth: Size, a: F32, b: F32) -> (u16, u16) {
+  (aa, ab, ac) = (plane[0], plane[depth], plane[2 * depth])
+  (bb, bc, cc) = (plane[3 * depth], plane[4 * depth], plane[5 * depth])
+  var least = [F32.infinity(); edges], most = [-F32.infinity(); edges]
+  for (x, y) in [(a, a), (a, b), (b, b)] {
+    (near_near, far_far) = (x * y, (1.0 - x) * (1.0 - y))
+    near_far = 0.5 * (x * (1.0 - y) + y * (1.0 - x))
+    var start = [F32(0); 2 * edges], middle = [F32(0); 2 * edges], end = [F32(0); 2 * edges]
+    for k in 0..2 * edges {
+      fixed = near_near * aa[k]
+      start[k] = far_far.mul_add(cc[k], near_far.mul_add(ac[k] + ac[k], fixed))
+      middle[k] = far_far.mul_add(bc[k], near_far.mul_add(ab[k] + ac[k], fixed))
+      end[k] = far_far.mul_add(bb[k], near_far.mul_add(ab[k] + ab[k], fixed))
+    }
+
+    for k in 0..edges {
+      least[k] = smaller(smaller(least[k], start[k]), smaller(middle[k], end[k]))
+      most[k] = larger(larger(most[k], start[edges + k]), larger(middle[edges + k], end[edges + k]))
+    }
+  }
+
+  (bitmask_x16(k => least[k] < 0.0), bitmask_x16(k => most[k] < 0.0))
 }
 
 inline fn Places.parabolas(self, plane: [Row], depth: Size, form: Int) -> Parabolas {
@@ -302,8 +331,8 @@ inline fn Walk.report(
   maybe: Stretches,
   sure: Stretches,
 ) {
-  wanted_first = i32(max(@first - plane.first, 0))
-  wanted_end = i32(min(@end - plane.first, plane.size))
+  wanted_first = i32(max(@found.first - plane.first, 0))
+  wanted_end = i32(min(@found.end - plane.first, plane.size))
   var offsets = [i32(0); lines], counted: i32 = 0
   var before = Stretches { first: offsets, end: offsets }, after = copy before
   for k in 0..lines {
@@ -326,6 +355,11 @@ inline fn Walk.report(
     pending = masks.clear_first_set_bit(pending)
     @list(plane, first_line + k, offsets[k], before.first[k], before.end[k])
     @list(plane, first_line + k, offsets[k], after.first[k], after.end[k])
+  }
+
+  if @found.list.size >= @enough {
+    done = min(first_line + lines, plane.steps + 1)
+    @found.end = min(@found.end, plane.first + done * (2 * plane.steps + 3 - done) / 2)
   }
 }
 

@@ -2,6 +2,7 @@ import random { Rng }
 import ./fixtures
 import ./lanes { Simulator }
 import ./plain
+import ./sketches { Sketcher }
 import ./studies { Amount, Study }
 import ./surveys { Survey }
 import ./trials { Trial }
@@ -24,9 +25,9 @@ fn expect_agreement(study: Study, edit rng: Rng) {
   passing = plain.passes(trial, grid, first, end).map(pass => Int(pass.number))
   screen = screen_of(trial, grid, 1)
 
-  listed = screen.sift(grid, first, end, :list)
+  listed = screen.sift(grid, first, end, :list, grid.size)
   expect listed.counted == 0 and numbers(listed.list).filter(n => passing.has(n)) == passing
-  counted = screen.sift(grid, first, end, :count)
+  counted = screen.sift(grid, first, end, :count, grid.size)
   expect counted.counted + numbers(counted.list).count(n => passing.has(n)) == passing.size
 
   for list in [listed.list, counted.list] {
@@ -51,16 +52,16 @@ test "that holds when the edges take more than one row" {
 test "under a tenth of the example's blends are left to simulate" {
   trial = Trial.new(fixtures.example())
   grid = Grid.of(3, 1) else panic("the grid is small")
-  sifted = screen_of(trial, grid, 256).sift(grid, 0, grid.size, :count)
+  sifted = screen_of(trial, grid, 256).sift(grid, 0, grid.size, :count, grid.size)
   expect numbers(sifted.list).size < grid.size / 10
-  expect sifted.counted + Simulator.new(trial).passes(sifted.list).size == 597
+  expect sifted.counted + Sketcher.new(trial).passes(sifted.list).size == 597
 }
 
 test "open bands leave none" {
   trial = Trial.new(Study { ..fixtures.example(), timetable: fixtures.open_bands([5.0, 1e6]) })
   grid = Grid.of(3, 1) else panic("the grid is small")
-  expect screen_of(trial, grid, 1).sift(grid, 7, 5000, :count)
-    == Sifted { counted: 4993, list: Shortlist.new(grid) }
+  expect screen_of(trial, grid, 1).sift(grid, 7, 5000, :count, 1)
+    == Sifted { first: 7, end: 5000, counted: 4993, list: Shortlist.new(grid) }
 }
 
 test "a parabola that may cross 0 twice is never sure, and is never ruled out" {

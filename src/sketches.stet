@@ -14,11 +14,11 @@ import ./lanes { Simulator }
 import ./leaps { Leaps }
 import ./rounding
 import ./shortlists { Shortlist }
-import ./trials { Interval, Trial }
+import ./trials { Band, Interval, Pass, Trial }
 
-// What has to be the same as in the plain version: which blends pass, or that and also their
-// released masses and gaps, when they're rounded to hundredths of a percent.
-pub type Accuracy = verdicts | hundredths
+// What has to be the same as in the plain version: just which blends pass, or also their released
+// masses and gaps, either rounded to hundredths of a percent or exactly.
+pub type Accuracy = verdicts | hundredths | exact
 
 pub type Sketcher { pub readonly simulator: Simulator, leaps: Leaps, legs: List<Leg> }
 
@@ -46,8 +46,22 @@ pub fn Sketcher.new(trial: Trial) -> Sketcher {
   Sketcher { simulator: Simulator.new(trial), leaps: Leaps.new(trial), legs }
 }
 
+// Returns the same trial with other bands.
+pub fn Sketcher.judging(self, bands: [Band]) -> Sketcher {
+  var other = Sketcher { ..self, simulator: @simulator.judging(bands) }
+  for i, band in bands { other.legs[i].interval.band = band }
+  other
+}
+
+// Returns the listed blends that pass, in order.
+pub fn Sketcher.passes(self, list: Shortlist) -> List<Pass> {
+  var found = List<Pass>()
+  @each_batch(list, :exact, batch => batch.add_passes(edit found))
+  found
+}
+
 // The doubtful lanes of this many batches are simulated together, so that few lanes are spare.
-const group_size = 32
+const group_size = 64
 
 // Hands over the listed blends in order, with results that are as accurate as asked.
 pub fn Sketcher.each_batch(self, list: Shortlist, accuracy: Accuracy, visit: fn(Batch)) {
@@ -143,10 +157,13 @@ simd fn Sketcher.sketch(self, edit batch: Batch, accuracy: Accuracy) -> LaneSet 
     vessels.take_sample(reading, leg.interval, @legs[min(i + 1, @legs.size - 1)].interval)
   }
 
-  if accuracy is :hundredths { doubtful |= alive & rounded_apart(least_gap, most_gap) }
   batch.gap = least_gap
   batch.passing = alive
-  doubtful
+  match accuracy {
+    :verdicts => doubtful
+    :hundredths => doubtful | (alive & rounded_apart(least_gap, most_gap))
+    :exact => doubtful | alive
+  }
 }
 
 inline fn rounded_apart(least: Ints, most: Ints) -> LaneSet {

@@ -11,23 +11,21 @@ fn open_trial(minute: F64) -> Trial {
 test "every blend is tried once, however the grid is cut up" {
   plan = Plan {
     is_plain: each(false, true),
-    blends_per_part: each(1, 7, 33, 100),
-    parts_per_round: each(1, 2, 256),
+    parts: each(1, 2, 64),
+    blends_per_list: each(1, 7, 33, 100),
     least_screened: each(0, 100),
     scouts: 1,
   }
 
   trial = open_trial(5.0)
-  listing = Listing.new(trial, small_grid(), plan)
-  var listed = List<Int>()
-  in_parts(
-    small_grid(),
-    plan.blends_per_part,
-    plan,
-    (first, end) => {
-      listing.sketcher.simulator.passes(listing.candidates(first, end))
+  sketcher = Sketcher.new(trial)
+  listed = Sweep.new(trial, sketcher, small_grid(), plan).fold(
+    :list,
+    List<Int>(),
+    (edit numbers, sifted) => {
+      for pass in sketcher.passes(sifted.list) { numbers.push(pass.number) }
     },
-    passes => listed.extend(passes.map(pass => Int(pass.number))),
+    (edit numbers, take more) => numbers.append(more),
   )
 
   ranking = rank(trial, small_grid(), plan, 100)
@@ -40,7 +38,7 @@ test "the ranking is the start of the sorted passes, with ties in order" {
   trial = open_trial(each(5.0, 1e6))
   top = each(0, 1, 10, 100)
   sorted = plain.passes(trial, small_grid(), 0, 66).sorted_by(pass => pass.gap)
-  plan = Plan { blends_per_part: 7, parts_per_round: 2, least_screened: each(0, 100), scouts: 1 }
+  plan = Plan { parts: 4, blends_per_list: 7, least_screened: each(0, 100), scouts: 1 }
   expect rank(trial, small_grid(), plan, top)
     == Ranking { pass_count: 66, best: sorted.first_items(top) }
 }
@@ -52,6 +50,12 @@ test "a screened sweep counts and ranks as the plain one does" (seed: u32) {
   grid = Grid.of(settings, step) else panic("the grid is small")
   trial = fixtures.with_tight_bands(Trial.new(study), grid, 0, grid.size, edit rng)
   top = rng.below(5)
-  plan = Plan { blends_per_part: 1 + rng.below(100), least_screened: 0, scouts: 1 }
+  plan = Plan {
+    parts: 1 + rng.below(5),
+    blends_per_list: 1 + rng.below(100),
+    least_screened: 0,
+    scouts: 1,
+  }
+
   expect rank(trial, grid, plan, top) == rank(trial, grid, Plan { is_plain: true }, top)
 }
