@@ -1,4 +1,5 @@
 // Writes the rows of --csv straight from the lanes. They're the same as reports.csv_rows gives.
+import cpu/simd512
 import ./batches { Batch, Ints, LaneSet, has, width }
 import ./grains { hundredth }
 import ./shortlists { Shortlist }
@@ -7,10 +8,12 @@ import ./sketches { Sketcher }
 // The text of a cell and its comma, first byte lowest, with its length in the top byte.
 type Cell = u64
 
-const share_cells: List<Cell> = List.filled_by(101, share => cell("{share},"))
+// Every cell that there can be: the percentages from 0.00 to 100.00, and then the shares.
+const first_share = 10_001
 
-const percent_cells: List<Cell> =
-  List.filled_by(10_001, n => cell("{n / 100}.{(n % 100).zero_pad(2)},"))
+const cells: List<Cell> = List.filled_by(first_share + 101, n => {
+  cell(if n < first_share { "{n / 100}.{(n % 100).zero_pad(2)}," } else { "{n - first_share}," })
+})
 
 fn cell(text: Str) -> Cell {
   var packed = u64(text.size) << 56
@@ -18,55 +21,60 @@ fn cell(text: Str) -> Cell {
   packed
 }
 
+// Each lane's place in `cells`.
+type Column = [u32; width]
+
 // Returns a row for each of the listed blends that passes.
 pub fn rows(sketcher: Sketcher, list: Shortlist) -> List<u8> {
-  var text = List<u8>(), cells = List<[Cell; width]>()
+  column_count = list.grid.settings + sketcher.simulator.intervals.size + 1
+  var columns = List.filled(column_count, [u32(0); width]), text = List<u8>()
+  var scratch = List.filled(8 * column_count * width, u8(0))
   sketcher.each_batch(list, :hundredths, batch => {
-    if batch.passing == 0 { return }
-    cells.grow_to(batch.shares.size + batch.released.size + 1, [0; width])
-    if text.is_empty() { text.reserve((list.size + width) * 8 * cells.size) }
-    look_up(batch, edit cells)
-    write(cells, batch.passing, edit text)
+    fill(edit columns, batch)
+    size = write(columns, batch.passing, edit scratch)
+    if text.is_empty() { text.reserve(size * (list.size.ceil_div(width) + 2)) }
+    text.extend(scratch[..size])
   })
 
   text
 }
 
-// Fills in a row of cells for each column.
-simd fn look_up(batch: Batch, edit cells: [[Cell; width]]) {
+simd fn fill(edit columns: [Column], batch: Batch) {
+  simd512.enable()
+
   for i, shares in batch.shares {
-    for k in 0..width { cells[i][k] = share_cells[shares[k].to_int_clamped(0, 100)] }
+    for k in 0..width {
+      columns[i][k] = u32(first_share + shares[k].to_int_clamped(0, 100))
+    }
   }
 
-  for i, released in batch.released {
-    look_up_percents(released, batch.passing, edit cells[batch.shares.size + i])
-  }
-
-  look_up_percents(batch.gap, batch.passing, edit cells[cells.size - 1])
+  for i, released in batch.released { columns[batch.shares.size + i] = rounded(released) }
+  columns[columns.size - 1] = rounded(batch.gap)
 }
 
-inline fn look_up_percents(masses: Ints, passing: LaneSet, edit cells: [Cell; width]) {
-  var rounded = [u32(0); width]
+// This wraps only in lanes that aren't passing, which are never written.
+inline fn rounded(masses: Ints) -> Column {
+  var column = [u32(0); width]
   for k in 0..width {
-    rounded[k] = if has(passing, k) { (u32(masses[k]) + hundredth / 2) / hundredth } else { 0 }
+    column[k] = (u32.wrap(masses[k]) +% hundredth / 2) / hundredth
   }
 
-  for k in 0..width { cells[k] = percent_cells[rounded[k]] }
+  column
 }
 
-// Each cell is stored whole, and the next is written over its spare bytes.
-fn write(cells: [[Cell; width]], lanes: LaneSet, edit text: List<u8>) {
-  var at = text.size
-  text.grow_by(8 * cells.size * lanes.count_ones(), 0)
+// Each cell is stored whole, and the next is written over its spare bytes. Returns the text's size.
+fn write(columns: [Column], lanes: LaneSet, edit text: [u8]) -> Size {
+  var at: Size = 0
   for k in 0..width {
     if not has(lanes, k) { continue }
-    for column in cells {
-      text.store_le64(at, column[k])
-      at += Int(column[k] >> 56)
+    for column in columns {
+      packed = cells[column[k]]
+      text.store_le64(at, packed)
+      at += Int(packed >> 56)
     }
 
     text[at - 1] = '\n'
   }
 
-  text.truncate(at)
+  at
 }

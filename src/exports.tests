@@ -30,8 +30,8 @@ test "cells of every length are written whole" {
 }
 
 test "half a hundredth is rounded up" {
-  var cells = [Cell(0); width], masses = [i32(0); width]
+  var masses = [i32(0); width]
   masses[..3].copy_from([123_449_999, 123_450_000, 999_950_000])
-  look_up_percents(masses, 15, edit cells)
-  expect cells[..4] == [cell("12.34,"), cell("12.35,"), cell("100.00,"), cell("0.00,")]
+  expect rounded(masses)[..4].map(place => cells[place])
+    == [cell("12.34,"), cell("12.35,"), cell("100.00,"), cell("0.00,")]
 }
