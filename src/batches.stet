@@ -2,7 +2,7 @@
 import masks
 import cpu/simd512
 import ./shortlists { Shortlist }
-import ./trials { Pass }
+import ./trials { Interval, Pass }
 
 // This is more than one vector, so that their divisions overlap.
 pub const width = 32
@@ -81,20 +81,23 @@ inline fn Batch.fill_from(edit self, first: Int, shares: [u8], skipped: Int, ste
   }
 }
 
+// This wraps only in lanes that aren't passing.
+pub simd fn Batch.measure_gaps(edit self, intervals: [Interval]) {
+  var gap = [i32(0); width]
+  for i, interval in intervals {
+    (released, reference) = (@released[i], i32(interval.band.reference))
+    for k in 0..width {
+      gap[k] = max(gap[k], max(released[k] -% reference, reference -% released[k]))
+    }
+  }
+
+  @gap = gap
+}
+
 pub fn Batch.add_passes(self, edit passes: List<Pass>) {
   for k, number in @numbers {
     if has(@passing, k) { passes.push(Pass { number, gap: @gap[k] }) }
   }
-}
-
-pub fn Batch.take_shares(edit self, lane: masks.Lane32, from: Batch, its_lane: masks.Lane32) {
-  for setting, row in from.shares { @shares[setting][lane] = row[its_lane] }
-}
-
-pub fn Batch.take_results(edit self, lane: masks.Lane32, from: Batch, its_lane: masks.Lane32) {
-  for sample, row in from.released { @released[sample][lane] = row[its_lane] }
-  @gap[lane] = from.gap[its_lane]
-  @passing = (@passing & ~(u32(1) << lane)) | (((from.passing >> its_lane) & 1) << lane)
 }
 
 // Returns the weights that `mix` needs to total each setting's `amounts` for one percent: what the

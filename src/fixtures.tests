@@ -1,6 +1,7 @@
 // Studies for the other modules' tests.
 import random { Rng }
 import ./blends { Grid }
+import ./grains
 import ./plain
 import ./studies { Amount, Sampling, Setting, Study }
 import ./trials { Band, Trial }
@@ -119,7 +120,11 @@ pub fn with_tight_bands(
   other = plain.curve(trial, grid.blend(first + rng.below(end - first)))
   for i in 0..one.size {
     (a, b) = (one[i].released(), other[i].released())
-    trial.intervals[i].band = Band { low: min(a, b), reference: a, high: max(a, b) }
+    trial.intervals[i].band = Band {
+      low: min(a, b),
+      reference: a - a % grains.hundredth,
+      high: max(a, b),
+    }
   }
 
   trial

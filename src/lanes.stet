@@ -51,33 +51,28 @@ pub fn passes(trial: Trial, grid: Grid, first: Size, end: Size) -> List<Pass> {
   var found = List<Pass>(), batch = Batch.new(grid.settings, trial.intervals.size)
   var at = Position.start()
   while batch.load(list, edit at) {
-    simulator.simulate(edit batch)
+    simulator.simulate(edit batch, trial.intervals.size)
+    batch.measure_gaps(trial.intervals)
     batch.add_passes(edit found)
   }
 
   found
 }
 
-// A lane stops as soon as it has left a band.
-pub simd fn Simulator.simulate(self, edit batch: Batch) {
+// Fills in what a batch releases at its first `samples` samples. A lane stops as soon as it has
+// left a band.
+pub simd fn Simulator.simulate(self, edit batch: Batch, samples: Size) {
   simd512.enable()
 
   mixed = batch.shares[..batch.shares.size - 1]
   var vessels = Vessels { mass: masses(@table, mixed), sink_minutes: [@table[0]; width] }
-  batch.gap = [0; width]
-  for i, interval in @intervals {
+  for i, interval in @intervals[..samples] {
     vessels.stir(batch.passing, interval, @table, mixed)
     var released = [i32(0); width]
     for k in 0..width { released[k] = vessels.dissolved[k] +% vessels.withdrawn[k] }
     batch.released[i] = released
     batch.passing &= inside(released, interval.band)
     if batch.passing == 0 { break }
-
-    reference = i32(interval.band.reference)
-    for k in 0..width {
-      batch.gap[k] = max(batch.gap[k], max(released[k] -% reference, reference -% released[k]))
-    }
-
     vessels.withdraw(interval.sampled)
   }
 }

@@ -44,7 +44,7 @@ test "lanes whose blends are far apart each follow the plain version's curve" (s
 
   var batch = Batch.new(grid.settings, trial.intervals.size), at = Position.start()
   expect batch.load(list, edit at)
-  Simulator.new(trial).simulate(edit batch)
+  Simulator.new(trial).simulate(edit batch, trial.intervals.size)
   for k, number in batch.numbers {
     expect batch.released.map(row => Int(row[k]))
       == plain.curve(trial, grid.blend(number)).map(ledger => Int(ledger.released()))

@@ -30,7 +30,7 @@ pub fn Leaps.new(trial: Trial) -> Leaps {
   var first = 0, minute = 0.0, released = List.filled(trial.settings(), 0)
   last = trial.stages.size - 1
   while first <= last {
-    is_early = minute < trial.intervals[0].minutes / 6.0
+    is_early = minute < trial.intervals[0].minutes / 3.0
     end = max(min(first + if is_early { long } else { short }, last), first + 1)
     stages = trial.stages[first..end]
     leaps.add(first, stages, released)

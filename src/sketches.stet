@@ -63,18 +63,23 @@ pub fn Sketcher.passes(self, list: Shortlist) -> List<Pass> {
 // The doubtful lanes of this many batches are simulated together, so that few lanes are spare.
 const group_size = 64
 
+// A lane of a batch in a group, whose first `samples` results have to be worked out in full.
+type Doubt { batch: u8, lane: u8, samples: i32 }
+
 // Hands over the listed blends in order, with results that are as accurate as asked.
 pub fn Sketcher.each_batch(self, list: Shortlist, accuracy: Accuracy, visit: fn(Batch)) {
   blank = Batch.new(list.grid.settings, @legs.size)
   var group = List.filled(min(group_size, list.size.ceil_div(width)), blank), spare = blank
-  var at = Position.start(), doubtful = List<(Size, masks.Lane32)>()
+  var at = Position.start(), doubts = List<Doubt>()
   loop {
     var size = 0
-    doubtful.clear()
+    doubts.clear()
     while size < group.size and group[size].load(list, edit at) {
-      var lanes = u64(@sketch(edit group[size], accuracy))
+      unsettled = @sketch(edit group[size], accuracy)
+      var lanes = u64(bitmask_x32(k => unsettled[k] > 0))
       while lanes != 0 {
-        doubtful.push((size, masks.first_set_bit(lanes)))
+        k = masks.first_set_bit(lanes)
+        doubts.push(Doubt { batch: u8(size), lane: u8(k), samples: unsettled[k] })
         lanes = masks.clear_first_set_bit(lanes)
       }
 
@@ -82,14 +87,30 @@ pub fn Sketcher.each_batch(self, list: Shortlist, accuracy: Accuracy, visit: fn(
     }
 
     if size == 0 { return }
-    for some_lanes in doubtful.chunks(width) {
-      for k, (i, lane) in some_lanes { spare.take_shares(k, group[i], lane) }
-      spare.passing = u32((u64(1) << some_lanes.size) - 1)
-      @simulator.simulate(edit spare)
-      for k, (i, lane) in some_lanes { group[i].take_results(lane, spare, k) }
-    }
 
-    for batch in group[..size] { visit(batch) }
+    // Most doubts are about the early samples, so most simulations can stop early.
+    doubts.sort_by_int(doubt => doubt.samples)
+    for some_doubts in doubts.chunks(width) { @settle(some_doubts, edit group, edit spare) }
+    for edit batch in group[..size] {
+      if accuracy is not :verdicts { batch.measure_gaps(@simulator.intervals) }
+      visit(batch)
+    }
+  }
+}
+
+// The last of `doubts` has the most samples.
+fn Sketcher.settle(self, doubts: [Doubt], edit group: [Batch], edit spare: Batch) {
+  for k, doubt in doubts {
+    for setting, row in group[doubt.batch].shares { spare.shares[setting][k] = row[doubt.lane] }
+  }
+
+  samples = doubts[doubts.size - 1].samples
+  spare.passing = u32((u64(1) << doubts.size) - 1)
+  @simulator.simulate(edit spare, samples)
+  for k, doubt in doubts {
+    edit batch = group[doubt.batch]
+    for i, row in spare.released[..samples] { batch.released[i][doubt.lane] = row[k] }
+    if not has(spare.passing, k) { batch.passing &= ~(u32(1) << doubt.lane) }
   }
 }
 
@@ -123,53 +144,56 @@ type Stop {
   mass: Floats = [0.0; width],
 }
 
-// Fills in a batch's results, and returns the lanes where they may not be accurate enough.
-simd fn Sketcher.sketch(self, edit batch: Batch, accuracy: Accuracy) -> LaneSet {
+// Fills in what a batch releases, and leaves passing the lanes that may pass. Returns how many of
+// each lane's samples it takes to include all those whose results may not be accurate enough.
+simd fn Sketcher.sketch(self, edit batch: Batch, accuracy: Accuracy) -> Ints {
   simd512.enable()
 
   mixed = batch.shares[..batch.shares.size - 1]
-  var vessels = Vessels {}, alive = batch.passing, doubtful: LaneSet = 0
-  var least_gap = [i32(0); width], most_gap = [i32(0); width]
+  var vessels = Vessels {}, alive = batch.passing, unsettled = [i32(0); width]
   for i, leg in @legs {
+    if alive == 0 { break }
     reading = vessels.stir(alive, leg, @leaps, @simulator.table, mixed)
-    doubtful |= alive & ~reading.trusted
-    alive &= reading.trusted
     batch.released[i] = reading.released
+    alive &= reading.trusted
 
-    band = leg.interval.band
+    (low, high) = (i32(leg.interval.band.low), i32(leg.interval.band.high))
     var least = [i32(0); width], most = [i32(0); width]
     for k in 0..width {
       least[k] = max(reading.released[k] -% reading.error[k], 0)
       most[k] = min(reading.released[k] +% reading.error[k], dose)
-      gap = max(
-        reading.released[k] -% i32(band.reference),
-        i32(band.reference) -% reading.released[k],
-      )
-      least_gap[k] = max(least_gap[k], gap -% reading.error[k])
-      most_gap[k] = max(most_gap[k], gap +% reading.error[k])
     }
 
-    failed = alive & bitmask_x32(k => (most[k] < i32(band.low)) | (least[k] > i32(band.high)))
-    (alive, doubtful) = (alive & ~failed, doubtful & ~failed)
-    doubtful |= alive & bitmask_x32(k => (least[k] < i32(band.low)) | (most[k] > i32(band.high)))
-    if accuracy is :hundredths { doubtful |= alive & rounded_apart(least, most) }
-    if alive == 0 { break }
+    failed = alive & bitmask_x32(k => (most[k] < low) | (least[k] > high))
+    alive &= ~failed
+    batch.passing &= ~failed
+
+    var doubtful = bitmask_x32(k => (least[k] < low) | (most[k] > high))
+    if accuracy is :hundredths { doubtful |= near_a_half(least, most) }
+    for k in 0..width {
+      if has(doubtful, k) { unsettled[k] = i32(i + 1) }
+    }
+
     vessels.take_sample(reading, leg.interval, @legs[min(i + 1, @legs.size - 1)].interval)
   }
 
-  batch.gap = least_gap
-  batch.passing = alive
-  match accuracy {
-    :verdicts => doubtful
-    :hundredths => doubtful | (alive & rounded_apart(least_gap, most_gap))
-    :exact => doubtful | alive
+  settled = if accuracy is :exact { 0 } else { alive }
+  for k in 0..width {
+    if not has(settled, k) {
+      unsettled[k] = if has(batch.passing, k) { i32(@legs.size) } else { 0 }
+    }
   }
+
+  unsettled
 }
 
-inline fn rounded_apart(least: Ints, most: Ints) -> LaneSet {
+// Returns the lanes whose range has a mass that's halfway between two hundredths of a percent. In
+// any other, every mass in the range is rounded alike. So is its distance from the reference, since
+// a study's references are whole hundredths.
+inline fn near_a_half(least: Ints, most: Ints) -> LaneSet {
   bitmask_x32(k => {
     rounded = (u32.wrap(most[k]) +% hundredth / 2) / hundredth
-    u32.wrap(least[k]) +% hundredth / 2 < rounded *% hundredth
+    u32.wrap(least[k]) +% hundredth / 2 <= rounded *% hundredth
   })
 }
 

@@ -34,7 +34,7 @@ fn expect_within_limits(study: Study, edit rng: Rng) {
   trial = Trial.new(study)
   sketcher = Sketcher.new(trial)
   var exact = loaded(any_list(grid_for(trial), edit rng), trial)
-  sketcher.simulator.simulate(edit exact)
+  sketcher.simulator.simulate(edit exact, trial.intervals.size)
   mixed = exact.shares[..trial.settings() - 1]
   var vessels = Vessels {}, alive = exact.passing
   for i, leg in sketcher.legs {
@@ -100,7 +100,7 @@ test "a list of several groups comes back whole, with few blends in doubt" {
   sketcher.each_batch(list, :hundredths, batch => { passed += batch.passing.count_ones() })
   var batch = Batch.new(3, 6), at = Position.start()
   while batch.load(list, edit at) {
-    doubted += sketcher.sketch(edit batch, :hundredths).count_ones()
+    doubted += sketcher.sketch(edit batch, :hundredths).count(samples => samples > 0)
   }
 
   expect passed == 597 and doubted < passed / 3

@@ -73,7 +73,8 @@ fn find_centers(
 
     var batch = Batch.new(grid.settings, bands.size), at = Position.start()
     _ = batch.load(list, edit at)
-    unjudged.simulate(edit batch)
+    unjudged.simulate(edit batch, bands.size)
+    batch.measure_gaps(unjudged.intervals)
     weigh(batch, targets, bands)
   })
 
