@@ -29,10 +29,13 @@ pub fn rows(sketcher: Sketcher, list: Shortlist) -> List<u8> {
   column_count = list.grid.settings + sketcher.simulator.intervals.size + 1
   var columns = List.filled(column_count, [u32(0); width]), text = List<u8>()
   var scratch = List.filled(8 * column_count * width, u8(0))
+
+  // The allocator keeps spare blocks of every size that it has given out, so this asks for few
+  // sizes.
+  text.reserve(1 << (7 * column_count * list.size).bit_width())
   sketcher.each_batch(list, :hundredths, batch => {
     fill(edit columns, batch)
     size = write(columns, batch.passing, edit scratch)
-    if text.is_empty() { text.reserve(size * (list.size.ceil_div(width) + 2)) }
     text.extend(scratch[..size])
   })
 

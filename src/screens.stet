@@ -355,12 +355,19 @@ inline fn Walk.report(
     pending = masks.clear_first_set_bit(pending)
     @list(plane, first_line + k, offsets[k], before.first[k], before.end[k])
     @list(plane, first_line + k, offsets[k], after.first[k], after.end[k])
+
+    // A count already includes the later lines.
+    if @purpose is :list and @stop_if_full(plane, first_line + k + 1) { return }
   }
 
-  if @found.list.size >= @enough {
-    done = min(first_line + lines, plane.steps + 1)
-    @found.end = min(@found.end, plane.first + done * (2 * plane.steps + 3 - done) / 2)
-  }
+  _ = @stop_if_full(plane, min(first_line + lines, plane.steps + 1))
+}
+
+// Ends the walk after `done` of a plane's lines, if it has listed enough.
+inline fn Walk.stop_if_full(edit self, plane: Family, done: Int) -> Bool {
+  if @found.list.size < @enough { return false }
+  @found.end = min(@found.end, plane.first + done * (2 * plane.steps + 3 - done) / 2)
+  true
 }
 
 // Shortlists the blends `first..end` of a line, which starts `offset` blends into its plane.
