@@ -42,7 +42,8 @@ pub fn Simulator.judging(self, bands: [Band]) -> Simulator {
   }
 }
 
-// Returns the blends numbered `first..end` that pass, in order.
+// Returns the blends numbered `first..end` that pass, in order. A sweep calls `simulate` itself,
+// and this says what it can rely on.
 pub fn passes(trial: Trial, grid: Grid, first: Size, end: Size) -> List<Pass> {
   require first < end <= grid.size, grid.settings == trial.settings()
   tested claim same as plain.passes

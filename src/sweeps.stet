@@ -95,6 +95,9 @@ fn Sweep.rank(self, top: Size, passes: pure fn(Sifted) -> List<Pass>) -> Ranking
 pub data Ranking { pass_count: Size, best: List<Pass> }
 
 pub fn rank(trial: Trial, grid: Grid, plan: Plan, top: Size) -> Ranking {
+  require grid.settings == trial.settings()
+  tested claim result == plain_ranking(trial, grid, top)
+
   sketcher = Sketcher.new(trial)
   survey = survey_for(trial, sketcher, grid, plan)
     else return Sweep { grid, plan, screen: none }.rank(top, sifted => {
@@ -106,6 +109,12 @@ pub fn rank(trial: Trial, grid: Grid, plan: Plan, top: Size) -> Ranking {
   pass_count = Sweep { grid, plan, screen }.count(sketcher)
   if min(pass_count, top) == 0 { return Ranking { pass_count, best: [] } }
   Ranking { pass_count, best: closest(trial.bands(), sketcher, survey, grid, plan, top) }
+}
+
+// The sort is stable, so ties stay in the grid's order.
+spec fn plain_ranking(trial: Trial, grid: Grid, top: Size) -> Ranking {
+  passes = plain.passes(trial, grid, 0, grid.size).sorted_by(pass => pass.gap)
+  Ranking { pass_count: passes.size, best: passes.first_items(top) }
 }
 
 // Returns the `top` passing blends that are closest to the reference.

@@ -32,7 +32,8 @@ pub data Interval {
   where 0.0 <= minutes <= 1e9,
     0.0 <= pace_at_capacity <= 1.0,
     0.0 < pace_per_mass < F32.infinity(),
-    pace_at_capacity + pace_per_mass * F32(capacity) <= 1.001,  // It's 1, apart from rounding.
+    0.999999 <= pace_at_capacity + pace_per_mass * F32(capacity) <= 1.000001,
+    capacity == dose or pace_at_capacity <= 1.001 * pace_per_mass,
     0.0 <= sampled <= 1.0 + 1e-9  // Rounding can make a last sample a hair more than what's left.
 
 // The pace, with no rounding, when this fraction of the dose is dissolved.
@@ -44,7 +45,21 @@ pub fn Interval.pace(self, dissolved: F64) -> F64 {
 pub fn Interval.fall(self) -> F64 { F64(@pace_per_mass) * F64(dose) }
 
 pub data Trial { stages: List<Stage>, intervals: List<Interval> }
-  where stages.size > 0, every stage in stages { stage.losses.size == stages[0].losses.size }
+  where stages.size > 0,
+    every stage in stages { stage.losses.size == stages[0].losses.size },
+    never_ends(stages),
+    every i in 1..intervals.size { can_follow(intervals[i - 1], intervals[i]) }
+
+fn never_ends(stages: [Stage]) -> Bool {
+  stages.last() is some(last) and last.sink_minutes == F32.infinity() and last.losses.sum() == 0
+}
+
+// A sample takes at most half of the liquid for good, unless it's the last, and the liquid never
+// loses more than the sample. So no sample slows the grains, which the sketches' limits rely on.
+fn can_follow(before: Interval, after: Interval) -> Bool {
+  shrinking = F64(before.pace_per_mass) / F64(after.pace_per_mass)
+  max(0.5, 1.0 - before.sampled) - 1e-6 <= shrinking <= 1.0
+}
 
 pub fn Trial.bands(self) -> List<Band> { @intervals.map(interval => interval.band) }
 

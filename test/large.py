@@ -1,12 +1,19 @@
 #!/usr/bin/env python3
 """Runs the built program, $PROGRAM, on full-size studies, with its real vector instructions."""
+import hashlib
 import json
 import math
 import os
 import pathlib
 import subprocess
+import sys
 
-EXAMPLE = pathlib.Path(__file__).parent.parent / "examples" / "study.json"
+PROJECT = pathlib.Path(__file__).parent.parent
+EXAMPLE = PROJECT / "examples" / "study.json"
+
+sys.dont_write_bytecode = True
+sys.path.append(str(PROJECT / "bench"))
+from lab_study import lab_study
 
 
 def study_with(setting_count):
@@ -48,3 +55,14 @@ with subprocess.Popen(command, stdin=subprocess.PIPE, stdout=subprocess.PIPE, te
     export.stdout.read(1_000_000)
     export.stdout.close()
     assert export.wait() == 141
+
+
+def digest(text):
+    return hashlib.sha256(text.encode()).hexdigest()[:16]
+
+
+# These are what a sweep printed when it simulated every blend in full.
+report = sweep(lab_study(os.environ["PROGRAM"], 6))
+assert "Inside every band: 23,027,906\n" in report and digest(report) == "605c74718b2b7858"
+rows = sweep(lab_study(os.environ["PROGRAM"], 5), "--csv")
+assert rows.count("\n") == 924_377 and digest(rows) == "b22b471ad73c0623"
