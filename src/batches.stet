@@ -94,9 +94,9 @@ pub simd fn Batch.measure_gaps(edit self, intervals: [Interval]) {
   @gap = gap
 }
 
-pub fn Batch.add_passes(self, edit passes: List<Pass>) {
-  for k, number in @numbers {
-    if has(@passing, k) { passes.push(Pass { number, gap: @gap[k] }) }
+pub fn Batch.add_passes(self, edit passes: List<Pass>, number: fn(Size) -> Size) {
+  for k in 0..width {
+    if has(@passing, k) { passes.push(Pass { number: number(k), gap: @gap[k] }) }
   }
 }
 

@@ -54,7 +54,7 @@ pub fn passes(trial: Trial, grid: Grid, first: Size, end: Size) -> List<Pass> {
   while batch.load(list, edit at) {
     simulator.simulate(edit batch, trial.intervals.size)
     batch.measure_gaps(trial.intervals)
-    batch.add_passes(edit found)
+    batch.add_passes(edit found, lane => batch.numbers[lane])
   }
 
   found

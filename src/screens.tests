@@ -54,7 +54,9 @@ test "under a tenth of the example's blends are left to simulate" {
   grid = Grid.of(3, 1) else panic("the grid is small")
   sifted = screen_of(trial, grid, 256).sift(grid, 0, grid.size, :count, grid.size)
   expect numbers(sifted.list).size < grid.size / 10
-  expect sifted.counted + Sketcher.new(trial).passes(sifted.list).size == 597
+  expect sifted.counted
+      + Sketcher.new(trial).passes(sifted.list, (batch, lane) => batch.numbers[lane]).size
+    == 597
 }
 
 test "open bands leave none" {

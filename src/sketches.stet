@@ -53,10 +53,10 @@ pub fn Sketcher.judging(self, bands: [Band]) -> Sketcher {
   other
 }
 
-// Returns the listed blends that pass, in order.
-pub fn Sketcher.passes(self, list: Shortlist) -> List<Pass> {
+// Returns the listed blends that pass, in order. `number` says what to call a lane's blend.
+pub fn Sketcher.passes(self, list: Shortlist, number: fn(Batch, Size) -> Size) -> List<Pass> {
   var found = List<Pass>()
-  @each_batch(list, :exact, batch => batch.add_passes(edit found))
+  @each_batch(list, :exact, batch => batch.add_passes(edit found, lane => number(batch, lane)))
   found
 }
 

@@ -6,6 +6,7 @@ import ./blends { Grid }
 import ./envelopes { Envelope }
 import ./grains { dose, one_percent }
 import ./lanes { Simulator }
+import ./screens { Screen }
 import ./shortlists { Run, Shortlist }
 import ./sinks { SinkCurves }
 import ./trials { Band, Trial }
@@ -20,8 +21,15 @@ type Level = low | reference | high
 // reference in all of them.
 type Target { level: Level, first: Size, end: Size }
 
-// Returns false if the envelopes say nothing, since the liquid may be saturated from the start.
-pub fn Survey.is_useful(self) -> Bool { @reference[0].least.reach() > 0.0 }
+// Returns none if the envelopes say nothing, since the liquid may be saturated from the start.
+pub fn Survey.at_edges(self, bands: [Band]) -> Screen? {
+  if @reference[0].least.reach() == 0.0 { none } else { Screen.new(bands, @low, @high) }
+}
+
+// Returns a screen for bands that are much narrower than the study's.
+pub fn Survey.at_reference(self, bands: [Band]) -> Screen {
+  Screen.new(bands, @reference, @reference)
+}
 
 // In a longer timetable, neighboring samples share their centers.
 const max_groups = 8

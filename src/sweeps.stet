@@ -2,12 +2,13 @@
 import parallel
 import ./blends { Grid }
 import ./grains { Mass, dose }
+import ./orders { Order }
 import ./plain
 import ./screens { Purpose, Screen, Sifted }
 import ./shortlists { Shortlist }
 import ./sketches { Sketcher }
 import ./surveys { Survey }
-import ./trials { Band, Pass, Trial }
+import ./trials { Pass, Trial }
 
 pub data Plan {
   is_plain: Bool = false,
@@ -20,20 +21,19 @@ pub data Plan {
 // A screen's work grows with the square of the settings, and a simulation's with their number.
 const most_screened_settings = 24
 
-fn survey_for(trial: Trial, sketcher: Sketcher, grid: Grid, plan: Plan) -> Survey? {
-  if plan.is_plain or grid.size < plan.least_screened { return none }
-  if not (3 <= grid.settings <= most_screened_settings) { return none }
-  survey = Survey.of(trial, sketcher.simulator, grid, plan.scouts)
-  if survey.is_useful() { survey } else { none }
+fn is_worth_screening(grid: Grid, plan: Plan) -> Bool {
+  not plan.is_plain
+    and grid.size >= plan.least_screened
+    and 3 <= grid.settings <= most_screened_settings
 }
 
 // A grid and its screen, if it's worth having one.
 pub type Sweep { grid: Grid, plan: Plan, screen: Screen? }
 
 pub fn Sweep.new(trial: Trial, sketcher: Sketcher, grid: Grid, plan: Plan) -> Sweep {
-  screen = survey_for(trial, sketcher, grid, plan)
-    .map(survey => Screen.new(trial.bands(), survey.low, survey.high))
-  Sweep { grid, plan, screen }
+  if not is_worth_screening(grid, plan) { return Sweep { grid, plan, screen: none } }
+  survey = Survey.of(trial, sketcher.simulator, grid, plan.scouts)
+  Sweep { grid, plan, screen: survey.at_edges(trial.bands()) }
 }
 
 // Sifts the blends from `first` on, as far as `end` or until it has a list's worth.
@@ -98,17 +98,15 @@ pub fn rank(trial: Trial, grid: Grid, plan: Plan, top: Size) -> Ranking {
   require grid.settings == trial.settings()
   tested claim result == plain_ranking(trial, grid, top)
 
-  sketcher = Sketcher.new(trial)
-  survey = survey_for(trial, sketcher, grid, plan)
-    else return Sweep { grid, plan, screen: none }.rank(top, sifted => {
-      if plan.is_plain { return plain.passes(trial, grid, sifted.first, sifted.end) }
-      sketcher.passes(sifted.list)
-    })
+  if is_worth_screening(grid, plan) and rank_screened(trial, grid, plan, top) is some(ranking) {
+    return ranking
+  }
 
-  screen = Screen.new(trial.bands(), survey.low, survey.high)
-  pass_count = Sweep { grid, plan, screen }.count(sketcher)
-  if min(pass_count, top) == 0 { return Ranking { pass_count, best: [] } }
-  Ranking { pass_count, best: closest(trial.bands(), sketcher, survey, grid, plan, top) }
+  sketcher = Sketcher.new(trial)
+  Sweep { grid, plan, screen: none }.rank(top, sifted => {
+    if plan.is_plain { return plain.passes(trial, grid, sifted.first, sifted.end) }
+    sketcher.passes(sifted.list, (batch, lane) => batch.numbers[lane])
+  })
 }
 
 // The sort is stable, so ties stay in the grid's order.
@@ -117,29 +115,31 @@ spec fn plain_ranking(trial: Trial, grid: Grid, top: Size) -> Ranking {
   Ranking { pass_count: passes.size, best: passes.first_items(top) }
 }
 
-// Returns the `top` passing blends that are closest to the reference.
-//
-// Once a subgrid has that many, no blend with a wider gap than the last of them can be wanted. So
-// each larger grid can be screened with narrower bands.
-fn closest(
-  bands: [Band],
-  sketcher: Sketcher,
-  survey: Survey,
-  grid: Grid,
-  plan: Plan,
-  top: Size,
-) -> List<Pass> {
+// Returns none if a screen could decide nothing.
+fn rank_screened(trial: Trial, grid: Grid, plan: Plan, top: Size) -> Ranking? {
+  order = Order.of(trial, grid)
+  arranged = order.arrange(trial)
+  sketcher = Sketcher.new(arranged)
+  survey = Survey.of(arranged, sketcher.simulator, grid, plan.scouts)
+  pass_count = Sweep { grid, plan, screen: try survey.at_edges(trial.bands()) }.count(sketcher)
+  if min(pass_count, top) == 0 { return Ranking { pass_count, best: [] } }
+
+  // Once a subgrid has enough passing blends, none with a wider gap than the last of its best can
+  // be wanted. So each larger grid can be screened with narrower bands.
   var widest: Mass = dose, best = List<Pass>()
   for subgrid in grid.subgrids() {
     if subgrid.size < top and subgrid != grid { continue }
-    narrow = bands.map(band => band.within(widest))
+    narrow = trial.bands().map(band => band.within(widest))
     judge = sketcher.judging(narrow)
-    screen = Screen.new(narrow, survey.reference, survey.reference)
-    best = Sweep { grid: subgrid, plan, screen }.rank(top, sifted => judge.passes(sifted.list)).best
+    sweep = Sweep { grid: subgrid, plan, screen: survey.at_reference(narrow) }
+    best = sweep.rank(
+      top,
+      sifted => judge.passes(sifted.list, (batch, lane) => order.number(batch, lane)),
+    ).best
     if best.get(top - 1) is some(last) { widest = last.gap }
   }
 
-  best
+  Ranking { pass_count, best }
 }
 
 // The best of the passes that it's been given.

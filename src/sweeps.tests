@@ -23,7 +23,9 @@ test "every blend is tried once, however the grid is cut up" {
     :list,
     List<Int>(),
     (edit numbers, sifted) => {
-      for pass in sketcher.passes(sifted.list) { numbers.push(pass.number) }
+      for pass in sketcher.passes(sifted.list, (batch, lane) => batch.numbers[lane]) {
+        numbers.push(pass.number)
+      }
     },
     (edit numbers, take more) => numbers.append(more),
   )

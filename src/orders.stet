@@ -1,0 +1,60 @@
+// The order in which a screen fixes the settings' shares. It's quickest if the most unusual
+// settings come first, since the blends of each family are then alike.
+import ./batches { Batch }
+import ./blends { Blend, Grid }
+import ./grains { Stage }
+import ./plain
+import ./trials { Trial }
+
+// `settings` has the study's index for each setting in the new order, and `places` undoes that.
+// `sizes[i][steps]` is how many ways the study's settings from `i` on can share `steps`.
+pub type Order { settings: List<Size>, places: List<Size>, step: Int, sizes: List<List<Size>> }
+
+pub fn Order.of(trial: Trial, grid: Grid) -> Order {
+  curves = List.filled_by(grid.settings, i => {
+    plain.curve(trial, Blend.unmixed(grid.settings, i)).map(ledger => F64(ledger.released()))
+  })
+
+  var settings = List<Size>(), rest = List.filled_by(grid.settings, i => Size(i))
+  while not rest.is_empty() {
+    mean = List.filled_by(curves[0].size, at => rest.sum(i => curves[i][at]) / F64(rest.size))
+    oddest = rest.find_max_by(i => distance(curves[i], mean)) else panic("some are left")
+    settings.push(rest.remove(oddest))
+  }
+
+  places = List.filled_by(grid.settings, i => Size(settings.find(i) else panic("each is placed")))
+  Order { settings, places, step: grid.step, sizes: family_sizes(grid) }
+}
+
+fn distance(a: [F64], b: [F64]) -> F64 {
+  var total = 0.0
+  for i, value in a { total += (value - b[i]).powi(2) }
+  total
+}
+
+fn family_sizes(grid: Grid) -> List<List<Size>> {
+  var sizes = List.filled(grid.settings, List.filled(100 / grid.step + 1, Size(1)))
+  for i in reverse 0..grid.settings - 1 {
+    for steps in 1..sizes[i].size { sizes[i][steps] = sizes[i][steps - 1] + sizes[i + 1][steps] }
+  }
+
+  sizes
+}
+
+// A blend's masses are exact sums, so its curve is the same in any order.
+pub fn Order.arrange(self, trial: Trial) -> Trial {
+  stages = trial.stages.map(stage => Stage { ..stage, losses: @settings.map(i => stage.losses[i]) })
+  Trial { ..trial, stages }
+}
+
+// Returns the number in the study's own grid of a blend from the arranged trial.
+pub fn Order.number(self, batch: Batch, lane: Size) -> Size {
+  var number: Size = 0, steps = 100 / @step
+  for i, place in @places[..@places.size - 1] {
+    taken = (batch.shares[place][lane].to_int() else panic("a share is whole")) / @step
+    number += @sizes[i][steps] - @sizes[i][steps - taken]
+    steps -= taken
+  }
+
+  number
+}

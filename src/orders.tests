@@ -1,0 +1,29 @@
+import random
+import ./batches { Position }
+import ./fixtures
+import ./shortlists { Shortlist }
+import ./studies { Study }
+
+test "a blend keeps its curve and its number in the new order" (seed: u32) {
+  var rng = random.new(seed)
+  trial =
+    Trial.new(fixtures.with_settings(fixtures.any_study(edit rng), 1 + rng.below(6), edit rng))
+  step = rng.choice([1, 5, 50]) else panic("there are steps")
+  grid = Grid.of(trial.settings(), step) else panic("the grid is small")
+  order = Order.of(trial, grid)
+  first = rng.below(grid.size)
+  var batch = Batch.new(grid.settings, 0), at = Position.start()
+  expect batch.load(Shortlist.between(grid, first, first + 1), edit at)
+  expect plain.curve(order.arrange(trial), grid.blend(first))
+    == plain.curve(trial, grid.blend(order.number(batch, 0)))
+}
+
+test "the odd one out comes first" {
+  [fine, _, coarse] = fixtures.example().settings else panic("it has three settings")
+  study = Study {
+    ..fixtures.example(),
+    settings: [fine, coarse, studies.Setting { ..fine, name: "b" }],
+  }
+
+  expect Order.of(Trial.new(study), Grid.of(3, 1) else panic("the grid is small")).settings[0] == 1
+}
