@@ -7,6 +7,15 @@ import ./trials { Trial }
 
 fn fractions(blend: Blend) -> List<F64> { blend.shares.map(share => F64(share) / 100.0) }
 
+fn value(form: Form, blend: Blend) -> F64 {
+  var total = 0.0
+  for i, first in fractions(blend) {
+    for j, second in fractions(blend) { total += form.weight(i, j) * first * second }
+  }
+
+  total
+}
+
 fn envelopes_of(trial: Trial, center: Blend) -> List<Envelope> {
   around(fractions(center), trial.intervals, SinkCurves.new(trial))
 }
@@ -14,8 +23,8 @@ fn envelopes_of(trial: Trial, center: Blend) -> List<Envelope> {
 fn expect_inside(trial: Trial, envelopes: [Envelope], blend: Blend) {
   for i, ledger in plain.curve(trial, blend) {
     released = F64(ledger.released()) / F64(dose)
-    expect envelopes[i].least.at(fractions(blend)) <= released + 1e-12
-    expect released - 1e-12 <= envelopes[i].most.at(fractions(blend))
+    expect value(envelopes[i].least, blend) <= released + 1e-12
+    expect released - 1e-12 <= value(envelopes[i].most, blend)
   }
 }
 
@@ -54,7 +63,7 @@ test "they hold over a long timetable" {
 test "they're within a hundredth of a percent at the center" {
   center = Blend.of([25, 30, 45]) else panic("that's 100")
   for envelope in envelopes_of(Trial.new(fixtures.example()), center) {
-    expect envelope.most.at(fractions(center)) - envelope.least.at(fractions(center)) < 1e-4
+    expect value(envelope.most, center) - value(envelope.least, center) < 1e-4
   }
 }
 

@@ -39,15 +39,6 @@ pub fn Form.constant(settings: Size, value: F64) -> Form {
 
 pub fn Form.weight(self, i: Size, j: Size) -> F64 { @weights[i * @settings + j] }
 
-pub fn Form.at(self, fractions: [F64]) -> F64 {
-  var total = 0.0
-  for i, first in fractions {
-    for j, second in fractions { total += @weight(i, j) * first * second }
-  }
-
-  total
-}
-
 // Returns a limit on how far it gets from 0, which is NaN if any weight is.
 pub fn Form.reach(self) -> F64 {
   var reach = 0.0

@@ -38,6 +38,7 @@ pub fn results(study: Study, trial: Trial, grid: Grid, ranking: Ranking) -> Text
 
 pub fn csv_heading(study: Study) -> Text { as_csv([pass_headings(study)]) }
 
+// This is for --plain. Otherwise exports.stet writes the rows.
 pub fn csv_rows(trial: Trial, grid: Grid, passes: [Pass]) -> Text {
   as_csv(pass_rows(trial, grid, passes))
 }

@@ -1,22 +1,19 @@
 // Limits on how far rounding can take the plain version from the smooth model that it follows.
 //
 // Its roundings amount to running that model with a clock that's slightly wrong, and then
-// misreading the mass slightly. Any change to the arithmetic in plain.stet has to be counted here
-// too.
+// misreading the mass slightly. Any change to the arithmetic in plain.stet has to be counted here.
 import ./grains { dose, max_loss, one_percent }
 import ./trials { Interval }
 
 // One operation on F32s is wrong by at most this fraction of its result.
 pub const ulp = 1.0 / 16_777_216.0
 
-// These limits hold while the pace is at least this, so that no stage takes over a twentieth off
-// it.
+// These limits hold while the pace is at least this, so that no stage takes over 5% off it.
 pub fn least_pace(interval: Interval) -> F64 {
   max(20.0 * interval.fall() * F64(max_loss) / F64(one_percent), 0.01)
 }
 
-// Each stage that's finished is subtracted from the minutes left, which loses up to half a last
-// bit.
+// Subtracting a finished stage from the minutes left loses up to half of their last bit.
 pub fn minutes_per_stage(interval: Interval) -> F64 {
   (_, exponent) = F64(interval.minutes).frexp()
   ulp.ldexp(exponent - 1)

@@ -210,6 +210,7 @@ type Reading {
   looseness: Floats = [0.0; width],  // The relative error of its clock.
 }
 
+// Takes the lanes that are alive to their next sample, by leaps and then by single stages.
 inline fn Vessels.stir(
   edit self,
   alive: LaneSet,
@@ -222,6 +223,9 @@ inline fn Vessels.stir(
 
   interval = leg.interval
   fall = interval.pace_per_mass
+
+  // `fresh` is the pace that a lane would have if it had released nothing, and `given` is all the
+  // minutes that it has to spend.
   var fresh = [F32(0); width], given = [F32(0); width]
   for k in 0..width {
     fresh[k] = F32(i32(interval.capacity) +% @withdrawn[k]).mul_add(fall, interval.pace_at_capacity)
@@ -247,6 +251,8 @@ inline fn Vessels.stir(
     mixed,
   )
 
+  // Timing a leap takes six roundings, and each leap's subtraction one more. A `mix` has one for
+  // each setting, and two for its weights.
   dose_fall = fall * F32(dose)
   leap_ulps = F32(@leap - first_leap + 6)
   mix_ulps = F32(mixed.size + 3) * dose_fall
@@ -277,14 +283,17 @@ inline fn Vessels.stir(
       + roughness * q * q * larger(q * q, 1.0) * slowness
     @stage[k] = stage
 
-    // These errors are only in this reading, since the next starts again from the leap.
+    // These errors are only in this reading, since the next starts again from the leap. Taking a
+    // stage at its halfway pace is wrong by a twelfth of its drop squared, and `boost` by a
+    // quarter.
     most_drop = fall * F32(100 * max_loss) * slowness
     step_ulps = (stop.stages_before[k] + 4.0) * (2.0 + reading.start_pace[k] * slowness)
     reading.looseness[k] = ulp.mul_add(step_ulps, 0.09 * most_drop * most_drop)
     boost_error = 0.3 * drop * drop * stop.minutes[k]
     time_error = headroom * @minutes[k].mul_add(reading.looseness[k], @drift[k] + boost_error)
 
-    // The limit only holds if the plain version is in the same stage.
+    // The limit only holds if the plain version is in the same stage. The 2 is for making the mass
+    // and its limit whole.
     part = time_error * per_minute
     margin[k] = smaller(stop.minutes[k] - time_error, 1.0 - timely - part)
     errors[k] = part * stop.mass[k] * (1.0 + drop) + ulp * step_ulps * mass + leg.mass_error + 2.0
@@ -365,7 +374,7 @@ inline fn step_on(
 }
 
 // Withdraws a sample. That changes the pace, so each lane's way from the start of the leap is timed
-// again, as if the sample had been taken before it.
+// again, as if the sample had been taken before it. That needs only its mean pace on the way.
 inline fn Vessels.take_sample(edit self, reading: Reading, interval: Interval, next: Interval) {
   steeper = next.pace_per_mass / interval.pace_per_mass
   for k in 0..width {
