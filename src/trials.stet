@@ -46,6 +46,7 @@ pub fn Interval.fall(self) -> F64 { F64(@pace_per_mass) * F64(dose) }
 
 pub data Trial { stages: List<Stage>, intervals: List<Interval> }
   where stages.size > 0,
+    intervals.size > 0,
     every stage in stages { stage.losses.size == stages[0].losses.size },
     never_ends(stages),
     every i in 1..intervals.size { can_follow(intervals[i - 1], intervals[i]) }
