@@ -7,31 +7,28 @@
 // Every mass is at most the dose, which fits an i32, so the wrapping operators never wrap. They
 // keep overflow guards out of the vector code.
 import masks { bitmask_x32 }
-import masks { bitmask_x32 }
 import cpu/simd512
-import ./batches { Batch, Floats, Ints, LaneSet, Position, has, mix, width }
+import ./batches { Batch, Floats, Ints, LaneSet, Position, has, width }
 import ./blends { Grid }
-import ./grains
+import ./grains { Stage }
 import ./plain
 import ./shortlists { Shortlist }
 import ./trials { Band, Interval, Pass, Trial }
 
-// A trial, with its stages in one flat table. Each has its sink minutes, and then the weights that
-// `mix` its losses.
-//
-// Those losses are whole numbers, and every sum of them is below 2^24. So they're exact as floats,
-// which multiply faster than integers.
-pub type Simulator { pub readonly intervals: List<Interval>, pub readonly table: List<F32> }
+pub type Simulator { pub readonly intervals: List<Interval>, rows: Frozen<List<Row>> }
+
+// A stage, with the mass that the last setting alone would lose in it, and what each percent of
+// each other setting adds to that.
+type Row { sink_minutes: F32, base: i32, extras: List<i32> }
 
 pub fn Simulator.new(trial: Trial) -> Simulator {
-  var table = List<F32>()
-  for stage in trial.stages {
-    table.push(stage.sink_minutes)
-    table.extend(batches.weights(stage.losses.map(loss => F64(loss))))
-  }
+  Simulator { intervals: trial.intervals, rows: Frozen.of(trial.stages.map(Row.of)) }
+}
 
-  table.grow_by(2 * (trial.settings() + 1), 0.0)  // `cross_stages` reads two stages ahead.
-  Simulator { intervals: trial.intervals, table }
+fn Row.of(stage: Stage) -> Row {
+  last = stage.losses[stage.losses.size - 1]
+  extras = List.filled_by(stage.losses.size - 1, setting => i32(stage.losses[setting] - last))
+  Row { sink_minutes: stage.sink_minutes, base: i32(100 * last), extras }
 }
 
 // Returns the same trial with other bands.
@@ -65,10 +62,10 @@ pub fn passes(trial: Trial, grid: Grid, first: Size, end: Size) -> List<Pass> {
 pub simd fn Simulator.simulate(self, edit batch: Batch, samples: Size) {
   simd512.enable()
 
-  mixed = batch.shares[..batch.shares.size - 1]
-  var vessels = Vessels { mass: masses(@table, mixed), sink_minutes: [@table[0]; width] }
+  mixed = whole_shares(batch)
+  var vessels = Vessels.new(@rows[0], mixed)
   for i, interval in @intervals[..samples] {
-    vessels.stir(batch.passing, interval, @table, mixed)
+    vessels.stir(batch.passing, interval, @rows, mixed)
     var released = [i32(0); width]
     for k in 0..width { released[k] = vessels.dissolved[k] +% vessels.withdrawn[k] }
     batch.released[i] = released
@@ -90,13 +87,11 @@ type Vessels {
   withdrawn: Ints = [0; width],
 }
 
-inline fn Vessels.stir(
-  edit self,
-  wanted: LaneSet,
-  interval: Interval,
-  table: [F32],
-  mixed: [Floats],
-) {
+inline fn Vessels.new(first: Row, mixed: [Ints]) -> Vessels {
+  Vessels { mass: masses(first, mixed), sink_minutes: [first.sink_minutes; width] }
+}
+
+inline fn Vessels.stir(edit self, wanted: LaneSet, interval: Interval, rows: [Row], mixed: [Ints]) {
   var minutes = [interval.minutes; width], room = [i32(0); width]
   for k in 0..width { room[k] = max(i32(interval.capacity) -% @dissolved[k], 0) }
   room_before = room
@@ -114,7 +109,7 @@ inline fn Vessels.stir(
   }
 
   if lowest(start) != stopped {
-    @cross_stages(start, edit minutes, edit room, interval, table, mixed)
+    @cross_stages(start, edit minutes, edit room, interval, rows, mixed)
   }
 
   for k in 0..width {
@@ -138,12 +133,11 @@ inline fn Vessels.cross_stages(
   edit minutes: Floats,
   edit room: Ints,
   interval: Interval,
-  table: [F32],
-  mixed: [Floats],
+  rows: [Row],
+  mixed: [Ints],
 ) {
-  stride = mixed.size + 2
+  last = rows.size - 1
   var stage = lowest(start), going = bitmask_x32(k => start[k] != stopped)
-  var rest = table[Int(stage) * stride..]
 
   // These go on falling after a lane has stopped, so that no stage has to wait to hear whether the
   // one before was finished.
@@ -151,13 +145,14 @@ inline fn Vessels.cross_stages(
 
   // Each pass divides for one stage, gets the next ready, and weighs the one after that. The three
   // don't depend on each other, so the processor overlaps them.
-  var now = Crossing.before(room, interval).next(stage, masses(rest, mixed), start, interval)
-  var next_mass = masses(rest[stride..], mixed)
+  var now = Crossing.before(room, interval).next(stage, masses(rows[stage], mixed), start, interval)
+  var next_mass = masses(rows[min(Int(stage) + 1, last)], mixed)
   loop {
+    sink_minutes = rows[stage].sink_minutes
     var needed = [F32(0); width]
-    for k in 0..width { needed[k] = rest[0] * (now.above[k] / now.below[k]) }
+    for k in 0..width { needed[k] = sink_minutes * (now.above[k] / now.below[k]) }
     next = now.next(stage +% 1, next_mass, start, interval)
-    next_mass = masses(rest[2 * stride..], mixed)
+    next_mass = masses(rows[min(Int(stage) + 2, last)], mixed)
 
     finishing = bitmask_x32(k => (now.room[k] >= 0) & (needed[k] <= minutes_left[k]))
     stopping = going & now.started & ~finishing
@@ -168,7 +163,7 @@ inline fn Vessels.cross_stages(
         room[k] = if stops { room_left[k] } else { room[k] }
         @stage[k] = if stops { stage } else { @stage[k] }
         @mass[k] = if stops { room_left[k] -% now.room[k] } else { @mass[k] }
-        @sink_minutes[k] = if stops { rest[0] } else { @sink_minutes[k] }
+        @sink_minutes[k] = if stops { sink_minutes } else { @sink_minutes[k] }
       }
 
       going ^= stopping
@@ -179,7 +174,7 @@ inline fn Vessels.cross_stages(
       if start[k] <= stage { minutes_left[k] -= needed[k] }
     }
 
-    (room_left, now, rest) = (now.room, next, rest[stride..])
+    (room_left, now) = (now.room, next)
     stage +%= 1
   }
 }
@@ -216,11 +211,31 @@ inline fn inside(released: Ints, band: Band) -> LaneSet {
   bitmask_x32(k => (i32(band.low) <= released[k]) & (released[k] <= i32(band.high)))
 }
 
-// Returns the mass that each lane's blend loses in the table's first stage.
-inline fn masses(table: [F32], mixed: [Floats]) -> Ints {
-  total = mix(table[1..], mixed)
+// Returns the shares of every setting but the last.
+inline fn whole_shares(batch: Batch) -> List<Ints> {
+  var mixed = List.filled(batch.shares.size - 1, [i32(0); width])
+  for setting in 0..mixed.size {
+    var shares = [i32(0); width]
+    for k in 0..width {
+      shares[k] = i32(batch.shares[setting][k].to_int_clamped(0, 100))
+    }
+
+    mixed[setting] = shares
+  }
+
+  mixed
+}
+
+// Returns the mass that each lane's blend loses in a stage.
+inline fn masses(row: Row, mixed: [Ints]) -> Ints {
+  extras = row.extras[..mixed.size]
   var mass = [i32(0); width]
-  for k in 0..width { mass[k] = whole(total[k]) }
+  for k in 0..width { mass[k] = row.base }
+  for setting, shares in mixed {
+    extra = extras[setting]
+    for k in 0..width { mass[k] +%= shares[k] *% extra }
+  }
+
   mass
 }
 
@@ -229,10 +244,10 @@ inline fn pace(room: i32, interval: Interval) -> F32 {
 }
 
 // Returns the top and bottom of a fraction: the mean of 1 / pace, as the pace goes from `first` to
-// `last`. Doubling is exact, so fusing it with the sum changes nothing.
+// `last`.
 inline fn slowness(first: F32, last: F32) -> (F32, F32) {
   sum = first + last
-  (3.0 * sum, (first * last).mul_add(2.0, sum * sum))
+  (3.0 * sum, sum * sum + 2.0 * first * last)
 }
 
 inline fn whole(mass: F32) -> i32 { i32(mass.to_int_clamped(0, 1 << 24)) }

@@ -32,10 +32,8 @@ test "they agree on studies that no lab would run" (seed: u32) {
   expect_agreement(fixtures.wild_study(edit rng), edit rng)
 }
 
-test "lanes whose blends are far apart each follow the plain version's curve" (seed: u32) {
-  var rng = random.new(seed)
-  trial = Trial.new(fixtures.any_study(edit rng))
-  grid = Grid.of(trial.settings(), 1) else panic("the grid is small")
+// Returns a batch of blends from all over the grid.
+fn any_batch(trial: Trial, grid: Grid, edit rng: Rng) -> Batch {
   var list = Shortlist.new(grid)
   for _ in 0..width {
     first = rng.below(grid.size)
@@ -44,10 +42,37 @@ test "lanes whose blends are far apart each follow the plain version's curve" (s
 
   var batch = Batch.new(grid.settings, trial.intervals.size), at = Position.start()
   expect batch.load(list, edit at)
+  batch
+}
+
+test "lanes whose blends are far apart each follow the plain version's curve" (seed: u32) {
+  var rng = random.new(seed)
+  trial = Trial.new(fixtures.any_study(edit rng))
+  grid = Grid.of(trial.settings(), 1) else panic("the grid is small")
+  var batch = any_batch(trial, grid, edit rng)
   Simulator.new(trial).simulate(edit batch, trial.intervals.size)
   for k, number in batch.numbers {
     expect batch.released.map(row => Int(row[k]))
       == plain.curve(trial, grid.blend(number)).map(ledger => Int(ledger.released()))
+  }
+}
+
+test "each lane's dissolved and withdrawn masses are the ledger's" (seed: u32) {
+  var rng = random.new(seed)
+  trial = Trial.new(fixtures.varied_study(edit rng))
+  grid = Grid.of(trial.settings(), 1) else panic("the grid is small")
+  batch = any_batch(trial, grid, edit rng)
+  curves = batch.numbers.map(number => plain.curve(trial, grid.blend(number)))
+  (rows, mixed) = (Simulator.new(trial).rows, whole_shares(batch))
+  var vessels = Vessels.new(rows[0], mixed)
+  for i, interval in trial.intervals {
+    vessels.stir(batch.passing, interval, rows, mixed)
+    for k, curve in curves {
+      expect vessels.dissolved[k] == curve[i].dissolved
+      expect vessels.withdrawn[k] == curve[i].withdrawn
+    }
+
+    vessels.withdraw(interval.sampled)
   }
 }
 

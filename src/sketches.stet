@@ -20,7 +20,14 @@ import ./trials { Band, Interval, Pass, Trial }
 // masses and gaps, either rounded to hundredths of a percent or exactly.
 pub type Accuracy = verdicts | hundredths | exact
 
-pub type Sketcher { pub readonly simulator: Simulator, leaps: Leaps, legs: List<Leg> }
+// `table` has each stage's sink minutes, and then the weights that `mix` its losses. Those losses
+// are whole numbers, and every sum of them is below 2^24. So they're exact as floats.
+pub type Sketcher {
+  pub readonly simulator: Simulator,
+  table: List<F32>,
+  leaps: Leaps,
+  legs: List<Leg>,
+}
 
 // An interval, and its limits from the rounding module. Masses are in billionths.
 type Leg {
@@ -43,7 +50,13 @@ pub fn Sketcher.new(trial: Trial) -> Sketcher {
     }
   })
 
-  Sketcher { simulator: Simulator.new(trial), leaps: Leaps.new(trial), legs }
+  var table = List<F32>()
+  for stage in trial.stages {
+    table.push(stage.sink_minutes)
+    table.extend(batches.weights(stage.losses.map(loss => F64(loss))))
+  }
+
+  Sketcher { simulator: Simulator.new(trial), table, leaps: Leaps.new(trial), legs }
 }
 
 // Returns the same trial with other bands.
@@ -153,7 +166,7 @@ simd fn Sketcher.sketch(self, edit batch: Batch, accuracy: Accuracy) -> Ints {
   var vessels = Vessels {}, alive = batch.passing, unsettled = [i32(0); width]
   for i, leg in @legs {
     if alive == 0 { break }
-    reading = vessels.stir(alive, leg, @leaps, @simulator.table, mixed)
+    reading = vessels.stir(alive, leg, @leaps, @table, mixed)
     batch.released[i] = reading.released
     alive &= reading.trusted
 

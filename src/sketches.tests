@@ -38,7 +38,7 @@ fn expect_within_limits(study: Study, edit rng: Rng) {
   mixed = exact.shares[..trial.settings() - 1]
   var vessels = Vessels {}, alive = exact.passing
   for i, leg in sketcher.legs {
-    reading = vessels.stir(alive, leg, sketcher.leaps, sketcher.simulator.table, mixed)
+    reading = vessels.stir(alive, leg, sketcher.leaps, sketcher.table, mixed)
     alive &= reading.trusted
     if alive == 0 { return }
     for k in 0..width {
