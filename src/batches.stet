@@ -1,6 +1,7 @@
 // Blends side by side, one in each SIMD lane.
 import masks
 import cpu/simd512
+import ./blends { Blend }
 import ./shortlists { Shortlist }
 import ./trials { Interval, Pass }
 
@@ -30,6 +31,24 @@ pub fn Batch.new(settings: Size, samples: Size) -> Batch {
     shares: List.filled(settings, [F32(0); width]),
     released: List.filled(samples, [i32(0); width]),
   }
+}
+
+// Shares are whole numbers, which are kept as floats because those multiply faster.
+pub spec fn Batch.share(self, setting: Int, lane: masks.Lane32) -> Int {
+  if @shares.get(setting) is some(row) { row[lane].to_int_clamped(0, 100) } else { 0 }
+}
+
+pub spec fn Batch.holds(self, lane: masks.Lane32, blend: Blend) -> Bool {
+  blend.shares.size == @shares.size
+    and every setting, share in blend.shares { @share(setting, lane) == share }
+}
+
+pub inline fn Batch.whole_shares(self, setting: Size) -> Ints {
+  claim every k in 0..width { result[k] == @share(setting, k) }
+
+  var shares = [i32(0); width]
+  for k in 0..width { shares[k] = i32(@shares[setting][k].to_int_clamped(0, 100)) }
+  shares
 }
 
 // How far into a shortlist the batches have got.

@@ -64,7 +64,7 @@ test "each lane's dissolved and withdrawn masses are the ledger's" (seed: u32) {
   batch = any_batch(trial, grid, edit rng)
   curves = batch.numbers.map(number => plain.curve(trial, grid.blend(number)))
   (rows, mixed) = (Simulator.new(trial).rows, whole_shares(batch))
-  var vessels = Vessels.new(rows[0], mixed)
+  var vessels = Vessels.new(rows, mixed)
   for i, interval in trial.intervals {
     vessels.stir(batch.passing, interval, rows, mixed)
     for k, curve in curves {

@@ -4,6 +4,7 @@
 import ./blends { Blend, Grid }
 import ./grains { Mass, Stage }
 import ./ledgers { Ledger }
+import ./model
 import ./trials { Interval, Pass, Trial }
 
 // `mass` and `sink_minutes` are what's left of the stage that the grains are in.
@@ -65,11 +66,23 @@ pub fn curve(trial: Trial, blend: Blend) -> List<Ledger> {
     result[i].dissolved <= trial.intervals[i].capacity or result[i].solid == solid_before(result, i)
   }
 
+  claim every i, ledger in result {
+    model.records(
+      ledger,
+      model.at_sample(model.path_of(trial.stages, blend.shares), trial.intervals, i),
+    )
+  }
+
+  spec path = model.path_of(trial.stages, blend.shares)
   var ledgers = List<Ledger>()
   var vessel = Vessel { ledger: Ledger.new(), stage: 0, mass: 0, sink_minutes: 0.0 }
   vessel.enter(0, trial.stages, blend)
   for at, interval in trial.intervals {
     invariant ledgers.size == at and vessel.ledger.solid == solid_before(ledgers, at)
+    invariant identical(vessel.state(), model.after_samples(path, trial.intervals, at))
+    invariant every i, ledger in ledgers {
+      model.records(ledger, model.at_sample(path, trial.intervals, i))
+    }
 
     vessel.stir(interval, trial.stages, blend)
     ledgers.push(vessel.ledger)
@@ -83,26 +96,63 @@ spec fn solid_before(ledgers: [Ledger], sample: Int) -> Int {
   if sample == 0 { grains.dose } else { ledgers[sample - 1].solid }
 }
 
+spec fn Vessel.state(self) -> model.State {
+  model.State {
+    stage: @stage,
+    left: @left(),
+    dissolved: i32(@ledger.dissolved),
+    withdrawn: i32(@ledger.withdrawn),
+  }
+}
+
+spec fn Vessel.left(self) -> model.Step {
+  model.Step { mass: i32(@mass), sink_minutes: @sink_minutes }
+}
+
+spec fn Vessel.progress(self, interval: Interval, minutes: F32) -> model.Progress {
+  model.Progress { stage: @stage, left: @left(), room: i32(@room(interval)), minutes }
+}
+
 fn Vessel.enter(edit self, stage: Size, stages: [Stage], blend: Blend) {
+  claim @stage == stage and stage < stages.size and identical(@ledger, old @ledger)
+  claim identical(@left(), model.step_at(model.path_of(stages, blend.shares), stage))
+
   @stage = stage
   @sink_minutes = stages[stage].sink_minutes
   @mass = 0
-  for setting, share in blend.shares { @mass += share * stages[stage].losses[setting] }
+  for setting, share in blend.shares {
+    invariant @mass == model.mass_lost(stages[stage], blend.shares, setting)
+
+    @mass += share * stages[stage].losses[setting]
+  }
 }
 
 // Goes through as many whole stages as there's time and room for, and then part of the next.
 fn Vessel.stir(edit self, interval: Interval, stages: [Stage], blend: Blend) {
   claim @ledger.solid <= old @ledger.solid
   claim @ledger.dissolved <= interval.capacity or @ledger == old @ledger
+  claim identical(
+    @state(),
+    model.stirred(model.path_of(stages, blend.shares), interval, (old self).state()),
+  )
 
+  spec path = model.path_of(stages, blend.shares)
+  spec goal = model.crossed(path, interval, model.started(interval, @state()))
   var minutes = interval.minutes
   while @mass <= @room(interval) and @minutes_to_finish(interval) <= minutes {
+    invariant identical(model.crossed(path, interval, @progress(interval, minutes)), goal)
+    invariant @ledger.dissolved + @room(interval)
+      == old @ledger.dissolved + (old self).room(interval)
+    invariant @ledger.withdrawn == old @ledger.withdrawn and @ledger.solid <= old @ledger.solid
+
     minutes -= @minutes_to_finish(interval)
     @ledger.dissolve(@mass)
     @enter(@stage + 1, stages, blend)
   }
 
+  prove identical(@progress(interval, minutes), goal)
   done = @part_done_in(minutes, interval)
+  prove identical(done, model.part_done(interval, goal))
   mass = min(rounded_down(done * F32(@mass)), @room(interval))
   @ledger.dissolve(mass)
   @mass -= mass
@@ -139,4 +189,8 @@ fn Vessel.part_done_in(self, minutes: F32, interval: Interval) -> F32 {
   if done < 1.0 { done } else { 1.0 }
 }
 
-fn rounded_down(mass: F64) -> Mass { Mass(mass.floor().to_int() else panic("a mass is finite")) }
+fn rounded_down(mass: F64) -> Mass {
+  claim result == mass.to_int_clamped(0, grains.dose) and result == mass.to_int_clamped(0, 1 << 30)
+
+  Mass(mass.floor().to_int() else panic("a mass is finite"))
+}
