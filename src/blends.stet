@@ -1,4 +1,5 @@
 // Blends of milling settings, and the numbered grid of them that a sweep covers.
+part proofs/blends
 
 pub type Share = Int where 0 <= it <= 100
 
@@ -16,6 +17,10 @@ pub fn Blend.of(take shares: List<Share>) -> Blend? {
 // Returns the blend that takes the whole dose from one setting.
 pub fn Blend.unmixed(settings: Size, chosen: Size) -> Blend {
   require chosen < settings
+  claim result.shares.size == settings
+  claim every setting, share in result.shares {
+    share == if setting == chosen { 100 } else { 0 }
+  }
 
   var shares = List.filled(settings, Share(0))
   shares[chosen] = 100
@@ -28,10 +33,40 @@ pub type Step = Int where 1 <= it <= 100 and 100 % it == 0, "must divide 100, as
 // 0/0/100, 0/1/99, and so on to 100/0/0.
 pub type Grid { pub readonly settings: Size, pub readonly step: Step, pub readonly size: Size }
   where settings > 0, ways_to_split(100 / step, settings) == size
+  claim @size == splits(100 / @step, @settings)
+
+pub spec fn Grid.has(self, blend: Blend) -> Bool {
+  blend.shares.size == @settings and every share in blend.shares { share % @step == 0 }
+}
+
+pub spec fn Grid.number(self, blend: Blend) -> Int { place(blend.shares, @step, blend.shares.size) }
+
+// Every blend of a grid has a number, by which `blend` finds it. So a sweep of all the numbers
+// meets each blend exactly once.
+pub proof fn has_each_blend_once(grid: Grid, blend: Blend) {
+  require grid.has(blend)
+  claim 0 <= grid.number(blend) < grid.size
+  claim if grid.blend(grid.number(blend)) returns found { found.shares == blend.shares }
+
+  place_range(blend.shares, grid.step, 0)
+  if grid.blend(grid.number(blend)) returns found {
+    same_place(found.shares, blend.shares, grid.step, 0)
+  }
+}
+
+// The numbers are in dictionary order.
+pub proof fn is_in_order(grid: Grid, a: Blend, b: Blend, setting: Size) {
+  require grid.has(a), grid.has(b), setting < grid.settings
+  require a.shares[..setting] == b.shares[..setting], a.shares[setting] < b.shares[setting]
+  claim grid.number(a) < grid.number(b)
+
+  earlier_place(a.shares, b.shares, grid.step, setting)
+}
 
 // Returns none if there are too many blends to number.
 pub fn Grid.of(settings: Size, step: Step) -> Grid? {
   require settings > 0
+  claim if result is some(grid) { grid.settings == settings and grid.step == step }
 
   Grid { settings, step, size: try ways_to_split(100 / step, settings) }
 }
@@ -49,44 +84,91 @@ pub fn Grid.subgrids(self) -> List<Grid> {
 
 pub fn Grid.blend(self, number: Size) -> Blend {
   require number < @size
+  claim @has(result) and @number(result) == number
 
   last = @settings - 1
   var blend = Blend.unmixed(@settings, last), to_skip = number
   for setting in 0..last {
-    // Each step that this setting takes skips all the ways to split the rest among the later ones.
-    var steps = blend.shares[last] / @step
-    var skipped = ways_to_split(steps, last - setting)
-      else panic("a part of the grid is no larger than the whole")
-    while to_skip >= skipped {
-      to_skip -= skipped
-      skipped = skipped * steps / (steps + last - setting - 1)
-      steps -= 1
-    }
+    invariant @has(blend)
+    invariant every later in setting..last { blend.shares[later] == 0 }
+    invariant steps_left(blend.shares, @step, setting) * @step == blend.shares[last]
+    invariant place(blend.shares, @step, setting) + to_skip == number
+    invariant to_skip < splits(steps_left(blend.shares, @step, setting), @settings - setting)
 
+    spec before = blend.shares
+    steps = steps_to_leave(blend.shares[last] / @step, last - setting, edit to_skip)
     blend.transfer(last, setting, blend.shares[last] - steps * @step)
+    proof same_start(before, blend.shares, @step, setting)
+    prove blend.shares[setting] == (steps_left(before, @step, setting) - steps) * @step
+    proof whole_steps(steps_left(before, @step, setting) - steps, @step)
+    proof whole_steps(steps, @step)
+    prove steps_left(blend.shares, @step, setting + 1) == steps
   }
 
   blend
 }
 
+// Returns how many of the `available` steps a setting leaves for the `later` ones. Each step that
+// it takes skips all the ways to split the rest among them.
+fn steps_to_leave(available: Share, later: Size, edit to_skip: Size) -> Share {
+  proved require later > 0 and to_skip < splits(available, later + 1)
+  claim result <= available and to_skip < splits(result, later)
+  claim old to_skip - to_skip == splits(available, later + 1) - splits(result, later + 1)
+
+  var steps = available
+  var skipped =
+    ways_to_split(steps, later) else panic("a part of the grid is no larger than the whole")
+  while to_skip >= skipped {
+    invariant steps <= available
+      and skipped == splits(steps, later)
+      and to_skip < splits(steps, later + 1)
+    invariant old to_skip - to_skip == splits(available, later + 1) - splits(steps, later + 1)
+
+    proof one_step_fewer(steps, later)
+    to_skip -= skipped
+    skipped = skipped * steps / (steps + later - 1)
+    steps -= 1
+  }
+
+  steps
+}
+
 // Turns any blend of the grid but the last into the next, much faster than `blend` finds it.
 pub fn Grid.advance(self, edit blend: Blend) {
+  claim if @has(old blend) { @has(blend) and @number(blend) == @number(old blend) + 1 }
+
   giver = blend.shares.find_last_where(share => share > 0) else panic("a blend isn't empty")
   blend.transfer(giver, giver - 1, @step)
   blend.transfer(giver, @settings - 1, blend.shares[giver])
+  proof if @has(old blend) { next_place((old blend).shares, blend.shares, @step, giver) }
 }
 
 fn Blend.transfer(edit self, from: Int, to: Int, amount: Share) {
+  claim @shares.size == old @shares.size
+  claim every i, share in @shares {
+    share
+      == (old @shares)[i]
+        + (if i == to { amount } else { 0 })
+        - (if i == from { amount } else { 0 })
+  }
+
   @shares[from] -= amount
   @shares[to] += amount
 }
 
 // Counts the ways to deal out `steps` among `settings`, which is a binomial coefficient.
 fn ways_to_split(steps: Share, settings: Size) -> Size? {
+  claim if settings > 0 and result is some(ways) { ways == splits(steps, settings) }
+
+  (fewer, more) = (min(steps, settings - 1), max(steps, settings - 1))
   var ways: Size = 1
-  for i in 1..=min(steps, settings - 1) {
-    ways = try Size.of(try ways.mul_div(max(steps, settings - 1) + i, i, :down))
+  for i in 1..fewer + 1 {
+    invariant ways == splits(i - 1, more + 1)
+
+    proof one_step_fewer(i, more + 1)
+    ways = try Size.of(try ways.mul_div(more + i, i, :down))
   }
 
+  proof swapped(fewer, more)
   ways
 }

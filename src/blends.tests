@@ -3,12 +3,12 @@ fn grid_of(settings: Size, step: Step) -> Grid {
 }
 
 // Lists every way to split `total`, in dictionary order.
-fn splits(total: Int, settings: Int, step: Step) -> List<List<Share>> {
+fn all_splits(total: Int, settings: Int, step: Step) -> List<List<Share>> {
   if settings == 1 { return [[Share(total)]] }
   var found = List<List<Share>>()
   for first in 0..=total by step {
     head: List<Share> = [Share(first)]
-    for rest in splits(total - first, settings - 1, step) { found.push(head + rest) }
+    for rest in all_splits(total - first, settings - 1, step) { found.push(head + rest) }
   }
 
   found
@@ -17,7 +17,7 @@ fn splits(total: Int, settings: Int, step: Step) -> List<List<Share>> {
 test "a grid has every blend once, whether it's found by number or by advancing" {
   (settings, step) = each((1, 1), (2, 1), (3, 2), (4, 10), (6, 25), (9, 100))
   grid = grid_of(settings, step)
-  expected = splits(100, settings, step)
+  expected = all_splits(100, settings, step)
   expect grid.size == expected.size
 
   var walker = grid.blend(0)

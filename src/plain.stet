@@ -24,6 +24,9 @@ pub fn passes(trial: Trial, grid: Grid, first: Size, end: Size) -> List<Pass> {
     }
   }
 
+  // None is listed twice.
+  claim every i in 1..result.size { result[i - 1].number < result[i].number }
+
   var found = List<Pass>()
   for number in first..end {
     ledgers = curve(trial, grid.blend(number))
