@@ -24,6 +24,10 @@ pub fn passes(trial: Trial, grid: Grid, first: Size, end: Size) -> List<Pass> {
     }
   }
 
+  claim every pass in result {
+    pass.gap == gap(trial, curve(trial, grid.blend(pass.number)))
+  }
+
   // None is listed twice.
   claim every i in 1..result.size { result[i - 1].number < result[i].number }
 
@@ -51,8 +55,20 @@ pub fn is_accepted(trial: Trial, ledgers: [Ledger]) -> Bool {
 
 // Returns the furthest that a curve gets from the reference.
 pub fn gap(trial: Trial, ledgers: [Ledger]) -> Mass {
+  claim every i, interval in trial.intervals {
+    (grains.dose - ledgers[i].solid - interval.band.reference).abs() <= result
+  }
+
+  claim any i, interval in trial.intervals {
+    (grains.dose - ledgers[i].solid - interval.band.reference).abs() == result
+  }
+
   var widest: Mass = 0
   for i, interval in trial.intervals {
+    invariant (i == 0 and widest == 0) or any j in 0..i {
+      (grains.dose - ledgers[j].solid - trial.intervals[j].band.reference).abs() == widest
+    }
+
     widest = max(widest, (ledgers[i].released() - interval.band.reference).abs())
   }
 

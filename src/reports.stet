@@ -6,8 +6,8 @@ import ./blends { Blend, Grid }
 import ./grains { Mass, one_percent }
 import ./ledgers { Ledger }
 import ./plain
+import ./podiums { Ranking }
 import ./studies { Hundredths, Study }
-import ./sweeps { Ranking }
 import ./trials { Pass, Trial }
 
 // Shows the bands, the curve of each setting by itself, and the size of the sweep.

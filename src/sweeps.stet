@@ -4,6 +4,7 @@ import ./blends { Grid }
 import ./grains { Mass, dose }
 import ./orders { Order }
 import ./plain
+import ./podiums { Podium, Ranking }
 import ./screens { Purpose, Screen, Sifted }
 import ./shortlists { Shortlist }
 import ./sketches { Sketcher }
@@ -80,19 +81,9 @@ fn Sweep.count(self, sketcher: Sketcher) -> Size {
 }
 
 fn Sweep.rank(self, top: Size, passes: pure fn(Sifted) -> List<Pass>) -> Ranking {
-  podium = @fold(
-    :list,
-    Podium { places: top },
-    (edit podium, sifted) => podium.add(passes(sifted)),
-    Podium.join,
-  )
-  var best = copy podium.worst_first.unordered()
-  best.sort_with((a, b) => is_worse(b, a))
-  Ranking { pass_count: podium.entries, best }
+  @fold(:list, Podium.new(top), (edit podium, sifted) => podium.add(passes(sifted)), Podium.join)
+    .ranking()
 }
-
-// `best` starts with the blend that's closest to the reference. Ties go in the grid's order.
-pub data Ranking { pass_count: Size, best: List<Pass> }
 
 pub fn rank(trial: Trial, grid: Grid, plan: Plan, top: Size) -> Ranking {
   require grid.settings == trial.settings()
@@ -141,24 +132,3 @@ fn rank_screened(trial: Trial, grid: Grid, plan: Plan, top: Size) -> Ranking? {
 
   Ranking { pass_count, best }
 }
-
-// The best of the passes that it's been given.
-type Podium { places: Size, entries: Size = 0, worst_first: Heap<Pass> = Heap() }
-
-fn Podium.add(edit self, passes: [Pass]) {
-  @entries += passes.size
-  for pass in passes {
-    if @worst_first.size < @places {
-      @worst_first.push(pass, is_worse)
-    } else if @worst_first.peek() is some(worst) and is_worse(worst, pass) {
-      @worst_first.replace_first(pass, is_worse)
-    }
-  }
-}
-
-fn Podium.join(edit self, take other: Podium) {
-  @add(other.worst_first.unordered())
-  @entries += other.entries - other.worst_first.size
-}
-
-fn is_worse(a: Pass, b: Pass) -> Bool { (a.gap, a.number) > (b.gap, b.number) }
