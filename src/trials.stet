@@ -1,6 +1,6 @@
 // A study, turned into the numbers that simulating any of its blends needs.
 import ./grains { Mass, Stage, dose, one_percent }
-import ./studies { Percent, Study }
+import ./studies { Amount, Percent, Study }
 
 // Limits on the mass that's been released. Both are inside the band.
 pub data Band { low: Mass, reference: Mass, high: Mass }
@@ -75,7 +75,12 @@ pub fn Trial.new(study: Study) -> Trial {
   claim result.intervals.size == study.timetable.size
   claim every i, sampling in study.timetable {
     result.intervals[i].band.low == sampling.low.units * 100_000
+      and result.intervals[i].band.reference == sampling.reference.units * 100_000
       and result.intervals[i].band.high == sampling.high.units * 100_000
+  }
+
+  claim every i, interval in result.intervals {
+    is_capacity(interval.capacity, study.dose_mg, study.solubility_mg_per_ml, liquid_ml(study, i))
   }
 
   Trial {
@@ -84,16 +89,33 @@ pub fn Trial.new(study: Study) -> Trial {
   }
 }
 
+// The liquid that's left once `taken` samples have been withdrawn.
+spec fn liquid_ml(study: Study, taken: Int) -> F64 {
+  if study.replace_samples {
+    study.vessel_ml
+  } else {
+    study.vessel_ml - F64(taken) * study.sample_ml
+  }
+}
+
+// Whether the liquid can hold this much of the dose, and not a billionth more. The factors allow
+// for the rounding of floats.
+spec fn is_capacity(mass: Mass, dose_mg: F64, solubility_mg_per_ml: F64, ml: F64) -> Bool {
+  soluble_mg = solubility_mg_per_ml * ml
+  F64(mass) / 1e9 * dose_mg <= soluble_mg * (1.0 + 1e-12)
+    and (mass == dose or F64(mass + 1) / 1e9 * dose_mg >= soluble_mg * (1.0 - 1e-12))
+}
+
 fn interval_before(study: Study, sample: Size) -> Interval {
   sampling = study.timetable[sample]
   start: F64 = if sample == 0 { 0.0 } else { study.timetable[sample - 1].minute }
   volume = study.volume_ml(sample)
-  saturating = study.solubility_mg_per_ml * volume / study.dose_mg * F64(dose)
-  capacity = min(saturating, F64(dose)).floor()
+  saturating = saturating_mass(study.dose_mg, study.solubility_mg_per_ml, volume)
+  capacity = capacity_of(study.dose_mg, study.solubility_mg_per_ml, volume)
   Interval {
     minutes: F32(sampling.minute - start),
-    capacity: Mass(capacity.to_int() else panic("a capacity is finite")),
-    pace_at_capacity: F32(1.0 - capacity / saturating),
+    capacity,
+    pace_at_capacity: F32(1.0 - F64(capacity) / saturating),
     pace_per_mass: F32(1.0 / saturating),
     sampled: study.sample_ml / volume,
     band: Band {
@@ -102,6 +124,20 @@ fn interval_before(study: Study, sample: Size) -> Interval {
       high: mass_of(sampling.high),
     },
   }
+}
+
+// In billionths of the dose, though it may be more than the dose.
+fn saturating_mass(dose_mg: Amount, solubility_mg_per_ml: Amount, ml: F64) -> F64 {
+  solubility_mg_per_ml * ml / dose_mg * F64(dose)
+}
+
+fn capacity_of(dose_mg: Amount, solubility_mg_per_ml: Amount, ml: F64) -> Mass {
+  // The samples leave some of a vessel of at least 1e-9, and so at least its last bit.
+  require 1e-26 <= ml <= 1e9
+  claim is_capacity(result, dose_mg, solubility_mg_per_ml, ml)
+
+  saturating = saturating_mass(dose_mg, solubility_mg_per_ml, ml)
+  Mass(min(saturating, F64(dose)).floor().to_int() else panic("a capacity is finite"))
 }
 
 fn mass_of(percent: Percent) -> Mass { percent.units * (one_percent / 100) }
