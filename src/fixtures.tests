@@ -1,5 +1,8 @@
 // Studies for the other modules' tests.
 import random { Rng }
+import runtime
+import sim
+import tasks
 import ./blends { Grid }
 import ./grains
 import ./plain
@@ -143,4 +146,14 @@ pub fn extreme_study(corner: Int) -> Study {
     max_layer_um: ends[5],
     vessel_ml: ends[6],
   }
+}
+
+// Returns the message of the panic that ends some work, or "" if there's none.
+pub fn panic_in(work: concurrent fn()) -> Text {
+  sim.allow_panics(1)
+  tasks.isolated(f: work) catch _ {
+    return "{(runtime.last_stop() else panic("it was stopped")).message}"
+  }
+
+  ""
 }

@@ -3,7 +3,8 @@
 // A sketch follows the same smooth model as the plain version, but leaps over most of the stages.
 // The two differ as if one's clock had drifted from the other's, by the plain version's rounding,
 // the sketch's own, and the errors of the leaps. Each lane adds those up as it goes. That usually
-// leaves no doubt about a blend, and when it doesn't, the blend is simulated in full.
+// leaves no doubt about a blend, and when it doesn't, the blend is simulated in full. The limits
+// were worked out by hand, so each of those simulations is also used to check one.
 //
 // Every mass is at most the dose, so the wrapping operators never wrap in a lane that's alive.
 import masks { bitmask_x32 }
@@ -76,8 +77,15 @@ pub fn Sketcher.passes(self, list: Shortlist, number: fn(Batch, Size) -> Size) -
 // The doubtful lanes of this many batches are simulated together, so that few lanes are spare.
 const group_size = 64
 
-// A lane of a batch in a group, whose first `samples` results have to be worked out in full.
-type Doubt { batch: u8, lane: u8, samples: i32 }
+// A lane of a batch in a group, whose first `samples` results have to be worked out in full. Its
+// sketch of the last of them should be within `error`.
+type Doubt { batch: u8, lane: u8, samples: i32, error: i32 }
+
+// The error of a lane whose sketch was given up.
+const no_limit = i32.max_value()
+
+// The doubts about each lane of a batch. One that's settled has no samples.
+type Unsettled { samples: Ints = [0; width], errors: Ints = [0; width] }
 
 // Hands over the listed blends in order, with results that are as accurate as asked.
 pub fn Sketcher.each_batch(self, list: Shortlist, accuracy: Accuracy, visit: fn(Batch)) {
@@ -89,10 +97,11 @@ pub fn Sketcher.each_batch(self, list: Shortlist, accuracy: Accuracy, visit: fn(
     doubts.clear()
     while size < group.size and group[size].load(list, edit at) {
       unsettled = @sketch(edit group[size], accuracy)
-      var lanes = u64(bitmask_x32(k => unsettled[k] > 0))
+      var lanes = u64(bitmask_x32(k => unsettled.samples[k] > 0))
       while lanes != 0 {
         k = masks.first_set_bit(lanes)
-        doubts.push(Doubt { batch: u8(size), lane: u8(k), samples: unsettled[k] })
+        (samples, error) = (unsettled.samples[k], unsettled.errors[k])
+        doubts.push(Doubt { batch: u8(size), lane: u8(k), samples, error })
         lanes = masks.clear_first_set_bit(lanes)
       }
 
@@ -122,9 +131,23 @@ fn Sketcher.settle(self, doubts: [Doubt], edit group: [Batch], edit spare: Batch
   @simulator.simulate(edit spare, samples)
   for k, doubt in doubts {
     edit batch = group[doubt.batch]
+    @check_limit(doubt, batch, spare, k)
     for i, row in spare.released[..samples] { batch.released[i][doubt.lane] = row[k] }
     if not has(spare.passing, k) { batch.passing &= ~(u32(1) << doubt.lane) }
   }
+}
+
+inline fn Sketcher.check_limit(self, doubt: Doubt, sketched: Batch, simulated: Batch, lane: Size) {
+  last = doubt.samples - 1
+  miss = Int(sketched.released[last][doubt.lane]) - simulated.released[last][lane]
+  if doubt.error == no_limit or miss.abs() <= doubt.error { return }
+
+  // The simulation didn't get that far if the blend had already left a band.
+  for i, leg in @legs[..last] {
+    if leg.interval.band.place(simulated.released[i][lane]) is not :inside { return }
+  }
+
+  panic("a sketch is further off than its limit allows")
 }
 
 const ulp = F32(rounding.ulp)
@@ -159,11 +182,11 @@ type Stop {
 
 // Fills in what a batch releases, and leaves passing the lanes that may pass. Returns how many of
 // each lane's samples it takes to include all those whose results may not be accurate enough.
-simd fn Sketcher.sketch(self, edit batch: Batch, accuracy: Accuracy) -> Ints {
+simd fn Sketcher.sketch(self, edit batch: Batch, accuracy: Accuracy) -> Unsettled {
   simd512.enable()
 
   mixed = batch.shares[..batch.shares.size - 1]
-  var vessels = Vessels {}, alive = batch.passing, unsettled = [i32(0); width]
+  var vessels = Vessels {}, alive = batch.passing, unsettled = Unsettled {}
   for i, leg in @legs {
     if alive == 0 { break }
     reading = vessels.stir(alive, leg, @leaps, @table, mixed)
@@ -183,17 +206,20 @@ simd fn Sketcher.sketch(self, edit batch: Batch, accuracy: Accuracy) -> Ints {
 
     var doubtful = bitmask_x32(k => (least[k] < low) | (most[k] > high))
     if accuracy is :hundredths { doubtful |= near_a_half(least, most) }
+    if accuracy is :exact { doubtful = alive }
     for k in 0..width {
-      if has(doubtful, k) { unsettled[k] = i32(i + 1) }
+      if has(doubtful, k) {
+        (unsettled.samples[k], unsettled.errors[k]) = (i32(i + 1), reading.error[k])
+      }
     }
 
     vessels.take_sample(reading, leg.interval, @legs[min(i + 1, @legs.size - 1)].interval)
   }
 
-  settled = if accuracy is :exact { 0 } else { alive }
   for k in 0..width {
-    if not has(settled, k) {
-      unsettled[k] = if has(batch.passing, k) { i32(@legs.size) } else { 0 }
+    if not has(alive, k) {
+      unsettled.samples[k] = if has(batch.passing, k) { i32(@legs.size) } else { 0 }
+      unsettled.errors[k] = no_limit
     }
   }
 

@@ -100,8 +100,24 @@ test "a list of several groups comes back whole, with few blends in doubt" {
   sketcher.each_batch(list, :hundredths, batch => { passed += batch.passing.count_ones() })
   var batch = Batch.new(3, 6), at = Position.start()
   while batch.load(list, edit at) {
-    doubted += sketcher.sketch(edit batch, :hundredths).count(samples => samples > 0)
+    doubted += sketcher.sketch(edit batch, :hundredths).samples.count(samples => samples > 0)
   }
 
   expect passed == 597 and doubted < passed / 3
+}
+
+test "a sketch that's beyond its limit stops the program" {
+  trial = Trial.new(fixtures.example())
+  var sketcher = Sketcher.new(trial)
+  sketcher.legs[0].interval.minutes *= F32(each(0.9999, 1.0001))
+
+  // An edge goes through the blend's sketch, so that its verdict is in doubt.
+  var bands = trial.bands().map(band => Band { ..band, low: 0, high: dose })
+  list = Shortlist.between(grid_for(trial), 2000, 2001)
+  var batch = loaded(list, trial)
+  _ = sketcher.sketch(edit batch, :verdicts)
+  bands[0].high = batch.released[0][0]
+  (judge, accuracy) = (sketcher.judging(bands), each(Accuracy.verdicts, :hundredths))
+  expect fixtures.panic_in(() => judge.each_batch(list, accuracy, _ => {}))
+    == "a sketch is further off than its limit allows"
 }
