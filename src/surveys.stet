@@ -1,9 +1,11 @@
 // Simulates a few blends from all over a grid, to find good centers for the envelopes. A poor
-// center only makes a sweep slower.
+// center only makes a sweep slower. The envelopes' limits were worked out by hand, so some of the
+// same scouts are then used to check them.
 import parallel
 import ./batches { Batch, Position, width }
 import ./blends { Grid }
 import ./envelopes { Envelope }
+import ./forms { Form }
 import ./grains { dose, one_percent }
 import ./lanes { Simulator }
 import ./screens { Screen }
@@ -42,10 +44,16 @@ pub fn Survey.of(trial: Trial, simulator: Simulator, grid: Grid, scouts: Size) -
     for level in [Level.low, Level.high] { targets.push(Target { level, first, end }) }
   }
 
-  centers = find_centers(targets, trial.bands(), simulator, grid, scouts)
+  (centers, witnesses) = scout(targets, trial.bands(), simulator, grid, scouts)
   curves = SinkCurves.new(trial)
   found = parallel.filled_by(targets.size, i => {
     var all = envelopes.around(centers[i], trial.intervals[..targets[i].end], curves)
+    for sample in targets[i].first..targets[i].end {
+      if not witnesses.all(batch => is_inside(batch, sample, all[sample])) {
+        panic("a blend's curve is outside its envelope")
+      }
+    }
+
     all.split_off(targets[i].first)
   })
 
@@ -61,14 +69,18 @@ pub fn Survey.of(trial: Trial, simulator: Simulator, grid: Grid, scouts: Size) -
   survey
 }
 
-// Each center is the mean of the scouts, weighted heavily toward those that are nearest its target.
-fn find_centers(
+// The envelopes are checked on one batch of scouts in this many.
+const batches_per_witness = 8
+
+// Returns a center for each target, and the batches to check the envelopes on. Each center is the
+// mean of the scouts, weighted heavily toward those that are nearest its target.
+fn scout(
   targets: [Target],
   bands: [Band],
   simulator: Simulator,
   grid: Grid,
   scouts: Size,
-) -> List<List<F64>> {
+) -> (List<List<F64>>, List<Batch>) {
   unjudged = simulator.judging(bands.map(band => Band { ..band, low: 0, high: dose }))
   batch_count = scouts.ceil_div(width)
   parts = parallel.filled_by(batch_count, part => {
@@ -83,13 +95,35 @@ fn find_centers(
     _ = batch.load(list, edit at)
     unjudged.simulate(edit batch, bands.size)
     batch.measure_gaps(unjudged.intervals)
-    weigh(batch, targets, bands)
+    (weigh(batch, targets, bands), if part % batches_per_witness == 0 { batch } else { none })
   })
 
-  List.filled_by(targets.size, i => {
-    totals = List.filled_by(grid.settings, s => parts.sum(part => part[i * grid.settings + s]))
+  centers = List.filled_by(targets.size, i => {
+    totals = List.filled_by(grid.settings, s => parts.sum(part => part.0[i * grid.settings + s]))
     totals.map(total => total / totals.sum())
   })
+
+  (centers, parts.filter_map(part => part.1))
+}
+
+// Whether each lane's mass at a sample is inside an envelope. The tenth of a billionth allows for
+// rounding in the forms' values.
+simd fn is_inside(batch: Batch, sample: Size, envelope: Envelope) -> Bool {
+  (least, most) = (masses(envelope.least, batch), masses(envelope.most, batch))
+  every k, released in batch.released[sample] { least[k] - 0.1 <= F64(released) <= most[k] + 0.1 }
+}
+
+// Returns a form's value for each lane's blend, in billionths of the dose.
+inline fn masses(form: Form, batch: Batch) -> [F64; width] {
+  var total = [0.0; width]
+  for i, first in batch.shares {
+    for j, second in batch.shares {
+      weight = form.weight(i, j) * F64(dose / (100 * 100))
+      for k in 0..width { total[k] += weight * F64(first[k] * second[k]) }
+    }
+  }
+
+  total
 }
 
 // Returns the weighted total of each setting's shares, for each target.
