@@ -1,7 +1,7 @@
 // Blends side by side, one in each SIMD lane.
 import masks
 import cpu/simd512
-import ./blends { Blend }
+import ./blends { Blend, Grid, Share }
 import ./shortlists { Shortlist }
 import ./trials { Interval, Pass }
 
@@ -49,6 +49,59 @@ pub inline fn Batch.whole_shares(self, setting: Size) -> Ints {
   var shares = [i32(0); width]
   for k in 0..width { shares[k] = i32(@shares[setting][k].to_int_clamped(0, 100)) }
   shares
+}
+
+// Returns the `count` blends from `first` on, all of them passing so far. It's slower than `load`,
+// and shares nothing with it or with a shortlist, so it can be used to check them.
+pub fn Batch.of_stretch(grid: Grid, first: Size, count: Size, samples: Size) -> Batch {
+  require 0 < count <= width, first + count <= grid.size
+  claim every k in 0..width { has(result.passing, k) == (k < count) }
+  claim every blend: Blend {
+    every k in 0..count {
+      if grid.has(blend) and grid.number(blend) == first + k { result.holds(k, blend) }
+    }
+  }
+
+  var batch = Batch.new(grid.settings, samples), next = grid.blend(first)
+  for lane in 0..count {
+    invariant batch.shares.size == grid.settings
+    invariant grid.has(next) and grid.number(next) == first + max(lane - 1, 0)
+    invariant every blend: Blend {
+      every k in 0..lane {
+        if grid.has(blend) and grid.number(blend) == first + k { batch.holds(k, blend) }
+      }
+    }
+
+    if lane > 0 { grid.advance(edit next) }
+    batch.put(lane, next)
+    batch.numbers[lane] = first + lane
+    prove every blend: Blend {
+      if grid.has(blend) and grid.number(blend) == first + lane { blend.shares == next.shares }
+    } by {
+      blends.numbers_differ(grid, blend, next)
+    }
+  }
+
+  batch.passing = masks.bitmask_x32(k => k < count)
+  batch
+}
+
+fn Batch.put(edit self, lane: masks.Lane32, blend: Blend) {
+  require blend.shares.size == @shares.size
+  claim @holds(lane, blend)
+  claim every setting in 0..@shares.size {
+    every k in 0..width {
+      k == lane or @share(setting, k) == (old self).share(setting, k)
+    }
+  }
+
+  for setting, share in blend.shares { @shares[setting][lane] = as_float(share) }
+}
+
+inline fn as_float(share: Share) -> F32 {
+  claim result.to_int_clamped(0, 100) == share
+
+  F32(share)
 }
 
 // How far into a shortlist the batches have got.

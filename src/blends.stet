@@ -54,6 +54,13 @@ pub proof fn has_each_blend_once(grid: Grid, blend: Blend) {
   }
 }
 
+pub proof fn numbers_differ(grid: Grid, a: Blend, b: Blend) {
+  require grid.has(a), grid.has(b), grid.number(a) == grid.number(b)
+  claim a.shares == b.shares
+
+  same_place(a.shares, b.shares, grid.step, 0)
+}
+
 // The numbers are in dictionary order.
 pub proof fn is_in_order(grid: Grid, a: Blend, b: Blend, setting: Size) {
   require grid.has(a), grid.has(b), setting < grid.settings

@@ -10,14 +10,13 @@ part proofs/lanes
 
 import masks { Lane32, bitmask_x32 }
 import cpu/simd512
-import ./batches { Batch, Floats, Ints, LaneSet, Position, has, width }
-import ./blends { Blend, Grid, Share }
+import ./batches { Batch, Floats, Ints, LaneSet, has, width }
+import ./blends { Blend, Grid }
 import ./grains { Stage }
 import ./ledgers { Ledger }
 import ./model
 import ./plain
-import ./shortlists { Shortlist }
-import ./trials { Band, Interval, Pass, Trial }
+import ./trials { Band, Interval, Trial }
 
 pub type Simulator { pub readonly intervals: List<Interval>, rows: Frozen<List<Row>> }
   where rows.size < stopped
@@ -53,29 +52,35 @@ pub fn Simulator.judging(self, bands: [Band]) -> Simulator {
   }
 }
 
-// Returns the blends numbered `first..end` that pass, in order. A sweep calls `simulate` itself,
-// and this says what it can rely on.
-pub fn passes(trial: Trial, grid: Grid, first: Size, end: Size) -> List<Pass> {
-  require first < end <= grid.size, grid.settings == trial.settings()
-  tested claim same as plain.passes
-
-  (simulator, list) = (Simulator.new(trial), Shortlist.between(grid, first, end))
-  var found = List<Pass>(), batch = Batch.new(grid.settings, trial.intervals.size)
-  var at = Position.start()
-  while batch.load(list, edit at) {
-    simulator.simulate(edit batch, trial.intervals.size)
-    batch.measure_gaps(trial.intervals)
-    batch.add_passes(edit found, lane => batch.numbers[lane])
-  }
-
-  found
-}
-
 // Whether this simulates that trial.
 pub spec fn Simulator.is_for(self, trial: Trial) -> Bool {
   identical(@intervals, trial.intervals)
     and @rows.size == trial.stages.size
     and every i, row in @rows { row.is_for(trial.stages[i]) }
+}
+
+// Simulates the `count` blends from `first` on in full, and returns a bit for each that passes.
+pub fn Simulator.verdicts(self, grid: Grid, first: Size, count: Size) -> LaneSet {
+  require 0 < count <= width, first + count <= grid.size
+  claim every k in count..width { not has(result, k) }
+  claim every trial: Trial {
+    every blend: Blend {
+      if @is_for(trial)
+          and grid.settings == trial.settings()
+          and grid.has(blend)
+          and plain.curve(trial, blend) returns ledgers {
+        every k in 0..count {
+          if grid.number(blend) == first + k {
+            has(result, k) == plain.stays_in_bands(trial, ledgers)
+          }
+        }
+      }
+    }
+  }
+
+  var batch = Batch.of_stretch(grid, first, count, @intervals.size)
+  @simulate(edit batch, @intervals.size)
+  batch.passing
 }
 
 // Whether a lane has the verdict that a curve gets at its first `samples` samples, and if it's

@@ -1,7 +1,24 @@
 import random { Rng }
+import ./batches { Position }
 import ./fixtures
+import ./shortlists { Shortlist }
+import ./trials { Pass }
 import ./studies { Study }
 import ./plain
+
+// Returns the blends numbered `first..end` that pass, loading them as a sweep does.
+fn passes(trial: Trial, grid: Grid, first: Size, end: Size) -> List<Pass> {
+  (simulator, list) = (Simulator.new(trial), Shortlist.between(grid, first, end))
+  var found = List<Pass>(), batch = Batch.new(grid.settings, trial.intervals.size)
+  var at = Position.start()
+  while batch.load(list, edit at) {
+    simulator.simulate(edit batch, trial.intervals.size)
+    batch.measure_gaps(trial.intervals)
+    batch.add_passes(edit found, lane => batch.numbers[lane])
+  }
+
+  found
+}
 
 // Compares the two versions on a stretch of the grid that has blends on every edge.
 fn expect_agreement(study: Study, edit rng: Rng) {
@@ -13,6 +30,11 @@ fn expect_agreement(study: Study, edit rng: Rng) {
   found = passes(trial, grid, first, end)
   expect found == plain.passes(trial, grid, first, end)
   expect found.size > 0
+
+  verdicts = Simulator.new(trial).verdicts(grid, first, min(end - first, width))
+  for k in 0..width {
+    expect has(verdicts, k) == found.any(pass => pass.number == first + k)
+  }
 }
 
 test "the lanes pass the plain version's blends" (seed: u32) {

@@ -40,7 +40,7 @@ pub fn passes(trial: Trial, grid: Grid, first: Size, end: Size) -> List<Pass> {
   found
 }
 
-spec fn stays_in_bands(trial: Trial, ledgers: [Ledger]) -> Bool {
+pub spec fn stays_in_bands(trial: Trial, ledgers: [Ledger]) -> Bool {
   ledgers.size == trial.intervals.size and every i, interval in trial.intervals {
     interval.band.low <= grains.dose - ledgers[i].solid <= interval.band.high
   }
