@@ -93,6 +93,7 @@ fn export(study: Study, trial: Trial, grid: Grid, plan: Plan) -> Bool {
         passes = plain.passes(trial, grid, sifted.first, sifted.end)
         reports.csv_rows(trial, grid, passes).into_bytes()
       } else {
+        listing.audit(sketcher, sifted, :list)
         exports.rows(sketcher, sifted.list)
       }
     },

@@ -1,5 +1,6 @@
 // Runs a whole grid of blends on all cores, and ranks the ones that pass.
 import parallel
+import ./batches { width }
 import ./blends { Grid }
 import ./grains { Mass, dose }
 import ./orders { Order }
@@ -17,7 +18,9 @@ pub data Plan {
   blends_per_list: Size = 1024,   // and holds about this many of its blends at once.
   least_screened: Size = 16_384,  // A smaller grid is quicker to simulate than to survey.
   scouts: Size = 2048,
-} where parts > 0, blends_per_list > 0, scouts > 0
+  audits: Size = 32,               // A sweep checks itself in about this many places,
+  least_per_audit: Size = 65_536,  // or in fewer if they'd be closer than this.
+} where parts > 0, blends_per_list > 0, scouts > 0, audits > 0
 
 // A screen's work grows with the square of the settings, and a simulation's with their number.
 const most_screened_settings = 24
@@ -39,50 +42,125 @@ pub fn Sweep.new(trial: Trial, sketcher: Sketcher, grid: Grid, plan: Plan) -> Sw
 
 // Sifts the blends from `first` on, as far as `end` or until it has a list's worth.
 pub fn Sweep.sift(self, first: Size, end: Size, purpose: Purpose) -> Sifted {
-  if @screen is some(screen) {
-    return screen.sift(@grid, first, end, purpose, @plan.blends_per_list)
+  claim result.first == first < result.end <= end
+
+  sifted = if @screen is some(screen) {
+    screen.sift(@grid, first, end, purpose, @plan.blends_per_list)
+  } else {
+    stop = min(first + @plan.blends_per_list, end)
+    Sifted { first, end: stop, list: Shortlist.between(@grid, first, stop) }
   }
 
-  stop = min(first + @plan.blends_per_list, end)
-  Sifted { first, end: stop, list: Shortlist.between(@grid, first, stop) }
+  if not (sifted.first == first < sifted.end <= end and has_none_twice(sifted)) {
+    panic("a sweep has lost its place in the grid")
+  }
+
+  sifted
+}
+
+// Whether the listed blends are all in their stretch, in order, with room beside them for those
+// that were counted.
+fn has_none_twice(sifted: Sifted) -> Bool {
+  var next = sifted.first
+  for run in sifted.list.runs {
+    if run.first < next { return false }
+    next = run.first + run.size
+  }
+
+  next <= sifted.end and sifted.counted + sifted.list.size <= sifted.end - sifted.first
+}
+
+// If it's time for an audit, counts the passes in a short stretch twice: as a sweep does, and by
+// the full simulation, which is proved. This is what would notice a blend that was wrongly counted
+// or ruled out. That's likeliest next to one that the screen listed, so the stretch is put there.
+pub fn Sweep.audit(self, sketcher: Sketcher, sifted: Sifted, purpose: Purpose) {
+  spacing = max(@grid.size.ceil_div(@plan.audits), min(@plan.least_per_audit, @grid.size))
+  mark = (sifted.first - spacing / 2).ceil_div(spacing) * spacing + spacing / 2
+  if @plan.is_plain or mark >= sifted.end { return }
+
+  runs = sifted.list.runs
+  middle = runs.min_by(run => (run.first - mark).abs())?.first else mark
+  first = max(middle - width / 2, 0)
+  end = min(first + width, @grid.size)
+  var passed = 0
+  @sift_all(first, end, purpose, part => { passed += count_passes(sketcher, part) })
+  if passed != sketcher.simulator.verdicts(@grid, first, end - first).count_ones() {
+    panic("a sweep and a full simulation disagree about which blends pass")
+  }
+}
+
+fn Sweep.sift_all(self, first: Size, end: Size, purpose: Purpose, visit: fn(Sifted)) {
+  var next = first
+  while next < end {
+    sifted = @sift(next, end, purpose)
+    visit(sifted)
+    next = sifted.end
+  }
 }
 
 // Sifts the whole grid on all cores. Each part adds its results to a `total` of its own.
 fn Sweep.fold<T: Owned + Copy>(
   self,
+  sketcher: Sketcher,
   purpose: Purpose,
   total: T,
   add: pure fn(edit T, Sifted),
   join: pure fn(edit T, take T),
 ) -> T {
-  part_size = max(@grid.size.ceil_div(@plan.parts), @plan.blends_per_list)
-  part_count = @grid.size.ceil_div(part_size)
-  parallel.fold(part_count, part_count, total, (edit so_far, part) => {
-    var first = part * part_size
-    end = min(first + part_size, @grid.size)
-    while first < end {
-      sifted = @sift(first, end, purpose)
+  bounds = cut_up(@grid.size, max(@grid.size.ceil_div(@plan.parts), @plan.blends_per_list))
+  parallel.fold(bounds.size - 1, bounds.size - 1, total, (edit so_far, part) => {
+    @sift_all(bounds[part], bounds[part + 1], purpose, sifted => {
+      @audit(sketcher, sifted, purpose)
       add(edit so_far, sifted)
-      first = sifted.end
-    }
+    })
   }, join)
+}
+
+// Returns where each part of `0..size` starts, and then where the last one ends.
+fn cut_up(size: Size, part_size: Size) -> List<Size> {
+  require part_size > 0
+  claim result.first() == 0 and result.last() == size
+  claim every i in 1..result.size { result[i - 1] < result[i] }
+
+  var bounds: List<Size> = [0], end: Size = 0
+  while end < size {
+    end = min(end + part_size, size)
+    bounds.push(end)
+  }
+
+  bounds
 }
 
 fn Sweep.count(self, sketcher: Sketcher) -> Size {
   @fold(
+    sketcher,
     :count,
     0,
-    (edit passed, sifted) => {
-      passed += sifted.counted
-      sketcher.each_batch(sifted.list, :verdicts, batch => { passed += batch.passing.count_ones() })
-    },
+    (edit passed, sifted) => { passed += count_passes(sketcher, sifted) },
     (edit passed, take more) => { passed += more },
   )
 }
 
-fn Sweep.rank(self, top: Size, passes: pure fn(Sifted) -> List<Pass>) -> Ranking {
-  @fold(:list, Podium.new(top), (edit podium, sifted) => podium.add(passes(sifted)), Podium.join)
-    .ranking()
+fn count_passes(sketcher: Sketcher, sifted: Sifted) -> Size {
+  var passed = sifted.counted
+  sketcher.each_batch(sifted.list, :verdicts, batch => { passed += batch.passing.count_ones() })
+  passed
+}
+
+fn Sweep.rank(
+  self,
+  sketcher: Sketcher,
+  top: Size,
+  passes: pure fn(Sifted) -> List<Pass>,
+) -> Ranking {
+  podium = @fold(
+    sketcher,
+    :list,
+    Podium.new(top),
+    (edit so_far, sifted) => so_far.add(passes(sifted)),
+    Podium.join,
+  )
+  podium.ranking()
 }
 
 pub fn rank(trial: Trial, grid: Grid, plan: Plan, top: Size) -> Ranking {
@@ -94,7 +172,7 @@ pub fn rank(trial: Trial, grid: Grid, plan: Plan, top: Size) -> Ranking {
   }
 
   sketcher = Sketcher.new(trial)
-  Sweep { grid, plan, screen: none }.rank(top, sifted => {
+  Sweep { grid, plan, screen: none }.rank(sketcher, top, sifted => {
     if plan.is_plain { return plain.passes(trial, grid, sifted.first, sifted.end) }
     sketcher.passes(sifted.list, (batch, lane) => batch.numbers[lane])
   })
@@ -124,11 +202,14 @@ fn rank_screened(trial: Trial, grid: Grid, plan: Plan, top: Size) -> Ranking? {
     judge = sketcher.judging(narrow)
     sweep = Sweep { grid: subgrid, plan, screen: survey.at_reference(narrow) }
     best = sweep.rank(
+      judge,
       top,
       sifted => judge.passes(sifted.list, (batch, lane) => order.number(batch, lane)),
     ).best
     if best.get(top - 1) is some(last) { widest = last.gap }
   }
 
+  // The count and the ranking come from different screens.
+  if best.size != min(pass_count, top) { panic("a sweep's count and its ranking disagree") }
   Ranking { pass_count, best }
 }

@@ -1,5 +1,6 @@
 import random
 import ./fixtures
+import ./shortlists { Run }
 import ./studies { Study }
 
 fn small_grid() -> Grid { Grid.of(3, 10) else panic("the grid is small") }
@@ -20,6 +21,7 @@ test "every blend is tried once, however the grid is cut up" {
   trial = open_trial(5.0)
   sketcher = Sketcher.new(trial)
   listed = Sweep.new(trial, sketcher, small_grid(), plan).fold(
+    sketcher,
     :list,
     List<Int>(),
     (edit numbers, sifted) => {
@@ -57,7 +59,48 @@ test "a screened sweep counts and ranks as the plain one does" (seed: u32) {
     blends_per_list: 1 + rng.below(100),
     least_screened: 0,
     scouts: 1,
+    least_per_audit: rng.below(100),
   }
 
   expect rank(trial, grid, plan, top) == rank(trial, grid, Plan { is_plain: true }, top)
+}
+
+test "a screen that passes too many blends, or too few, stops the program" {
+  trial = Trial.new(fixtures.example())
+  (sketcher, grid) = (Sketcher.new(trial), Grid.of(3, 1) else panic("the grid is small"))
+  (slip, purpose) = each((1, Purpose.count), (-1, Purpose.count), (-1, Purpose.list))
+  wrong =
+    trial.bands().map(band => trials.Band { ..band, low: band.low - slip * grains.one_percent })
+  screen = Survey.of(trial, sketcher.simulator, grid, 256).at_edges(wrong)
+  sweep = Sweep { grid, plan: Plan { blends_per_list: 8, least_per_audit: 0 }, screen }
+  expect fixtures.panic_in(() => {
+    _ = sweep.fold(sketcher, purpose, 0, (edit _, _) => {}, (edit _, take _) => {})
+  }) == "a sweep and a full simulation disagree about which blends pass"
+}
+
+test "even the smallest sweep is audited" {
+  // Every blend passes, and the screen rules them all out.
+  (open, grid) = (open_trial(5.0), Grid.of(3, each(1, 10, 100)) else panic("the grid is small"))
+  sketcher = Sketcher.new(open)
+  closed = open.bands().map(band => trials.Band { ..band, low: dose })
+  screen = Survey.of(open, sketcher.simulator, grid, 1).at_edges(closed)
+  expect fixtures.panic_in(() => { _ = Sweep { grid, plan: Plan {}, screen }.count(sketcher) })
+    == "a sweep and a full simulation disagree about which blends pass"
+}
+
+fn sifted_of(counted: Size, runs: List<(Size, Size)>) -> Sifted {
+  var list = Shortlist.new(small_grid())
+  for (first, size) in runs {
+    list.add(Run { first, size }, small_grid().blend(first).shares)
+  }
+
+  Sifted { first: 11, end: 21, counted, list }
+}
+
+test "a blend that's listed twice, or out of its stretch, is noticed" {
+  expect has_none_twice(sifted_of(4, [(11, 3), (14, 1), (19, 2)]))
+  expect not has_none_twice(sifted_of(5, [(11, 3), (14, 1), (19, 2)]))
+  expect not has_none_twice(sifted_of(0, [(11, 3), (13, 1)]))
+  expect not has_none_twice(sifted_of(0, [(10, 1)]))
+  expect not has_none_twice(sifted_of(0, [(21, 1)]))
 }
