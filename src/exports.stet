@@ -1,9 +1,15 @@
 // Writes the rows of --csv straight from the lanes. They're the same as reports.csv_rows gives.
+//
+// Running the plain version on each row would take many times as long. So each row's shares
+// and bands are checked as it's written, and the plain version works out the last row of each list.
+import masks { Lane32, bitmask_x32 }
 import cpu/simd512
 import ./batches { Batch, Ints, LaneSet, has, width }
 import ./grains { hundredth }
+import ./reports
 import ./shortlists { Shortlist }
 import ./sketches { Sketcher }
+import ./trials { Interval, Trial }
 
 // The text of a cell and its comma, first byte lowest, with its length in the top byte.
 type Cell = u64
@@ -25,21 +31,113 @@ fn cell(text: Str) -> Cell {
 type Column = [u32; width]
 
 // Returns a row for each of the listed blends that passes.
-pub fn rows(sketcher: Sketcher, list: Shortlist) -> List<u8> {
-  column_count = list.grid.settings + sketcher.simulator.intervals.size + 1
+pub fn rows(trial: Trial, sketcher: Sketcher, list: Shortlist) -> List<u8> {
+  claim before write(written, lanes, _) {
+    every k in 0..width {
+      if has(lanes, k) {
+        is_acceptable(written, k, list.grid.settings, trial.intervals)
+      }
+    }
+  }
+
+  column_count = list.grid.settings + trial.intervals.size + 1
   var columns = List.filled(column_count, [u32(0); width]), text = List<u8>()
+  var last: Size? = none
   var scratch = List.filled(8 * column_count * width, u8(0))
 
   // The allocator keeps spare blocks of every size that it has given out, so this asks for few
   // sizes.
   text.reserve(1 << (7 * column_count * list.size).bit_width())
   sketcher.each_batch(list, :hundredths, batch => {
+    if batch.passing == 0 { return }
     fill(edit columns, batch)
+    if not are_acceptable(columns, batch.passing, list.grid.settings, trial.intervals) {
+      panic("a row's shares don't total 100, or it's outside a band")
+    }
+
     size = write(columns, batch.passing, edit scratch)
     text.extend(scratch[..size])
+    last = batch.numbers[batch.passing.bit_width() - 1]
   })
 
+  if last is some(number) and not ends_with_row(text, reports.csv_row(trial, list.grid, number)) {
+    panic("a row isn't the plain version's")
+  }
+
   text
+}
+
+fn ends_with_row(text: [u8], row: [u8]) -> Bool {
+  text.strip_suffix(row) is some(before) and (before.is_empty() or before.ends_with("\n"))
+}
+
+// Whether a lane's cells are shares that total 100, and then percentages inside the bands. A
+// study's bands are in whole hundredths, so rounding them changes nothing.
+spec fn is_acceptable(
+  columns: [Column],
+  lane: Lane32,
+  settings: Size,
+  intervals: [Interval],
+) -> Bool {
+  columns.size == settings + intervals.size + 1
+    and are_shares(columns[..settings], lane, 100)
+    and every i, interval in intervals {
+      interval.band.low / hundredth
+        <= columns[settings + i][lane]
+        <= interval.band.high.ceil_div(hundredth)
+    }
+}
+
+spec fn are_shares(columns: [Column], lane: Lane32, total: Int) -> Bool {
+  (every column in columns { first_share <= column[lane] <= first_share + 100 })
+    and columns.sum(column => column[lane] - first_share) == total
+    and total <= 100
+}
+
+simd fn are_acceptable(
+  columns: [Column],
+  lanes: LaneSet,
+  settings: Size,
+  intervals: [Interval],
+) -> Bool {
+  require columns.size == settings + intervals.size + 1
+  claim every k in 0..width {
+    if result and has(lanes, k) { is_acceptable(columns, k, settings, intervals) }
+  }
+
+  simd512.enable()
+
+  var good = bitmask_x32(_ => true), total = [u32(0); width]
+  for at, column in columns[..settings] {
+    invariant every k in 0..width {
+      if has(good, k) { are_shares(columns[..at], k, total[k]) }
+    }
+
+    for k in 0..width { total[k] +%= column[k] -% first_share }
+    good = within(within(good, column, first_share, first_share + 100), total, 0, 100)
+  }
+
+  good = within(good, total, 100, 100)
+  for i, interval in intervals {
+    invariant every k in 0..width {
+      if has(good, k) {
+        is_acceptable(columns[..settings + i + 1], k, settings, intervals[..i])
+      }
+    }
+
+    (low, high) = (interval.band.low / hundredth, interval.band.high.ceil_div(hundredth))
+    good = within(good, columns[settings + i], u32(low), u32(high))
+  }
+
+  lanes & ~good == 0
+}
+
+inline fn within(lanes: LaneSet, column: Column, low: u32, high: u32) -> LaneSet {
+  claim every k in 0..width {
+    has(result, k) == (has(lanes, k) and low <= column[k] <= high)
+  }
+
+  lanes & bitmask_x32(k => (low <= column[k]) & (column[k] <= high))
 }
 
 simd fn fill(edit columns: [Column], batch: Batch) {

@@ -2,12 +2,10 @@ import random
 import ./blends { Grid }
 import ./fixtures
 import ./plain
-import ./reports
 import ./studies { Study }
-import ./trials { Trial }
 
 fn expect_plain_rows(trial: Trial, grid: Grid, first: Size, end: Size) {
-  expect rows(Sketcher.new(trial), Shortlist.between(grid, first, end)).utf8_lossy()
+  expect rows(trial, Sketcher.new(trial), Shortlist.between(grid, first, end)).utf8_lossy()
     == reports.csv_rows(trial, grid, plain.passes(trial, grid, first, end))
 }
 
@@ -34,4 +32,41 @@ test "half a hundredth is rounded up" {
   masses[..3].copy_from([123_449_999, 123_450_000, 999_950_000])
   expect rounded(masses)[..4].map(place => cells[place])
     == [cell("12.34,"), cell("12.35,"), cell("100.00,"), cell("0.00,")]
+}
+
+fn open_trial(study: Study) -> Trial {
+  Trial.new(Study { ..study, timetable: fixtures.open_bands([5.0]) })
+}
+
+fn panic_in_rows(trial: Trial, sketched: Trial, shares: List<blends.Share>) -> Text {
+  var list = Shortlist.new(Grid.of(3, 1) else panic("the grid is small"))
+  list.add(shortlists.Run { first: 0, size: 1 }, shares)
+  fixtures.panic_in(() => { _ = rows(trial, Sketcher.new(sketched), list) })
+}
+
+test "a row whose shares don't total 100 stops the program" {
+  trial = open_trial(fixtures.example())
+  expect panic_in_rows(trial, trial, [each(9, 11), 10, 80])
+    == "a row's shares don't total 100, or it's outside a band"
+}
+
+test "so does one that's outside a band" {
+  open = open_trial(fixtures.example())
+  var trial = copy open
+  (low, high) = each((0, 1098), (1100, 10_000))  // All coarse releases 10.99%.
+  trial.intervals[0].band = trials.Band {
+    low: low * hundredth,
+    reference: 0,
+    high: high * hundredth,
+  }
+
+  expect panic_in_rows(trial, open, [0, 0, 100])
+    == "a row's shares don't total 100, or it's outside a band"
+}
+
+test "so does a last row whose blend or figures aren't the plain version's" {
+  trial = open_trial(fixtures.example())
+  other = open_trial(Study { ..fixtures.example(), density_g_per_ml: 1.31 })
+  (sketched, fine) = each((other, 0), (trial, 1))
+  expect panic_in_rows(trial, sketched, [fine, 0, 100 - fine]) == "a row isn't the plain version's"
 }

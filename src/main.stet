@@ -94,7 +94,7 @@ fn export(study: Study, trial: Trial, grid: Grid, plan: Plan) -> Bool {
         reports.csv_rows(trial, grid, passes).into_bytes()
       } else {
         listing.audit(sketcher, sifted, :list)
-        exports.rows(sketcher, sifted.list)
+        exports.rows(trial, sketcher, sifted.list)
       }
     },
     (edit has_passed, take rows) => {

@@ -43,6 +43,12 @@ pub fn csv_rows(trial: Trial, grid: Grid, passes: [Pass]) -> Text {
   as_csv(pass_rows(trial, grid, passes))
 }
 
+// Returns the row of a blend that a sweep has passed.
+pub fn csv_row(trial: Trial, grid: Grid, number: Size) -> Text {
+  blend = grid.blend(number)
+  as_csv([blend_cells(trial, blend, plain.curve(trial, blend))])
+}
+
 // Shows where one blend's dose is at each sampling time, beside the band for that time.
 pub fn ledger_table(study: Study, trial: Trial, ledgers: [Ledger]) -> Text {
   var rows: List<List<Text>> = [
@@ -77,11 +83,23 @@ fn pass_rows(trial: Trial, grid: Grid, passes: [Pass]) -> List<List<Text>> {
 fn pass_cells(trial: Trial, grid: Grid, pass: Pass) -> List<Text> {
   blend = grid.blend(pass.number)
   ledgers = plain.curve(trial, blend)
-  if not plain.is_accepted(trial, ledgers) or plain.gap(trial, ledgers) != pass.gap {
-    panic("the sweep and the plain version disagree about a blend")
+  if plain.gap(trial, ledgers) != pass.gap {
+    panic("the sweep and the plain version disagree about a gap")
   }
 
-  blend.shares.map(share => "{share}") + released_cells(ledgers) + [percent(pass.gap)]
+  blend_cells(trial, blend, ledgers)
+}
+
+fn blend_cells(trial: Trial, blend: Blend, ledgers: [Ledger]) -> List<Text> {
+  claim plain.stays_in_bands(trial, ledgers)
+
+  if not plain.is_accepted(trial, ledgers) {
+    panic("the sweep passed a blend that the plain version fails")
+  }
+
+  blend.shares.map(share => "{share}")
+    + released_cells(ledgers)
+    + [percent(plain.gap(trial, ledgers))]
 }
 
 fn minute_headings(study: Study) -> List<Text> {
