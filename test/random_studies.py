@@ -1,26 +1,90 @@
 #!/usr/bin/env python3
 """Compares the built program, $PROGRAM, with its own --plain, on grids that are large enough to be
-screened. To try more studies than the gate does, pass the first seed and how many."""
+screened. Each study is also swept in finer steps, which --plain would take too long over, for the
+program's own checks of its limits. To try more studies than the gate does, pass the first seed and
+how many."""
 import json
 import os
 import random
 import subprocess
 import sys
 
-GRIDS = [(4, 2), (6, 5), (8, 10), (9, 10), (17, 20)]
+# The settings, and the step for each of the two sweeps.
+GRIDS = [(4, 2, 1), (5, 4, 1), (6, 5, 4), (8, 10, 5), (9, 10, 10), (17, 20, 20)]
 
 
 def run(study, command, *arguments):
     """Returns the exit code and the output."""
     line = [os.environ["PROGRAM"], command, "-", *map(str, arguments)]
     done = subprocess.run(line, input=json.dumps(study), stdout=subprocess.PIPE, text=True)
-    assert done.returncode in (0, 1), line
+    assert done.returncode in (0, 1), (line, json.dumps(study))
     return done.returncode, done.stdout
+
+
+def between(rng, low, high):
+    return low * (high / low) ** rng.random()
+
+
+def set_minutes(study, minutes):
+    study["timetable"] = [
+        {"minute": minute, "low": 0, "reference": 0, "high": 100} for minute in sorted(set(minutes))
+    ]
+
+
+# Each of these strains a different part of the limits in envelopes.stet and sketches.stet.
+
+
+def nearly_saturate(study, rng):
+    study["dose_mg"] = study["vessel_ml"] * study["solubility_mg_per_ml"] * rng.uniform(0.7, 0.92)
+
+
+def overload(study, rng):
+    study["dose_mg"] *= between(rng, 2, 20)
+    set_minutes(study, [sampling["minute"] / 100 for sampling in study["timetable"]])
+
+
+def take_large_samples(study, rng):
+    most = study["vessel_ml"] / (1 if study["replace_samples"] else len(study["timetable"]))
+    study["sample_ml"] = most * rng.uniform(0.3, 0.999)
+
+
+def sample_often(study, rng):
+    spacing = between(rng, 0.01, 3)
+    set_minutes(study, [spacing * (i + 1) for i in range(rng.randint(13, 60))])
+
+
+def sample_in_pairs(study, rng):
+    minutes = [sampling["minute"] for sampling in study["timetable"]]
+    set_minutes(study, minutes + [minute * (1 + between(rng, 1e-9, 1e-2)) for minute in minutes])
+
+
+def mill_alike(study, rng):
+    spread, first = between(rng, 1e-4, 0.3), dict(study["settings"][0])
+    for setting in study["settings"]:
+        scale = 1 + spread * rng.random()
+        setting["diameters_um"] = [scale * diameter for diameter in first["diameters_um"]]
+        setting["mass_percent"] = first["mass_percent"]
+
+
+def mill_far_apart(study, rng):
+    for setting in study["settings"]:
+        setting["diameters_um"] = [between(rng, 0.01, 1e4) for _ in setting["diameters_um"]]
+
+
+STRAINS = [
+    nearly_saturate,
+    overload,
+    sample_often,
+    sample_in_pairs,
+    mill_alike,
+    mill_far_apart,
+    take_large_samples,
+]
 
 
 def any_study(rng, setting_count):
     def amount(low, high):
-        return low * (high / low) ** rng.random()
+        return between(rng, low, high)
 
     settings = []
     for i in range(setting_count):
@@ -39,13 +103,18 @@ def any_study(rng, setting_count):
         "sample_ml": rng.choice([0, 2, 10, 70]),
         "replace_samples": rng.random() < 0.5,
         "settings": settings,
-        "timetable": [{"minute": m, "low": 0, "reference": 0, "high": 100} for m in minutes],
     }
+    set_minutes(study, minutes)
+    for strain in STRAINS:
+        if rng.random() < 0.25:
+            strain(study, rng)
+    if study["sample_ml"] * len(study["timetable"]) >= study["vessel_ml"]:
+        study["replace_samples"] = True
 
     # The bands are around some blend's curve.
     cuts = [0, *sorted(rng.randint(0, 100) for _ in range(setting_count - 1)), 100]
     _, ledger = run(study, "curve", *(b - a for a, b in zip(cuts, cuts[1:])))
-    width = amount(0.5, 20)
+    width = amount(0.5, 20) if rng.random() < 0.7 else amount(0.01, 0.5)
     for sampling, row in zip(study["timetable"], ledger.splitlines()[1:]):
         released = float(row.split()[4])
         low, high = max(released - width, 0), min(released + width, 100)
@@ -53,11 +122,12 @@ def any_study(rng, setting_count):
     return study
 
 
-first, count = map(int, sys.argv[1:] or [0, 8])
+first, count = map(int, sys.argv[1:] or [0, 30])
 for seed in range(first, first + count):
     rng = random.Random(seed)
-    setting_count, step = rng.choice(GRIDS)
+    setting_count, step, fine_step = rng.choice(GRIDS)
     study = any_study(rng, setting_count)
     for options in (["--top", rng.choice([1, 10, 300])], ["--csv"]):
         options += ["--step", step]
         assert run(study, "sweep", *options) == run(study, "sweep", *options, "--plain"), seed
+    run(study, "sweep", "--top", 1000, "--step", fine_step)
