@@ -1,20 +1,9 @@
 import random
 import ./blends { Blend, Grid }
-import ./fixtures
+import ./fixtures { fractions, value }
 import ./plain
 import ./studies { Amount, Study }
 import ./trials { Trial }
-
-fn fractions(blend: Blend) -> List<F64> { blend.shares.map(share => F64(share) / 100.0) }
-
-fn value(form: Form, blend: Blend) -> F64 {
-  var total = 0.0
-  for i, first in fractions(blend) {
-    for j, second in fractions(blend) { total += form.weight(i, j) * first * second }
-  }
-
-  total
-}
 
 fn envelopes_of(trial: Trial, center: Blend) -> List<Envelope> {
   around(fractions(center), trial.intervals, SinkCurves.new(trial))

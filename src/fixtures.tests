@@ -3,7 +3,8 @@ import random { Rng }
 import runtime
 import sim
 import tasks
-import ./blends { Grid }
+import ./blends { Blend, Grid }
+import ./forms { Form }
 import ./grains
 import ./plain
 import ./studies { Amount, Sampling, Setting, Study }
@@ -146,6 +147,17 @@ pub fn extreme_study(corner: Int) -> Study {
     max_layer_um: ends[5],
     vessel_ml: ends[6],
   }
+}
+
+pub fn fractions(blend: Blend) -> List<F64> { blend.shares.map(share => F64(share) / 100.0) }
+
+pub fn value(form: Form, blend: Blend) -> F64 {
+  var total = 0.0
+  for i, first in fractions(blend) {
+    for j, second in fractions(blend) { total += form.weight(i, j) * first * second }
+  }
+
+  total
 }
 
 // Returns the message of the panic that ends some work, or "" if there's none.

@@ -75,3 +75,36 @@ test "a parabola that may cross 0 twice is never sure, and is never ruled out" {
   maybe.narrow(curves, keeps_doubtful: true)
   expect sure.from[0] > sure.to[0] and maybe == Spans {}
 }
+
+// These forms bend far more than a study's, and have no gap between `least` and `most` to hide a
+// slip in the screen's own arithmetic.
+fn any_form(settings: Size, edit rng: Rng) -> Form {
+  var form = Form.constant(settings, 0.5)
+  for _ in 0..settings {
+    a = forms.Line { values: List.filled_by(settings, _ => rng.float() - 0.5) }
+    b = forms.Line { values: List.filled_by(settings, _ => rng.float() - 0.5) }
+    form.add_product(1.0 / F64(settings), a, b)
+  }
+
+  form
+}
+
+test "a screen settles a blend only as its forms say" (seed: u32) {
+  var rng = random.new(seed)
+  (settings, step) = rng.choice([(3, 2), (3, 4), (4, 10), (5, 20)]) else panic("there are grids")
+  grid = Grid.of(settings, step) else panic("the grid is small")
+  form = any_form(settings, edit rng)
+  masses = List.filled_by(grid.size, number => fixtures.value(form, grid.blend(number)) * F64(dose))
+
+  // One edge is within a billionth of some blend, on either side of it.
+  edge = (masses[rng.below(grid.size)] + rng.float()).to_int_clamped(0, dose)
+  (low, high) = if rng.chance(0.5) { (edge, dose) } else { (0, edge) }
+  envelope = Envelope { least: form, most: form }
+  screen = Screen.new([Band { low, reference: edge, high }], [envelope], [envelope])
+  passes = masses.map(mass => F64(low) <= mass <= F64(high))
+  for purpose in Purpose.all {
+    sifted = screen.sift(grid, 0, grid.size, purpose, grid.size)
+    listed = numbers(sifted.list)
+    expect sifted.counted + listed.count(number => passes[number]) == passes.count(it => it)
+  }
+}
