@@ -62,7 +62,12 @@ test "a screened sweep counts and ranks as the plain one does" (seed: u32) {
     least_per_audit: rng.below(100),
   }
 
-  expect rank(trial, grid, plan, top) == rank(trial, grid, Plan { is_plain: true }, top)
+  // This repeats rank's tested claim, which is skipped on a call that takes many steps.
+  sorted = plain.passes(trial, grid, 0, grid.size).sorted_by(pass => pass.gap)
+  expected = Ranking { pass_count: sorted.size, best: sorted.first_items(top) }
+  expect rank(trial, grid, plan, top) == expected
+  expect rank(trial, grid, Plan { ..plan, least_screened: grid.size + 1 }, top) == expected
+  expect rank(trial, grid, Plan { is_plain: true }, top) == expected
 }
 
 test "a screen that passes too many blends, or too few, stops the program" {
