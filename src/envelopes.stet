@@ -21,8 +21,7 @@ pub data Envelope { least: Form, most: Form }
 // Returns an envelope for each interval's sample. Once some blend may be near saturation, they're
 // from 0 to 1, which says nothing.
 pub fn around(center: [F64], intervals: [Interval], curves: SinkCurves) -> List<Envelope> {
-  zero = Estimate.exactly(Line.constant(center.size, 0.0))
-  var course = Course { lag: zero, withdrawn: zero, slip: zero.below }, found = List<Envelope>()
+  var course = Course.new(center.size), found = List<Envelope>()
   for sample, interval in intervals {
     window = course.window.next(interval, curves) else break
     if sample > 0 { course.carry_lag(intervals[sample - 1], interval, window) }
@@ -34,7 +33,11 @@ pub fn around(center: [F64], intervals: [Interval], curves: SinkCurves) -> List<
     found.push(envelope)
   }
 
-  anything = Envelope { least: zero.below, most: Form.constant(center.size, 1.0) }
+  anything = Envelope {
+    least: Form.constant(center.size, 0.0),
+    most: Form.constant(center.size, 1.0),
+  }
+
   found.grow_to(intervals.size, anything)
   found
 }
@@ -108,6 +111,11 @@ type Course {
   // A limit on the size of the lag's line, times how far the pace is from the center's at any
   // moment of the lag.
   slip: Form,
+}
+
+fn Course.new(settings: Size) -> Course {
+  zero = Estimate.exactly(Line.constant(settings, 0.0))
+  Course { lag: zero, withdrawn: zero, slip: zero.below }
 }
 
 // A sample changes the pace, and so multiplies a lag by the pace before it over the pace after.

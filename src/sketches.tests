@@ -121,3 +121,42 @@ test "a sketch that's beyond its limit stops the program" {
   expect fixtures.panic_in(() => judge.each_batch(list, accuracy, _ => {}))
     == "a sketch is further off than its limit allows"
 }
+
+test "a range that has a half in it, even at its end, is in doubt" {
+  (least, most, is_doubtful) = each(
+    (49_998, 49_999, false),
+    (49_999, 50_000, true),
+    (50_000, 50_001, true),
+    (50_001, 149_999, false),
+  )
+  expect has(near_a_half([i32(least); width], [i32(most); width]), 0) == is_doubtful
+}
+
+test "a sample at the very end of a stage isn't trusted" {
+  // So small a dose keeps the pace at 1, and the stages depend only on the last sampling time.
+  stages = Trial.new(fixtures.one_size(20.0, 1e-9, [4.0])).stages
+  end = stages[..20].sum(stage => F64(stage.sink_minutes))
+  (minute, is_trusted) = each((end, false), (end + stages[20].sink_minutes / 2.0, true))
+  sketcher = Sketcher.new(Trial.new(fixtures.one_size(20.0, 1e-9, [Amount(minute), 4.0])))
+  var vessels = Vessels {}
+  reading = vessels.stir(1, sketcher.legs[0], sketcher.leaps, sketcher.table, [])
+  expect has(reading.trusted, 0) == is_trusted
+}
+
+// Some terms are for cases so rare that no test meets them. If this fails, a limit has become
+// narrower. Change the figure only once you've worked out that the new one holds.
+test "the limits are no narrower than when they were derived" {
+  trial = Trial.new(Study { ..fixtures.example(), dose_mg: 280.0 })
+  var batch = loaded(Shortlist.between(grid_for(trial), 2000, 2000 + width), trial)
+  var total = 0
+  for samples in 1..=trial.intervals.size {
+    sketcher = Sketcher.new(Trial { ..trial, intervals: trial.intervals[..samples] })
+    open =
+      sketcher.judging(trial.bands()[..samples].map(band => Band { ..band, low: 0, high: dose }))
+    total += open.sketch(edit batch, :exact).errors
+      .filter(error => error != no_limit)
+      .sum(error => Int(error))
+  }
+
+  expect total >= 425_139
+}
