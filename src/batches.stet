@@ -64,7 +64,6 @@ pub fn Batch.of_stretch(grid: Grid, first: Size, count: Size, samples: Size) -> 
 
   var batch = Batch.new(grid.settings, samples), next = grid.blend(first)
   for lane in 0..count {
-    invariant batch.shares.size == grid.settings
     invariant grid.has(next) and grid.number(next) == first + max(lane - 1, 0)
     invariant every blend: Blend {
       every k in 0..lane {

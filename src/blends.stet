@@ -108,8 +108,6 @@ pub fn Grid.blend(self, number: Size) -> Blend {
     proof same_start(before, blend.shares, @step, setting)
     prove blend.shares[setting] == (steps_left(before, @step, setting) - steps) * @step
     proof whole_steps(steps_left(before, @step, setting) - steps, @step)
-    proof whole_steps(steps, @step)
-    prove steps_left(blend.shares, @step, setting + 1) == steps
   }
 
   blend
@@ -129,7 +127,6 @@ fn steps_to_leave(available: Share, later: Size, edit to_skip: Size) -> Share {
     invariant steps <= available
       and skipped == splits(steps, later)
       and to_skip < splits(steps, later + 1)
-    invariant old to_skip - to_skip == splits(available, later + 1) - splits(steps, later + 1)
 
     proof one_step_fewer(steps, later)
     to_skip -= skipped

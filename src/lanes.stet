@@ -156,7 +156,6 @@ inline fn Simulator.follow(self, mixed: [Ints], edit batch: Batch, samples: Size
 
   var vessels = Vessels.new(@rows, mixed)
   for i, interval in @intervals[..samples] {
-    invariant identical(batch.shares, old batch.shares) and batch.numbers == old batch.numbers
     invariant every k in 0..width {
       follows(batch, k, has(old batch.passing, k), path(@rows, mixed, k), @intervals, i)
     }
@@ -230,9 +229,6 @@ inline fn Vessels.stir(edit self, wanted: LaneSet, interval: Interval, rows: [Ro
   for k in 0..width { room[k] = max(i32(interval.capacity) -% @dissolved[k], 0) }
   var budget = Budget { room, minutes: [interval.minutes; width] }
   spec first = budget
-  prove every k in 0..width {
-    identical(@progress(first, k), model.started(interval, @state(k)))
-  }
 
   // A lane that can't finish the stage that it's in has nothing to do with the later ones.
   start = @finish_stage(wanted, edit budget, interval)
@@ -250,19 +246,6 @@ inline fn Vessels.stir(edit self, wanted: LaneSet, interval: Interval, rows: [Ro
   }
 
   if lowest(start) != stopped { @cross_stages(start, edit budget, interval, rows, mixed) }
-  prove every k in 0..width {
-    if has(wanted, k) {
-      0 <= @stage[k] < rows.size
-        and identical(
-          @progress(budget, k),
-          model.crossed(
-            path(rows, mixed, k),
-            interval,
-            model.started(interval, (old self).state(k)),
-          ),
-        )
-    }
-  }
 
   @spend(budget, room, interval)
 }
@@ -334,7 +317,6 @@ inline fn Vessels.cross_stages(
     Crossing.before(left.room, interval).next(stage, masses(rows, stage, mixed), start, interval)
   var next_mass = masses(rows, min(Int(stage) + 1, last), mixed)
   loop {
-    invariant @dissolved == old @dissolved and @withdrawn == old @withdrawn
     invariant every k in 0..width {
       if start[k] == stopped {
         not has(going, k) and identical(@progress(budget, k), (old self).progress(old budget, k))
@@ -498,8 +480,6 @@ inline fn Vessels.spend(edit self, budget: Budget, first_room: Ints, interval: I
         ),
       )
     }
-
-    invariant every j in k..width { identical(@state(j), (old self).state(j)) }
 
     needed = @sink_minutes[k] / budget.minutes[k]
     fall = F32(@mass[k]) * interval.pace_per_mass

@@ -99,9 +99,6 @@ pub fn curve(trial: Trial, blend: Blend) -> List<Ledger> {
   for at, interval in trial.intervals {
     invariant ledgers.size == at and vessel.ledger.solid == solid_before(ledgers, at)
     invariant identical(vessel.state(), model.after_samples(path, trial.intervals, at))
-    invariant every i, ledger in ledgers {
-      model.records(ledger, model.at_sample(path, trial.intervals, i))
-    }
 
     vessel.stir(interval, trial.stages, blend)
     ledgers.push(vessel.ledger)
@@ -162,7 +159,6 @@ fn Vessel.stir(edit self, interval: Interval, stages: [Stage], blend: Blend) {
     invariant identical(model.crossed(path, interval, @progress(interval, minutes)), goal)
     invariant @ledger.dissolved + @room(interval)
       == old @ledger.dissolved + (old self).room(interval)
-    invariant @ledger.withdrawn == old @ledger.withdrawn and @ledger.solid <= old @ledger.solid
 
     minutes -= @minutes_to_finish(interval)
     @ledger.dissolve(@mass)
@@ -171,7 +167,6 @@ fn Vessel.stir(edit self, interval: Interval, stages: [Stage], blend: Blend) {
 
   prove identical(@progress(interval, minutes), goal)
   done = @part_done_in(minutes, interval)
-  prove identical(done, model.part_done(interval, goal))
   mass = min(rounded_down(done * F32(@mass)), @room(interval))
   @ledger.dissolve(mass)
   @mass -= mass

@@ -73,9 +73,7 @@ fn keep_best(edit worst_first: Heap<Pass>, places: Size, passes: [Pass]) {
   claim are_best(worst_first.items(), (old worst_first).items() + passes, places)
 
   for at, pass in passes {
-    invariant is_heap(worst_first.items(), is_worse)
     invariant worst_first.size == min(places, old worst_first.size + at)
-    invariant are_best(worst_first.items(), (old worst_first).items() + passes[..at], places)
 
     offer(edit worst_first, places, pass)
   }

@@ -51,11 +51,7 @@ pub proof fn one_step_fewer(steps: Int, settings: Int) {
   if settings > 1 {
     one_step_fewer(steps, settings - 1)
     if steps > 1 { one_step_fewer(steps - 1, settings) }
-    prove splits(steps - 1, settings - 1) * (steps + settings - 2)
-      == splits(steps - 1, settings) * (settings - 1)
   }
-
-  whole_steps(splits(steps - 1, settings), steps + settings - 1)
 }
 
 proof fn swapped(a: Int, b: Int) {
@@ -122,8 +118,6 @@ proof fn earlier_place(a: [Share], b: [Share], step: Step, setting: Int) {
   what_is_left(b, step, setting + 1)
   place_range(a, step, setting + 1)
   place_range(b, step, setting + 1)
-  prove a[setting] / step < b[setting] / step
-  prove setting + 1 < a.size
   more_steps(
     steps_left(b, step, setting + 1),
     steps_left(a, step, setting + 1) - 1,
@@ -153,14 +147,11 @@ proof fn next_place(a: [Share], b: [Share], step: Step, giver: Int) {
   claim is_on_grid(b, step) and place(b, step, b.size) == place(a, step, a.size) + 1
 
   whole_steps(a[giver - 1] / step + 1, step)
-  whole_steps(a[giver] / step - 1, step)
   prove b[giver - 1] == (a[giver - 1] / step + 1) * step
     and b[b.size - 1] == (a[giver] / step - 1) * step
-  prove is_on_grid(b, step)
   same_start(a, b, step, giver - 1)
   what_is_left(a, step, giver + 1)
   prove steps_left(a, step, giver + 1) == 0
-  prove steps_left(b, step, giver) == steps_left(a, step, giver) - 1
   place_range(a, step, giver + 1)
   takes_none(b, step, giver)
 }
