@@ -5,7 +5,7 @@
 - **Where do the law's other numbers come from?** The spec doesn't list the dose, the sample volume, the density, the diffusion coefficient or the layer's limit. A study has to give the first two. The rest have typical values as defaults, which a lab should replace with its own.
 - **What part does the reference play?** Each sampling time has a reference value inside its band. Only the bands decide what passes, and the reference ranks the blends that do.
 - **Is a sample replaced with fresh liquid?** It is, unless the study says otherwise.
-- **Does every blend have to be simulated?** The spec says that each SIMD lane simulates one blend, and every blend that's simulated is. But a sweep doesn't simulate one whose verdict already follows from limits on its curve. The answers are the same, and `--plain` simulates them all.
+- **Does every blend have to be simulated?** The spec says that each SIMD lane simulates one blend, and every blend that's simulated is. But a sweep doesn't simulate one whose verdict already follows from limits on its curve. The answers have to be the same, and `--plain` simulates them all.
 
 ## Rules that must always hold
 1. No material appears or vanishes: solid, dissolved and withdrawn add up to the dose.
@@ -24,4 +24,5 @@
 - Bands and references are from 0 to 100, with at most two decimal places.
 - Other quantities, including sampling times, are from 1e-9 to 1e9 in their units, which keeps the arithmetic in range. So there's no sample at minute 0. Only `sample_ml` may be smaller, and the samples have to leave some liquid in the vessel.
 - A field that the program doesn't know is refused, so that a misspelling can't silently leave a default in force.
+- A sweep that fails one of its own checks stops, and doesn't fall back on the plain version. `--csv` may already have printed some rows by then.
 - `--step` has to divide 100. A sweep of more than 2^56 blends, such as 15 settings at 1%, is refused. Any smaller one is run, however long it takes, and the report gives its size before it starts.

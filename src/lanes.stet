@@ -1,8 +1,8 @@
 // The fast version, which simulates a batch of blends side by side, one in each SIMD lane.
 //
 // Each lane does the plain version's arithmetic in the plain version's order, so the two agree to
-// the last bit, even about a blend on the edge of a band. Change them together. plain.stet explains
-// the formulas.
+// the last bit, even about a blend on the edge of a band. That's proved by way of model.stet, so
+// change all three together. plain.stet explains the formulas.
 //
 // Every mass is at most the dose, which fits an i32, so the wrapping operators never wrap. They
 // keep overflow guards out of the vector code.

@@ -1,6 +1,6 @@
 // The plain version, which simulates one blend at a time. It says what the right answers are.
-// lanes.stet copies its arithmetic, and rounding.stet counts its roundings, so change them
-// together.
+// model.stet and lanes.stet copy its arithmetic, and rounding.stet counts its roundings, so change
+// them together.
 import ./blends { Blend, Grid }
 import ./grains { Mass, Stage }
 import ./ledgers { Ledger }
