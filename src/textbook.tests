@@ -4,7 +4,7 @@ import random
 import ./blends { Blend, Grid, Share }
 import ./fixtures
 import ./plain
-import ./studies { Amount, Study }
+import ./studies { Amount, Setting, Study }
 import ./trials { Trial }
 
 data Grains { first_radius: F64, first_mg: F64, mg: F64 }
@@ -100,4 +100,17 @@ test "errors don't build up over a long timetable" {
   }
 
   expect_close(study, Blend.of([25, 30, 45]) else panic("that's 100"))
+}
+
+test "nor when most of a nearly saturated vessel is replaced at each sample" {
+  study = Study {
+    dose_mg: 200.0,
+    solubility_mg_per_ml: 0.001,
+    vessel_ml: 900.0,
+    sample_ml: 800.0,
+    settings: [Setting { name: "only", diameters_um: [50.0], mass_percent: [100.0] }],
+    timetable: fixtures.open_bands(List.filled_by(24, i => Amount(120.0 * F64(i + 1)))),
+  }
+
+  expect_close(study, Blend.unmixed(1, 0))
 }
