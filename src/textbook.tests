@@ -48,7 +48,7 @@ fn stir(study: Study, edit beaker: Beaker, seconds: F64) {
   }
 }
 
-fn textbook_curve(study: Study, shares: [Share]) -> List<Beaker> {
+fn dosed(study: Study, shares: [Share]) -> Beaker {
   var beaker = Beaker { solids: [], ml: study.vessel_ml }
   for i, setting in study.settings {
     for j, diameter in setting.diameters_um {
@@ -57,7 +57,11 @@ fn textbook_curve(study: Study, shares: [Share]) -> List<Beaker> {
     }
   }
 
-  var curve = List<Beaker>(), minute = 0.0
+  beaker
+}
+
+fn textbook_curve(study: Study, shares: [Share]) -> List<Beaker> {
+  var beaker = dosed(study, shares), curve = List<Beaker>(), minute = 0.0
   for sampling in study.timetable {
     stir(study, edit beaker, 60.0 * (sampling.minute - minute))
     minute = sampling.minute
@@ -88,6 +92,21 @@ test "curves are within 0.05% of the dose of a grain-by-grain model" (seed: u32)
   study = fixtures.any_study(edit rng)
   grid = Grid.of(study.settings.size, 1) else panic("the grid is small")
   expect_close(study, grid.blend(rng.below(grid.size)))
+}
+
+test "they are however much of a nearly saturated liquid is replaced" (seed: u32) {
+  var rng = random.new(seed)
+  var study = Study { ..fixtures.any_study(edit rng), replace_samples: true }
+  study.sample_ml = 0.999 * rng.float() * study.vessel_ml
+  study.dose_mg = study.vessel_ml * study.solubility_mg_per_ml * F64(1000).pow(rng.float())
+  grid = Grid.of(study.settings.size, 1) else panic("the grid is small")
+  blend = grid.blend(rng.below(grid.size))
+
+  // Between two samples, the liquid gets anything from barely started to within 0.1% of saturated.
+  ml_per_minute = 60.0 * dosed(study, blend.shares).solids.sum(grains => conductance(study, grains))
+  spacing = (0.1 + 7.0 * rng.float()) * study.vessel_ml / ml_per_minute
+  minutes = List.filled_by(1 + rng.below(40), i => Amount(spacing * F64(i + 1)))
+  expect_close(Study { ..study, timetable: fixtures.open_bands(minutes) }, blend)
 }
 
 test "errors don't build up over a long timetable" {
