@@ -36,11 +36,12 @@ const shortening = 0.85
 // one that lasts forever and dissolves nothing.
 pub fn stages(study: Study) -> List<Stage> {
   powders = Powders.of(study)
+  most_lost = loss_limit(study)
   horizon: F64 = study.timetable[study.timetable.size - 1].minute
   var found = List<Stage>(), start = 0.0, length = horizon, before = powders.solids(0.0)
   while start < horizon and before.any(solid => solid > 0) {
     after = powders.solids(start + length)
-    is_gentle = every i in 0..before.size { before[i] - after[i] <= max_loss }
+    is_gentle = every i in 0..before.size { before[i] - after[i] <= most_lost }
     if is_gentle and is_straight(before, powders.solids(start + length / 2.0), after) {
       losses = List.filled_by(before.size, i => Loss(before[i] - after[i]))
       found.push(Stage { sink_minutes: F32(length), losses })
@@ -54,6 +55,18 @@ pub fn stages(study: Study) -> List<Stage> {
 
   found.push(Stage { sink_minutes: F32.infinity(), losses: List.filled(before.size, Loss(0)) })
   found
+}
+
+// Near saturation, the rule that times a stage can dissolve up to a twentieth of it too soon. A
+// sample that's replaced takes its part of that excess away for good, so the error builds up with
+// each vesselful, until there's been enough liquid for the whole dose. Past one vesselful, the
+// stages are made smaller to match.
+fn loss_limit(study: Study) -> Loss {
+  sampled_ml = F64(study.timetable.size) * study.sample_ml
+  replaced_ml = if study.replace_samples { sampled_ml } else { 0.0 }
+  vesselfuls = min(replaced_ml, study.dose_mg / study.solubility_mg_per_ml) / study.vessel_ml
+  limit = F64(max_loss) / max(vesselfuls, 1.0)
+  Loss(limit.ceil().to_int() else panic("a limit is finite"))
 }
 
 fn is_straight(before: [Int], halfway: [Int], after: [Int]) -> Bool {

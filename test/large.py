@@ -41,6 +41,15 @@ passed = sweep(study_with(4), "--csv")
 assert 1000 < passed.count("\n") < 100_000
 assert passed == sweep(study_with(4), "--csv", "--plain")
 
+# So they do with the finer stages of a study that replaces its liquid several times over.
+rinsed = study_with(4) | {"dose_mg": 1500, "sample_ml": 800}
+rinsed["timetable"] = [
+    {"minute": 0.002 * 3**i, "low": 0, "reference": 0, "high": 6 + 6 * i} for i in range(10)
+]
+passed = sweep(rinsed, "--csv", "--step", "2")
+assert 1000 < passed.count("\n") < 20_000
+assert passed == sweep(rinsed, "--csv", "--step", "2", "--plain")
+
 # With open bands no batch stops early, and every blend has to be counted.
 wide_open = study_with(5)
 for sampling in wide_open["timetable"]:
