@@ -73,6 +73,7 @@ pub proof fn is_in_order(grid: Grid, a: Blend, b: Blend, setting: Size) {
 // Returns none if there are too many blends to number.
 pub fn Grid.of(settings: Size, step: Step) -> Grid? {
   require settings > 0
+  claim (result is none) == (splits(100 / step, settings) > 1 << 56)
   claim if result is some(grid) { grid.settings == settings and grid.step == step }
 
   Grid { settings, step, size: try ways_to_split(100 / step, settings) }
@@ -163,16 +164,18 @@ fn Blend.transfer(edit self, from: Int, to: Int, amount: Share) {
 // Counts the ways to deal out `steps` among `settings`, which is a binomial coefficient.
 fn ways_to_split(steps: Share, settings: Size) -> Size? {
   claim if settings > 0 and result is some(ways) { ways == splits(steps, settings) }
+  claim if result is none { splits(steps, settings) > 1 << 56 }
 
   (fewer, more) = (min(steps, settings - 1), max(steps, settings - 1))
+  proof swapped(fewer, more)
   var ways: Size = 1
   for i in 1..fewer + 1 {
     invariant ways == splits(i - 1, more + 1)
 
     proof one_step_fewer(i, more + 1)
+    proof more_steps(i, fewer, more + 1)
     ways = try Size.of(try ways.mul_div(more + i, i, :down))
   }
 
-  proof swapped(fewer, more)
   ways
 }
