@@ -42,6 +42,22 @@ test "--csv lists every passing blend, in the grid's order" with scenarios {
   })
 }
 
+// --plain shares the loop over the grid, so comparing with it wouldn't show a skipped blend.
+test "with open bands, --csv has every blend from the first to the last" with scenarios {
+  open = example.cut_text(`"timetable"`).0
+    + `"timetable": [{"minute": 0.01, "low": 0, "reference": 0, "high": 100}]}`
+  var expected = List<Text>()
+  for fine in 0..=100 by 2 {
+    for medium in 0..=100 - fine by 2 { expected.push("{fine},{medium},{100 - fine - medium}") }
+  }
+
+  with_tool(() => {
+    outcome = run_command("sweep - --step 2 --csv{each("", " --plain")}", input: open)
+    rows = outcome.stdout.lines()
+    expect rows[1..].map(row => row.split(',').list()[..3].join(",")) == expected
+  })
+}
+
 test "a setting's name can't break the CSV or run as a formula" with scenarios {
   with_tool(() => {
     outcome = run_command("sweep - --step 100 --csv", input: example.replace("fine", "=a,b"))
