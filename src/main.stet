@@ -7,6 +7,7 @@ import ./blends { Blend, Grid, Share, Step }
 import ./exports
 import ./plain
 import ./reports
+import ./screens { Screen }
 import ./sketches { Sketcher }
 import ./studies { Study }
 import ./sweeps { Plan }
@@ -61,6 +62,9 @@ fn run(command: Command) -> Bool {
 }
 
 fn sweep(study: Study, options: Sweep) -> Bool {
+  // If --plain were ignored, every comparison with it would still pass.
+  claim if options.plain { Screen.new never called }
+
   grid = Grid.of(study.settings.size, options.step) else fail Mistake.too_many_blends
   trial = Trial.new(study)
   plan = Plan { is_plain: options.plain }
