@@ -156,6 +156,7 @@ inline fn Simulator.follow(self, mixed: [Ints], edit batch: Batch, samples: Size
 
   var vessels = Vessels.new(@rows, mixed)
   for i, interval in @intervals[..samples] {
+    // Each lane has the verdict and the curve of the samples so far.
     invariant every k in 0..width {
       follows(batch, k, has(old batch.passing, k), path(@rows, mixed, k), @intervals, i)
     }
