@@ -20,6 +20,34 @@ test "sweep shows the bands, the settings and the best blends" with scenarios {
   })
 }
 
+// Its reference levels off at 96% while every blend reaches 100, so many have a gap of exactly 4.
+const leveled: Str = embed "../test/leveled.json"
+
+test "among equal gaps, the blend that's closest over all the samples comes first" with scenarios {
+  report = """
+    % released  2 min   5 min  10 min  15 min  30 min  60 min
+    high        69.00   86.00   99.00  100.00  100.00  100.00
+    reference   59.00   76.00   89.00   95.00   96.00   96.00
+    low         49.00   66.00   79.00   85.00   86.00   86.00
+    all fine    97.56  100.00  100.00  100.00  100.00  100.00
+    all medium  67.44   89.24   98.15   99.58  100.00  100.00
+    all coarse  24.37   50.01   74.74   88.13   98.57  100.00
+
+    Blends in steps of 5%: 231
+    Inside every band: 88
+
+    rank  fine  medium  coarse  2 min  5 min  10 min  15 min  30 min  60 min   gap
+    1       30      30      40  59.01  76.32   88.96   94.83   99.38  100.00  4.00
+    2       25      35      40  57.55  75.82   88.88   94.82   99.38  100.00  4.00
+    3       40      15      45  59.81  75.33   87.92   94.27   99.31  100.00  4.00
+    """
+
+  with_tool(() => {
+    expect run_command("sweep - --step 5 --top 3{each("", " --plain")}", input: leveled)
+      == CommandResult { stdout: "{report}\n" }
+  })
+}
+
 test "sweep exits with 1 if no blend passes" with scenarios {
   with_tool(() => {
     outcome = run_command("sweep - --step 20", input: example.replace("0.35", "0.1"))
