@@ -70,6 +70,64 @@ test "a screened sweep counts and ranks as the plain one does" (seed: u32) {
   expect rank(trial, grid, Plan { is_plain: true }, top) == expected
 }
 
+// Returns the numbers of the passing blends in a report's order, from nothing but their curves.
+fn closest_first(trial: Trial, grid: Grid) -> List<Int> {
+  var keys = List<(Int, i128, Int)>()
+  for number in 0..grid.size {
+    curve = plain.curve(trial, grid.blend(number))
+    if not plain.is_accepted(trial, curve) { continue }
+    distances = List.filled_by(curve.size, i => {
+      (curve[i].released() - trial.intervals[i].band.reference).abs()
+    })
+
+    widest = distances.max() else panic("there's a sample")
+    keys.push((widest, distances.sum(distance => i128(distance) * distance), number))
+  }
+
+  keys.sorted().map(key => key.2)
+}
+
+// Returns a trial whose last samples come after every blend has dissolved, with a reference that
+// has leveled off short of that. There may be enough of them for the squares to pass 2^64.
+fn leveled_trial(grid: Grid, edit rng: random.Rng) -> Trial {
+  var study = fixtures.with_settings(fixtures.soluble_study(edit rng), grid.settings, edit rng)
+
+  // Two settings that are alike give blends whose whole curves tie.
+  if rng.chance(0.3) {
+    study.settings[0] = studies.Setting { ..study.settings[1], name: "twin" }
+  }
+
+  early = study.timetable.size
+  late = List.filled_by(1 + rng.below(40), i => studies.Amount(1e8 + F64(i)))
+  study.sample_ml /= 5.0  // So many samples could otherwise empty the vessel.
+  study.timetable += fixtures.open_bands(late)
+  var trial = fixtures.with_tight_bands(Trial.new(study), grid, 0, grid.size, edit rng)
+  level = rng.choice([0, 50, 96]) else panic("there are levels")
+  for i in early..trial.intervals.size {
+    trial.intervals[i].band = trials.Band {
+      low: 0,
+      reference: level * grains.one_percent,
+      high: dose,
+    }
+  }
+
+  trial
+}
+
+test "every kind of sweep ranks by gap, then squares, then dictionary order" (seed: u32) {
+  var rng = random.new(seed)
+  (settings, step) = rng.choice([(3, 5), (3, 10), (4, 20), (5, 25)]) else panic("there are grids")
+  grid = Grid.of(settings, step) else panic("the grid is small")
+  trial = leveled_trial(grid, edit rng)
+  top = rng.choice([1, 3, 10, 1000]) else panic("there are lengths")
+  expected = closest_first(trial, grid)
+  plan = Plan { parts: 1 + rng.below(5), blends_per_list: 1 + rng.below(100), scouts: 1 }
+  for kind in [plan, Plan { ..plan, least_screened: 0 }, Plan { ..plan, is_plain: true }] {
+    expect rank(trial, grid, kind, top).best.map(pass => Int(pass.number))
+      == expected.first_items(top)
+  }
+}
+
 test "a screen that passes too many blends, or too few, stops the program" {
   trial = Trial.new(fixtures.example())
   (sketcher, grid) = (Sketcher.new(trial), Grid.of(3, 1) else panic("the grid is small"))
