@@ -2,7 +2,6 @@
 
 ## Open questions about the spec
 - **May a setting have the name of another column?** It may. But one that's named for its milling time, such as `5 min`, then shares a CSV heading with a sampling time, and a script that reads by heading may take the release for the share. Names that differ only in case or outer spaces are accepted too. Either could be refused.
-- **How should blends with equal gaps be ranked?** They come in dictionary order of their shares. If the widest gap is at a time when the whole dose has dissolved, very many blends tie, and those listed needn't be the closest at the other times. The next widest gap could break the tie.
 
 ## Rules that must always hold
 1. No material appears or vanishes: solid, dissolved and withdrawn add up to the dose.
@@ -12,6 +11,7 @@
 5. A sweep judges every blend, and counts or lists it at most once.
 6. A release curve never falls, and nothing dissolves into liquid that's already saturated.
 7. `--plain` simulates every blend by the plain version alone, and never depends on a screen or a sketch. Other sweeps may rest on tested limits only so long as `--plain` stays.
+8. No passing blend that a report leaves out, or lists lower, comes before a listed one, with or without `--plain`. The order is by gap, then by the sum of squared distances from the reference, then dictionary order.
 
 ## Other rules
 - The powder is wet and dispersed at minute 0.

@@ -165,10 +165,44 @@ pub simd fn Batch.measure_gaps(edit self, intervals: [Interval]) {
   @gap = gap
 }
 
-pub fn Batch.add_passes(self, edit passes: List<Pass>, number: fn(Size) -> Size) {
+pub fn Batch.add_passes(
+  self,
+  edit passes: List<Pass>,
+  intervals: [Interval],
+  number: fn(Size) -> Size,
+) {
+  if @passing == 0 { return }
+  (high, low) = @square_halves(intervals)
   for k in 0..width {
-    if has(@passing, k) { passes.push(Pass { number: number(k), gap: @gap[k] }) }
+    if has(@passing, k) {
+      passes.push(Pass {
+        number: number(k),
+        gap: @gap[k],
+        squares: i128(high[k]) * (1 << 32) + low[k],
+      })
+    }
   }
+}
+
+// A vector can't hold an i128, so this totals the high and the low 32 bits of each lane's squared
+// distances separately. Neither total wraps in fewer than 2^32 samples.
+simd fn Batch.square_halves(self, intervals: [Interval]) -> ([u64; width], [u64; width]) {
+  require intervals.size < 1 << 32
+
+  simd512.enable()
+
+  var high = [u64(0); width], low = [u64(0); width]
+  for i, interval in intervals {
+    (released, reference) = (@released[i], i32(interval.band.reference))
+    for k in 0..width {
+      distance = Int(released[k] -% reference)
+      square = u64(distance * distance)
+      high[k] +%= square >> 32
+      low[k] +%= square & 0xffff_ffff
+    }
+  }
+
+  (high, low)
 }
 
 // Returns the weights that `mix` needs to total each setting's `amounts` for one percent: what the

@@ -14,7 +14,7 @@ fn passes(trial: Trial, grid: Grid, first: Size, end: Size) -> List<Pass> {
   while batch.load(list, edit at) {
     simulator.simulate(edit batch, trial.intervals.size)
     batch.measure_gaps(trial.intervals)
-    batch.add_passes(edit found, lane => batch.numbers[lane])
+    batch.add_passes(edit found, trial.intervals, lane => batch.numbers[lane])
   }
 
   found
@@ -101,5 +101,18 @@ test "each lane's dissolved and withdrawn masses are the ledger's" (seed: u32) {
 test "a lane that has dissolved everything stays in the last stage" {
   trial = Trial.new(fixtures.one_size(20.0, 1.0, [60.0, 120.0]))
   grid = Grid.of(1, 1) else panic("the grid is small")
-  expect passes(trial, grid, 0, 1) == [Pass { number: 0, gap: grains.dose / 2 }]
+  expect passes(trial, grid, 0, 1)
+    == [Pass { number: 0, gap: grains.dose / 2, squares: grains.dose * grains.dose / 2 }]
+}
+
+test "a sum of squares is exact beyond 64 bits" {
+  // The reference is half of the dose, and all of it has dissolved by the first sample.
+  minutes = List.filled_by(100, i => studies.Amount(F64(60 + i)))
+  var trial = Trial.new(fixtures.one_size(20.0, 1.0, minutes))
+  trial.intervals[0].band.reference = grains.dose - 1
+  grid = Grid.of(1, 1) else panic("the grid is small")
+  half = grains.dose / 2
+  expected = Pass { number: 0, gap: half, squares: i128(half * half) * 99 + 1 }
+  expect passes(trial, grid, 0, 1) == [expected]
+  expect plain.passes(trial, grid, 0, 1) == [expected]
 }

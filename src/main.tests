@@ -48,6 +48,64 @@ test "among equal gaps, the blend that's closest over all the samples comes firs
   })
 }
 
+test "it does in a grid that's large enough to be screened" with scenarios {
+  sieved = `"name": "sieved", "diameters_um": [60, 75, 90], "mass_percent": [25, 50, 25]`
+  study = leveled.replace(`"name": "medium"`, sieved + `}, {"name": "medium"`)
+  report = """
+    % released  2 min   5 min  10 min  15 min  30 min  60 min
+    high        69.00   86.00   99.00  100.00  100.00  100.00
+    reference   59.00   76.00   89.00   95.00   96.00   96.00
+    low         49.00   66.00   79.00   85.00   86.00   86.00
+    all fine    97.56  100.00  100.00  100.00  100.00  100.00
+    all sieved  23.11   50.87   82.33   96.42  100.00  100.00
+    all medium  67.44   89.24   98.15   99.58  100.00  100.00
+    all coarse  24.37   50.01   74.74   88.13   98.57  100.00
+
+    Blends in steps of 2%: 23,426
+    Inside every band: 9,983
+
+    rank  fine  sieved  medium  coarse  2 min  5 min  10 min  15 min  30 min  60 min   gap
+    1       30       0      30      40  59.01  76.32   88.96   94.83   99.38  100.00  4.00
+    """
+
+  with_tool(() => {
+    expect run_command("sweep - --step 2 --top 1{each("", " --plain")}", input: study)
+      == CommandResult { stdout: "{report}\n" }
+  })
+}
+
+test "blends with the same curve come in dictionary order" with scenarios {
+  sizes = `"diameters_um": [14, 22, 35, 55, 80], "mass_percent": [7, 23, 39, 24, 7]`
+  var study = leveled.cut_text(`"settings"`).0
+    + `"settings": [{"name": "medium", `
+    + sizes
+    + `}, {"name": "medium again", `
+    + sizes
+    + `}], "timetable"`
+    + (leveled.cut_text(`"timetable"`).1 else panic("it has a timetable"))
+  for high in [69, 86, 99] { study = study.replace("\"high\": {high}", `"high": 100`) }
+  report = """
+    % released         2 min   5 min  10 min  15 min  30 min  60 min
+    high              100.00  100.00  100.00  100.00  100.00  100.00
+    reference          59.00   76.00   89.00   95.00   96.00   96.00
+    low                49.00   66.00   79.00   85.00   86.00   86.00
+    all medium         67.44   89.24   98.15   99.58  100.00  100.00
+    all medium again   67.44   89.24   98.15   99.58  100.00  100.00
+
+    Blends in steps of 100%: 2
+    Inside every band: 2
+
+    rank  medium  medium again  2 min  5 min  10 min  15 min  30 min  60 min    gap
+    1          0           100  67.44  89.24   98.15   99.58  100.00  100.00  13.24
+    2        100             0  67.44  89.24   98.15   99.58  100.00  100.00  13.24
+    """
+
+  with_tool(() => {
+    expect run_command("sweep - --step 100{each("", " --plain")}", input: study)
+      == CommandResult { stdout: "{report}\n" }
+  })
+}
+
 test "sweep exits with 1 if no blend passes" with scenarios {
   with_tool(() => {
     outcome = run_command("sweep - --step 20", input: example.replace("0.35", "0.1"))

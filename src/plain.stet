@@ -28,13 +28,19 @@ pub fn passes(trial: Trial, grid: Grid, first: Size, end: Size) -> List<Pass> {
     pass.gap == gap(trial, curve(trial, grid.blend(pass.number)))
   }
 
+  claim every pass in result {
+    pass.squares == squares(trial, curve(trial, grid.blend(pass.number)))
+  }
+
   // None is listed twice.
   claim every i in 1..result.size { result[i - 1].number < result[i].number }
 
   var found = List<Pass>()
   for number in first..end {
     ledgers = curve(trial, grid.blend(number))
-    if is_accepted(trial, ledgers) { found.push(Pass { number, gap: gap(trial, ledgers) }) }
+    if is_accepted(trial, ledgers) {
+      found.push(Pass { number, gap: gap(trial, ledgers), squares: squares(trial, ledgers) })
+    }
   }
 
   found
@@ -73,6 +79,22 @@ pub fn gap(trial: Trial, ledgers: [Ledger]) -> Mass {
   }
 
   widest
+}
+
+// Returns the sum of a curve's squared distances from the reference.
+pub fn squares(trial: Trial, ledgers: [Ledger]) -> i128 {
+  claim result == range_list(0, trial.intervals.size).sum(i => {
+    miss = grains.dose - ledgers[i].solid - trial.intervals[i].band.reference
+    miss * miss
+  })
+
+  var total: i128 = 0
+  for i, interval in trial.intervals {
+    distance = ledgers[i].released() - interval.band.reference
+    total += distance * distance
+  }
+
+  total
 }
 
 // Returns where the dose is at each sampling time, just before the sample is withdrawn.

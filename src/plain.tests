@@ -45,7 +45,7 @@ test "a blend passes on a band's edge, and fails a billionth outside it at any o
     trial.intervals[i].band = trials.Band { low: exact, reference: exact, high: exact }
   }
 
-  expect passes(trial, grid, 0, grid.size) == [Pass { number: 1, gap: 0 }]
+  expect passes(trial, grid, 0, grid.size) == [Pass { number: 1, gap: 0, squares: 0 }]
 
   sample = each(0..6)
   moved = trial.intervals[sample].band.reference + each(-1, 1)

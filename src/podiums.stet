@@ -1,8 +1,8 @@
 // Keeps the best few of the blends that pass, and counts them all.
 import ./trials { Pass }
 
-// `best` starts with the blend that's closest to the reference. Ties go in the grid's order, and a
-// blend that came twice would break the order.
+// `best` starts with the blend that's closest to the reference: by gap, then by squares, and then
+// in the grid's order. A blend that came twice would break the order.
 pub data Ranking { pass_count: Size, best: List<Pass> }
   where every i in 1..best.size { is_worse(best[i], best[i - 1]) }
 
@@ -22,7 +22,11 @@ pub spec fn are_best(kept: [Pass], all: [Pass], places: Int) -> Bool {
 }
 
 pub spec fn reaching(passes: [Pass], mark: Pass) -> Int {
-  passes.count(pass => pass.gap < mark.gap or (pass.gap == mark.gap and pass.number <= mark.number))
+  passes.count(pass => {
+    if pass.gap != mark.gap { return pass.gap < mark.gap }
+    if pass.squares != mark.squares { return pass.squares < mark.squares }
+    pass.number <= mark.number
+  })
 }
 
 pub fn Podium.new(places: Size) -> Podium {
@@ -58,7 +62,8 @@ pub fn Podium.ranking(self) -> Ranking {
 fn best_first(passes: [Pass]) -> List<Pass> {
   claim is_permutation(result, passes)
   claim every i in 1..result.size {
-    (result[i - 1].gap, result[i - 1].number) <= (result[i].gap, result[i].number)
+    (result[i - 1].gap, result[i - 1].squares, result[i - 1].number)
+      <= (result[i].gap, result[i].squares, result[i].number)
   }
 
   var sorted = copy passes
@@ -93,4 +98,6 @@ fn offer(edit worst_first: Heap<Pass>, places: Size, pass: Pass) {
   }
 }
 
-fn is_worse(a: Pass, b: Pass) -> Bool { (a.gap, a.number) > (b.gap, b.number) }
+fn is_worse(a: Pass, b: Pass) -> Bool {
+  if a.gap != b.gap { a.gap > b.gap } else { (a.squares, a.number) > (b.squares, b.number) }
+}

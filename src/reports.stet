@@ -83,8 +83,8 @@ fn pass_rows(trial: Trial, grid: Grid, passes: [Pass]) -> List<List<Text>> {
 fn pass_cells(trial: Trial, grid: Grid, pass: Pass) -> List<Text> {
   blend = grid.blend(pass.number)
   ledgers = plain.curve(trial, blend)
-  if plain.gap(trial, ledgers) != pass.gap {
-    panic("the sweep and the plain version disagree about a gap")
+  if plain.gap(trial, ledgers) != pass.gap or plain.squares(trial, ledgers) != pass.squares {
+    panic("the sweep and the plain version disagree about how close a blend is")
   }
 
   blend_cells(trial, blend, ledgers)

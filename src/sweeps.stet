@@ -180,7 +180,7 @@ pub fn rank(trial: Trial, grid: Grid, plan: Plan, top: Size) -> Ranking {
 
 // The sort is stable, so ties stay in the grid's order.
 spec fn plain_ranking(trial: Trial, grid: Grid, top: Size) -> Ranking {
-  passes = plain.passes(trial, grid, 0, grid.size).sorted_by(pass => pass.gap)
+  passes = plain.passes(trial, grid, 0, grid.size).sorted_by(pass => (pass.gap, pass.squares))
   Ranking { pass_count: passes.size, best: passes.first_items(top) }
 }
 

@@ -41,7 +41,7 @@ test "the ranking is the start of the sorted passes, with ties in order" {
   // By the later time every blend has dissolved, so they all tie.
   trial = open_trial(each(5.0, 1e6))
   top = each(0, 1, 10, 100)
-  sorted = plain.passes(trial, small_grid(), 0, 66).sorted_by(pass => pass.gap)
+  sorted = plain.passes(trial, small_grid(), 0, 66).sorted_by(pass => (pass.gap, pass.squares))
   plan = Plan { parts: 4, blends_per_list: 7, least_screened: each(0, 100), scouts: 1 }
   expect rank(trial, small_grid(), plan, top)
     == Ranking { pass_count: 66, best: sorted.first_items(top) }
@@ -63,7 +63,7 @@ test "a screened sweep counts and ranks as the plain one does" (seed: u32) {
   }
 
   // This repeats rank's tested claim, which is skipped on a call that takes many steps.
-  sorted = plain.passes(trial, grid, 0, grid.size).sorted_by(pass => pass.gap)
+  sorted = plain.passes(trial, grid, 0, grid.size).sorted_by(pass => (pass.gap, pass.squares))
   expected = Ranking { pass_count: sorted.size, best: sorted.first_items(top) }
   expect rank(trial, grid, plan, top) == expected
   expect rank(trial, grid, Plan { ..plan, least_screened: grid.size + 1 }, top) == expected

@@ -66,9 +66,9 @@ pub fn Trial.bands(self) -> List<Band> { @intervals.map(interval => interval.ban
 
 pub fn Trial.settings(self) -> Size { @stages[0].losses.size }
 
-// A blend that stayed inside every band: its number in the grid, and the furthest that it got from
-// the reference.
-pub data Pass { number: Size, gap: Mass }
+// A blend that stayed inside every band: its number in the grid, the furthest that it got from the
+// reference, and the sum of its squared distances from it. Ten of those could overflow an Int.
+pub data Pass { number: Size, gap: Mass, squares: i128 }
 
 pub fn Trial.new(study: Study) -> Trial {
   // The bands are exactly the study's. A hundredth of a percent is 100,000 billionths.

@@ -50,6 +50,16 @@ passed = sweep(rinsed, "--csv", "--step", "2")
 assert 1000 < passed.count("\n") < 20_000
 assert passed == sweep(rinsed, "--csv", "--step", "2", "--plain")
 
+# They rank alike when tens of thousands of blends have the same gap, since all of them dissolve.
+tied = study_with(4)
+for sampling in tied["timetable"]:
+    sampling.update(low=0, high=100)
+tied["timetable"].append({"minute": 100_000, "low": 0, "reference": 85, "high": 100})
+for top in ("10", "20000"):
+    report = sweep(tied, "--top", top)
+    assert report.count(" 15.00\n") == int(top)
+    assert report == sweep(tied, "--top", top, "--plain")
+
 # With open bands no batch stops early, and every blend has to be counted.
 wide_open = study_with(5)
 for sampling in wide_open["timetable"]:
