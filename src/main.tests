@@ -151,6 +151,42 @@ test "a setting's name can't break the CSV or run as a formula" with scenarios {
   })
 }
 
+fn leveled_with_names(fine: Str, medium: Str, coarse: Str) -> Text {
+  leveled.replace("fine", fine).replace("medium", medium).replace("coarse", coarse)
+}
+
+test "a name that matches another heading is refused, and given as written" with scenarios {
+  (study, name) = each(
+    (leveled_with_names("20 min", "5 min", "coarse"), "5 min"),
+    (leveled_with_names("fine", " Gap ", "coarse"), " Gap "),
+    (leveled_with_names("fine", "medium", "FINE "), "FINE "),
+    (leveled_with_names("RANK", "gap", "2 min"), "RANK"),
+    (leveled_with_names(`1\" µ`, `1\" µ`, "coarse"), `1" µ`),
+  )
+
+  command = each("sweep -", "sweep - --step 25 --csv", "sweep - --plain", "curve - 30 30 40")
+  with_tool(() => {
+    expect run_command(command, input: study)
+      == refusal("invalid study: the setting \"{name}\" would repeat another column's heading")
+  })
+}
+
+test "a name may be a time at which there's no sample" with scenarios {
+  rows = """
+    20 min,milled 5 min,coarse,2 min,5 min,10 min,15 min,30 min,60 min,gap
+    0,75,25,56.73,79.28,92.07,96.53,99.61,100.00,4.00
+    25,25,50,53.23,71.85,86.51,93.66,99.24,100.00,5.77
+    25,50,25,64.01,81.79,92.48,96.60,99.61,100.00,5.79
+    50,0,50,60.62,74.35,86.88,93.70,99.23,100.00,4.00
+    """
+
+  study = leveled_with_names("20 min", "milled 5 min", "coarse")
+  with_tool(() => {
+    expect run_command("sweep - --step 25 --csv{each("", " --plain")}", input: study)
+      == CommandResult { stdout: "{rows}\n" }
+  })
+}
+
 test "a grid that can't be swept is refused" with scenarios {
   var more = `"settings": [`
   for i in 0..12 {
