@@ -1,0 +1,62 @@
+import json
+import random { Rng }
+import ./fixtures
+import ./studies
+
+const words: List<Text> = [
+  "gap", "Rank", "5 min", "120 MIN", "20 min", "5.0 min", "a", "A", "é", "É",
+]
+
+// The table replaces some of these and leaves out others, and the CSV puts a ' before a formula.
+const marks: List<Text> = [
+  " ",
+  "  ",
+  "\t",
+  "\n",
+  "\u{fffd}",
+  "\u{200e}",
+  "\u{200f} ",
+  "=",
+  "'=",
+  "'",
+  "\"",
+  ",",
+]
+
+fn any_name(edit rng: Rng, word: Str) -> Text {
+  ends = List.filled_by(2, _ => if rng.chance(0.5) { "{marks[rng.below(marks.size)]}" } else { "" })
+  "{ends[0]}{word}{ends[1]}"
+}
+
+fn are_distinct(texts: [Text]) -> Bool { Set.of(texts).size == texts.size }
+
+// Gives two of the example's settings these names, and reads back the headings.
+fn expect_distinct_headings(first: Text, second: Text) {
+  var headings = labeled("rank", pass_headings(fixtures.example()))
+  (headings[1], headings[3]) = (first, second)
+  listed = headings.map(heading => aligned([[heading]]).trim().lower_ascii())
+
+  source = fixtures.example_json
+    .replace(`"fine"`, json.encode(first))
+    .replace(`"coarse"`, json.encode(second))
+  study = studies.parse(source) catch _ {
+    expect not are_distinct(listed)
+    return
+  }
+
+  expect are_distinct(listed)
+  expect are_distinct(csv.rows(csv_heading(study), ',')[0])
+}
+
+test "a study is accepted just if its headings differ as they're printed" (seed: u32) {
+  var rng = random.new(seed)
+  word = words[rng.below(words.size)]
+  other = if rng.chance(0.5) { word } else { words[rng.below(words.size)] }
+  expect_distinct_headings(any_name(edit rng, word), any_name(edit rng, other))
+}
+
+test "so it is if two names differ only in marks that printing may change" {
+  (first, second) = (marks[each(0..marks.size)], marks[each(0..marks.size)])
+  expect_distinct_headings("{first}a", "{second}a")
+  expect_distinct_headings("a{first}b", "a{second}b")
+}
