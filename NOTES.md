@@ -1,7 +1,7 @@
 # Notes
 
 ## Open questions about the spec
-- **May a setting have the name of another column?** It may. But one that's named for its milling time, such as `5 min`, then shares a CSV heading with a sampling time, and a script that reads by heading may take the release for the share. Names that differ only in case or outer spaces are accepted too. Either could be refused.
+None.
 
 ## Rules that must always hold
 1. No material appears or vanishes: solid, dissolved and withdrawn add up to the dose.
@@ -12,6 +12,7 @@
 6. A release curve never falls, and nothing dissolves into liquid that's already saturated.
 7. `--plain` simulates every blend by the plain version alone, and never depends on a screen or a sketch. Other sweeps may rest on tested limits only so long as `--plain` stays.
 8. No passing blend that a report leaves out, or lists lower, comes before a listed one, with or without `--plain`. The order is by gap, then by the sum of squared distances from the reference, then dictionary order.
+9. No two columns of the CSV, or of the ranked list, have the same heading.
 
 ## Other rules
 - The powder is wet and dispersed at minute 0.
@@ -22,7 +23,8 @@
 - A curve is read just before each sample is withdrawn. A sample takes only liquid, as it would through a filter.
 - The rows of `--csv` come in dictionary order of their shares. `--csv` ignores `--top`.
 - The CSV is for scripts, and is UTF-8 with no byte-order mark.
-- A setting's `mass_percent` may total from 99 to 101, and is scaled to 100. Its diameters may come in any order, and its name has to be its own.
+- A setting's `mass_percent` may total from 99 to 101, and is scaled to 100. Its diameters may come in any order.
+- Names are matched as the ranked list shows them, which is without direction marks and with `�` for any control character. So two names that differ only by a tab for a line break match. Only the ordinary space is ignored at a name's ends, and not a tab or a no-break space. A refusal gives the name as written, though most control characters are escaped.
 - Bands and references are from 0 to 100, with at most two decimal places.
 - Other quantities, including sampling times, are from 1e-9 to 1e9 in their units, which keeps the arithmetic in range. So there's no sample at minute 0. Only `sample_ml` may be smaller, and the samples have to leave some liquid in the vessel.
 - A field that the program doesn't know is refused, so that a misspelling can't silently leave a default in force.

@@ -45,6 +45,12 @@ fn main() -> u8 {
       Mistake(mistake) => io.report(2, "dissolve: {mistake.message}")
       io.Error(cause) => io.report(2, "dissolve: {cause}")
       json.Error(cause) => io.report(2, "dissolve: invalid study: {cause}")
+      studies.RepeatedHeading(repeat) => {
+        // io.report would escape a quote in the name.
+        setting = "the setting \"{repeat.name}\""
+        io.print_error("dissolve: invalid study: {setting} would repeat another column's heading")
+        2
+      }
       LostOutput(lost) if lost.cause.reason is :closed => 141  // As after `| head`.
       LostOutput(lost) => io.report(3, "dissolve: the output is incomplete: {lost.cause}")
     }

@@ -4,6 +4,7 @@ import parallel
 import unicode
 import ./blends { Blend, Grid }
 import ./grains { Mass, one_percent }
+import ./headings
 import ./ledgers { Ledger }
 import ./plain
 import ./podiums { Ranking }
@@ -14,7 +15,7 @@ import ./trials { Pass, Trial }
 pub fn introduction(study: Study, trial: Trial, grid: Grid) -> Text {
   bands = trial.bands()
   var rows: List<List<Text>> = [
-    labeled("% released", minute_headings(study)),
+    labeled("% released", study.minute_headings()),
     labeled("high", bands.map(band => percent(band.high))),
     labeled("reference", bands.map(band => percent(band.reference))),
     labeled("low", bands.map(band => percent(band.low))),
@@ -31,7 +32,7 @@ pub fn introduction(study: Study, trial: Trial, grid: Grid) -> Text {
 pub fn results(study: Study, trial: Trial, grid: Grid, ranking: Ranking) -> Text {
   summary = "Inside every band: {ranking.pass_count.with_commas()}\n"
   if ranking.best.is_empty() { return summary }
-  var rows: List<List<Text>> = [labeled("rank", pass_headings(study))]
+  var rows: List<List<Text>> = [labeled(headings.rank, pass_headings(study))]
   for i, cells in pass_rows(trial, grid, ranking.best) { rows.push(labeled("{i + 1}", cells)) }
   "{summary}\n{aligned(rows)}"
 }
@@ -72,7 +73,7 @@ pub fn ledger_table(study: Study, trial: Trial, ledgers: [Ledger]) -> Text {
 }
 
 fn pass_headings(study: Study) -> List<Text> {
-  study.settings.map(setting => "{setting.name}") + minute_headings(study) + ["gap"]
+  study.settings.map(setting => "{setting.name}") + study.minute_headings() + [headings.gap]
 }
 
 fn pass_rows(trial: Trial, grid: Grid, passes: [Pass]) -> List<List<Text>> {
@@ -100,10 +101,6 @@ fn blend_cells(trial: Trial, blend: Blend, ledgers: [Ledger]) -> List<Text> {
   blend.shares.map(share => "{share}")
     + released_cells(ledgers)
     + [percent(plain.gap(trial, ledgers))]
-}
-
-fn minute_headings(study: Study) -> List<Text> {
-  study.timetable.map(sampling => "{sampling.minute} min")
 }
 
 fn released_cells(ledgers: [Ledger]) -> List<Text> {

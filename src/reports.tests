@@ -32,9 +32,9 @@ fn are_distinct(texts: [Text]) -> Bool { Set.of(texts).size == texts.size }
 
 // Gives two of the example's settings these names, and reads back the headings.
 fn expect_distinct_headings(first: Text, second: Text) {
-  var headings = labeled("rank", pass_headings(fixtures.example()))
-  (headings[1], headings[3]) = (first, second)
-  listed = headings.map(heading => aligned([[heading]]).trim().lower_ascii())
+  var row = labeled("rank", pass_headings(fixtures.example()))
+  (row[1], row[3]) = (first, second)
+  listed = row.map(heading => aligned([[heading]]).trim().lower_ascii())
 
   source = fixtures.example_json
     .replace(`"fine"`, json.encode(first))

@@ -1,5 +1,6 @@
 // What the chemists supply. Every range is checked here, as the file is read.
 import json { Json }
+import ./headings
 
 // A physical quantity, in the unit that its field names. The range is far wider than any lab's, and
 // keeps every ratio that the simulation forms inside the range of its floats.
@@ -36,7 +37,6 @@ pub data Study {
   timetable: List<Sampling>,
 }
   where settings.size > 0, "needs at least one milling setting",
-    has_distinct_names(settings), "has two milling settings with the same name",
     timetable.size > 0, "needs at least one sampling time",
     is_in_order(timetable), "needs each sampling time to be later than the one before",
     sample_ml * (if replace_samples { 1.0 } else { F64(timetable.size) }) < vessel_ml,
@@ -44,7 +44,21 @@ pub data Study {
 
 Study is Json
 
-pub fn parse(source: [u8]) -> Study { json.decode_strict<Study>(source, accepts_non_finite: false) }
+pub data RepeatedHeading { name: Text }
+
+pub fn parse(source: [u8]) -> Study {
+  study = json.decode_strict<Study>(source, accepts_non_finite: false)
+
+  // This isn't in Study's `where`, whose message couldn't give the name.
+  names = study.settings.map(setting => "{setting.name}")
+  others = study.minute_headings() + [headings.rank, headings.gap]
+  if headings.find_repeat(names, others) is some(at) { fail RepeatedHeading { name: names[at] } }
+  study
+}
+
+pub fn Study.minute_headings(self) -> List<Text> {
+  @timetable.map(sampling => "{sampling.minute} min")
+}
 
 // Returns the volume of liquid in the vessel once `taken` samples have been withdrawn.
 pub fn Study.volume_ml(self, taken: Size) -> F64 {
@@ -53,10 +67,6 @@ pub fn Study.volume_ml(self, taken: Size) -> F64 {
 
 // The 1e-9 keeps rounding from refusing a total of exactly 99 or 101.
 fn is_near_100(percents: [MassPercent]) -> Bool { (percents.sum() - 100.0).abs() <= 1.0 + 1e-9 }
-
-fn has_distinct_names(settings: [Setting]) -> Bool {
-  Set.of(settings.map(setting => setting.name)).size == settings.size
-}
 
 fn is_in_order(timetable: [Sampling]) -> Bool {
   every i in 1..timetable.size { timetable[i - 1].minute < timetable[i].minute }

@@ -2,7 +2,13 @@ const example: [u8] = embed "../examples/study.json"
 
 // Returns what's said about the example once `from` is changed to `to`.
 fn complaint(from: Str, to: Str) -> Text {
-  _ = parse(example.replace(from, to)) catch e { return "{e}" }
+  _ = parse(example.replace(from, to)) catch e {
+    return match e {
+      json.Error(cause) => "{cause}"
+      RepeatedHeading(repeat) => "repeats {repeat.name}"
+    }
+  }
+
   "accepted"
 }
 
@@ -26,7 +32,7 @@ test complaint {
   "[8,", "[9.1,"                                  => `"settings[0]": mass_percent must total from 99 to 101`
   "[8,", "[9,"                                    => "accepted"
   "fine", " "                                     => `"settings[0].name": can't be blank`
-  "fine", "coarse"                                => "has two milling settings with the same name"
+  "fine", "coarse"                                => "repeats coarse"
   ": 31", ": 37"                                  => `"timetable[0]": needs low <= reference <= high`
   ": 100", ": 101"                                => `"timetable[5].high": must be 0 to 100`
   ": 15,", ": 10,"                                => "needs each sampling time to be later than the one before"
@@ -44,4 +50,11 @@ test "a study needs a setting and a sampling time" {
   setting = `{"name":"a","diameters_um":[1],"mass_percent":[100]}`
   expect parse(start + `"settings":[]}`) fails json.Error { .. }
   expect parse(start + `"settings":[` + setting + "]}") fails json.Error { .. }
+}
+
+test "a sampling time is matched by its own heading" {
+  source = example.replace(": 5,", ": 2.50,")
+  expect parse(source.replace("fine", "2.5 min")) fails RepeatedHeading { name: "2.5 min" }
+  name = each("2.50 min", "5 min")
+  expect parse(source.replace("fine", name)).settings[0].name == name
 }
