@@ -5,6 +5,7 @@ import io
 import json
 import ./blends { Blend, Grid, Share, Step }
 import ./exports
+import ./lanes { Simulator }
 import ./plain
 import ./reports
 import ./screens { Screen }
@@ -68,8 +69,11 @@ fn run(command: Command) -> Bool {
 }
 
 fn sweep(study: Study, options: Sweep) -> Bool {
-  // If --plain were ignored, every comparison with it would still pass.
+  // If --plain were ignored, every comparison with it would still pass. These are the only ways to
+  // get a screen, a sketch or the lanes.
   claim if options.plain { Screen.new never called }
+  claim if options.plain { Sketcher.new never called }
+  claim if options.plain { Simulator.new never called }
 
   grid = Grid.of(study.settings.size, options.step) else fail Mistake.too_many_blends
   trial = Trial.new(study)
