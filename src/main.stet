@@ -8,7 +8,7 @@ import ./exports
 import ./lanes { Simulator }
 import ./plain
 import ./reports
-import ./screens { Screen }
+import ./screens { Screen, Sifted }
 import ./sketches { Sketcher }
 import ./studies { Study }
 import ./sweeps { Plan }
@@ -87,11 +87,30 @@ fn sweep(study: Study, options: Sweep) -> Bool {
   ranking.pass_count > 0
 }
 
-// Cores work out the parts and take turns to print them, so that printing holds none of them up.
 fn export(study: Study, trial: Trial, grid: Grid, plan: Plan) -> Bool {
   print(reports.csv_heading(study))
-  sketcher = Sketcher.new(trial)
-  listing = sweeps.Sweep.new(trial, sketcher, grid, plan)
+  if plan.is_plain {
+    print_rows(grid, sweeps.Sweep.unscreened(grid, plan), sifted => {
+      passes = plain.passes(trial, grid, sifted.first, sifted.end)
+      reports.csv_rows(trial, grid, passes).into_bytes()
+    })
+  } else {
+    sketcher = Sketcher.new(trial)
+    listing = sweeps.Sweep.new(trial, sketcher, grid, plan)
+    print_rows(grid, listing, sifted => {
+      listing.audit(sketcher, sifted, :list)
+      exports.rows(trial, sketcher, sifted.list)
+    })
+  }
+}
+
+// Returns whether there were any rows. Cores work out the parts and take turns to print them, so
+// that printing holds none of them up.
+fn print_rows(
+  grid: Grid,
+  listing: sweeps.Sweep,
+  rows_of: concurrent fn(Sifted) -> List<u8>,
+) -> Bool {
   (has_passed, _) = cores.fold_stream(
     0,
     (edit next) => {
@@ -102,15 +121,7 @@ fn export(study: Study, trial: Trial, grid: Grid, plan: Plan) -> Bool {
     },
     :in_order,
     false,
-    (take sifted) => {
-      if plan.is_plain {
-        passes = plain.passes(trial, grid, sifted.first, sifted.end)
-        reports.csv_rows(trial, grid, passes).into_bytes()
-      } else {
-        listing.audit(sketcher, sifted, :list)
-        exports.rows(trial, sketcher, sifted.list)
-      }
-    },
+    (take sifted) => rows_of(sifted),
     (edit has_passed, take rows) => {
       if rows.is_empty() { return }
       has_passed = true

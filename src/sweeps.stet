@@ -26,16 +26,16 @@ pub data Plan {
 const most_screened_settings = 24
 
 fn is_worth_screening(grid: Grid, plan: Plan) -> Bool {
-  not plan.is_plain
-    and grid.size >= plan.least_screened
-    and 3 <= grid.settings <= most_screened_settings
+  grid.size >= plan.least_screened and 3 <= grid.settings <= most_screened_settings
 }
 
 // A grid and its screen, if it's worth having one.
 pub type Sweep { grid: Grid, plan: Plan, screen: Screen? }
 
+pub fn Sweep.unscreened(grid: Grid, plan: Plan) -> Sweep { Sweep { grid, plan, screen: none } }
+
 pub fn Sweep.new(trial: Trial, sketcher: Sketcher, grid: Grid, plan: Plan) -> Sweep {
-  if not is_worth_screening(grid, plan) { return Sweep { grid, plan, screen: none } }
+  if not is_worth_screening(grid, plan) { return Sweep.unscreened(grid, plan) }
   survey = Survey.of(trial, sketcher.simulator, grid, plan.scouts)
   Sweep { grid, plan, screen: survey.at_edges(trial.bands()) }
 }
@@ -76,7 +76,7 @@ fn has_none_twice(sifted: Sifted) -> Bool {
 pub fn Sweep.audit(self, sketcher: Sketcher, sifted: Sifted, purpose: Purpose) {
   spacing = max(@grid.size.ceil_div(@plan.audits), min(@plan.least_per_audit, @grid.size))
   mark = (sifted.first - spacing / 2).ceil_div(spacing) * spacing + spacing / 2
-  if @plan.is_plain or mark >= sifted.end { return }
+  if mark >= sifted.end { return }
 
   runs = sifted.list.runs
   middle = runs.min_by(run => (run.first - mark).abs())?.first else mark
@@ -98,10 +98,11 @@ fn Sweep.sift_all(self, first: Size, end: Size, purpose: Purpose, visit: fn(Sift
   }
 }
 
-// Sifts the whole grid on all cores. Each part adds its results to a `total` of its own.
+// Sifts the whole grid on all cores. Each part adds its results to a `total` of its own. Only a
+// plain sweep has no `auditor`.
 fn Sweep.fold<T: Owned + Copy>(
   self,
-  sketcher: Sketcher,
+  auditor: read Sketcher?,
   purpose: Purpose,
   total: T,
   add: pure fn(edit T, Sifted),
@@ -110,7 +111,7 @@ fn Sweep.fold<T: Owned + Copy>(
   bounds = cut_up(@grid.size, max(@grid.size.ceil_div(@plan.parts), @plan.blends_per_list))
   parallel.fold(bounds.size - 1, bounds.size - 1, total, (edit so_far, part) => {
     @sift_all(bounds[part], bounds[part + 1], purpose, sifted => {
-      @audit(sketcher, sifted, purpose)
+      if auditor is some(sketcher) { @audit(sketcher, sifted, purpose) }
       add(edit so_far, sifted)
     })
   }, join)
@@ -149,12 +150,12 @@ fn count_passes(sketcher: Sketcher, sifted: Sifted) -> Size {
 
 fn Sweep.rank(
   self,
-  sketcher: Sketcher,
+  auditor: read Sketcher?,
   top: Size,
   passes: pure fn(Sifted) -> List<Pass>,
 ) -> Ranking {
   podium = @fold(
-    sketcher,
+    auditor,
     :list,
     Podium.new(top),
     (edit so_far, sifted) => so_far.add(passes(sifted)),
@@ -167,13 +168,17 @@ pub fn rank(trial: Trial, grid: Grid, plan: Plan, top: Size) -> Ranking {
   require grid.settings == trial.settings()
   tested claim result == plain_ranking(trial, grid, top)
 
+  sweep = Sweep.unscreened(grid, plan)
+  if plan.is_plain {
+    return sweep.rank(none, top, sifted => plain.passes(trial, grid, sifted.first, sifted.end))
+  }
+
   if is_worth_screening(grid, plan) and rank_screened(trial, grid, plan, top) is some(ranking) {
     return ranking
   }
 
   sketcher = Sketcher.new(trial)
-  Sweep { grid, plan, screen: none }.rank(sketcher, top, sifted => {
-    if plan.is_plain { return plain.passes(trial, grid, sifted.first, sifted.end) }
+  sweep.rank(sketcher, top, sifted => {
     sketcher.passes(sifted.list, (batch, lane) => batch.numbers[lane])
   })
 }
