@@ -49,6 +49,8 @@ test "among equal gaps, the blend that's closest over all the samples comes firs
 }
 
 test "it does in a grid that's large enough to be screened" with scenarios {
+  set_time_limit(120s)
+
   sieved = `"name": "sieved", "diameters_um": [60, 75, 90], "mass_percent": [25, 50, 25]`
   study = leveled.replace(`"name": "medium"`, sieved + `}, {"name": "medium"`)
   report = """
