@@ -8,11 +8,13 @@ None.
 2. A blend's shares are whole percentages that total one hundred.
 3. A blend passes if, and only if, it's inside the band at every sampling time.
 4. The fast sweep passes the same blends as the plain version, and prints the same figures for them.
-5. A sweep judges every blend, and counts or lists it at most once.
+5. A sweep judges every allowed blend, counts or lists it at most once, and never counts or lists another. A blend is allowed if it keeps the study's `max_settings`, and each share is 0 or from its `min_share` to its `max_share`.
 6. A release curve never falls, and nothing dissolves into liquid that's already saturated.
-7. `--plain` simulates every blend by the plain version alone, and never depends on a screen or a sketch. Other sweeps may rest on tested limits only so long as `--plain` stays.
-8. No passing blend that a report leaves out, or lists lower, comes before a listed one, with or without `--plain`. The order is by gap, then by the sum of squared distances from the reference, then dictionary order.
+7. `--plain` simulates every allowed blend by the plain version alone, and never depends on a screen or a sketch. Other sweeps may rest on tested limits only so long as `--plain` stays.
+8. Without `--tradeoff`, no allowed, passing blend that a report leaves out, or lists lower, comes before a listed one, with or without `--plain`. The order is by gap, then by the sum of squared distances from the reference, then dictionary order.
 9. No two columns of the CSV, or of the ranked list, have the same heading.
+10. Of the allowed blends that pass, `--tradeoff` lists one exactly when no other both costs the same or less and comes before it in the order of rule 8. It lists them cheapest first, and the same ones with `--plain`.
+11. Limits and costs never change a blend's curve, or whether it's inside the bands.
 
 ## Other rules
 - The powder is wet and dispersed at minute 0.
@@ -21,12 +23,15 @@ None.
 - A band includes its edges. A blend is judged to a billionth of the dose, and not as it's printed, so 30.999 prints as 31.00 and is below a band that starts at 31.
 - Each printed figure is rounded by itself, so a printed ledger may total 99.99 or 100.01.
 - A curve is read just before each sample is withdrawn. A sample takes only liquid, as it would through a filter.
-- The rows of `--csv` come in dictionary order of their shares. `--csv` ignores `--top`.
+- Without `--tradeoff`, the rows of `--csv` come in dictionary order of their shares. `--csv` ignores `--top`.
 - The CSV is for scripts, and is UTF-8 with no byte-order mark.
 - A setting's `mass_percent` may total from 99 to 101, and is scaled to 100. Its diameters may come in any order.
 - Names are matched as the ranked list shows them, which is without direction marks and with `�` for any control character. So two names that differ only by a tab for a line break match. Only the ordinary space is ignored at a name's ends, and not a tab or a no-break space. A refusal gives the name as written, though most control characters are escaped.
 - Bands and references are from 0 to 100, with at most two decimal places.
 - Other quantities, including sampling times, are from 1e-9 to 1e9 in their units, which keeps the arithmetic in range. So there's no sample at minute 0. Only `sample_ml` may be smaller, and the samples have to leave some liquid in the vessel.
+- A limit is written as digits alone, so `2.0` is refused. A limit or a cost that's `null` is refused too, and not taken as missing. A cost is read as a band's edge is, so `12.500` and `"12.5"` are both 12.50.
+- Costs alone don't bring the line `Within the limits`. Limits that allow no blend aren't a mistake in the study: the sweep exits with 1.
+- Costs are compared before they're rounded, so two rows of `--tradeoff` may print the same cost.
 - A field that the program doesn't know is refused, so that a misspelling can't silently leave a default in force.
 - A sweep that fails one of its own checks stops, and doesn't fall back on the plain version. `--csv` may already have printed some rows by then.
-- `--step` has to divide 100. A sweep of more than 2^56 blends, such as 15 settings at 1%, is refused. Any smaller one is run, however long it takes, and the report gives its size before it starts.
+- `--step` has to divide 100. A sweep of more than 2^56 blends, such as 15 settings at 1%, is refused, however few of them the limits allow. Any smaller one is run, however long it takes, and the report gives its size before it starts.
