@@ -140,6 +140,7 @@ fn show_curve(study: Study, shares: List<Share>) -> Bool {
   has_passed = plain.is_accepted(trial, ledgers)
   print(reports.ledger_table(study, trial, ledgers))
   print(if has_passed { "\nThe blend passes.\n" } else { "\nThe blend fails.\n" })
+  if not study.limits().allow(blend) { print("The blend is outside the limits.\n") }
   has_passed
 }
 

@@ -218,6 +218,41 @@ test "curve shows a blend's ledger and verdict" with scenarios {
   })
 }
 
+// Gives each of a study's fine, medium and coarse settings more fields, unless they're "".
+fn with_fields(study: Str, fine: Str, medium: Str, coarse: Str) -> Text {
+  var changed = "{study}"
+  for (name, fields) in [("fine", fine), ("medium", medium), ("coarse", coarse)] {
+    if fields != "" {
+      changed = changed.replace("\"{name}\"", "\"{name}\", {fields}")
+    }
+  }
+
+  changed
+}
+
+fn with_max_settings(study: Str, most: Int) -> Text {
+  study.replace(`"settings"`, "\"max_settings\": {most}, \"settings\"")
+}
+
+test "curve says if a blend is outside the limits, and keeps its verdict" with scenarios {
+  outside = "The blend is outside the limits.\n"
+  with_tool(() => {
+    for (study, note) in [
+      (with_max_settings(example, 2), outside),
+      (with_max_settings(example, 3), ""),
+      (with_fields(example, `"min_share": 26`, "", ""), outside),
+      (with_fields(example, `"min_share": 25`, "", `"max_share": 45`), ""),
+      (with_fields(example, "", "", `"max_share": 44`), outside),
+    ] {
+      expect run_command("curve - 25 30 45", input: study)
+        == CommandResult { stdout: "{curve_report}{note}" }
+    }
+
+    failed = run_command("curve - 100 0 0", input: with_fields(example, `"max_share": 0`, "", ""))
+    expect failed.exit_code == 1 and failed.stdout.ends_with("The blend fails.\n{outside}")
+  })
+}
+
 test "a bad study or blend is refused" with scenarios {
   with_tool(() => {
     expect run_command("curve x 100") == refusal(`"x": no such file or folder`)

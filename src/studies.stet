@@ -1,6 +1,8 @@
 // What the chemists supply. Every range is checked here, as the file is read.
 import json { Json }
+import ./blends { Blend, Share }
 import ./headings
+import ./limits { Limits, Range }
 
 // A physical quantity, in the unit that its field names. The range is far wider than any lab's, and
 // keeps every ratio that the simulation forms inside the range of its floats.
@@ -12,13 +14,23 @@ pub type SampleVolume = F64 where it >= 0.0, "can't be negative"
 pub type Hundredths = Decimal(2)
 pub type Percent = Hundredths where 0 <= it <= 100
 pub type MassPercent = F64 where 0.0 <= it <= 100.0, "must be from 0 to 100"
+pub type SettingCount = Int where it >= 1
 pub type Name = Text where not it.is_blank(), "can't be blank"
 
 // The grain sizes that one milling setting gives. A measured table is rounded, so its total may be
 // a little off 100.
-pub data Setting { name: Name, diameters_um: List<Amount>, mass_percent: List<MassPercent> }
+pub data Setting {
+  name: Name,
+  diameters_um: List<Amount>,
+  mass_percent: List<MassPercent>,
+  min_share: Share? = none,
+  max_share: Share? = none,
+}
   where diameters_um.size == mass_percent.size, "needs one mass_percent for each diameter",
-    is_near_100(mass_percent), "mass_percent must total from 99 to 101"
+    is_near_100(mass_percent), "mass_percent must total from 99 to 101",
+    (min_share else 0) <= (max_share else 100), "min_share can't exceed max_share"
+
+Setting is Json { null_is_none = false }
 
 // A sampling time and its acceptance band, in percent of the dose released.
 pub data Sampling { minute: Amount, low: Percent, reference: Percent, high: Percent }
@@ -35,6 +47,7 @@ pub data Study {
   replace_samples: Bool = true,
   settings: List<Setting>,
   timetable: List<Sampling>,
+  max_settings: SettingCount? = none,
 }
   where settings.size > 0, "needs at least one milling setting",
     timetable.size > 0, "needs at least one sampling time",
@@ -42,7 +55,7 @@ pub data Study {
     sample_ml * (if replace_samples { 1.0 } else { F64(timetable.size) }) < vessel_ml,
     "has samples that would empty the vessel"
 
-Study is Json
+Study is Json { null_is_none = false }
 
 pub data RepeatedHeading { name: Text }
 
@@ -58,6 +71,29 @@ pub fn parse(source: [u8]) -> Study {
 
 pub fn Study.minute_headings(self) -> List<Text> {
   @timetable.map(sampling => "{sampling.minute} min")
+}
+
+pub fn Study.limits(self) -> Limits {
+  claim result.ranges.size == @settings.size
+  claim every blend: Blend {
+    if blend.shares.size == @settings.size { result.are_kept_by(blend.shares) == @allows(blend) }
+  }
+
+  ranges = @settings.map(setting => {
+    Range { least: setting.min_share else 0, most: setting.max_share else 100 }
+  })
+
+  Limits { max_settings: @max_settings else @settings.size, ranges }
+}
+
+// Whether a blend breaks none of the limits that the study gives.
+pub spec fn Study.allows(self, blend: Blend) -> Bool {
+  blend.shares.size == @settings.size
+    and not (@max_settings is some(most) and blend.shares.count(share => share > 0) > most)
+    and every i, share in blend.shares {
+      not (@settings[i].min_share is some(least) and 0 < share < least)
+        and not (@settings[i].max_share is some(most) and share > most)
+    }
 }
 
 // Returns the volume of liquid in the vessel once `taken` samples have been withdrawn.

@@ -58,3 +58,28 @@ test "a sampling time is matched by its own heading" {
   name = each("2.50 min", "5 min")
   expect parse(source.replace("fine", name)).settings[0].name == name
 }
+
+// Returns what's said about the example once its first setting has these fields too.
+fn setting_complaint(fields: Str) -> Text { complaint(`"fine",`, `"fine", ` + fields + ",") }
+
+test setting_complaint {
+  `"min_share": 0, "max_share": 0`   => "accepted"
+  `"min_share": 100`                 => "accepted"
+  `"min_share": 21, "max_share": 20` => `"settings[0]": min_share can't exceed max_share`
+  `"min_share": -1`                  => `"settings[0].min_share": must be 0 to 100`
+  `"max_share": 101`                 => `"settings[0].max_share": must be 0 to 100`
+  `"max_share": 2.5`                 => `"settings[0].max_share": must be a whole number`
+  `"min_share": null`                => `"settings[0].min_share": is null`
+}
+
+fn max_settings_complaint(value: Str) -> Text {
+  complaint(`"settings"`, `"max_settings": ` + value + `, "settings"`)
+}
+
+test max_settings_complaint {
+  "1"                   => "accepted"
+  "9223372036854775807" => "accepted"
+  "0"                   => `"max_settings": must be at least 1`
+  "1.5"                 => `"max_settings": must be a whole number`
+  "null"                => `"max_settings": is null`
+}
