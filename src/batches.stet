@@ -62,16 +62,15 @@ pub fn Batch.of_stretch(grid: Grid, first: Size, count: Size, samples: Size) -> 
     }
   }
 
-  var batch = Batch.new(grid.settings, samples), next = grid.blend(first)
+  var batch = Batch.new(grid.settings, samples)
   for lane in 0..count {
-    invariant grid.has(next) and grid.number(next) == first + max(lane - 1, 0)
     invariant every blend: Blend {
       every k in 0..lane {
         if grid.has(blend) and grid.number(blend) == first + k { batch.holds(k, blend) }
       }
     }
 
-    if lane > 0 { grid.advance(edit next) }
+    next = grid.blend(first + lane)
     batch.put(lane, next)
     batch.numbers[lane] = first + lane
     prove every blend: Blend {

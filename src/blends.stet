@@ -1,6 +1,9 @@
 // Blends of milling settings, and the numbered grid of them that a sweep covers.
 part proofs/blends
 
+import ./limits { Limits, Range }
+import ./tallies { Tally }
+
 pub type Share = Int where 0 <= it <= 100
 
 // What percentage of the dose comes from each milling setting, in the study's order.
@@ -29,14 +32,21 @@ pub fn Blend.unmixed(settings: Size, chosen: Size) -> Blend {
 
 pub type Step = Int where 1 <= it <= 100 and 100 % it == 0, "must divide 100, as 1, 2, 5 and 10 do"
 
-// All the blends whose shares are multiples of `step`. They're numbered from 0 in dictionary order:
-// 0/0/100, 0/1/99, and so on to 100/0/0.
-pub type Grid { pub readonly settings: Size, pub readonly step: Step, pub readonly size: Size }
-  where settings > 0, ways_to_split(100 / step, settings) == size
-  claim @size == splits(100 / @step, @settings)
+// All the blends whose shares are multiples of `step`, and that keep some limits. They're numbered
+// from 0 in dictionary order, which with no limits is 0/0/100, 0/1/99, and so on to 100/0/0.
+pub type Grid {
+  pub readonly settings: Size,
+  pub readonly step: Step,
+  pub readonly size: Size,
+  pub readonly unlimited_size: Size,
+  pub readonly tally: Frozen<Tally>,
+} where settings > 0, ways_to_split(100 / step, settings) == unlimited_size
+  claim @unlimited_size == splits(100 / @step, @settings)
 
 pub spec fn Grid.has(self, blend: Blend) -> Bool {
-  blend.shares.size == @settings and every share in blend.shares { share % @step == 0 }
+  blend.shares.size == @settings
+    and @tally.limits.are_kept_by(blend.shares)
+    and every share in blend.shares { share % @step == 0 }
 }
 
 pub spec fn Grid.number(self, blend: Blend) -> Int { place(blend.shares, @step, blend.shares.size) }
@@ -70,21 +80,41 @@ pub proof fn is_in_order(grid: Grid, a: Blend, b: Blend, setting: Size) {
   earlier_place(a.shares, b.shares, grid.step, setting)
 }
 
-// Returns none if there are too many blends to number.
+// Returns a grid with no limits, or none if there are too many blends to number.
 pub fn Grid.of(settings: Size, step: Step) -> Grid? {
   require settings > 0
   claim (result is none) == (splits(100 / step, settings) > 1 << 56)
   claim if result is some(grid) { grid.settings == settings and grid.step == step }
 
-  Grid { settings, step, size: try ways_to_split(100 / step, settings) }
+  size = try ways_to_split(100 / step, settings)
+  tally =
+    Tally.new(Limits { max_settings: settings, ranges: List.filled(settings, Range {}) }, step)
+  Grid { settings, step, size, unlimited_size: size, tally: Frozen.of(tally) }
 }
+
+// Returns the grid that has these limits in place of its own. It may be empty.
+pub fn Grid.within(self, take limits: Limits) -> Grid {
+  require limits.ranges.size == @settings
+  claim result.settings == @settings and result.step == @step and result.tally.limits == old limits
+
+  tally = Tally.new(limits, @step)
+  Grid {
+    ..self,
+    size: tally.ways_below(tally.start, tally.start.steps + 1),
+    tally: Frozen.of(tally),
+  }
+}
+
+// Whether its limits leave out any blend.
+pub fn Grid.is_limited(self) -> Bool { @size < @unlimited_size }
 
 // Returns the grids whose blends are all in this one, from the smallest up to this one itself.
 pub fn Grid.subgrids(self) -> List<Grid> {
   var found = List<Grid>()
   for step in reverse @step..=100 {
     if step % @step != 0 or 100 % step != 0 { continue }
-    found.push(Grid.of(@settings, step) else panic("it's no larger than this grid"))
+    unlimited = Grid.of(@settings, step) else panic("it's no larger than this grid")
+    found.push(if @is_limited() { unlimited.within(@tally.limits) } else { unlimited })
   }
 
   found
@@ -94,53 +124,23 @@ pub fn Grid.blend(self, number: Size) -> Blend {
   require number < @size
   claim @has(result) and @number(result) == number
 
-  last = @settings - 1
-  var blend = Blend.unmixed(@settings, last), to_skip = number
-  for setting in 0..last {
-    invariant @has(blend)
-    invariant every later in setting..last { blend.shares[later] == 0 }
-    invariant steps_left(blend.shares, @step, setting) * @step == blend.shares[last]
-    invariant place(blend.shares, @step, setting) + to_skip == number
-    invariant to_skip < splits(steps_left(blend.shares, @step, setting), @settings - setting)
-
-    spec before = blend.shares
-    steps = steps_to_leave(blend.shares[last] / @step, last - setting, edit to_skip)
-    blend.transfer(last, setting, blend.shares[last] - steps * @step)
-    proof same_start(before, blend.shares, @step, setting)
-    prove blend.shares[setting] == (steps_left(before, @step, setting) - steps) * @step
-    proof whole_steps(steps_left(before, @step, setting) - steps, @step)
+  var shares = List.filled(@settings, Share(0)), rest = @tally.start, to_skip = number
+  for setting in 0..@settings {
+    taken = @tally.taken_in(rest, to_skip)
+    shares[setting] = taken * @step
+    to_skip -= @tally.ways_below(rest, taken)
+    rest = rest.after(taken)
   }
 
-  blend
+  Blend { shares }
 }
 
-// Returns how many of the `available` steps a setting leaves for the `later` ones. Each step that
-// it takes skips all the ways to split the rest among them.
-fn steps_to_leave(available: Share, later: Size, edit to_skip: Size) -> Share {
-  proved require later > 0 and to_skip < splits(available, later + 1)
-  claim result <= available and to_skip < splits(result, later)
-  claim old to_skip - to_skip == splits(available, later + 1) - splits(result, later + 1)
-
-  var steps = available
-  var skipped =
-    ways_to_split(steps, later) else panic("a part of the grid is no larger than the whole")
-  while to_skip >= skipped {
-    invariant steps <= available
-      and skipped == splits(steps, later)
-      and to_skip < splits(steps, later + 1)
-
-    proof one_step_fewer(steps, later)
-    to_skip -= skipped
-    skipped = skipped * steps / (steps + later - 1)
-    steps -= 1
-  }
-
-  steps
-}
-
-// Turns any blend of the grid but the last into the next, much faster than `blend` finds it.
+// Turns any blend but the last into the next in dictionary order, much faster than `blend` finds
+// it. That one may break the limits.
 pub fn Grid.advance(self, edit blend: Blend) {
-  claim if @has(old blend) { @has(blend) and @number(blend) == @number(old blend) + 1 }
+  claim if @has(old blend) and @tally.limits.are_kept_by(blend.shares) {
+    @has(blend) and @number(blend) == @number(old blend) + 1
+  }
 
   giver = blend.shares.find_last_where(share => share > 0) else panic("a blend isn't empty")
   blend.transfer(giver, giver - 1, @step)

@@ -1,3 +1,6 @@
+import random
+import ./fixtures
+
 fn grid_of(settings: Size, step: Step) -> Grid {
   Grid.of(settings, step) else panic("the grid is small enough")
 }
@@ -54,4 +57,27 @@ test "shares have to total 100" {
 test "a subgrid's step is a multiple of its grid's" {
   expect grid_of(3, 1).subgrids().map(grid => Int(grid.step)) == [100, 50, 25, 20, 10, 5, 4, 2, 1]
   expect grid_of(3, 4).subgrids() == [grid_of(3, 100), grid_of(3, 20), grid_of(3, 4)]
+}
+
+test "a limited grid has just the allowed blends, in dictionary order" (seed: u32) {
+  var rng = random.new(seed)
+  (settings, step) =
+    rng.choice([(1, 1), (2, 1), (3, 4), (4, 10), (6, 25), (9, 50)]) else panic("there are grids")
+  chosen = fixtures.any_limits(settings, edit rng)
+  grid = grid_of(settings, step).within(chosen)
+  for subgrid in grid.subgrids() {
+    all = all_splits(100, settings, subgrid.step)
+    allowed = all.filter(shares => chosen.allow(Blend.of(shares) else panic("they total 100")))
+    expect List.filled_by(subgrid.size, number => subgrid.blend(number).shares) == allowed
+    expect subgrid.unlimited_size == all.size
+  }
+}
+
+test "the largest grid can be limited" {
+  ranges = List.filled(14, Range {})
+  pairs = grid_of(14, 1).within(Limits { max_settings: 2, ranges })
+  expect pairs.size == 14 + 91 * 99 and pairs.blend(pairs.size - 1) == Blend.unmixed(14, 0)
+
+  loose = grid_of(14, 1).within(Limits { max_settings: Int.max_value(), ranges })
+  expect loose.size == loose.unlimited_size
 }

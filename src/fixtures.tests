@@ -6,6 +6,7 @@ import tasks
 import ./blends { Blend, Grid }
 import ./forms { Form }
 import ./grains
+import ./limits { Limits, Range }
 import ./plain
 import ./studies { Amount, Sampling, Setting, Study }
 import ./trials { Band, Trial }
@@ -110,6 +111,22 @@ fn any_setting(edit rng: Rng, name: Str) -> Setting {
 }
 
 fn any_amount(edit rng: Rng, low: F64, high: F64) -> Amount { low * (high / low).pow(rng.float()) }
+
+// Returns limits of every kind, which may allow all the blends or none.
+pub fn any_limits(settings: Size, edit rng: Rng) -> Limits {
+  ranges = List.filled_by(settings, _ => {
+    (a, b) = (rng.below(101), rng.below(101))
+    match rng.below(8) {
+      0 => Range { least: min(a, b), most: max(a, b) }
+      1 => Range { least: min(a, b) }
+      2 => Range { most: max(a, b) }
+      3 => Range { least: a - a % 10, most: a - a % 10 }
+      else => Range {}
+    }
+  })
+
+  Limits { max_settings: 1 + rng.below(settings + 2), ranges }
+}
 
 // Draws each band through the curves of two of the blends `first..end`, so that being a billionth
 // out changes what passes.

@@ -17,16 +17,38 @@ pub fn Shortlist.new(grid: Grid) -> Shortlist { Shortlist { grid, runs: [], shar
 
 // Lists all the blends numbered `first..end`.
 pub fn Shortlist.between(grid: Grid, first: Size, end: Size) -> Shortlist {
-  require first < end <= grid.size
+  var list = Shortlist.new(grid)
+  list.add_between(first, end)
+  list
+}
 
-  var list = Shortlist.new(grid), blend = grid.blend(first), number = first
+pub fn Shortlist.add_between(edit self, first: Size, end: Size) {
+  require first < end <= @grid.size
+
+  var blend = @grid.blend(first), number = first
   loop {
-    size = min(blend.shares[grid.settings - 1] / grid.step + 1, end - number)
-    list.add(Run { first: number, size }, blend.shares)
+    size = min(longest_run(@grid, blend.shares), end - number)
+    @add(Run { first: number, size }, blend.shares)
     number += size
-    if number == end { return list }
-    for _ in 0..size { grid.advance(edit blend) }
+    if number == end { return }
+    if @grid.is_limited() {
+      blend = @grid.blend(number)
+    } else {
+      for _ in 0..size { @grid.advance(edit blend) }
+    }
   }
+}
+
+// Returns the size of a run that can start at a blend. Limits may leave a gap next to a share of 0,
+// so in a limited grid, a blend that lacks one of the last two settings is a run by itself.
+fn longest_run(grid: Grid, shares: [Share]) -> Size {
+  last = grid.settings - 1
+  if not grid.is_limited() { return shares[last] / grid.step + 1 }
+  if shares[last - 1] == 0 or shares[last] == 0 { return 1 }
+
+  ranges = grid.tally.limits.ranges
+  room = min(ranges[last - 1].most - shares[last - 1], shares[last] - max(ranges[last].least, 1))
+  room / grid.step + 1
 }
 
 pub fn Shortlist.add(edit self, run: Run, first_shares: [Share]) {

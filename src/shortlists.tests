@@ -1,7 +1,23 @@
+import random
+import ./fixtures
+
 test "a stretch of the grid is cut into runs that have each blend once" {
   (settings, step) = each((1, 1), (2, 5), (3, 10), (5, 25), (6, 100))
   grid = Grid.of(settings, step) else panic("the grid is small")
   (first, end) = each((0, grid.size), (grid.size / 3, grid.size / 2 + 1))
+  expect_each_once(grid, first, end)
+}
+
+test "so is a stretch of a limited grid" (seed: u32) {
+  var rng = random.new(seed)
+  (settings, step) = rng.choice([(1, 1), (2, 1), (3, 4), (5, 20)]) else panic("there are grids")
+  unlimited = Grid.of(settings, step) else panic("the grid is small")
+  grid = unlimited.within(fixtures.any_limits(settings, edit rng))
+  if grid.size > 0 { expect_each_once(grid, rng.below(grid.size), grid.size) }
+}
+
+fn expect_each_once(grid: Grid, first: Size, end: Size) {
+  (settings, step) = (grid.settings, grid.step)
   list = Shortlist.between(grid, first, end)
   var number = first
   for i, run in list.runs {
