@@ -42,6 +42,9 @@ pub type Grid {
   pub readonly tally: Frozen<Tally>,
 } where settings > 0, ways_to_split(100 / step, settings) == unlimited_size
   claim @unlimited_size == splits(100 / @step, @settings)
+  claim @tally.step == @step and @tally.limits.ranges.size == @settings
+  claim @size
+    == tallies.ways(@tally.limits.ranges, @step, 0, @tally.start.steps, @tally.start.slots)
 
 pub spec fn Grid.has(self, blend: Blend) -> Bool {
   blend.shares.size == @settings

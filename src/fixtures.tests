@@ -3,7 +3,7 @@ import random { Rng }
 import runtime
 import sim
 import tasks
-import ./blends { Blend, Grid }
+import ./blends { Blend, Grid, Step }
 import ./forms { Form }
 import ./grains
 import ./limits { Limits, Range }
@@ -126,6 +126,10 @@ pub fn any_limits(settings: Size, edit rng: Rng) -> Limits {
   })
 
   Limits { max_settings: 1 + rng.below(settings + 2), ranges }
+}
+
+pub fn any_limited_grid(settings: Size, step: Step, edit rng: Rng) -> Grid {
+  (Grid.of(settings, step) else panic("the grid is small")).within(any_limits(settings, edit rng))
 }
 
 // Draws each band through the curves of two of the blends `first..end`, so that being a billionth

@@ -3,12 +3,12 @@
 import ./batches { Batch }
 import ./blends { Blend, Grid }
 import ./grains { Stage }
+import ./limits { Limits }
 import ./plain
 import ./trials { Trial }
 
 // `settings` has the study's index for each setting in the new order, and `places` undoes that.
-// `sizes[i][steps]` is how many ways the study's settings from `i` on can share `steps`.
-pub type Order { settings: List<Size>, places: List<Size>, step: Int, sizes: List<List<Size>> }
+pub type Order { settings: List<Size>, places: List<Size>, grid: Grid }
 
 pub fn Order.of(trial: Trial, grid: Grid) -> Order {
   curves = List.filled_by(grid.settings, i => {
@@ -23,7 +23,7 @@ pub fn Order.of(trial: Trial, grid: Grid) -> Order {
   }
 
   places = List.filled_by(grid.settings, i => Size(settings.find(i) else panic("each is placed")))
-  Order { settings, places, step: grid.step, sizes: family_sizes(grid) }
+  Order { settings, places, grid }
 }
 
 fn distance(a: [F64], b: [F64]) -> F64 {
@@ -32,28 +32,25 @@ fn distance(a: [F64], b: [F64]) -> F64 {
   total
 }
 
-fn family_sizes(grid: Grid) -> List<List<Size>> {
-  var sizes = List.filled(grid.settings, List.filled(100 / grid.step + 1, Size(1)))
-  for i in reverse 0..grid.settings - 1 {
-    for steps in 1..sizes[i].size { sizes[i][steps] = sizes[i][steps - 1] + sizes[i + 1][steps] }
-  }
-
-  sizes
-}
-
 // A blend's masses are exact sums, so its curve is the same in any order.
 pub fn Order.arrange(self, trial: Trial) -> Trial {
   stages = trial.stages.map(stage => Stage { ..stage, losses: @settings.map(i => stage.losses[i]) })
   Trial { ..trial, stages }
 }
 
+// Returns the same blends, numbered in the new order.
+pub fn Order.arranged_grid(self) -> Grid {
+  own = @grid.tally.limits
+  @grid.within(Limits { ..own, ranges: @settings.map(i => own.ranges[i]) })
+}
+
 // Returns the number in the study's own grid of a blend from the arranged trial.
 pub fn Order.number(self, batch: Batch, lane: Size) -> Size {
-  var number: Size = 0, steps = 100 / @step
-  for i, place in @places[..@places.size - 1] {
-    taken = (batch.shares[place][lane].to_int() else panic("a share is whole")) / @step
-    number += @sizes[i][steps] - @sizes[i][steps - taken]
-    steps -= taken
+  var number: Size = 0, rest = @grid.tally.start
+  for place in @places[..@places.size - 1] {
+    taken = (batch.shares[place][lane].to_int() else panic("a share is whole")) / @grid.step
+    number += @grid.tally.ways_below(rest, taken)
+    rest = rest.after(taken)
   }
 
   number

@@ -18,6 +18,22 @@ test "a blend keeps its curve and its number in the new order" (seed: u32) {
     == plain.curve(trial, grid.blend(order.number(batch, 0)))
 }
 
+test "so does each blend of a limited grid" (seed: u32) {
+  var rng = random.new(seed)
+  trial = Trial.new(fixtures.with_settings(fixtures.any_study(edit rng), 4, edit rng))
+  grid = fixtures.any_limited_grid(4, 5, edit rng)
+  order = Order.of(trial, grid)
+  arranged = order.arranged_grid()
+  expect arranged.size == grid.size
+  if grid.size == 0 { return }
+
+  first = rng.below(grid.size)
+  var batch = Batch.new(grid.settings, 0), at = Position.start()
+  expect batch.load(Shortlist.between(arranged, first, first + 1), edit at)
+  expect plain.curve(order.arrange(trial), arranged.blend(first))
+    == plain.curve(trial, grid.blend(order.number(batch, 0)))
+}
+
 test "the odd one out comes first" {
   [fine, _, coarse] = fixtures.example().settings else panic("it has three settings")
   study = Study {

@@ -12,7 +12,7 @@ type Vessel { ledger: Ledger, stage: Size, mass: Mass, sink_minutes: F32 }
 
 // Returns the blends numbered `first..end` that pass, in order.
 pub fn passes(trial: Trial, grid: Grid, first: Size, end: Size) -> List<Pass> {
-  require first < end <= grid.size, grid.settings == trial.settings()
+  require first <= end <= grid.size, grid.settings == trial.settings()
 
   claim every pass in result {
     first <= pass.number < end and stays_in_bands(trial, curve(trial, grid.blend(pass.number)))

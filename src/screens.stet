@@ -13,6 +13,7 @@ import ./forms { Form }
 import ./grains { Mass, dose }
 import ./rounding
 import ./shortlists { Run, Shortlist }
+import ./tallies { Rest }
 import ./trials { Band }
 
 // Each edge of a band has two forms. A blend is surely on the right side of the edge if the first
@@ -95,15 +96,16 @@ pub fn Screen.sift(
   var spare_size = 0
   for free in 3..@settings { spare_size += pairs(free) * @depth }
   var spare = List.filled(spare_size, [F32(0); 2 * edges])
-  everything = Family { free: @settings, steps: 100 / grid.step, first: 0, size: grid.size }
+  everything = Family { free: @settings, rest: grid.tally.start, first: 0, size: grid.size }
   walk.visit(everything, @weights, edit spare)
   take walk.found
 }
 
 type Walk { purpose: Purpose, enough: Size, depth: Size, shares: List<Share>, found: Sifted }
 
-// Its last `free` settings share `steps` steps of the grid. `first` is its first blend's number.
-type Family { free: Size, steps: Share, first: Size, size: Size }
+// Its last `free` settings share the `rest`. `first` is its first blend's number, and `size` counts
+// only the blends that keep the grid's limits.
+type Family { free: Size, rest: Rest, first: Size, size: Size }
 
 // `spare` has room for the weights of each smaller family on the way down.
 simd fn Walk.visit(edit self, family: Family, weights: [Row], edit spare: [Row]) {
@@ -122,24 +124,24 @@ simd fn Walk.visit(edit self, family: Family, weights: [Row], edit spare: [Row])
   }
 
   if family.free == 3 {
-    for line in 0..=family.steps by lines { @sift_lines(family, line, weights) }
+    for line in 0..=family.rest.steps by lines { @sift_lines(family, line, weights) }
     return
   }
 
   free = family.free - 1
   rows = pairs(free) * @depth
-  var first = family.first, size = family.size * free / (family.steps + free)
-  for taken in 0..=family.steps {
-    steps = family.steps - taken
-    if first >= @found.end { return }
-    if first + size > @found.first {
-      @shares[@shares.size - family.free] = taken * @found.list.grid.step
-      split(weights, free, @depth, taken, steps, edit spare[..rows])
-      @visit(Family { free, steps, first, size }, spare[..rows], edit spare[rows..])
+  var first = family.first
+  for taken in 0..=family.rest.steps {
+    if first >= min(@found.end, family.first + family.size) { return }
+    end = family.first + @found.list.grid.tally.ways_below(family.rest, taken + 1)
+    if end > max(first, @found.first) {
+      rest = family.rest.after(taken)
+      @shares[family.rest.setting] = taken * @found.list.grid.step
+      split(weights, free, @depth, taken, rest.steps, edit spare[..rows])
+      @visit(Family { free, rest, first, size: end - first }, spare[..rows], edit spare[rows..])
     }
 
-    first += size
-    size = size * steps / (steps + free - 1)
+    first = end
   }
 }
 
@@ -203,9 +205,9 @@ type Places { near_near: Floats, near_far: Floats, far_far: Floats }
 inline fn Walk.sift_lines(edit self, plane: Family, first_line: Share, weights: [Row]) {
   var maybe = Spans {}, sure = Spans {}, lengths = [F32(0); lines]
   var places = Places { near_near: lengths, near_far: lengths, far_far: lengths }
-  per_step = 1.0 / F32(max(plane.steps, 1))
+  per_step = 1.0 / F32(max(plane.rest.steps, 1))
   for k in 0..lines {
-    lengths[k] = F32(plane.steps - first_line) - F32(k)
+    lengths[k] = F32(plane.rest.steps - first_line) - F32(k)
     near = (F32(first_line) + F32(k)) * per_step
     places.near_near[k] = near * near
     places.near_far[k] = near * (1.0 - near)
@@ -214,7 +216,7 @@ inline fn Walk.sift_lines(edit self, plane: Family, first_line: Share, weights: 
   }
 
   nearest = F32(first_line) * per_step
-  furthest = F32(min(first_line + lines - 1, plane.steps)) * per_step
+  furthest = F32(min(first_line + lines - 1, plane.rest.steps)) * per_step
   for layer in 0..@depth {
     (crossing, hopeless) = judge_strip(weights[layer..], @depth, nearest, furthest)
     if hopeless != 0 { return }
@@ -230,7 +232,11 @@ inline fn Walk.sift_lines(edit self, plane: Family, first_line: Share, weights: 
     }
   }
 
-  @report(plane, first_line, maybe.blends(lengths), sure.blends(lengths))
+  if plane.size == pairs(plane.rest.steps + 1) {
+    @report(plane, first_line, maybe.blends(lengths), sure.blends(lengths))
+  } else {
+    @report_within_limits(plane, first_line, maybe.blends(lengths), sure.blends(lengths))
+  }
 }
 
 // Does what `judge` does, for the strip of a plane whose lines have a fixed fraction of `a` to `b`.
@@ -337,7 +343,7 @@ inline fn Walk.report(
   var before = Stretches { first: offsets, end: offsets }, after = copy before
   for k in 0..lines {
     line = i32(first_line) + i32(k)
-    offsets[k] = (line * (2 * i32(plane.steps) + 3 - line)) >> 1
+    offsets[k] = (line * (2 * i32(plane.rest.steps) + 3 - line)) >> 1
     first = max(maybe.first[k], wanted_first -% offsets[k])
     end = max(first, min(maybe.end[k], wanted_end -% offsets[k]))
     sure_first = if @purpose is :count { min(max(sure.first[k], first), end) } else { end }
@@ -360,13 +366,45 @@ inline fn Walk.report(
     if @purpose is :list and @stop_if_full(plane, first_line + k + 1) { return }
   }
 
-  _ = @stop_if_full(plane, min(first_line + lines, plane.steps + 1))
+  _ = @stop_if_full(plane, min(first_line + lines, plane.rest.steps + 1))
+}
+
+// Does what `report` does, one line at a time, for a plane that the limits have left gaps in.
+fn Walk.report_within_limits(
+  edit self,
+  plane: Family,
+  first_line: Share,
+  maybe: Stretches,
+  sure: Stretches,
+) {
+  tally = @found.list.grid.tally
+  for k in 0..min(lines, plane.rest.steps + 1 - first_line) {
+    start = plane.first + tally.ways_below(plane.rest, first_line + k)
+    stop = plane.first + tally.ways_below(plane.rest, first_line + k + 1)
+    if start == stop { continue }
+
+    // A place along the line becomes the number of the first allowed blend from there on.
+    line = plane.rest.after(first_line + k)
+    first = max(start + tally.ways_below(line, maybe.first[k]), @found.first)
+    end = min(start + tally.ways_below(line, maybe.end[k]), @found.end)
+    if first >= end { continue }
+    var sure_first = end, sure_end = end
+    if @purpose is :count {
+      sure_first = (start + tally.ways_below(line, sure.first[k])).clamp(first, end)
+      sure_end = (start + tally.ways_below(line, sure.end[k])).clamp(sure_first, end)
+    }
+
+    @found.counted += sure_end - sure_first
+    if first < sure_first { @found.list.add_between(first, sure_first) }
+    if sure_end < end { @found.list.add_between(sure_end, end) }
+    if @found.list.size >= @enough { @found.end = min(@found.end, stop) }
+  }
 }
 
 // Ends the walk after `done` of a plane's lines, if it has listed enough.
 inline fn Walk.stop_if_full(edit self, plane: Family, done: Int) -> Bool {
   if @found.list.size < @enough { return false }
-  @found.end = min(@found.end, plane.first + done * (2 * plane.steps + 3 - done) / 2)
+  @found.end = min(@found.end, plane.first + done * (2 * plane.rest.steps + 3 - done) / 2)
   true
 }
 
@@ -376,7 +414,7 @@ inline fn Walk.list(edit self, plane: Family, line: Int, offset: Int, first: Int
   (at, step) = (@shares.size - 3, @found.list.grid.step)
   @shares[at] = line * step
   @shares[at + 1] = first * step
-  @shares[at + 2] = (plane.steps - line - first) * step
+  @shares[at + 2] = (plane.rest.steps - line - first) * step
   @found.list.add(Run { first: plane.first + offset + first, size: end - first }, @shares)
 }
 

@@ -1,6 +1,7 @@
 import random { Rng }
 import ./fixtures
 import ./lanes { Simulator }
+import ./limits { Limits }
 import ./plain
 import ./sketches { Sketcher }
 import ./studies { Amount, Study }
@@ -16,9 +17,11 @@ fn numbers(list: Shortlist) -> List<Int> {
   list.runs.flat_map(run => List.filled_by(run.size, i => run.first + i))
 }
 
-fn expect_agreement(study: Study, edit rng: Rng) {
+fn expect_agreement(study: Study, edit rng: Rng, chosen: Limits? = none) {
   step = rng.choice([1, 2, 10, 25]) else panic("there are steps")
-  grid = Grid.of(study.settings.size, step) else panic("the grid is small")
+  unlimited = Grid.of(study.settings.size, step) else panic("the grid is small")
+  grid = if chosen is some(given) { unlimited.within(given) } else { unlimited }
+  if grid.size == 0 { return }
   first = rng.below(grid.size)
   end = min(first + 1 + rng.below(150), grid.size)
   trial = fixtures.with_tight_bands(Trial.new(study), grid, first, end, edit rng)
@@ -41,6 +44,13 @@ test "every blend that passes is counted or listed, once" (seed: u32) {
   var rng = random.new(seed)
   study = fixtures.varied_study(edit rng)
   expect_agreement(fixtures.with_settings(study, 3 + rng.below(4), edit rng), edit rng)
+}
+
+test "so is every allowed blend that passes, and no other" (seed: u32) {
+  var rng = random.new(seed)
+  study = fixtures.with_settings(fixtures.varied_study(edit rng), 3 + rng.below(4), edit rng)
+  chosen = fixtures.any_limits(study.settings.size, edit rng)
+  expect_agreement(study, edit rng, chosen)
 }
 
 test "that holds when the edges take more than one row" {

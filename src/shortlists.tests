@@ -11,8 +11,7 @@ test "a stretch of the grid is cut into runs that have each blend once" {
 test "so is a stretch of a limited grid" (seed: u32) {
   var rng = random.new(seed)
   (settings, step) = rng.choice([(1, 1), (2, 1), (3, 4), (5, 20)]) else panic("there are grids")
-  unlimited = Grid.of(settings, step) else panic("the grid is small")
-  grid = unlimited.within(fixtures.any_limits(settings, edit rng))
+  grid = fixtures.any_limited_grid(settings, step, edit rng)
   if grid.size > 0 { expect_each_once(grid, rng.below(grid.size), grid.size) }
 }
 

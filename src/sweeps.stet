@@ -26,7 +26,7 @@ pub data Plan {
 const most_screened_settings = 24
 
 fn is_worth_screening(grid: Grid, plan: Plan) -> Bool {
-  grid.size >= plan.least_screened and 3 <= grid.settings <= most_screened_settings
+  grid.size >= max(plan.least_screened, 1) and 3 <= grid.settings <= most_screened_settings
 }
 
 // A grid and its screen, if it's worth having one.
@@ -108,6 +108,7 @@ fn Sweep.fold<T: Owned + Copy>(
   add: pure fn(edit T, Sifted),
   join: pure fn(edit T, take T),
 ) -> T {
+  if @grid.size == 0 { return total }
   bounds = cut_up(@grid.size, max(@grid.size.ceil_div(@plan.parts), @plan.blends_per_list))
   parallel.fold(bounds.size - 1, bounds.size - 1, total, (edit so_far, part) => {
     @sift_all(bounds[part], bounds[part + 1], purpose, sifted => {
@@ -190,9 +191,9 @@ spec fn plain_ranking(trial: Trial, grid: Grid, top: Size) -> Ranking {
 }
 
 // Returns none if a screen could decide nothing.
-fn rank_screened(trial: Trial, grid: Grid, plan: Plan, top: Size) -> Ranking? {
-  order = Order.of(trial, grid)
-  arranged = order.arrange(trial)
+fn rank_screened(trial: Trial, own_grid: Grid, plan: Plan, top: Size) -> Ranking? {
+  order = Order.of(trial, own_grid)
+  (arranged, grid) = (order.arrange(trial), order.arranged_grid())
   sketcher = Sketcher.new(arranged)
   survey = Survey.of(arranged, sketcher.simulator, grid, plan.scouts)
   pass_count = Sweep { grid, plan, screen: try survey.at_edges(trial.bands()) }.count(sketcher)
@@ -202,7 +203,7 @@ fn rank_screened(trial: Trial, grid: Grid, plan: Plan, top: Size) -> Ranking? {
   // be wanted. So each larger grid can be screened with narrower bands.
   var widest: Mass = dose, best = List<Pass>()
   for subgrid in grid.subgrids() {
-    if subgrid.size < top and subgrid != grid { continue }
+    if subgrid.size < top and subgrid.step != grid.step { continue }
     narrow = trial.bands().map(band => band.within(widest))
     judge = sketcher.judging(narrow)
     sweep = Sweep { grid: subgrid, plan, screen: survey.at_reference(narrow) }

@@ -128,6 +128,25 @@ test "every kind of sweep ranks by gap, then squares, then dictionary order" (se
   }
 }
 
+test "limits only take blends out of a sweep's ranking" (seed: u32) {
+  var rng = random.new(seed)
+  (settings, step) = rng.choice([(2, 2), (3, 5), (4, 20), (5, 25)]) else panic("there are grids")
+  unlimited = Grid.of(settings, step) else panic("the grid is small")
+  trial = leveled_trial(unlimited, edit rng)
+  chosen = fixtures.any_limits(settings, edit rng)
+  expected = closest_first(trial, unlimited)
+    .map(number => unlimited.blend(number))
+    .filter(blend => chosen.allow(blend))
+
+  (grid, top) = (unlimited.within(chosen), rng.choice([1, 3, 1000]) else panic("there are lengths"))
+  plan = Plan { parts: 1 + rng.below(5), blends_per_list: 1 + rng.below(30), scouts: 1 }
+  for kind in [plan, Plan { ..plan, least_screened: 0 }, Plan { ..plan, is_plain: true }] {
+    ranking = rank(trial, grid, kind, top)
+    expect ranking.pass_count == expected.size
+    expect ranking.best.map(pass => grid.blend(pass.number)) == expected.first_items(top)
+  }
+}
+
 test "a screen that passes too many blends, or too few, stops the program" {
   trial = Trial.new(fixtures.example())
   (sketcher, grid) = (Sketcher.new(trial), Grid.of(3, 1) else panic("the grid is small"))

@@ -1,5 +1,7 @@
 // Counts the ways to finish a blend within the limits. A grid numbers its blends by these counts,
 // so a sweep never meets the others, however many there are.
+part proofs/tallies
+
 import ./blends { Share, Step }
 import ./limits { Limits, Range }
 
@@ -13,7 +15,16 @@ pub fn Rest.after(self, taken: Int) -> Rest {
 }
 
 // `start` is what there is to share before any setting has had its turn.
-pub type Tally { pub readonly limits: Limits, pub readonly start: Rest, levels: List<Level> }
+pub type Tally {
+  pub readonly limits: Limits,
+  pub readonly step: Step,
+  pub readonly start: Rest,
+  levels: List<Level>,
+}
+  claim @start.setting == 0 and @start.steps == 100 / @step
+  claim @start.slots == min(@limits.max_settings, @start.steps)
+  claim @levels.size == @limits.ranges.size
+  claim every setting, level in @levels { level.is_for(@limits.ranges, @step, setting, @start) }
 
 // A setting, which takes either no steps, or from `fewest` to `most`. `later[slots][steps]` is the
 // number of ways for the settings after it to share fewer than `steps` steps.
@@ -33,7 +44,7 @@ pub fn Tally.new(take limits: Limits, step: Step) -> Tally {
   }
 
   levels.reverse()
-  Tally { limits, start: Rest { setting: 0, steps, slots }, levels }
+  Tally { limits, step, start: Rest { setting: 0, steps, slots }, levels }
 }
 
 fn Level.new(range: Range, step: Step, take later: List<List<Int>>) -> Level {
