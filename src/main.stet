@@ -75,7 +75,8 @@ fn sweep(study: Study, options: Sweep) -> Bool {
   claim if options.plain { Sketcher.new never called }
   claim if options.plain { Simulator.new never called }
 
-  grid = Grid.of(study.settings.size, options.step) else fail Mistake.too_many_blends
+  unlimited = Grid.of(study.settings.size, options.step) else fail Mistake.too_many_blends
+  grid = unlimited.within(study.limits())
   trial = Trial.new(study)
   plan = Plan { is_plain: options.plain }
   if options.csv { return export(study, trial, grid, plan) }

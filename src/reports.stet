@@ -26,7 +26,10 @@ pub fn introduction(study: Study, trial: Trial, grid: Grid) -> Text {
     rows.push(labeled("all {setting.name}", released_cells(ledgers)))
   }
 
-  "{aligned(rows)}\nBlends in steps of {grid.step}%: {grid.size.with_commas()}\n"
+  var text =
+    "{aligned(rows)}\nBlends in steps of {grid.step}%: {grid.unlimited_size.with_commas()}\n"
+  if study.has_limits() { text.add("Within the limits: {grid.size.with_commas()}\n") }
+  text
 }
 
 pub fn results(study: Study, trial: Trial, grid: Grid, ranking: Ranking) -> Text {

@@ -73,6 +73,12 @@ pub fn Study.minute_headings(self) -> List<Text> {
   @timetable.map(sampling => "{sampling.minute} min")
 }
 
+// Whether it gives any limit, even one that's at its default.
+pub fn Study.has_limits(self) -> Bool {
+  @max_settings is not none
+    or @settings.any(setting => setting.min_share is not none or setting.max_share is not none)
+}
+
 pub fn Study.limits(self) -> Limits {
   claim result.ranges.size == @settings.size
   claim every blend: Blend {

@@ -122,12 +122,31 @@ def any_study(rng, setting_count):
     return study
 
 
+def add_limits(study, rng):
+    settings = study["settings"]
+    if rng.random() < 0.6:
+        study["max_settings"] = rng.randint(3, len(settings))
+    for setting in rng.sample(settings, rng.randint(0, 3)):
+        setting["min_share"] = rng.randint(0, 25)
+    for setting in rng.sample(settings, rng.randint(0, 3)):
+        setting["max_share"] = rng.randint(setting.get("min_share", 0), 100)
+
+
+def compare(study, step, choices, seed):
+    for options in choices:
+        options = [*options, "--step", step]
+        assert run(study, "sweep", *options) == run(study, "sweep", *options, "--plain"), seed
+
+
 first, count = map(int, sys.argv[1:] or [0, 30])
 for seed in range(first, first + count):
     rng = random.Random(seed)
     setting_count, step, fine_step = rng.choice(GRIDS)
     study = any_study(rng, setting_count)
-    for options in (["--top", rng.choice([1, 10, 300])], ["--csv"]):
-        options += ["--step", step]
-        assert run(study, "sweep", *options) == run(study, "sweep", *options, "--plain"), seed
+    choices = [["--top", rng.choice([1, 10, 300])], ["--csv"]]
+    compare(study, step, choices, seed)
+    run(study, "sweep", "--top", 1000, "--step", fine_step)
+
+    add_limits(study, rng)
+    compare(study, step, choices, seed)
     run(study, "sweep", "--top", 1000, "--step", fine_step)
