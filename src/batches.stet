@@ -2,6 +2,7 @@
 import masks
 import cpu/simd512
 import ./blends { Blend, Grid, Share }
+import ./costs { Prices }
 import ./shortlists { Shortlist }
 import ./trials { Interval, Pass }
 
@@ -162,6 +163,19 @@ pub simd fn Batch.measure_gaps(edit self, intervals: [Interval]) {
   }
 
   @gap = gap
+}
+
+// Returns the cost of each lane's blend. It means nothing in a lane that has none.
+pub simd fn Batch.costs(self, prices: Prices) -> [Int; width] {
+  simd512.enable()
+
+  var totals = [0; width]
+  for setting, price in prices.per_kg {
+    shares = @whole_shares(setting)
+    for k in 0..width { totals[k] +%= Int(shares[k]) *% price.units }
+  }
+
+  totals
 }
 
 pub fn Batch.add_passes(

@@ -5,6 +5,7 @@
 import masks { Lane32, bitmask_x32 }
 import cpu/simd512
 import ./batches { Batch, Ints, LaneSet, has, width }
+import ./costs { Cost, Prices }
 import ./grains { hundredth }
 import ./reports
 import ./shortlists { Shortlist }
@@ -31,8 +32,8 @@ fn cell(text: Str) -> Cell {
 type Column = [u32; width]
 
 // Returns a row for each of the listed blends that passes.
-pub fn rows(trial: Trial, sketcher: Sketcher, list: Shortlist) -> List<u8> {
-  claim before write(written, lanes, _) {
+pub fn rows(trial: Trial, prices: Prices?, sketcher: Sketcher, list: Shortlist) -> List<u8> {
+  claim before write(written, lanes, _, _) {
     every k in 0..width {
       if has(lanes, k) {
         is_acceptable(written, k, list.grid.settings, trial.intervals)
@@ -43,11 +44,12 @@ pub fn rows(trial: Trial, sketcher: Sketcher, list: Shortlist) -> List<u8> {
   column_count = list.grid.settings + trial.intervals.size + 1
   var columns = List.filled(column_count, [u32(0); width]), text = List<u8>()
   var last: Size? = none
-  var scratch = List.filled(8 * column_count * width, u8(0))
+  cost_size = if prices is none { 0 } else { longest_cost.size }
+  var scratch = List.filled((8 * column_count + cost_size) * width, u8(0))
 
   // The allocator keeps spare blocks of every size that it has given out, so this asks for few
   // sizes.
-  text.reserve(1 << (7 * column_count * list.size).bit_width())
+  text.reserve(1 << ((7 * column_count + cost_size) * list.size).bit_width())
   sketcher.each_batch(list, :hundredths, batch => {
     if batch.passing == 0 { return }
     fill(edit columns, batch)
@@ -55,12 +57,13 @@ pub fn rows(trial: Trial, sketcher: Sketcher, list: Shortlist) -> List<u8> {
       panic("a row's shares don't total 100, or it's outside a band")
     }
 
-    size = write(columns, batch.passing, edit scratch)
+    size = write(columns, batch.passing, prices.map(known => batch.costs(known)), edit scratch)
     text.extend(scratch[..size])
     last = batch.numbers[batch.passing.bit_width() - 1]
   })
 
-  if last is some(number) and not ends_with_row(text, reports.csv_row(trial, list.grid, number)) {
+  if last is some(number)
+      and not ends_with_row(text, reports.csv_row(trial, list.grid, prices, number)) {
     panic("a row isn't the plain version's")
   }
 
@@ -164,7 +167,7 @@ inline fn rounded(masses: Ints) -> Column {
 }
 
 // Each cell is stored whole, and the next is written over its spare bytes. Returns the text's size.
-fn write(columns: [Column], lanes: LaneSet, edit text: [u8]) -> Size {
+fn write(columns: [Column], lanes: LaneSet, lane_costs: [Int; width]?, edit text: [u8]) -> Size {
   var at: Size = 0
   for k in 0..width {
     if not has(lanes, k) { continue }
@@ -174,8 +177,26 @@ fn write(columns: [Column], lanes: LaneSet, edit text: [u8]) -> Size {
       at += Int(packed >> 56)
     }
 
+    if lane_costs is some(known) { at += write_cost(known[k], edit text[at..]) }
     text[at - 1] = '\n'
   }
 
   at
+}
+
+const longest_cost = "1000000.00,"
+
+// There are too many costs to have a cell ready for each. Returns the size of the text and its
+// comma.
+fn write_cost(cost: Cost, edit text: [u8]) -> Size {
+  var left = costs.in_hundredths(cost), size: Size = "0.00,".size, too_large = 1000
+  while left >= too_large { (size, too_large) = (size + 1, too_large * 10) }
+  (text[size - 4], text[size - 1]) = ('.', ',')
+  for at in reverse 0..size - 1 {
+    if at == size - 4 { continue }
+    text[at] = '0' + u8(left % 10)
+    left /= 10
+  }
+
+  size
 }

@@ -4,9 +4,9 @@ import ./fixtures
 import ./plain
 import ./studies { Study }
 
-fn expect_plain_rows(trial: Trial, grid: Grid, first: Size, end: Size) {
-  expect rows(trial, Sketcher.new(trial), Shortlist.between(grid, first, end)).utf8_lossy()
-    == reports.csv_rows(trial, grid, plain.passes(trial, grid, first, end))
+fn expect_plain_rows(trial: Trial, grid: Grid, first: Size, end: Size, prices: Prices? = none) {
+  expect rows(trial, prices, Sketcher.new(trial), Shortlist.between(grid, first, end)).utf8_lossy()
+    == reports.csv_rows(trial, grid, prices, plain.passes(trial, grid, first, end))
 }
 
 test "the rows are the plain version's" (seed: u32) {
@@ -27,6 +27,25 @@ test "cells of every length are written whole" {
   expect_plain_rows(Trial.new(study), grid, 0, grid.size)
 }
 
+test "so are costs of every length" (seed: u32) {
+  var rng = random.new(seed)
+  grid = Grid.of(3, 25) else panic("the grid is small")
+  expect_plain_rows(
+    open_trial(fixtures.example()),
+    grid,
+    0,
+    grid.size,
+    fixtures.any_prices(3, edit rng),
+  )
+}
+
+test "a cost is written as a report shows it, on both sides of each power of ten" {
+  cost = Int(10).pow(each(2..=10)) - each(0, 50, 51, 100)
+  var text = List.filled(longest_cost.size, u8(0))
+  size = write_cost(cost, edit text)
+  expect text[..size].utf8_lossy() == "{costs.text(cost)},"
+}
+
 test "half a hundredth is rounded up" {
   var masses = [i32(0); width]
   masses[..3].copy_from([123_449_999, 123_450_000, 999_950_000])
@@ -41,7 +60,7 @@ fn open_trial(study: Study) -> Trial {
 fn panic_in_rows(trial: Trial, sketched: Trial, shares: List<blends.Share>) -> Text {
   var list = Shortlist.new(Grid.of(3, 1) else panic("the grid is small"))
   list.add(shortlists.Run { first: 0, size: 1 }, shares)
-  fixtures.panic_in(() => { _ = rows(trial, Sketcher.new(sketched), list) })
+  fixtures.panic_in(() => { _ = rows(trial, none, Sketcher.new(sketched), list) })
 }
 
 test "a row whose shares don't total 100 stops the program" {

@@ -4,11 +4,12 @@ import runtime
 import sim
 import tasks
 import ./blends { Blend, Grid, Step }
+import ./costs { Prices }
 import ./forms { Form }
 import ./grains
 import ./limits { Limits, Range }
 import ./plain
-import ./studies { Amount, Sampling, Setting, Study }
+import ./studies { Amount, Hundredths, Price, Sampling, Setting, Study }
 import ./trials { Band, Trial }
 
 pub const example_json: [u8] = embed "../examples/study.json"
@@ -130,6 +131,12 @@ pub fn any_limits(settings: Size, edit rng: Rng) -> Limits {
 
 pub fn any_limited_grid(settings: Size, step: Step, edit rng: Rng) -> Grid {
   (Grid.of(settings, step) else panic("the grid is small")).within(any_limits(settings, edit rng))
+}
+
+// Returns prices of any size. Some have so few values that many blends cost the same.
+pub fn any_prices(settings: Size, edit rng: Rng) -> Prices {
+  most = rng.choice([0, 1, 3, 10_000, 100_000_000]) else panic("there are sizes")
+  Prices { per_kg: List.filled_by(settings, _ => Price(Hundredths.units(rng.below(most + 1)))) }
 }
 
 // Draws each band through the curves of two of the blends `first..end`, so that being a billionth

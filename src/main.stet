@@ -4,6 +4,7 @@ import cores
 import io
 import json
 import ./blends { Blend, Grid, Share, Step }
+import ./costs
 import ./exports
 import ./lanes { Simulator }
 import ./plain
@@ -90,17 +91,18 @@ fn sweep(study: Study, options: Sweep) -> Bool {
 
 fn export(study: Study, trial: Trial, grid: Grid, plan: Plan) -> Bool {
   print(reports.csv_heading(study))
+  prices = study.prices()
   if plan.is_plain {
     print_rows(grid, sweeps.Sweep.unscreened(grid, plan), sifted => {
       passes = plain.passes(trial, grid, sifted.first, sifted.end)
-      reports.csv_rows(trial, grid, passes).into_bytes()
+      reports.csv_rows(trial, grid, prices, passes).into_bytes()
     })
   } else {
     sketcher = Sketcher.new(trial)
     listing = sweeps.Sweep.new(trial, sketcher, grid, plan)
     print_rows(grid, listing, sifted => {
       listing.audit(sketcher, sifted, :list)
-      exports.rows(trial, sketcher, sifted.list)
+      exports.rows(trial, prices, sketcher, sifted.list)
     })
   }
 }
@@ -141,6 +143,7 @@ fn show_curve(study: Study, shares: List<Share>) -> Bool {
   has_passed = plain.is_accepted(trial, ledgers)
   print(reports.ledger_table(study, trial, ledgers))
   print(if has_passed { "\nThe blend passes.\n" } else { "\nThe blend fails.\n" })
+  if study.prices() is some(prices) { print("Cost per kg: {costs.text(prices.cost(blend))}\n") }
   if not study.limits().allow(blend) { print("The blend is outside the limits.\n") }
   has_passed
 }

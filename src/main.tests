@@ -342,6 +342,87 @@ test "curve says if a blend is outside the limits, and keeps its verdict" with s
   })
 }
 
+test "curve gives a blend's cost" with scenarios {
+  report = """
+    minute  solid  dissolved  withdrawn  released    low    high    band
+    5       61.89      38.11       0.00     38.11  31.00   41.00  inside
+    10      52.50      47.07       0.42     47.50  43.00   53.00  inside
+    15      47.02      52.03       0.95     52.98  50.00   60.00  inside
+    30      35.37      63.10       1.52     64.63  62.00   72.00  inside
+    60      22.49      75.28       2.23     77.51  73.00   83.00  inside
+    120     10.50      86.44       3.06     89.50  85.00  100.00  inside
+
+    The blend passes.
+    Cost per kg: 1106.39
+    The blend is outside the limits.
+    """
+
+  study = with_fields(
+    example,
+    `"cost_per_kg": 1292.5, "max_share": 32`,
+    `"cost_per_kg": 1030.25, "min_share": 15`,
+    `"cost_per_kg": 1012`,
+  )
+  with_tool(() => {
+    expect run_command("curve - 33 10 57", input: study) == CommandResult { stdout: "{report}\n" }
+  })
+}
+
+fn with_costs(study: Str, fine: Str, medium: Str, coarse: Str) -> Text {
+  field = `"cost_per_kg": `
+  with_fields(study, field + fine, field + medium, field + coarse)
+}
+
+test "costs add a last column to the ranked list" with scenarios {
+  report = """
+    % released  5 min  10 min  15 min  30 min  60 min  120 min
+    high        41.00   53.00   60.00   72.00   83.00   100.00
+    reference   36.00   48.00   55.00   67.00   78.00    87.00
+    low         31.00   43.00   50.00   62.00   73.00    85.00
+    all fine    82.90   91.33   96.14   98.72  100.00   100.00
+    all medium  39.70   57.85   67.05   83.98   92.47    98.47
+    all sieved  10.31   19.42   27.50   46.91   72.00    93.27
+    all coarse  10.99   20.50   28.70   46.43   67.75    85.96
+
+    Blends in steps of 1%: 176,851
+    Within the limits: 598
+    Inside every band: 10
+
+    rank  fine  medium  sieved  coarse  5 min  10 min  15 min  30 min  60 min  120 min   gap   cost
+    1       39       0       0      61  39.68   48.03   52.86   63.67   76.57    89.01  3.68  43.64
+    2       38       0       0      62  38.96   47.30   52.21   63.18   76.30    88.91  3.82  42.84
+    3       37       0       0      63  38.23   46.57   51.56   62.69   76.04    88.80  4.31  42.04
+    """
+
+  sieved = `"name": "sieved", "diameters_um": [60, 75, 90], "mass_percent": [25, 50, 25]`
+  study = with_max_settings(with_costs(example, "92.5", "41.25", "12.4"), 2)
+    .replace(`"name": "coarse"`, sieved + `, "cost_per_kg": 27}, {"name": "coarse"`)
+  with_tool(() => {
+    expect run_command("sweep - --top 3{each("", " --plain")}", input: study)
+      == CommandResult { stdout: "{report}\n" }
+  })
+}
+
+test "they add one to --csv, and change nothing else" with scenarios {
+  command = "sweep - --step 5 --csv{each("", " --plain")}"
+  with_tool(() => {
+    rows =
+      run_command(command, input: with_costs(example, "1292.5", "41.25", "0.01")).stdout.lines()
+    expect rows[0].ends_with(",gap,cost")
+    expect rows.has("30,15,55,37.34,47.24,53.05,65.10,77.97,89.76,2.76,393.94")
+    expect rows.map(row => "{row.cut_last(',').0}\n").join("")
+      == run_command(command, input: example).stdout
+  })
+}
+
+test "costs on only some settings are refused" with scenarios {
+  study = with_fields(example, `"cost_per_kg": 92.5`, `"cost_per_kg": 30.25`, "")
+  with_tool(() => {
+    expect run_command(each("sweep -", "sweep - --csv", "curve - 30 30 40"), input: study)
+      == refusal("invalid study: needs a cost_per_kg for every setting, or for none")
+  })
+}
+
 test "a bad study or blend is refused" with scenarios {
   with_tool(() => {
     expect run_command("curve x 100") == refusal(`"x": no such file or folder`)

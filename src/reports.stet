@@ -3,6 +3,7 @@ import csv
 import parallel
 import unicode
 import ./blends { Blend, Grid }
+import ./costs { Prices }
 import ./grains { Mass, one_percent }
 import ./headings
 import ./ledgers { Ledger }
@@ -36,21 +37,24 @@ pub fn results(study: Study, trial: Trial, grid: Grid, ranking: Ranking) -> Text
   summary = "Inside every band: {ranking.pass_count.with_commas()}\n"
   if ranking.best.is_empty() { return summary }
   var rows: List<List<Text>> = [labeled(headings.rank, pass_headings(study))]
-  for i, cells in pass_rows(trial, grid, ranking.best) { rows.push(labeled("{i + 1}", cells)) }
+  for i, cells in pass_rows(trial, grid, study.prices(), ranking.best) {
+    rows.push(labeled("{i + 1}", cells))
+  }
+
   "{summary}\n{aligned(rows)}"
 }
 
 pub fn csv_heading(study: Study) -> Text { as_csv([pass_headings(study)]) }
 
 // This is for --plain. Otherwise exports.stet writes the rows.
-pub fn csv_rows(trial: Trial, grid: Grid, passes: [Pass]) -> Text {
-  as_csv(pass_rows(trial, grid, passes))
+pub fn csv_rows(trial: Trial, grid: Grid, prices: Prices?, passes: [Pass]) -> Text {
+  as_csv(pass_rows(trial, grid, prices, passes))
 }
 
 // Returns the row of a blend that a sweep has passed.
-pub fn csv_row(trial: Trial, grid: Grid, number: Size) -> Text {
+pub fn csv_row(trial: Trial, grid: Grid, prices: Prices?, number: Size) -> Text {
   blend = grid.blend(number)
-  as_csv([blend_cells(trial, blend, plain.curve(trial, blend))])
+  as_csv([blend_cells(trial, prices, blend, plain.curve(trial, blend))])
 }
 
 // Shows where one blend's dose is at each sampling time, beside the band for that time.
@@ -76,34 +80,35 @@ pub fn ledger_table(study: Study, trial: Trial, ledgers: [Ledger]) -> Text {
 }
 
 fn pass_headings(study: Study) -> List<Text> {
-  study.settings.map(setting => "{setting.name}") + study.minute_headings() + [headings.gap]
+  study.settings.map(setting => "{setting.name}") + study.figure_headings()
 }
 
-fn pass_rows(trial: Trial, grid: Grid, passes: [Pass]) -> List<List<Text>> {
-  parallel.map(passes, pass => pass_cells(trial, grid, pass))
+fn pass_rows(trial: Trial, grid: Grid, prices: Prices?, passes: [Pass]) -> List<List<Text>> {
+  parallel.map(passes, pass => pass_cells(trial, grid, prices, pass))
 }
 
 // A sweep keeps no curves, so the plain version works out each one that's shown.
-fn pass_cells(trial: Trial, grid: Grid, pass: Pass) -> List<Text> {
+fn pass_cells(trial: Trial, grid: Grid, prices: Prices?, pass: Pass) -> List<Text> {
   blend = grid.blend(pass.number)
   ledgers = plain.curve(trial, blend)
   if plain.gap(trial, ledgers) != pass.gap or plain.squares(trial, ledgers) != pass.squares {
     panic("the sweep and the plain version disagree about how close a blend is")
   }
 
-  blend_cells(trial, blend, ledgers)
+  blend_cells(trial, prices, blend, ledgers)
 }
 
-fn blend_cells(trial: Trial, blend: Blend, ledgers: [Ledger]) -> List<Text> {
+fn blend_cells(trial: Trial, prices: Prices?, blend: Blend, ledgers: [Ledger]) -> List<Text> {
   claim plain.stays_in_bands(trial, ledgers)
 
   if not plain.is_accepted(trial, ledgers) {
     panic("the sweep passed a blend that the plain version fails")
   }
 
-  blend.shares.map(share => "{share}")
-    + released_cells(ledgers)
-    + [percent(plain.gap(trial, ledgers))]
+  var cells = blend.shares.map(share => "{share}") + released_cells(ledgers)
+  cells.push(percent(plain.gap(trial, ledgers)))
+  if prices is some(known) { cells.push(costs.text(known.cost(blend))) }
+  cells
 }
 
 fn released_cells(ledgers: [Ledger]) -> List<Text> {

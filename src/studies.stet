@@ -1,6 +1,7 @@
 // What the chemists supply. Every range is checked here, as the file is read.
 import json { Json }
 import ./blends { Blend, Share }
+import ./costs { Prices }
 import ./headings
 import ./limits { Limits, Range }
 
@@ -13,6 +14,7 @@ pub type SampleVolume = F64 where it >= 0.0, "can't be negative"
 
 pub type Hundredths = Decimal(2)
 pub type Percent = Hundredths where 0 <= it <= 100
+pub type Price = Hundredths where 0 <= it <= 1_000_000
 pub type MassPercent = F64 where 0.0 <= it <= 100.0, "must be from 0 to 100"
 pub type SettingCount = Int where it >= 1
 pub type Name = Text where not it.is_blank(), "can't be blank"
@@ -25,6 +27,7 @@ pub data Setting {
   mass_percent: List<MassPercent>,
   min_share: Share? = none,
   max_share: Share? = none,
+  cost_per_kg: Price? = none,
 }
   where diameters_um.size == mass_percent.size, "needs one mass_percent for each diameter",
     is_near_100(mass_percent), "mass_percent must total from 99 to 101",
@@ -50,6 +53,7 @@ pub data Study {
   max_settings: SettingCount? = none,
 }
   where settings.size > 0, "needs at least one milling setting",
+    are_priced_alike(settings), "needs a cost_per_kg for every setting, or for none",
     timetable.size > 0, "needs at least one sampling time",
     is_in_order(timetable), "needs each sampling time to be later than the one before",
     sample_ml * (if replace_samples { 1.0 } else { F64(timetable.size) }) < vessel_ml,
@@ -64,13 +68,25 @@ pub fn parse(source: [u8]) -> Study {
 
   // This isn't in Study's `where`, whose message couldn't give the name.
   names = study.settings.map(setting => "{setting.name}")
-  others = study.minute_headings() + [headings.rank, headings.gap]
+  others = study.figure_headings() + [headings.rank]
   if headings.find_repeat(names, others) is some(at) { fail RepeatedHeading { name: names[at] } }
   study
 }
 
 pub fn Study.minute_headings(self) -> List<Text> {
   @timetable.map(sampling => "{sampling.minute} min")
+}
+
+// Returns the headings that come after the settings' names in a list of blends.
+pub fn Study.figure_headings(self) -> List<Text> {
+  var found = @minute_headings() + [headings.gap]
+  if @prices() is not none { found.push(headings.cost) }
+  found
+}
+
+pub fn Study.prices(self) -> Prices? {
+  per_kg = @settings.filter_map(setting => setting.cost_per_kg)
+  if per_kg.is_empty() { none } else { Prices { per_kg } }
 }
 
 // Whether it gives any limit, even one that's at its default.
@@ -109,6 +125,11 @@ pub fn Study.volume_ml(self, taken: Size) -> F64 {
 
 // The 1e-9 keeps rounding from refusing a total of exactly 99 or 101.
 fn is_near_100(percents: [MassPercent]) -> Bool { (percents.sum() - 100.0).abs() <= 1.0 + 1e-9 }
+
+fn are_priced_alike(settings: [Setting]) -> Bool {
+  priced = settings.count(setting => setting.cost_per_kg is not none)
+  priced == 0 or priced == settings.size
+}
 
 fn is_in_order(timetable: [Sampling]) -> Bool {
   every i in 1..timetable.size { timetable[i - 1].minute < timetable[i].minute }

@@ -1,8 +1,10 @@
 const example: [u8] = embed "../examples/study.json"
 
 // Returns what's said about the example once `from` is changed to `to`.
-fn complaint(from: Str, to: Str) -> Text {
-  _ = parse(example.replace(from, to)) catch e {
+fn complaint(from: Str, to: Str) -> Text { complaint_about(example.replace(from, to)) }
+
+fn complaint_about(source: [u8]) -> Text {
+  _ = parse(source) catch e {
     return match e {
       json.Error(cause) => "{cause}"
       RepeatedHeading(repeat) => "repeats {repeat.name}"
@@ -70,6 +72,23 @@ test setting_complaint {
   `"max_share": 101`                 => `"settings[0].max_share": must be 0 to 100`
   `"max_share": 2.5`                 => `"settings[0].max_share": must be a whole number`
   `"min_share": null`                => `"settings[0].min_share": is null`
+}
+
+// Returns what's said about the example once every setting has this cost, and the first this name.
+fn cost_complaint(cost: Str, name: Str) -> Text {
+  complaint_about(
+    example.replace("fine", name).replace(`"name"`, `"cost_per_kg": ` + cost + `, "name"`)
+  )
+}
+
+test cost_complaint {
+  "0", "fine"          => "accepted"
+  "1000000", "costs"   => "accepted"
+  "1000000.01", "fine" => `"settings[0].cost_per_kg": must be 0 to 1000000`
+  "-0.01", "fine"      => `"settings[0].cost_per_kg": must be 0 to 1000000`
+  "1.005", "fine"      => `"settings[0].cost_per_kg": must have at most 2 digits after the point`
+  "null", "fine"       => `"settings[0].cost_per_kg": is null`
+  "0", " Cost "        => "repeats  Cost "
 }
 
 fn max_settings_complaint(value: Str) -> Text {
