@@ -98,6 +98,6 @@ fn offer(edit worst_first: Heap<Pass>, places: Size, pass: Pass) {
   }
 }
 
-fn is_worse(a: Pass, b: Pass) -> Bool {
+pub fn is_worse(a: Pass, b: Pass) -> Bool {
   if a.gap != b.gap { a.gap > b.gap } else { (a.squares, a.number) > (b.squares, b.number) }
 }
