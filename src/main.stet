@@ -4,7 +4,7 @@ import cores
 import io
 import json
 import ./blends { Blend, Grid, Share, Step }
-import ./costs
+import ./costs { Prices }
 import ./exports
 import ./lanes { Simulator }
 import ./plain
@@ -26,6 +26,7 @@ data Sweep {
   step: Step = 1,  // try shares that are multiples of N percent
   top: Size = 10,  // list the N passing blends closest to the reference
   csv: Bool,       // print every passing blend as CSV, in place of the report
+  tradeoff: Bool,  // list the passing blends that none as cheap outranks, cheapest first
   plain: Bool,     // simulate one blend at a time, without SIMD
 }
 
@@ -36,6 +37,7 @@ table Mistake     | message: LogLine {
   share_count     | "give one share for each milling setting"
   share_total     | "the shares must total 100"
   too_many_blends | "there are too many blends to count, so use a larger --step"
+  no_costs        | "--tradeoff needs a cost_per_kg for every setting"
 }
 
 type LostOutput { cause: io.Error }
@@ -80,13 +82,38 @@ fn sweep(study: Study, options: Sweep) -> Bool {
   grid = unlimited.within(study.limits())
   trial = Trial.new(study)
   plan = Plan { is_plain: options.plain }
+  if options.tradeoff {
+    prices = study.prices() else fail Mistake.no_costs
+    return trade_off(study, trial, grid, prices, plan, options.csv)
+  }
+
   if options.csv { return export(study, trial, grid, plan) }
 
   // This comes first, so that nobody waits for a huge sweep without knowing its size.
   print(reports.introduction(study, trial, grid))
   ranking = sweeps.rank(trial, grid, plan, options.top)
-  print(reports.results(study, trial, grid, ranking))
+  print(reports.results(study, trial, grid, ranking.pass_count, ranking.best))
   ranking.pass_count > 0
+}
+
+fn trade_off(
+  study: Study,
+  trial: Trial,
+  grid: Grid,
+  prices: Prices,
+  plan: Plan,
+  is_csv: Bool,
+) -> Bool {
+  print(if is_csv { reports.csv_heading(study) } else { reports.introduction(study, trial, grid) })
+  found = sweeps.trade_off(trial, grid, prices, plan)
+  listed = found.offers.map(offer => offer.pass)
+  if is_csv {
+    print(reports.csv_rows(trial, grid, prices, listed))
+  } else {
+    print(reports.results(study, trial, grid, found.pass_count, listed))
+  }
+
+  found.pass_count > 0
 }
 
 fn export(study: Study, trial: Trial, grid: Grid, plan: Plan) -> Bool {

@@ -415,6 +415,51 @@ test "they add one to --csv, and change nothing else" with scenarios {
   })
 }
 
+const tradeoff_report: Str = embed "../test/tradeoff.out"
+
+test "--tradeoff shows what paying more buys, and ignores --top" with scenarios {
+  study = with_costs(example, `92.5, "max_share": 32`, `30.25, "min_share": 15`, "12.4")
+  with_tool(() => {
+    expect run_command(
+      "sweep - --step 2 --tradeoff --top {each(0, 1)}{each("", " --plain")}",
+      input: study,
+    ) == CommandResult { stdout: tradeoff_report }
+  })
+}
+
+test "with --csv it prints just those blends, where costs and gaps may tie" with scenarios {
+  rows = """
+    fine,medium,coarse,2 min,5 min,10 min,15 min,30 min,60 min,gap,cost
+    0,70,30,54.59,77.30,90.88,95.94,99.54,100.00,4.41,20.00
+    10,60,30,57.48,78.29,91.03,95.97,99.53,100.00,4.00,24.01
+    20,40,40,56.08,75.32,88.80,94.81,99.38,100.00,4.00,28.01
+    30,30,40,59.01,76.32,88.96,94.83,99.38,100.00,4.00,32.02
+    """
+
+  study = with_costs(leveled, "60.05", "20", "20")
+  with_tool(() => {
+    expect run_command("sweep - --step 10 --tradeoff --csv{each("", " --plain")}", input: study)
+      == CommandResult { stdout: "{rows}\n" }
+  })
+}
+
+test "--tradeoff prints what any sweep does if no allowed blend passes" with scenarios {
+  priced = with_costs(example, "3", "2", "1")
+  study = each(with_max_settings(priced, 1), priced.replace(`"name"`, `"max_share": 33, "name"`))
+  command = "sweep - --step 5{each("", " --csv")}{each("", " --plain")}"
+  with_tool(() => {
+    outcome = run_command("{command} --tradeoff", input: study)
+    expect outcome.exit_code == 1 and outcome == run_command(command, input: study)
+  })
+}
+
+test "--tradeoff is refused without costs" with scenarios {
+  with_tool(() => {
+    expect run_command("sweep study.json --tradeoff{each("", " --csv")}")
+      == refusal("--tradeoff needs a cost_per_kg for every setting")
+  })
+}
+
 test "costs on only some settings are refused" with scenarios {
   study = with_fields(example, `"cost_per_kg": 92.5`, `"cost_per_kg": 30.25`, "")
   with_tool(() => {

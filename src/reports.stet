@@ -8,7 +8,6 @@ import ./grains { Mass, one_percent }
 import ./headings
 import ./ledgers { Ledger }
 import ./plain
-import ./podiums { Ranking }
 import ./studies { Hundredths, Study }
 import ./trials { Pass, Trial }
 
@@ -33,11 +32,11 @@ pub fn introduction(study: Study, trial: Trial, grid: Grid) -> Text {
   text
 }
 
-pub fn results(study: Study, trial: Trial, grid: Grid, ranking: Ranking) -> Text {
-  summary = "Inside every band: {ranking.pass_count.with_commas()}\n"
-  if ranking.best.is_empty() { return summary }
+pub fn results(study: Study, trial: Trial, grid: Grid, pass_count: Size, listed: [Pass]) -> Text {
+  summary = "Inside every band: {pass_count.with_commas()}\n"
+  if listed.is_empty() { return summary }
   var rows: List<List<Text>> = [labeled(headings.rank, pass_headings(study))]
-  for i, cells in pass_rows(trial, grid, study.prices(), ranking.best) {
+  for i, cells in pass_rows(trial, grid, study.prices(), listed) {
     rows.push(labeled("{i + 1}", cells))
   }
 
@@ -46,7 +45,7 @@ pub fn results(study: Study, trial: Trial, grid: Grid, ranking: Ranking) -> Text
 
 pub fn csv_heading(study: Study) -> Text { as_csv([pass_headings(study)]) }
 
-// This is for --plain. Otherwise exports.stet writes the rows.
+// This is for --plain and --tradeoff. Otherwise exports.stet writes the rows.
 pub fn csv_rows(trial: Trial, grid: Grid, prices: Prices?, passes: [Pass]) -> Text {
   as_csv(pass_rows(trial, grid, prices, passes))
 }

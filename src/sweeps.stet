@@ -2,6 +2,8 @@
 import parallel
 import ./batches { width }
 import ./blends { Grid }
+import ./costs { Prices }
+import ./frontiers { Frontier, Offer }
 import ./grains { Mass, dose }
 import ./orders { Order }
 import ./plain
@@ -218,4 +220,35 @@ fn rank_screened(trial: Trial, own_grid: Grid, plan: Plan, top: Size) -> Ranking
   // The count and the ranking come from different screens.
   if best.size != min(pass_count, top) { panic("a sweep's count and its ranking disagree") }
   Ranking { pass_count, best }
+}
+
+// `offers` has the passing blends that no other beats, cheapest first.
+pub data Tradeoff { pass_count: Size, offers: List<Offer> }
+
+pub fn trade_off(trial: Trial, grid: Grid, prices: Prices, plan: Plan) -> Tradeoff {
+  require grid.settings == trial.settings()
+
+  frontier = if plan.is_plain {
+    Sweep.unscreened(grid, plan)
+      .frontier(none, prices, sifted => plain.passes(trial, grid, sifted.first, sifted.end))
+  } else {
+    sketcher = Sketcher.new(trial)
+    Sweep.new(trial, sketcher, grid, plan).frontier(sketcher, prices, sifted => {
+      sketcher.passes(sifted.list, (batch, lane) => batch.numbers[lane])
+    })
+  }
+
+  Tradeoff { pass_count: frontier.entries, offers: frontier.cheapest_first() }
+}
+
+fn Sweep.frontier(
+  self,
+  auditor: read Sketcher?,
+  prices: Prices,
+  passes: pure fn(Sifted) -> List<Pass>,
+) -> Frontier {
+  @fold(auditor, :list, Frontier.new(), (edit so_far, sifted) => {
+    so_far.add(passes(sifted)
+      .map(pass => Offer { cost: prices.cost(@grid.blend(pass.number)), pass }))
+  }, Frontier.join)
 }

@@ -132,6 +132,12 @@ def add_limits(study, rng):
         setting["max_share"] = rng.randint(setting.get("min_share", 0), 100)
 
 
+def add_costs(study, rng):
+    most = rng.choice([2, 10_000, 100_000_000])
+    for setting in study["settings"]:
+        setting["cost_per_kg"] = rng.randint(0, most) / 100
+
+
 def compare(study, step, choices, seed):
     for options in choices:
         options = [*options, "--step", step]
@@ -147,6 +153,9 @@ for seed in range(first, first + count):
     compare(study, step, choices, seed)
     run(study, "sweep", "--top", 1000, "--step", fine_step)
 
+    add_costs(study, rng)
+    compare(study, step, [["--tradeoff"]], seed)
+
     add_limits(study, rng)
-    compare(study, step, choices, seed)
+    compare(study, step, [*choices, ["--tradeoff"]], seed)
     run(study, "sweep", "--top", 1000, "--step", fine_step)
