@@ -1,5 +1,6 @@
 // The blends of a grid that are waiting to be simulated.
 import ./blends { Grid, Share }
+import ./costs { Cost, Prices }
 
 // Blends that follow each other in the grid. Each has a step more of the last setting but one than
 // the blend before it, and a step less of the last.
@@ -57,4 +58,22 @@ pub fn Shortlist.add(edit self, run: Run, first_shares: [Share]) {
   @size += run.size
   @runs.push(run)
   for share in first_shares { @shares.push(u8(share)) }
+}
+
+// Returns the cost of its cheapest blend, which is at one end of a run.
+pub fn Shortlist.least_cost(self, prices: Prices) -> Cost? {
+  (settings, per_kg) = (@grid.settings, prices.per_kg)
+  var least: Cost? = none
+  for i, run in @runs {
+    var cost = 0
+    for setting, price in per_kg { cost += Int(@shares[i * settings + setting]) * price.units }
+    if run.size > 1 {
+      extra = per_kg[settings - 2].units - per_kg[settings - 1].units
+      cost += min(extra, 0) * @grid.step * (run.size - 1)
+    }
+
+    least = Cost(min(least else cost, cost))
+  }
+
+  least
 }

@@ -35,3 +35,14 @@ fn expect_each_once(grid: Grid, first: Size, end: Size) {
 
   expect number == end
 }
+
+test "a list's least cost is its cheapest blend's" (seed: u32) {
+  var rng = random.new(seed)
+  (settings, step) = rng.choice([(1, 1), (2, 1), (3, 4), (5, 20)]) else panic("there are grids")
+  grid = Grid.of(settings, step) else panic("the grid is small")
+  prices = fixtures.any_prices(settings, edit rng)
+  first = rng.below(grid.size)
+  size = min(1 + rng.below(40), grid.size - first)
+  expect Shortlist.between(grid, first, first + size).least_cost(prices)
+    == List.filled_by(size, i => prices.cost(grid.blend(first + i))).min()
+}

@@ -228,17 +228,45 @@ pub data Tradeoff { pass_count: Size, offers: List<Offer> }
 pub fn trade_off(trial: Trial, grid: Grid, prices: Prices, plan: Plan) -> Tradeoff {
   require grid.settings == trial.settings()
 
-  frontier = if plan.is_plain {
-    Sweep.unscreened(grid, plan)
-      .frontier(none, prices, sifted => plain.passes(trial, grid, sifted.first, sifted.end))
-  } else {
-    sketcher = Sketcher.new(trial)
-    Sweep.new(trial, sketcher, grid, plan).frontier(sketcher, prices, sifted => {
-      sketcher.passes(sifted.list, (batch, lane) => batch.numbers[lane])
-    })
-  }
+  if not plan.is_plain { return trade_off_quickly(trial, grid, prices, plan) }
+  frontier = Sweep.unscreened(grid, plan)
+    .frontier(none, prices, sifted => { plain.passes(trial, grid, sifted.first, sifted.end) })
 
   Tradeoff { pass_count: frontier.entries, offers: frontier.cheapest_first() }
+}
+
+fn trade_off_quickly(trial: Trial, grid: Grid, prices: Prices, plan: Plan) -> Tradeoff {
+  sketcher = Sketcher.new(trial)
+  sweep = Sweep.new(trial, sketcher, grid, plan)
+  pass_count = sweep.count(sketcher)
+  if pass_count == 0 { return Tradeoff { pass_count, offers: [] } }
+
+  // Each of these subgrids is inside the next, where its offers already beat most of the blends.
+  var offers = List<Offer>(), last_step = 100
+  for subgrid in grid.subgrids() {
+    if last_step % subgrid.step != 0 { continue }
+    last_step = subgrid.step
+    frontier = Sweep { ..sweep, grid: subgrid }.frontier(sketcher, prices, sifted => {
+      contenders(sketcher, sifted.list, prices, offers)
+    })
+
+    offers = frontier.cheapest_first()
+  }
+
+  if offers.is_empty() { panic("a sweep's count and its ranking disagree") }
+  Tradeoff { pass_count, offers }
+}
+
+// Returns the listed blends that pass, less any that are further from the reference than a rival
+// which is as cheap as all of them. Narrower bands rule those out without a full simulation.
+fn contenders(sketcher: Sketcher, list: Shortlist, prices: Prices, rivals: [Offer]) -> List<Pass> {
+  cheapest = list.least_cost(prices) else return []
+  rival = frontiers.best_for(rivals, cheapest)?.pass
+    else return sketcher.passes(list, (batch, lane) => batch.numbers[lane])
+  narrow = sketcher.simulator.intervals.map(interval => interval.band.within(rival.gap))
+  var passes = sketcher.judging(narrow).passes(list, (batch, lane) => batch.numbers[lane])
+  passes.retain(pass => (pass.gap, pass.squares) <= (rival.gap, rival.squares))
+  passes
 }
 
 fn Sweep.frontier(
