@@ -52,7 +52,9 @@ pub spec fn Grid.has(self, blend: Blend) -> Bool {
     and every share in blend.shares { share % @step == 0 }
 }
 
-pub spec fn Grid.number(self, blend: Blend) -> Int { place(blend.shares, @step, blend.shares.size) }
+pub spec fn Grid.number(self, blend: Blend) -> Int {
+  place(@tally, blend.shares, blend.shares.size)
+}
 
 // Every blend of a grid has a number, by which `blend` finds it. So a sweep of all the numbers
 // meets each blend exactly once.
@@ -61,9 +63,9 @@ pub proof fn has_each_blend_once(grid: Grid, blend: Blend) {
   claim 0 <= grid.number(blend) < grid.size
   claim if grid.blend(grid.number(blend)) returns found { found.shares == blend.shares }
 
-  place_range(blend.shares, grid.step, 0)
+  place_range(grid.tally, blend.shares, 0)
   if grid.blend(grid.number(blend)) returns found {
-    same_place(found.shares, blend.shares, grid.step, 0)
+    same_place(grid.tally, found.shares, blend.shares, 0)
   }
 }
 
@@ -71,7 +73,7 @@ pub proof fn numbers_differ(grid: Grid, a: Blend, b: Blend) {
   require grid.has(a), grid.has(b), grid.number(a) == grid.number(b)
   claim a.shares == b.shares
 
-  same_place(a.shares, b.shares, grid.step, 0)
+  same_place(grid.tally, a.shares, b.shares, 0)
 }
 
 // The numbers are in dictionary order.
@@ -80,7 +82,7 @@ pub proof fn is_in_order(grid: Grid, a: Blend, b: Blend, setting: Size) {
   require a.shares[..setting] == b.shares[..setting], a.shares[setting] < b.shares[setting]
   claim grid.number(a) < grid.number(b)
 
-  earlier_place(a.shares, b.shares, grid.step, setting)
+  earlier_place(grid.tally, a.shares, b.shares, setting)
 }
 
 // Returns a grid with no limits, or none if there are too many blends to number.
@@ -88,10 +90,23 @@ pub fn Grid.of(settings: Size, step: Step) -> Grid? {
   require settings > 0
   claim (result is none) == (splits(100 / step, settings) > 1 << 56)
   claim if result is some(grid) { grid.settings == settings and grid.step == step }
+  claim if result is some(grid) {
+    grid.size == grid.unlimited_size and every blend: Blend {
+      if blend.shares.size == settings { grid.tally.limits.are_kept_by(blend.shares) }
+    }
+  }
 
   size = try ways_to_split(100 / step, settings)
   tally =
     Tally.new(Limits { max_settings: settings, ranges: List.filled(settings, Range {}) }, step)
+  proof unlimited_ways(
+    tally.limits.ranges,
+    step,
+    0,
+    tally.start.steps,
+    tally.start.slots,
+    tally.start.steps + 1,
+  )
   Grid { settings, step, size, unlimited_size: size, tally: Frozen.of(tally) }
 }
 
@@ -129,10 +144,26 @@ pub fn Grid.blend(self, number: Size) -> Blend {
 
   var shares = List.filled(@settings, Share(0)), rest = @tally.start, to_skip = number
   for setting in 0..@settings {
+    invariant shares.size == @settings and every later in setting..@settings { shares[later] == 0 }
+    invariant every i, share in shares {
+      share % @step == 0 and tallies.admits(@tally.limits.ranges[i], share)
+    }
+
+    invariant shares.sum() + rest.steps * @step == 100
+    invariant shares.count(share => share > 0) + rest.slots == @tally.start.slots
+    invariant rest.setting == setting
+      and rest.steps == steps_left(shares, @step, setting)
+      and rest.slots == slots_left(@tally, shares, setting)
+    invariant place(@tally, shares, setting) + to_skip == number
+    invariant to_skip < tallies.ways(@tally.limits.ranges, @step, setting, rest.steps, rest.slots)
+
+    spec before = shares
     taken = @tally.taken_in(rest, to_skip)
     shares[setting] = taken * @step
     to_skip -= @tally.ways_below(rest, taken)
     rest = rest.after(taken)
+    proof same_start(@tally, before, shares, setting)
+    proof whole_steps(taken, @step)
   }
 
   Blend { shares }
@@ -148,7 +179,9 @@ pub fn Grid.advance(self, edit blend: Blend) {
   giver = blend.shares.find_last_where(share => share > 0) else panic("a blend isn't empty")
   blend.transfer(giver, giver - 1, @step)
   blend.transfer(giver, @settings - 1, blend.shares[giver])
-  proof if @has(old blend) { next_place((old blend).shares, blend.shares, @step, giver) }
+  proof if @has(old blend) and @tally.limits.are_kept_by(blend.shares) {
+    next_place(@tally, (old blend).shares, blend.shares, giver)
+  }
 }
 
 fn Blend.transfer(edit self, from: Int, to: Int, amount: Share) {

@@ -11,10 +11,14 @@ pub spec fn beats(one: Offer, other: Offer) -> Bool {
       < (other.pass.gap, other.pass.squares, other.pass.number)
 }
 
-// Whether `kept` are among `all`, and each of the others is beaten by one of them.
+spec fn is_as_good(one: Offer, other: Offer) -> Bool {
+  beats(one, other) or (one.cost <= other.cost and one.pass == other.pass)
+}
+
+// Whether `kept` are among `all`, and include one that's as good as each of the others.
 spec fn stand_for(kept: [Offer], all: [Offer]) -> Bool {
   (every offer in kept { all.has(offer) }) and every offer in all {
-    any rival in kept { rival == offer or beats(rival, offer) }
+    any rival in kept { is_as_good(rival, offer) }
   }
 }
 
@@ -51,9 +55,14 @@ pub fn Frontier.join(edit self, take other: Frontier) {
 }
 
 pub fn Frontier.cheapest_first(self) -> List<Offer> {
-  claim every offer in result { @given.has(offer) }
+  // It lists exactly the blends that no other beats.
+  claim every offer in result {
+    @given.has(offer) and not any rival in @given { beats(rival, offer) }
+  }
+
   claim every offer in @given {
-    result.has(offer) == not any rival in @given { beats(rival, offer) }
+    (any rival in @given { beats(rival, offer) })
+      or any listed in result { listed.pass == offer.pass }
   }
 
   claim every i in 1..result.size { result[i - 1].cost < result[i].cost }
@@ -91,8 +100,10 @@ pub fn best_for(offers: [Offer], cost: Cost) -> Offer? {
 
 fn unbeaten(offers: [Offer]) -> List<Offer> {
   claim stand_for(result, offers)
-  claim every i in 1..result.size {
-    result[i - 1].cost < result[i].cost and podiums.is_worse(result[i - 1].pass, result[i].pass)
+  claim every i in 0..result.size {
+    every j in i + 1..result.size {
+      result[i].cost < result[j].cost and podiums.is_worse(result[i].pass, result[j].pass)
+    }
   }
 
   var ordered = copy offers, found = List<Offer>()
@@ -102,7 +113,24 @@ fn unbeaten(offers: [Offer]) -> List<Offer> {
     podiums.is_worse(b.pass, a.pass)
   })
 
-  for offer in ordered {
+  prove every i in 0..ordered.size {
+    every j in i + 1..ordered.size {
+      ordered[i].cost < ordered[j].cost or is_as_good(ordered[i], ordered[j])
+    }
+  }
+
+  for at, offer in ordered {
+    invariant stand_for(found, ordered[..at])
+    invariant if found.last() is some(last) {
+      every later in ordered[at..] { last.cost < later.cost or is_as_good(last, later) }
+    }
+
+    invariant every i in 0..found.size {
+      every j in i + 1..found.size {
+        found[i].cost < found[j].cost and podiums.is_worse(found[i].pass, found[j].pass)
+      }
+    }
+
     if found.last() is some(last) and not podiums.is_worse(last.pass, offer.pass) { continue }
     found.push(offer)
   }

@@ -78,6 +78,11 @@ fn sweep(study: Study, options: Sweep) -> Bool {
   claim if options.plain { Sketcher.new never called }
   claim if options.plain { Simulator.new never called }
 
+  // Every kind of sweep is given just the allowed blends.
+  claim before sweeps.rank(grid: swept) { has_the_allowed_blends(swept, study, options.step) }
+  claim before sweeps.trade_off(grid: swept) { has_the_allowed_blends(swept, study, options.step) }
+  claim before print_rows(grid: swept) { has_the_allowed_blends(swept, study, options.step) }
+
   unlimited = Grid.of(study.settings.size, options.step) else fail Mistake.too_many_blends
   grid = unlimited.within(study.limits())
   trial = Trial.new(study)
@@ -94,6 +99,12 @@ fn sweep(study: Study, options: Sweep) -> Bool {
   ranking = sweeps.rank(trial, grid, plan, options.top)
   print(reports.results(study, trial, grid, ranking.pass_count, ranking.best))
   ranking.pass_count > 0
+}
+
+spec fn has_the_allowed_blends(grid: Grid, study: Study, step: Step) -> Bool {
+  every blend: Blend {
+    grid.has(blend) == (study.allows(blend) and every share in blend.shares { share % step == 0 })
+  }
 }
 
 fn trade_off(

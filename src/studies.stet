@@ -85,8 +85,18 @@ pub fn Study.figure_headings(self) -> List<Text> {
 }
 
 pub fn Study.prices(self) -> Prices? {
-  per_kg = @settings.filter_map(setting => setting.cost_per_kg)
-  if per_kg.is_empty() { none } else { Prices { per_kg } }
+  claim if result is some(prices) {
+    prices.per_kg.size == @settings.size
+      and every i, setting in @settings { setting.cost_per_kg == prices.per_kg[i] }
+  }
+
+  claim if result is none {
+    any setting in @settings { setting.cost_per_kg is none }
+  }
+
+  var per_kg = List<Price>()
+  for setting in @settings { per_kg.push(try setting.cost_per_kg) }
+  Prices { per_kg }
 }
 
 // Whether it gives any limit, even one that's at its default.

@@ -31,27 +31,51 @@ pub type Tally {
 type Level { fewest: Share, most: Share, later: List<List<Int>> }
 
 pub fn Tally.new(take limits: Limits, step: Step) -> Tally {
+  claim result.limits == old limits and result.step == step
+
   steps = 100 / step
-  slots = min(limits.max_settings, steps)
+  start = Rest { setting: 0, steps, slots: min(limits.max_settings, steps) }
 
   // After the last setting, the only thing that can be shared is nothing.
-  var later = List.filled(slots + 1, List.filled_by(steps + 2, fewer => Int(fewer > 0)))
+  var later = List.filled(start.slots + 1, List.filled_by(steps + 2, fewer => Int(fewer > 0)))
   var levels = List<Level>()
-  for range in reverse limits.ranges {
+  for setting, range in reverse limits.ranges {
+    invariant are_totals(later, limits.ranges, step, setting, start)
+    invariant levels.size == limits.ranges.size - setting
+    invariant every i, level in levels {
+      level.is_for(limits.ranges, step, limits.ranges.size - 1 - i, start)
+    }
+
     level = Level.new(range, step, later)
-    later = List.filled_by(slots + 1, left => level.running_totals(steps, left))
+    later = List.filled_by(start.slots + 1, slots => level.running_totals(steps, slots))
+    prove every slots in 0..start.slots + 1 {
+      every shared in 0..steps + 1 {
+        level.below(shared, slots, shared + 1) == ways(limits.ranges, step, setting, shared, slots)
+      }
+    } by {
+      level_counts(level, limits.ranges, step, setting, start, shared, slots, shared + 1)
+    }
+
     levels.push(level)
   }
 
   levels.reverse()
-  Tally { limits, step, start: Rest { setting: 0, steps, slots }, levels }
+  Tally { limits, step, start, levels }
 }
 
 fn Level.new(range: Range, step: Step, take later: List<List<Int>>) -> Level {
+  claim result.takes(range, step) and result.later == old later
+
   Level { fewest: max(range.least.ceil_div(step), 1), most: range.most / step, later }
 }
 
 fn Level.running_totals(self, most_steps: Int, slots: Int) -> List<Int> {
+  require most_steps >= 0
+  claim result.size == most_steps + 2
+  claim every steps in 0..most_steps + 1 {
+    result[steps + 1] - result[steps] == @below(steps, slots, steps + 1)
+  }
+
   var totals: List<Int> = [0]
   for steps in 0..most_steps + 1 {
     totals.push(totals[steps] + @ways_below(steps, slots, steps + 1))
@@ -62,10 +86,30 @@ fn Level.running_totals(self, most_steps: Int, slots: Int) -> List<Int> {
 
 // Returns the number of ways to share the rest in which the next setting takes under `taken` steps.
 pub fn Tally.ways_below(self, rest: Rest, taken: Int) -> Size {
+  claim result == below(@limits.ranges, @step, rest.setting, rest.steps, rest.slots, taken)
+
+  proof if 0 <= rest.setting < @levels.size {
+    level_counts(
+      @levels[rest.setting],
+      @limits.ranges,
+      @step,
+      rest.setting,
+      @start,
+      rest.steps,
+      rest.slots,
+      taken,
+    )
+  }
+
   @levels[rest.setting].ways_below(rest.steps, rest.slots, taken)
 }
 
 fn Level.ways_below(self, steps: Int, slots: Int, taken: Int) -> Int {
+  claim result == @below(steps, slots, taken)
+  claim if taken > 0 {
+    0 <= slots < @later.size and 0 <= steps < @later[slots].size - 1
+  }
+
   if taken <= 0 { return 0 }
   with_none = @later[slots][steps + 1] - @later[slots][steps]
   most = min(@most, min(taken - 1, steps))
@@ -76,8 +120,16 @@ fn Level.ways_below(self, steps: Int, slots: Int, taken: Int) -> Int {
 // Returns how many steps the next setting takes in one way to share the rest. The ways are numbered
 // from 0, in dictionary order.
 pub fn Tally.taken_in(self, rest: Rest, way: Size) -> Int {
+  proved require way < ways(@limits.ranges, @step, rest.setting, rest.steps, rest.slots)
+  claim 0 <= result <= rest.steps
+  claim below(@limits.ranges, @step, rest.setting, rest.steps, rest.slots, result) <= way
+  claim way < below(@limits.ranges, @step, rest.setting, rest.steps, rest.slots, result + 1)
+
   var low = 0, high = rest.steps + 1
   while low + 1 < high {
+    invariant below(@limits.ranges, @step, rest.setting, rest.steps, rest.slots, low) <= way
+    invariant way < below(@limits.ranges, @step, rest.setting, rest.steps, rest.slots, high)
+
     middle = (low + high) / 2
     if @ways_below(rest, middle) <= way { low = middle } else { high = middle }
   }

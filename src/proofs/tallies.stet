@@ -58,3 +58,68 @@ spec fn are_totals(
     }
   }
 }
+
+// What a level's totals say that `below` is.
+spec fn Level.below(self, steps: Int, slots: Int, taken: Int) -> Int {
+  if taken <= 0 { return 0 }
+  most = min(@most, min(taken - 1, steps))
+  @total(slots, steps + 1)
+    - @total(slots, steps)
+    + if slots > 0 and most >= @fewest {
+      @total(slots - 1, steps - @fewest + 1) - @total(slots - 1, steps - most)
+    } else {
+      0
+    }
+}
+
+spec fn Level.total(self, slots: Int, steps: Int) -> Int {
+  if @later.get(slots) is some(row) { row.get(steps) else 0 } else { 0 }
+}
+
+proof fn level_counts(
+  level: Level,
+  ranges: [Range],
+  step: Step,
+  setting: Int,
+  start: Rest,
+  steps: Int,
+  slots: Int,
+  taken: Int,
+) {
+  require level.is_for(ranges, step, setting, start), start.steps <= 100
+  decreases taken
+  claim if 0 <= steps <= start.steps and 0 <= slots <= start.slots {
+    level.below(steps, slots, taken) == below(ranges, step, setting, steps, slots, taken)
+  }
+
+  if taken > 1 {
+    level_counts(level, ranges, step, setting, start, steps, slots, taken - 1)
+  }
+}
+
+pub proof fn more_taken(
+  ranges: [Range],
+  step: Step,
+  setting: Int,
+  steps: Int,
+  slots: Int,
+  fewer: Int,
+  more: Int,
+) {
+  require fewer <= more
+  decreases more - fewer
+  claim below(ranges, step, setting, steps, slots, fewer)
+    <= below(ranges, step, setting, steps, slots, more)
+
+  if fewer < more {
+    more_taken(ranges, step, setting, steps, slots, fewer, more - 1)
+  }
+}
+
+pub proof fn last_takes_all(ranges: [Range], step: Step, steps: Int, slots: Int, taken: Int) {
+  require ranges.size > 0, taken <= steps
+  decreases taken
+  claim below(ranges, step, ranges.size - 1, steps, slots, taken) == 0
+
+  if taken > 0 { last_takes_all(ranges, step, steps, slots, taken - 1) }
+}
