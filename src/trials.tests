@@ -1,3 +1,4 @@
+import random
 import ./fixtures
 
 test "the capacity follows the liquid that's left, up to the whole dose" {
@@ -22,4 +23,26 @@ test "samples may leave just the last bit of the smallest vessel" {
   study.sample_ml = sample_ml
   last = Trial.new(study).intervals[count - 1]
   expect (last.capacity - dose / count).abs() <= 1 and last.sampled.is_near(1.0, 1e-12)
+}
+
+// A trial is all that a blend's curve and verdict are worked out from.
+test "limits and costs don't change a trial" (seed: u32) {
+  var rng = random.new(seed)
+  study = fixtures.varied_study(edit rng)
+  chosen = fixtures.any_limits(study.settings.size, edit rng)
+  prices = fixtures.any_prices(study.settings.size, edit rng)
+  settings = List.filled_by(study.settings.size, i => {
+    studies.Setting {
+      ..study.settings[i],
+      min_share: chosen.ranges[i].least,
+      max_share: chosen.ranges[i].most,
+      cost_per_kg: prices.per_kg[i],
+    }
+  })
+
+  expect Trial.new(Study {
+    ..study,
+    settings,
+    max_settings: studies.SettingCount(chosen.max_settings),
+  }) == Trial.new(study)
 }

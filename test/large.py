@@ -85,3 +85,35 @@ report = sweep(lab_study(os.environ["PROGRAM"], 6))
 assert "Inside every band: 23,027,906\n" in report and digest(report) == "605c74718b2b7858"
 rows = sweep(lab_study(os.environ["PROGRAM"], 5), "--csv")
 assert rows.count("\n") == 924_377 and digest(rows) == "b22b471ad73c0623"
+
+
+def with_fields(study, field, values):
+    settings = [setting | {field: value} for setting, value in zip(study["settings"], values)]
+    return study | {"settings": settings}
+
+
+# Limits take out just the rows that break them.
+least, most = [0, 12, 3, 0, 7], [35, 100, 60, 41, 100]
+limited = with_fields(lab_study(os.environ["PROGRAM"], 5), "min_share", least)
+limited = with_fields(limited, "max_share", most) | {"max_settings": 4}
+
+
+def is_allowed(row):
+    shares = [int(cell) for cell in row.split(",")[:5]]
+    return 0 in shares and all(s == 0 or a <= s <= b for s, a, b in zip(shares, least, most))
+
+
+allowed = [row for row in rows.splitlines()[1:] if is_allowed(row)]
+assert len(allowed) > 10_000 and sweep(limited, "--csv").splitlines()[1:] == allowed
+assert f"Inside every band: {len(allowed):,}\n" in sweep(limited)
+
+# A sweep that met the 473 trillion blends outside these limits would never end.
+twelve = lab_study(os.environ["PROGRAM"], 12) | {"max_settings": 3}
+report = sweep(twelve)
+allowed_count = sum(math.comb(12, used) * math.comb(99, used - 1) for used in (1, 2, 3))
+assert f"Within the limits: {allowed_count:,}\n" in report and report == sweep(twelve, "--plain")
+
+# This is what --tradeoff --plain printed, in some minutes.
+costs = [92.5, 61.33, 41.25, 27, 18.07, 12.4]
+priced = with_fields(lab_study(os.environ["PROGRAM"], 6), "cost_per_kg", costs)
+assert digest(sweep(priced, "--tradeoff")) == "186d60ef25fd048e"
