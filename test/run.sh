@@ -27,6 +27,11 @@ diff "$here/sweep.out" out
 expect_exit 0 "$PROGRAM" curve "$study" 25 30 45
 diff "$here/curve.out" out
 
+# README.md shows every line that its example of limits and costs prints.
+expect_exit 0 "$PROGRAM" sweep "$here/../examples/plant.json" --step 5 --tradeoff
+mv out printed
+expect_exit 1 grep -vxFf "$here/../README.md" printed
+
 expect_exit 1 "$PROGRAM" curve "$study" 100 0 0
 expect_text out 'The blend fails.'
 
