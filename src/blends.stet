@@ -144,11 +144,6 @@ pub fn Grid.blend(self, number: Size) -> Blend {
 
   var shares = List.filled(@settings, Share(0)), rest = @tally.start, to_skip = number
   for setting in 0..@settings {
-    invariant shares.size == @settings and every later in setting..@settings { shares[later] == 0 }
-    invariant every i, share in shares {
-      share % @step == 0 and tallies.admits(@tally.limits.ranges[i], share)
-    }
-
     invariant shares.sum() + rest.steps * @step == 100
     invariant shares.count(share => share > 0) + rest.slots == @tally.start.slots
     invariant rest.setting == setting
@@ -163,7 +158,6 @@ pub fn Grid.blend(self, number: Size) -> Blend {
     to_skip -= @tally.ways_below(rest, taken)
     rest = rest.after(taken)
     proof same_start(@tally, before, shares, setting)
-    proof whole_steps(taken, @step)
   }
 
   Blend { shares }

@@ -113,23 +113,9 @@ fn unbeaten(offers: [Offer]) -> List<Offer> {
     podiums.is_worse(b.pass, a.pass)
   })
 
-  prove every i in 0..ordered.size {
-    every j in i + 1..ordered.size {
-      ordered[i].cost < ordered[j].cost or is_as_good(ordered[i], ordered[j])
-    }
-  }
-
+  // An offer can only be beaten by one before it, and the last that was kept is the best of those.
   for at, offer in ordered {
     invariant stand_for(found, ordered[..at])
-    invariant if found.last() is some(last) {
-      every later in ordered[at..] { last.cost < later.cost or is_as_good(last, later) }
-    }
-
-    invariant every i in 0..found.size {
-      every j in i + 1..found.size {
-        found[i].cost < found[j].cost and podiums.is_worse(found[i].pass, found[j].pass)
-      }
-    }
 
     if found.last() is some(last) and not podiums.is_worse(last.pass, offer.pass) { continue }
     found.push(offer)

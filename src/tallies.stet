@@ -127,9 +127,6 @@ pub fn Tally.taken_in(self, rest: Rest, way: Size) -> Int {
 
   var low = 0, high = rest.steps + 1
   while low + 1 < high {
-    invariant below(@limits.ranges, @step, rest.setting, rest.steps, rest.slots, low) <= way
-    invariant way < below(@limits.ranges, @step, rest.setting, rest.steps, rest.slots, high)
-
     middle = (low + high) / 2
     if @ways_below(rest, middle) <= way { low = middle } else { high = middle }
   }

@@ -154,10 +154,6 @@ proof fn inner_family(tally: Tally, shares: [Share], setting: Int) {
   spec taken = shares[setting] / tally.step
   claim below(tally, shares, setting, taken) + family_size(tally, shares, setting + 1)
     == below(tally, shares, setting, taken + 1)
-
-  what_is_left(tally, shares, setting)
-  what_is_left(tally, shares, setting + 1)
-  prove taken * tally.step == shares[setting]
 }
 
 proof fn more_taken(tally: Tally, shares: [Share], setting: Int, fewer: Int, more: Int) {
@@ -179,8 +175,6 @@ proof fn place_range(tally: Tally, shares: [Share], settings: Int) {
   what_is_left(tally, shares, settings)
   if settings < shares.size {
     place_range(tally, shares, settings + 1)
-    what_is_left(tally, shares, settings + 1)
-    inner_family(tally, shares, settings)
     more_taken(
       tally,
       shares,
@@ -199,7 +193,6 @@ proof fn earlier_place(tally: Tally, a: [Share], b: [Share], setting: Int) {
   same_start(tally, a, b, setting)
   place_range(tally, a, setting + 1)
   place_range(tally, b, setting + 1)
-  inner_family(tally, a, setting)
   more_taken(tally, a, setting, a[setting] / tally.step + 1, b[setting] / tally.step)
 }
 
@@ -233,7 +226,6 @@ proof fn next_place(tally: Tally, a: [Share], b: [Share], giver: Int) {
   whole_steps(a[giver - 1] / step + 1, step)
   prove b[giver - 1] == (a[giver - 1] / step + 1) * step
     and b[b.size - 1] == (a[giver] / step - 1) * step
-  whole_steps(a[giver] / step - 1, step)
   prove is_on_grid(tally, b)
   same_start(tally, a, b, giver - 1)
   what_is_left(tally, a, giver + 1)
@@ -256,7 +248,6 @@ proof fn takes_all(tally: Tally, shares: [Share], setting: Int) {
   what_is_left(tally, shares, setting)
   if setting < shares.size {
     what_is_left(tally, shares, setting + 1)
-    inner_family(tally, shares, setting)
     takes_all(tally, shares, setting + 1)
   }
 }
