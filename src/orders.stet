@@ -8,7 +8,9 @@ import ./plain
 import ./trials { Trial }
 
 // `settings` has the study's index for each setting in the new order, and `places` undoes that.
-pub type Order { settings: List<Size>, places: List<Size>, grid: Grid }
+// `sizes[i][steps]` is how many ways the study's settings from `i` on can share `steps` with no
+// limits. It's quicker to read than the grid's tally.
+pub type Order { settings: List<Size>, places: List<Size>, grid: Grid, sizes: List<List<Size>> }
 
 pub fn Order.of(trial: Trial, grid: Grid) -> Order {
   curves = List.filled_by(grid.settings, i => {
@@ -23,13 +25,22 @@ pub fn Order.of(trial: Trial, grid: Grid) -> Order {
   }
 
   places = List.filled_by(grid.settings, i => Size(settings.find(i) else panic("each is placed")))
-  Order { settings, places, grid }
+  Order { settings, places, grid, sizes: family_sizes(grid) }
 }
 
 fn distance(a: [F64], b: [F64]) -> F64 {
   var total = 0.0
   for i, value in a { total += (value - b[i]).powi(2) }
   total
+}
+
+fn family_sizes(grid: Grid) -> List<List<Size>> {
+  var sizes = List.filled(grid.settings, List.filled(100 / grid.step + 1, Size(1)))
+  for i in reverse 0..grid.settings - 1 {
+    for steps in 1..sizes[i].size { sizes[i][steps] = sizes[i][steps - 1] + sizes[i + 1][steps] }
+  }
+
+  sizes
 }
 
 // A blend's masses are exact sums, so its curve is the same in any order.
@@ -47,9 +58,14 @@ pub fn Order.arranged_grid(self) -> Grid {
 // Returns the number in the study's own grid of a blend from the arranged trial.
 pub fn Order.number(self, batch: Batch, lane: Size) -> Size {
   var number: Size = 0, rest = @grid.tally.start
-  for place in @places[..@places.size - 1] {
+  for i, place in @places[..@places.size - 1] {
     taken = (batch.shares[place][lane].to_int() else panic("a share is whole")) / @grid.step
-    number += @grid.tally.ways_below(rest, taken)
+    number += if @grid.is_limited() {
+      @grid.tally.ways_below(rest, taken)
+    } else {
+      @sizes[i][rest.steps] - @sizes[i][rest.steps - taken]
+    }
+
     rest = rest.after(taken)
   }
 

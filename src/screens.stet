@@ -130,18 +130,24 @@ simd fn Walk.visit(edit self, family: Family, weights: [Row], edit spare: [Row])
 
   free = family.free - 1
   rows = pairs(free) * @depth
-  var first = family.first
+  var first = family.first, size = family.size * free / (family.rest.steps + free)
   for taken in 0..=family.rest.steps {
-    if first >= min(@found.end, family.first + family.size) { return }
-    end = family.first + @found.list.grid.tally.ways_below(family.rest, taken + 1)
-    if end > max(first, @found.first) {
-      rest = family.rest.after(taken)
-      @shares[family.rest.setting] = taken * @found.list.grid.step
-      split(weights, free, @depth, taken, rest.steps, edit spare[..rows])
-      @visit(Family { free, rest, first, size: end - first }, spare[..rows], edit spare[rows..])
+    rest = family.rest.after(taken)
+    if first >= @found.end { return }
+
+    // With no limits, each part's size follows from the last, which is quicker than the tally.
+    if @found.list.grid.is_limited() {
+      size = family.first + @found.list.grid.tally.ways_below(family.rest, taken + 1) - first
     }
 
-    first = end
+    if size > 0 and first + size > @found.first {
+      @shares[family.rest.setting] = taken * @found.list.grid.step
+      split(weights, free, @depth, taken, rest.steps, edit spare[..rows])
+      @visit(Family { free, rest, first, size }, spare[..rows], edit spare[rows..])
+    }
+
+    first += size
+    size = size * rest.steps / (rest.steps + free - 1)
   }
 }
 
