@@ -153,6 +153,10 @@ for seed in range(first, first + count):
     compare(study, step, choices, seed)
     run(study, "sweep", "--top", 1000, "--step", fine_step)
 
+    # With limits and costs on every study, the gate's run would take over a minute.
+    if seed % 4 != 0 and not sys.argv[1:]:
+        continue
+
     add_costs(study, rng)
     compare(study, step, [["--tradeoff"]], seed)
 
