@@ -1,7 +1,7 @@
 # Notes
 
 ## Open questions about the spec
-None.
+- What should `sweep --f2` do if a setting is named `f2` or `F2`? The new column would break rule 9, so for now that sweep is refused with exit code 2, even if it would list no blend. The study is still accepted without `--f2`, and by `curve --f2`, which has no such column.
 
 ## Rules that must always hold
 1. No material appears or vanishes: solid, dissolved and withdrawn add up to the dose.
@@ -15,6 +15,8 @@ None.
 9. No two columns of the CSV, or of the ranked list, have the same heading.
 10. Of the allowed blends that pass, `--tradeoff` lists one exactly when no other both costs the same or less and comes before it in the order of rule 8. It lists them cheapest first, and the same ones with `--plain`.
 11. Limits and costs never change a blend's curve, or whether it's inside the bands.
+12. f2 never decides which blends pass, or their order.
+13. Without `--f2`, no study's answer or speed depends on f2. So a study that has no f2, or has a setting of that name, is refused only with `--f2`.
 
 ## Other rules
 - The powder is wet and dispersed at minute 0.
@@ -32,6 +34,8 @@ None.
 - A limit is written as digits alone, so `2.0` is refused. A limit or a cost that's `null` is refused too, and not taken as missing. A cost is read as a band's edge is, so `12.500` and `"12.5"` are both 12.50.
 - Costs alone don't bring the line `Within the limits`. Limits that allow no blend aren't a mistake in the study: the sweep exits with 1.
 - Costs are compared before they're rounded, so two rows of `--tradeoff` may print the same cost.
+- f2 is worked out from the curve to a billionth of the dose, in `--csv` too. So a spreadsheet that starts from the printed curve may be a tenth off.
+- Only the `reference` decides which sampling times count for f2, so they're the same for every blend. The gap and the ranking still cover all the times.
 - A field that the program doesn't know is refused, so that a misspelling can't silently leave a default in force.
 - A sweep that fails one of its own checks stops, and doesn't fall back on the plain version. `--csv` may already have printed some rows by then.
 - `--step` has to divide 100. A sweep of more than 2^56 blends, such as 15 settings at 1%, is refused, however few of them the limits allow. Any smaller one is run, however long it takes, and the report gives its size before it starts.
