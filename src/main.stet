@@ -10,6 +10,7 @@ import ./lanes { Simulator }
 import ./plain
 import ./reports
 import ./screens { Screen, Sifted }
+import ./similarity { Yardstick }
 import ./sketches { Sketcher }
 import ./studies { Study }
 import ./sweeps { Plan }
@@ -19,8 +20,10 @@ import ./trials { Trial }
 data Options { command: Command }
 
 type Command =
-  | sweep(study: cli.FileOrDash, Sweep)                // find the blends that stay inside the bands
-  | curve(study: cli.FileOrDash, shares: List<Share>)  // show one blend, given each setting's share
+  // find the blends that stay inside the bands
+  | sweep(study: cli.FileOrDash, Sweep)
+  // show one blend, given each setting's share
+  | curve(study: cli.FileOrDash, shares: List<Share>, Curve)
 
 data Sweep {
   step: Step = 1,  // try shares that are multiples of N percent
@@ -30,14 +33,20 @@ data Sweep {
   plain: Bool,     // simulate one blend at a time, without SIMD
 }
 
+data Curve {
+  f2: Bool,  // show the similarity factor f2
+}
+
 Options is cli.Cli { command as "COMMAND" }
 Sweep is cli.Cli
+Curve is cli.Cli
 
 table Mistake     | message: LogLine {
   share_count     | "give one share for each milling setting"
   share_total     | "the shares must total 100"
   too_many_blends | "there are too many blends to count, so use a larger --step"
   no_costs        | "--tradeoff needs a cost_per_kg for every setting"
+  too_few_times   | "--f2 needs three sampling times up to the first reference of 85 or more"
 }
 
 type LostOutput { cause: io.Error }
@@ -67,7 +76,7 @@ fn main() -> u8 {
 fn run(command: Command) -> Bool {
   match command {
     :sweep(file, options) => sweep(read_study(file), options)
-    :curve(file, shares) => show_curve(read_study(file), shares)
+    :curve(file, shares, options) => show_curve(read_study(file), shares, options)
   }
 }
 
@@ -173,7 +182,8 @@ fn print_rows(
   has_passed
 }
 
-fn show_curve(study: Study, shares: List<Share>) -> Bool {
+fn show_curve(study: Study, shares: List<Share>, options: Curve) -> Bool {
+  yardstick = yardstick_if(options.f2, study)
   if shares.size != study.settings.size { fail Mistake.share_count }
   blend = Blend.of(shares) else fail Mistake.share_total
   trial = Trial.new(study)
@@ -181,9 +191,16 @@ fn show_curve(study: Study, shares: List<Share>) -> Bool {
   has_passed = plain.is_accepted(trial, ledgers)
   print(reports.ledger_table(study, trial, ledgers))
   print(if has_passed { "\nThe blend passes.\n" } else { "\nThe blend fails.\n" })
+  if yardstick is some(known) { print("Similarity (f2): {reports.f2(known, ledgers)}\n") }
   if study.prices() is some(prices) { print("Cost per kg: {costs.text(prices.cost(blend))}\n") }
   if not study.limits().allow(blend) { print("The blend is outside the limits.\n") }
   has_passed
+}
+
+fn yardstick_if(is_wanted: Bool, study: Study) -> Yardstick? {
+  if not is_wanted { return none }
+  yardstick = Yardstick.of(study.timetable) else fail Mistake.too_few_times
+  yardstick
 }
 
 fn read_study(file: cli.FileOrDash) -> Study {

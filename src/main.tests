@@ -468,6 +468,89 @@ test "costs on only some settings are refused" with scenarios {
   })
 }
 
+const plant: Str = embed "../examples/plant.json"
+
+// Each sampling is a minute, and then its low, reference and high.
+fn with_timetable(study: Str, samplings: [(Int, Int, Int, Int)]) -> Text {
+  items = samplings.map(((minute, low, reference, high)) => {
+    "\{\"minute\": {minute}, \"low\": {low}, \"reference\": {reference}, \"high\": {high}}"
+  })
+
+  study.cut_text(`"timetable"`).0 + "\"timetable\": [{items.join(", ")}]}"
+}
+
+test "curve --f2 gives f2 right after the verdict, even if the blend fails" with scenarios {
+  report = """
+    minute  solid  dissolved  withdrawn  released    low    high    band
+    5       49.73      50.27       0.00     50.27  31.00   41.00   above
+    10      40.21      59.23       0.56     59.79  43.00   53.00   above
+    15      35.85      62.93       1.22     64.15  50.00   60.00   above
+    30      26.54      71.54       1.92     73.46  62.00   72.00   above
+    60      17.44      79.85       2.71     82.56  73.00   83.00  inside
+    120      8.34      88.06       3.60     91.66  85.00  100.00  inside
+
+    The blend fails.
+    Similarity (f2): 51.6
+    Cost per kg: 54.24
+    The blend is outside the limits.
+    """
+
+  with_tool(() => {
+    expect run_command("curve - 50 10 0 40 --f2", input: plant)
+      == CommandResult { exit_code: 1, stdout: "{report}\n" }
+  })
+}
+
+test "three times are enough for f2, and all count if no reference reaches 85" with scenarios {
+  report = """
+    minute  solid  dissolved  withdrawn  released    low   high    band
+    5       67.02      32.98       0.00     32.98  31.00  41.00  inside
+    15      49.31      50.33       0.37     50.69  50.00  60.00  inside
+    60      22.34      76.73       0.93     77.66  73.00  83.00  inside
+
+    The blend passes.
+    Similarity (f2): 74.7
+    """
+
+  study = with_timetable(example, [(5, 31, 36, 41), (15, 50, 55, 60), (60, 73, 78, 83)])
+  with_tool(() => {
+    expect run_command(each("curve - 20 25 55 --f2", "curve --f2 - 20 25 55"), input: study)
+      == CommandResult { stdout: "{report}\n" }
+  })
+}
+
+test "an f2 below zero is printed as 0.0, and the blend still passes" with scenarios {
+  report = """
+    minute  solid  dissolved  withdrawn  released   low    high    band
+    5        0.00     100.00       0.00    100.00  0.00  100.00  inside
+    10       0.00      98.89       1.11    100.00  0.00  100.00  inside
+    15       0.00      97.79       2.21    100.00  0.00  100.00  inside
+
+    The blend passes.
+    Similarity (f2): 0.0
+    """
+
+  start = `{"dose_mg": 200, "solubility_mg_per_ml": 100, "vessel_ml": 900, "sample_ml": 10, `
+    + `"settings": [{"name": "micronized", "diameters_um": [2], "mass_percent": [100]}], `
+  study = with_timetable(start, [(5, 0, 0, 100), (10, 0, 0, 100), (15, 0, 0, 100)])
+  with_tool(() => {
+    expect run_command("curve - 100 --f2", input: study) == CommandResult { stdout: "{report}\n" }
+  })
+}
+
+// Only two of its times count for f2.
+fn quick_study() -> Text {
+  with_timetable(example, [(5, 70, 78, 86), (10, 80, 88, 96), (15, 85, 94, 100), (30, 85, 98, 100)])
+}
+
+test "--f2 is refused if fewer than three times count" with scenarios {
+  study = each(quick_study(), with_timetable(example, [(5, 31, 36, 41), (15, 50, 55, 60)]))
+  with_tool(() => {
+    expect run_command("curve - 90 10 0 --f2", input: study)
+      == refusal("--f2 needs three sampling times up to the first reference of 85 or more")
+  })
+}
+
 test "a bad study or blend is refused" with scenarios {
   with_tool(() => {
     expect run_command("curve x 100") == refusal(`"x": no such file or folder`)

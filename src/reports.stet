@@ -8,6 +8,7 @@ import ./grains { Mass, one_percent }
 import ./headings
 import ./ledgers { Ledger }
 import ./plain
+import ./similarity { Yardstick }
 import ./studies { Hundredths, Study }
 import ./trials { Pass, Trial }
 
@@ -76,6 +77,10 @@ pub fn ledger_table(study: Study, trial: Trial, ledgers: [Ledger]) -> Text {
   }
 
   aligned(rows)
+}
+
+pub fn f2(yardstick: Yardstick, ledgers: [Ledger]) -> Text {
+  similarity.text(yardstick.f2(ledgers.map(ledger => ledger.released())))
 }
 
 fn pass_headings(study: Study) -> List<Text> {
