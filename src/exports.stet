@@ -5,22 +5,27 @@
 import masks { Lane32, bitmask_x32 }
 import cpu/simd512
 import ./batches { Batch, Ints, LaneSet, has, width }
-import ./costs { Cost, Prices }
-import ./grains { hundredth }
-import ./reports
+import ./costs { Cost }
+import ./grains { Mass, hundredth }
+import ./reports { Extras }
 import ./shortlists { Shortlist }
-import ./sketches { Sketcher }
+import ./similarity { Yardstick }
+import ./sketches { Accuracy, Sketcher }
 import ./trials { Interval, Trial }
 
 // The text of a cell and its comma, first byte lowest, with its length in the top byte.
 type Cell = u64
 
-// Every cell that there can be: the percentages from 0.00 to 100.00, and then the shares.
+// Every cell that there can be: the percentages from 0.00 to 100.00, the shares, and then each f2.
 const first_share = 10_001
+const first_f2 = first_share + 101
 
-const cells: List<Cell> = List.filled_by(first_share + 101, n => {
-  cell(if n < first_share { "{n / 100}.{(n % 100).zero_pad(2)}," } else { "{n - first_share}," })
-})
+const cells: List<Cell> = List.filled_by(
+  first_share,
+  n => cell("{n / 100}.{(n % 100).zero_pad(2)},"),
+)
+  + List.filled_by(101, share => cell("{share},"))
+  + List.filled_by(1001, factor => cell("{similarity.text(factor)},"))
 
 fn cell(text: Str) -> Cell {
   var packed = u64(text.size) << 56
@@ -32,38 +37,54 @@ fn cell(text: Str) -> Cell {
 type Column = [u32; width]
 
 // Returns a row for each of the listed blends that passes.
-pub fn rows(trial: Trial, prices: Prices?, sketcher: Sketcher, list: Shortlist) -> List<u8> {
+pub fn rows(trial: Trial, extras: Extras, sketcher: Sketcher, list: Shortlist) -> List<u8> {
   claim before write(written, lanes, _, _) {
     every k in 0..width {
       if has(lanes, k) {
-        is_acceptable(written, k, list.grid.settings, trial.intervals)
+        is_acceptable(
+          written[..list.grid.settings + trial.intervals.size + 1],
+          k,
+          list.grid.settings,
+          trial.intervals,
+        )
       }
     }
   }
 
-  column_count = list.grid.settings + trial.intervals.size + 1
+  through_gap = list.grid.settings + trial.intervals.size + 1
+  column_count = through_gap + Int(extras.yardstick is not none)
   var columns = List.filled(column_count, [u32(0); width]), text = List<u8>()
   var last: Size? = none
-  cost_size = if prices is none { 0 } else { longest_cost.size }
+  cost_size = if extras.prices is none { 0 } else { longest_cost.size }
   var scratch = List.filled((8 * column_count + cost_size) * width, u8(0))
 
   // The allocator keeps spare blocks of every size that it has given out, so this asks for few
   // sizes.
   text.reserve(1 << ((7 * column_count + cost_size) * list.size).bit_width())
-  sketcher.each_batch(list, :hundredths, batch => {
+
+  // A sketch that rounds to the right hundredths could still give the wrong f2.
+  accuracy: Accuracy = if extras.yardstick is none { :hundredths } else { :exact }
+  sketcher.each_batch(list, accuracy, batch => {
     if batch.passing == 0 { return }
-    fill(edit columns, batch)
-    if not are_acceptable(columns, batch.passing, list.grid.settings, trial.intervals) {
+    fill(edit columns[..through_gap], batch)
+    if extras.yardstick is some(known) { columns[through_gap] = f2_column(known, batch) }
+    if not are_acceptable(
+      columns[..through_gap],
+      batch.passing,
+      list.grid.settings,
+      trial.intervals,
+    ) {
       panic("a row's shares don't total 100, or it's outside a band")
     }
 
-    size = write(columns, batch.passing, prices.map(known => batch.costs(known)), edit scratch)
+    size =
+      write(columns, batch.passing, extras.prices.map(known => batch.costs(known)), edit scratch)
     text.extend(scratch[..size])
     last = batch.numbers[batch.passing.bit_width() - 1]
   })
 
   if last is some(number)
-      and not ends_with_row(text, reports.csv_row(trial, list.grid, prices, number)) {
+      and not ends_with_row(text, reports.csv_row(trial, list.grid, extras, number)) {
     panic("a row isn't the plain version's")
   }
 
@@ -161,6 +182,17 @@ inline fn rounded(masses: Ints) -> Column {
   var column = [u32(0); width]
   for k in 0..width {
     column[k] = (u32.wrap(masses[k]) +% hundredth / 2) / hundredth
+  }
+
+  column
+}
+
+fn f2_column(yardstick: Yardstick, batch: Batch) -> Column {
+  var column = [u32(0); width]
+  for k in 0..width {
+    if has(batch.passing, k) {
+      column[k] = u32(first_f2 + yardstick.f2(batch.released.map(row => Mass(row[k]))))
+    }
   }
 
   column

@@ -2,11 +2,11 @@ import random
 import ./blends { Grid }
 import ./fixtures
 import ./plain
-import ./studies { Study }
+import ./studies { Hundredths, Percent, Sampling, Study }
 
-fn expect_plain_rows(trial: Trial, grid: Grid, first: Size, end: Size, prices: Prices? = none) {
-  expect rows(trial, prices, Sketcher.new(trial), Shortlist.between(grid, first, end)).utf8_lossy()
-    == reports.csv_rows(trial, grid, prices, plain.passes(trial, grid, first, end))
+fn expect_plain_rows(trial: Trial, grid: Grid, first: Size, end: Size, extras: Extras = Extras {}) {
+  expect rows(trial, extras, Sketcher.new(trial), Shortlist.between(grid, first, end)).utf8_lossy()
+    == reports.csv_rows(trial, grid, extras, plain.passes(trial, grid, first, end))
 }
 
 test "the rows are the plain version's" (seed: u32) {
@@ -21,6 +21,21 @@ test "the rows are the plain version's" (seed: u32) {
   expect_plain_rows(trial, grid, first, end)
 }
 
+// The reference is one blend's curve, since f2 is most sensitive to a sketch's errors close to it.
+test "so they are with f2" (seed: u32) {
+  var rng = random.new(seed), study = fixtures.varied_study(edit rng)
+  grid = Grid.of(study.settings.size, 1) else panic("the grid is small")
+  first = rng.below(grid.size)
+  for i, ledger in plain.curve(Trial.new(study), grid.blend(first)) {
+    reference = Percent(Hundredths.units(min(ledger.released() / hundredth, 8499)))
+    study.timetable[i] = Sampling { ..study.timetable[i], reference }
+  }
+
+  prices = if rng.chance(0.5) { fixtures.any_prices(grid.settings, edit rng) } else { none }
+  extras = Extras { yardstick: Yardstick.of(study.timetable), prices }
+  expect_plain_rows(Trial.new(study), grid, first, min(first + 3 * width, grid.size), extras)
+}
+
 test "cells of every length are written whole" {
   study = Study { ..fixtures.example(), timetable: fixtures.open_bands([1e-9, 0.1, 5.0, 1e6]) }
   grid = Grid.of(3, 5) else panic("the grid is small")
@@ -30,13 +45,9 @@ test "cells of every length are written whole" {
 test "so are costs of every length" (seed: u32) {
   var rng = random.new(seed)
   grid = Grid.of(3, 25) else panic("the grid is small")
-  expect_plain_rows(
-    open_trial(fixtures.example()),
-    grid,
-    0,
-    grid.size,
-    fixtures.any_prices(3, edit rng),
-  )
+  expect_plain_rows(open_trial(fixtures.example()), grid, 0, grid.size, Extras {
+    prices: fixtures.any_prices(3, edit rng),
+  })
 }
 
 test "a cost is written as a report shows it, on both sides of each power of ten" {
@@ -60,7 +71,7 @@ fn open_trial(study: Study) -> Trial {
 fn panic_in_rows(trial: Trial, sketched: Trial, shares: List<blends.Share>) -> Text {
   var list = Shortlist.new(Grid.of(3, 1) else panic("the grid is small"))
   list.add(shortlists.Run { first: 0, size: 1 }, shares)
-  fixtures.panic_in(() => { _ = rows(trial, none, Sketcher.new(sketched), list) })
+  fixtures.panic_in(() => { _ = rows(trial, Extras {}, Sketcher.new(sketched), list) })
 }
 
 test "a row whose shares don't total 100 stops the program" {

@@ -3,6 +3,7 @@ import unicode
 
 pub const rank = "rank"
 pub const gap = "gap"
+pub const f2 = "f2"
 pub const cost = "cost"
 
 // Returns the place of the first name that matches one of the other headings, or an earlier name.

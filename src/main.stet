@@ -4,11 +4,11 @@ import cores
 import io
 import json
 import ./blends { Blend, Grid, Share, Step }
-import ./costs { Prices }
+import ./costs
 import ./exports
 import ./lanes { Simulator }
 import ./plain
-import ./reports
+import ./reports { Extras }
 import ./screens { Screen, Sifted }
 import ./similarity { Yardstick }
 import ./sketches { Sketcher }
@@ -30,6 +30,7 @@ data Sweep {
   top: Size = 10,  // list the N passing blends closest to the reference
   csv: Bool,       // print every passing blend as CSV, in place of the report
   tradeoff: Bool,  // list the passing blends that none as cheap outranks, cheapest first
+  f2: Bool,        // add a column for the similarity factor f2
   plain: Bool,     // simulate one blend at a time, without SIMD
 }
 
@@ -49,6 +50,9 @@ table Mistake     | message: LogLine {
   too_few_times   | "--f2 needs three sampling times up to the first reference of 85 or more"
 }
 
+// A setting that has the heading of the column that --f2 adds.
+type NamedF2 { name: Text }
+
 type LostOutput { cause: io.Error }
 
 fn main() -> u8 {
@@ -58,18 +62,21 @@ fn main() -> u8 {
       Mistake(mistake) => io.report(2, "dissolve: {mistake.message}")
       io.Error(cause) => io.report(2, "dissolve: {cause}")
       json.Error(cause) => io.report(2, "dissolve: invalid study: {cause}")
-      studies.RepeatedHeading(repeat) => {
-        // io.report would escape a quote in the name.
-        setting = "the setting \"{repeat.name}\""
-        io.print_error("dissolve: invalid study: {setting} would repeat another column's heading")
-        2
-      }
+      studies.RepeatedHeading(repeat) => report_repeat("invalid study:", repeat.name)
+      NamedF2(setting) => report_repeat("with --f2,", setting.name)
       LostOutput(lost) if lost.cause.reason is :closed => 141  // As after `| head`.
       LostOutput(lost) => io.report(3, "dissolve: the output is incomplete: {lost.cause}")
     }
   }
 
   if has_passed { 0 } else { 1 }
+}
+
+// io.report would escape a quote in the name.
+fn report_repeat(opening: Str, name: Str) -> u8 {
+  setting = "the setting \"{name}\""
+  io.print_error("dissolve: {opening} {setting} would repeat another column's heading")
+  2
 }
 
 // Returns whether any blend passed.
@@ -92,21 +99,22 @@ fn sweep(study: Study, options: Sweep) -> Bool {
   claim before sweeps.trade_off(grid: swept) { has_the_allowed_blends(swept, study, options.step) }
   claim before print_rows(grid: swept) { has_the_allowed_blends(swept, study, options.step) }
 
+  extras = Extras { yardstick: yardstick_if(options.f2, study), prices: study.prices() }
+  if options.f2 and study.repeated_name(has_f2: true) is some(name) { fail NamedF2 { name } }
   unlimited = Grid.of(study.settings.size, options.step) else fail Mistake.too_many_blends
   grid = unlimited.within(study.limits())
   trial = Trial.new(study)
   plan = Plan { is_plain: options.plain }
   if options.tradeoff {
-    prices = study.prices() else fail Mistake.no_costs
-    return trade_off(study, trial, grid, prices, plan, options.csv)
+    return trade_off(study, trial, grid, extras, plan, options.csv)
   }
 
-  if options.csv { return export(study, trial, grid, plan) }
+  if options.csv { return export(study, trial, grid, extras, plan) }
 
   // This comes first, so that nobody waits for a huge sweep without knowing its size.
   print(reports.introduction(study, trial, grid))
   ranking = sweeps.rank(trial, grid, plan, options.top)
-  print(reports.results(study, trial, grid, ranking.pass_count, ranking.best))
+  print(reports.results(study, trial, grid, extras, ranking.pass_count, ranking.best))
   ranking.pass_count > 0
 }
 
@@ -120,36 +128,42 @@ fn trade_off(
   study: Study,
   trial: Trial,
   grid: Grid,
-  prices: Prices,
+  extras: Extras,
   plan: Plan,
   is_csv: Bool,
 ) -> Bool {
-  print(if is_csv { reports.csv_heading(study) } else { reports.introduction(study, trial, grid) })
+  prices = extras.prices else fail Mistake.no_costs
+  print(
+    if is_csv {
+      reports.csv_heading(study, extras)
+    } else {
+      reports.introduction(study, trial, grid)
+    }
+  )
   found = sweeps.trade_off(trial, grid, prices, plan)
   listed = found.offers.map(offer => offer.pass)
   if is_csv {
-    print(reports.csv_rows(trial, grid, prices, listed))
+    print(reports.csv_rows(trial, grid, extras, listed))
   } else {
-    print(reports.results(study, trial, grid, found.pass_count, listed))
+    print(reports.results(study, trial, grid, extras, found.pass_count, listed))
   }
 
   found.pass_count > 0
 }
 
-fn export(study: Study, trial: Trial, grid: Grid, plan: Plan) -> Bool {
-  print(reports.csv_heading(study))
-  prices = study.prices()
+fn export(study: Study, trial: Trial, grid: Grid, extras: Extras, plan: Plan) -> Bool {
+  print(reports.csv_heading(study, extras))
   if plan.is_plain {
     print_rows(grid, sweeps.Sweep.unscreened(grid, plan), sifted => {
       passes = plain.passes(trial, grid, sifted.first, sifted.end)
-      reports.csv_rows(trial, grid, prices, passes).into_bytes()
+      reports.csv_rows(trial, grid, extras, passes).into_bytes()
     })
   } else {
     sketcher = Sketcher.new(trial)
     listing = sweeps.Sweep.new(trial, sketcher, grid, plan)
     print_rows(grid, listing, sifted => {
       listing.audit(sketcher, sifted, :list)
-      exports.rows(trial, prices, sketcher, sifted.list)
+      exports.rows(trial, extras, sketcher, sifted.list)
     })
   }
 }

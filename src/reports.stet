@@ -12,6 +12,9 @@ import ./similarity { Yardstick }
 import ./studies { Hundredths, Study }
 import ./trials { Pass, Trial }
 
+// What's needed for the columns after `gap`, which a list of blends may not have.
+pub data Extras { yardstick: Yardstick? = none, prices: Prices? = none }
+
 // Shows the bands, the curve of each setting by itself, and the size of the sweep.
 pub fn introduction(study: Study, trial: Trial, grid: Grid) -> Text {
   bands = trial.bands()
@@ -33,28 +36,33 @@ pub fn introduction(study: Study, trial: Trial, grid: Grid) -> Text {
   text
 }
 
-pub fn results(study: Study, trial: Trial, grid: Grid, pass_count: Size, listed: [Pass]) -> Text {
+pub fn results(
+  study: Study,
+  trial: Trial,
+  grid: Grid,
+  extras: Extras,
+  pass_count: Size,
+  listed: [Pass],
+) -> Text {
   summary = "Inside every band: {pass_count.with_commas()}\n"
   if listed.is_empty() { return summary }
-  var rows: List<List<Text>> = [labeled(headings.rank, pass_headings(study))]
-  for i, cells in pass_rows(trial, grid, study.prices(), listed) {
-    rows.push(labeled("{i + 1}", cells))
-  }
+  var rows: List<List<Text>> = [labeled(headings.rank, pass_headings(study, extras))]
+  for i, cells in pass_rows(trial, grid, extras, listed) { rows.push(labeled("{i + 1}", cells)) }
 
   "{summary}\n{aligned(rows)}"
 }
 
-pub fn csv_heading(study: Study) -> Text { as_csv([pass_headings(study)]) }
+pub fn csv_heading(study: Study, extras: Extras) -> Text { as_csv([pass_headings(study, extras)]) }
 
 // This is for --plain and --tradeoff. Otherwise exports.stet writes the rows.
-pub fn csv_rows(trial: Trial, grid: Grid, prices: Prices?, passes: [Pass]) -> Text {
-  as_csv(pass_rows(trial, grid, prices, passes))
+pub fn csv_rows(trial: Trial, grid: Grid, extras: Extras, passes: [Pass]) -> Text {
+  as_csv(pass_rows(trial, grid, extras, passes))
 }
 
 // Returns the row of a blend that a sweep has passed.
-pub fn csv_row(trial: Trial, grid: Grid, prices: Prices?, number: Size) -> Text {
+pub fn csv_row(trial: Trial, grid: Grid, extras: Extras, number: Size) -> Text {
   blend = grid.blend(number)
-  as_csv([blend_cells(trial, prices, blend, plain.curve(trial, blend))])
+  as_csv([blend_cells(trial, extras, blend, plain.curve(trial, blend))])
 }
 
 // Shows where one blend's dose is at each sampling time, beside the band for that time.
@@ -83,26 +91,27 @@ pub fn f2(yardstick: Yardstick, ledgers: [Ledger]) -> Text {
   similarity.text(yardstick.f2(ledgers.map(ledger => ledger.released())))
 }
 
-fn pass_headings(study: Study) -> List<Text> {
-  study.settings.map(setting => "{setting.name}") + study.figure_headings()
+fn pass_headings(study: Study, extras: Extras) -> List<Text> {
+  study.settings.map(setting => "{setting.name}")
+    + study.figure_headings(has_f2: extras.yardstick is not none)
 }
 
-fn pass_rows(trial: Trial, grid: Grid, prices: Prices?, passes: [Pass]) -> List<List<Text>> {
-  parallel.map(passes, pass => pass_cells(trial, grid, prices, pass))
+fn pass_rows(trial: Trial, grid: Grid, extras: Extras, passes: [Pass]) -> List<List<Text>> {
+  parallel.map(passes, pass => pass_cells(trial, grid, extras, pass))
 }
 
 // A sweep keeps no curves, so the plain version works out each one that's shown.
-fn pass_cells(trial: Trial, grid: Grid, prices: Prices?, pass: Pass) -> List<Text> {
+fn pass_cells(trial: Trial, grid: Grid, extras: Extras, pass: Pass) -> List<Text> {
   blend = grid.blend(pass.number)
   ledgers = plain.curve(trial, blend)
   if plain.gap(trial, ledgers) != pass.gap or plain.squares(trial, ledgers) != pass.squares {
     panic("the sweep and the plain version disagree about how close a blend is")
   }
 
-  blend_cells(trial, prices, blend, ledgers)
+  blend_cells(trial, extras, blend, ledgers)
 }
 
-fn blend_cells(trial: Trial, prices: Prices?, blend: Blend, ledgers: [Ledger]) -> List<Text> {
+fn blend_cells(trial: Trial, extras: Extras, blend: Blend, ledgers: [Ledger]) -> List<Text> {
   claim plain.stays_in_bands(trial, ledgers)
 
   if not plain.is_accepted(trial, ledgers) {
@@ -111,7 +120,8 @@ fn blend_cells(trial: Trial, prices: Prices?, blend: Blend, ledgers: [Ledger]) -
 
   var cells = blend.shares.map(share => "{share}") + released_cells(ledgers)
   cells.push(percent(plain.gap(trial, ledgers)))
-  if prices is some(known) { cells.push(costs.text(known.cost(blend))) }
+  if extras.yardstick is some(known) { cells.push(f2(known, ledgers)) }
+  if extras.prices is some(known) { cells.push(costs.text(known.cost(blend))) }
   cells
 }
 

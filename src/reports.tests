@@ -31,8 +31,12 @@ fn any_name(edit rng: Rng, word: Str) -> Text {
 fn are_distinct(texts: [Text]) -> Bool { Set.of(texts).size == texts.size }
 
 // Gives two of the example's settings these names, and reads back the headings.
-fn expect_distinct_headings(first: Text, second: Text) {
-  var row = labeled("rank", pass_headings(fixtures.example()))
+fn expect_distinct_headings(first: Text, second: Text, has_f2: Bool = false) {
+  extras = Extras {
+    yardstick: if has_f2 { Yardstick.of(fixtures.example().timetable) } else { none },
+  }
+
+  var row = labeled("rank", pass_headings(fixtures.example(), extras))
   (row[1], row[3]) = (first, second)
   listed = row.map(heading => aligned([[heading]]).trim().lower_ascii())
 
@@ -44,8 +48,13 @@ fn expect_distinct_headings(first: Text, second: Text) {
     return
   }
 
+  if study.repeated_name(has_f2) is not none {
+    expect has_f2 and not are_distinct(listed)
+    return
+  }
+
   expect are_distinct(listed)
-  expect are_distinct(csv.rows(csv_heading(study), ',')[0])
+  expect are_distinct(csv.rows(csv_heading(study, extras), ',')[0])
 }
 
 test "a study is accepted just if its headings differ as they're printed" (seed: u32) {
@@ -53,6 +62,12 @@ test "a study is accepted just if its headings differ as they're printed" (seed:
   word = words[rng.below(words.size)]
   other = if rng.chance(0.5) { word } else { words[rng.below(words.size)] }
   expect_distinct_headings(any_name(edit rng, word), any_name(edit rng, other))
+}
+
+test "so it is if a name is like f2, with or without that column" (seed: u32, has_f2: Bool) {
+  var rng = random.new(seed)
+  word = if rng.chance(0.5) { "f2" } else { "F2" }
+  expect_distinct_headings(any_name(edit rng, word), "F1", has_f2)
 }
 
 test "so it is if two names differ only in marks that printing may change" {

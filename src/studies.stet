@@ -67,10 +67,14 @@ pub fn parse(source: [u8]) -> Study {
   study = json.decode_strict<Study>(source, accepts_non_finite: false)
 
   // This isn't in Study's `where`, whose message couldn't give the name.
-  names = study.settings.map(setting => "{setting.name}")
-  others = study.figure_headings() + [headings.rank]
-  if headings.find_repeat(names, others) is some(at) { fail RepeatedHeading { name: names[at] } }
+  if study.repeated_name(has_f2: false) is some(name) { fail RepeatedHeading { name } }
   study
+}
+
+// Returns the first setting's name that would repeat another heading in a list of blends.
+pub fn Study.repeated_name(self, has_f2: Bool) -> Text? {
+  names = @settings.map(setting => "{setting.name}")
+  names[try headings.find_repeat(names, @figure_headings(has_f2) + [headings.rank])]
 }
 
 pub fn Study.minute_headings(self) -> List<Text> {
@@ -78,8 +82,9 @@ pub fn Study.minute_headings(self) -> List<Text> {
 }
 
 // Returns the headings that come after the settings' names in a list of blends.
-pub fn Study.figure_headings(self) -> List<Text> {
+pub fn Study.figure_headings(self, has_f2: Bool) -> List<Text> {
   var found = @minute_headings() + [headings.gap]
+  if has_f2 { found.push(headings.f2) }
   if @prices() is not none { found.push(headings.cost) }
   found
 }
