@@ -20,12 +20,12 @@ type Cell = u64
 const first_share = 10_001
 const first_f2 = first_share + 101
 
-const cells: List<Cell> = List.filled_by(
-  first_share,
-  n => cell("{n / 100}.{(n % 100).zero_pad(2)},"),
-)
-  + List.filled_by(101, share => cell("{share},"))
-  + List.filled_by(1001, factor => cell("{similarity.text(factor)},"))
+const cells: List<Cell> = List.filled_by(first_f2 + 1001, n => cell("{text_at(n)},"))
+
+fn text_at(place: Size) -> Text {
+  if place < first_share { return "{place / 100}.{(place % 100).zero_pad(2)}" }
+  if place < first_f2 { "{place - first_share}" } else { similarity.text(place - first_f2) }
+}
 
 fn cell(text: Str) -> Cell {
   var packed = u64(text.size) << 56
@@ -51,6 +51,9 @@ pub fn rows(trial: Trial, extras: Extras, sketcher: Sketcher, list: Shortlist) -
     }
   }
 
+  // A sketch that rounds to the right hundredths could still give the wrong f2.
+  claim before Sketcher.each_batch(accuracy: asked) { extras.yardstick is none or asked is :exact }
+
   through_gap = list.grid.settings + trial.intervals.size + 1
   column_count = through_gap + Int(extras.yardstick is not none)
   var columns = List.filled(column_count, [u32(0); width]), text = List<u8>()
@@ -61,8 +64,6 @@ pub fn rows(trial: Trial, extras: Extras, sketcher: Sketcher, list: Shortlist) -
   // The allocator keeps spare blocks of every size that it has given out, so this asks for few
   // sizes.
   text.reserve(1 << ((7 * column_count + cost_size) * list.size).bit_width())
-
-  // A sketch that rounds to the right hundredths could still give the wrong f2.
   accuracy: Accuracy = if extras.yardstick is none { :hundredths } else { :exact }
   sketcher.each_batch(list, accuracy, batch => {
     if batch.passing == 0 { return }

@@ -36,6 +36,16 @@ test "so they are with f2" (seed: u32) {
   expect_plain_rows(Trial.new(study), grid, first, min(first + 3 * width, grid.size), extras)
 }
 
+// With each of these references, one blend's sketch has the right hundredths and the wrong f2.
+test "f2 isn't taken from a sketch" {
+  var study = fixtures.example()
+  reference = Percent(Hundredths.units(each(5225, 5410, 5505)))
+  study.timetable[2] = Sampling { ..study.timetable[2], reference }
+  grid = Grid.of(3, 1) else panic("the grid is small")
+  extras = Extras { yardstick: Yardstick.of(study.timetable) }
+  expect_plain_rows(Trial.new(study), grid, 0, grid.size, extras)
+}
+
 test "cells of every length are written whole" {
   study = Study { ..fixtures.example(), timetable: fixtures.open_bands([1e-9, 0.1, 5.0, 1e6]) }
   grid = Grid.of(3, 5) else panic("the grid is small")

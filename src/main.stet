@@ -99,6 +99,12 @@ fn sweep(study: Study, options: Sweep) -> Bool {
   claim before sweeps.trade_off(grid: swept) { has_the_allowed_blends(swept, study, options.step) }
   claim before print_rows(grid: swept) { has_the_allowed_blends(swept, study, options.step) }
 
+  // A sweep that's refused prints nothing.
+  claim if fails Mistake(_) or fails NamedF2(_) { print never called }
+
+  // Without --f2, a sweep doesn't even ask whether the study has an f2.
+  claim if not options.f2 { Yardstick.of never called }
+
   extras = Extras { yardstick: yardstick_if(options.f2, study), prices: study.prices() }
   if options.f2 and study.repeated_name(has_f2: true) is some(name) { fail NamedF2 { name } }
   unlimited = Grid.of(study.settings.size, options.step) else fail Mistake.too_many_blends
@@ -197,6 +203,9 @@ fn print_rows(
 }
 
 fn show_curve(study: Study, shares: List<Share>, options: Curve) -> Bool {
+  claim if fails Mistake(_) { print never called }
+  claim if not options.f2 { Yardstick.of never called }
+
   yardstick = yardstick_if(options.f2, study)
   if shares.size != study.settings.size { fail Mistake.share_count }
   blend = Blend.of(shares) else fail Mistake.share_total
