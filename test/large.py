@@ -86,6 +86,13 @@ assert "Inside every band: 23,027,906\n" in report and digest(report) == "605c74
 rows = sweep(lab_study(os.environ["PROGRAM"], 5), "--csv")
 assert rows.count("\n") == 924_377 and digest(rows) == "b22b471ad73c0623"
 
+# --f2 only adds a column. The digest is of what --f2 --plain printed.
+with_f2 = sweep(lab_study(os.environ["PROGRAM"], 5), "--csv", "--f2")
+assert [row.rpartition(",")[0] for row in with_f2.splitlines()] == rows.splitlines()
+assert digest(with_f2) == "35388e5b596fdf89"
+ranked = sweep(lab_study(os.environ["PROGRAM"], 6), "--f2").splitlines()
+assert ranked[:-11] + [row.rsplit(maxsplit=1)[0] for row in ranked[-11:]] == report.splitlines()
+
 
 def with_fields(study, field, values):
     settings = [setting | {field: value} for setting, value in zip(study["settings"], values)]

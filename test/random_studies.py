@@ -4,6 +4,7 @@ screened. Each study is also swept in finer steps, which --plain would take too 
 program's own checks of its limits. To try more studies than the gate does, pass the first seed and
 how many."""
 import json
+import math
 import os
 import random
 import subprocess
@@ -144,6 +145,31 @@ def compare(study, step, choices, seed):
         assert run(study, "sweep", *options) == run(study, "sweep", *options, "--plain"), seed
 
 
+def counted_references(study):
+    references = []
+    for sampling in study["timetable"]:
+        references.append(sampling["reference"])
+        if sampling["reference"] >= 85:
+            break
+    return references
+
+
+def check_f2(study, step, seed):
+    """Works out each row's f2 as a spreadsheet would, allowing for the curve's rounding."""
+    references = counted_references(study)
+
+    def f2(distances):
+        mean = sum(distance**2 for distance in distances) / len(distances)
+        return max(100 - 25 * math.log10(1 + mean), 0)
+
+    for row in run(study, "sweep", "--csv", "--f2", "--step", step)[1].splitlines()[1:]:
+        *figures, _gap, printed, _cost = map(float, row.split(",")[len(study["settings"]) :])
+        distances = [abs(released - reference) for released, reference in zip(figures, references)]
+        least = f2([distance + 0.005 for distance in distances])
+        most = f2([max(distance - 0.005, 0) for distance in distances])
+        assert least - 0.05 <= printed <= most + 0.05, (seed, row)
+
+
 first, count = map(int, sys.argv[1:] or [0, 30])
 for seed in range(first, first + count):
     rng = random.Random(seed)
@@ -159,6 +185,9 @@ for seed in range(first, first + count):
 
     add_costs(study, rng)
     compare(study, step, [["--tradeoff"]], seed)
+    if len(counted_references(study)) >= 3:
+        compare(study, step, [["--csv", "--f2"]], seed)
+        check_f2(study, step, seed)
 
     add_limits(study, rng)
     compare(study, step, [*choices, ["--tradeoff"]], seed)
