@@ -32,6 +32,11 @@ expect_exit 0 "$PROGRAM" sweep "$here/../examples/plant.json" --step 5 --tradeof
 mv out printed
 expect_exit 1 grep -vxFf "$here/../README.md" printed
 
+# It shows the list that its example of --f2 ends with.
+expect_exit 0 "$PROGRAM" sweep "$study" --step 5 --top 5 --f2
+tail -n 6 out > printed
+expect_exit 1 grep -vxFf "$here/../README.md" printed
+
 expect_exit 1 "$PROGRAM" curve "$study" 100 0 0
 expect_text out 'The blend fails.'
 
