@@ -1,7 +1,7 @@
 # Notes
 
 ## Open questions about the spec
-- What should `sweep --f2` do if a setting is named `f2` or `F2`? The new column would break rule 9, so for now that sweep is refused with exit code 2, even if it would list no blend. The study is still accepted without `--f2`, and by `curve --f2`, which has no such column.
+- May a setting have a `min_share` beside a `max_share` of 0? The ticket on limits said that `min_share` can't exceed `max_share`, but a later ticket's case expects an answer for a setting with 20 and 0. So for now a `max_share` of 0 rules a setting out, whatever its `min_share` is. Any other `min_share` above its `max_share` is refused.
 
 ## Rules that must always hold
 1. No material appears or vanishes: solid, dissolved and withdrawn add up to the dose.
@@ -17,6 +17,7 @@
 11. Limits and costs never change a blend's curve, or whether it's inside the bands.
 12. f2 never decides which blends pass, or their order.
 13. Without `--f2`, no study's answer or speed depends on f2. So a study that has no f2, or has a setting of that name, is refused only with `--f2`.
+14. `sweep --f2` refuses a study with a setting whose name matches `f2`, even if it would list no blend. Every other command accepts that study, including `curve --f2`.
 
 ## Other rules
 - The powder is wet and dispersed at minute 0.

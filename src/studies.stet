@@ -31,7 +31,7 @@ pub data Setting {
 }
   where diameters_um.size == mass_percent.size, "needs one mass_percent for each diameter",
     is_near_100(mass_percent), "mass_percent must total from 99 to 101",
-    (min_share else 0) <= (max_share else 100), "min_share can't exceed max_share"
+    max_share == 0 or (min_share else 0) <= (max_share else 100), "min_share can't exceed max_share"
 
 Setting is Json { null_is_none = false }
 

@@ -66,6 +66,8 @@ fn setting_complaint(fields: Str) -> Text { complaint(`"fine",`, `"fine", ` + fi
 
 test setting_complaint {
   `"min_share": 0, "max_share": 0`   => "accepted"
+  `"min_share": 20, "max_share": 0`  => "accepted"
+  `"min_share": 2, "max_share": 1`   => `"settings[0]": min_share can't exceed max_share`
   `"min_share": 100`                 => "accepted"
   `"min_share": 21, "max_share": 20` => `"settings[0]": min_share can't exceed max_share`
   `"min_share": -1`                  => `"settings[0].min_share": must be 0 to 100`
