@@ -198,10 +198,6 @@ test "a grid that can't be swept is refused" with scenarios {
   with_tool(() => {
     expect run_command("sweep -", input: example.replace(`"settings": [`, more))
       == refusal("there are too many blends to count, so use a larger --step")
-    expect run_command(
-      "sweep -",
-      input: with_max_settings(example.replace(`"settings": [`, more), 1),
-    ) == refusal("there are too many blends to count, so use a larger --step")
     outcome = run_command("sweep study.json --step {each(0, 3, 200)}")
     expect outcome.exit_code == 2 and outcome.stderr.contains("must divide 100")
   })
@@ -320,6 +316,100 @@ test "a sweep of twelve settings, two at a time, never meets the other blends" w
   with_tool(() => {
     expect run_command("sweep - --top 2{each("", " --plain")}", input: study)
       == CommandResult { stdout: twelve_report }
+  })
+}
+
+// Returns a study whose settings go evenly from 8 to 120 micrometers. `fields` gives each of them
+// more fields, each after a comma.
+fn graded(count: Size, fields: fn(Size) -> Text) -> Text {
+  settings = List.filled_by(count, i => {
+    size = (80.0 * F64(15).pow(F64(i) / F64(count - 1))).round() / 10.0
+    sizes = "\"diameters_um\": [{size}, {(1.6 * size).to_fixed(1)}], \"mass_percent\": [60, 40]"
+    "\{\"name\": \"m{i + 1}\", {sizes}{fields(i)}}"
+  })
+
+  with_timetable(example.cut_text(`"settings"`).0 + "\"settings\": [{settings.join(", ")}], ", [
+    (5, 31, 36, 41),
+    (15, 50, 55, 60),
+    (30, 62, 67, 72),
+    (60, 73, 78, 83),
+  ])
+}
+
+const fourteen_report: Str = embed "../test/fourteen.out"
+const fifteen_report: Str = embed "../test/fifteen.out"
+const twenty_four_report: Str = embed "../test/twenty_four.out"
+
+test "a few allowed blends are swept, whether or not the others can be counted" with scenarios {
+  set_time_limit(120s)
+
+  (count, options, report) = each(
+    (14, "--top 2", fourteen_report),
+    (15, "--top 3", fifteen_report),
+    (24, "--top 1 --f2", twenty_four_report),
+  )
+
+  with_tool(() => {
+    expect run_command("sweep - {options}", input: with_max_settings(graded(count, _ => ""), 2))
+      == CommandResult { stdout: report }
+  })
+}
+
+const fifteen_tradeoff: Str = embed "../test/fifteen_tradeoff.out"
+
+test "so they are with --tradeoff, --csv and --plain" with scenarios {
+  set_time_limit(120s)
+
+  prices = [140, 118, 99, 83, 70, 59, 50, 42, 35, 30, 25, 21, 18, 15, 12]
+  study = graded(15, i => {
+    ", \"cost_per_kg\": {prices[i]}, \"min_share\": 20{if i == 1 { `, "max_share": 0` } else { "" }}"
+  })
+
+  with_tool(() => {
+    expect run_command(
+      "sweep - --tradeoff --csv{each("", " --plain")}",
+      input: with_max_settings(study, 2),
+    ) == CommandResult { stdout: fifteen_tradeoff }
+  })
+}
+
+const thirty_four_report: Str = embed "../test/thirty_four.out"
+
+// Half of the dose could be shared among these settings in more than 2^63 ways.
+test "so they are if only max_share cuts them down" with scenarios {
+  set_time_limit(120s)
+
+  study = with_timetable(graded(34, _ => `, "max_share": 3`), [
+    (5, 43, 44, 45),
+    (15, 61, 62, 63),
+    (30, 72, 73, 74),
+    (60, 82, 83, 84),
+  ])
+
+  with_tool(() => {
+    expect run_command("sweep - --top 0{each("", " --plain")}", input: study)
+      == CommandResult { stdout: thirty_four_report }
+  })
+}
+
+test "limits may allow none of too many blends to count" with scenarios {
+  study = with_max_settings(graded(15, _ => `, "max_share": 49`), 2)
+  start = fifteen_report.cut_text("Within").0
+  with_tool(() => {
+    expect run_command("sweep -", input: study) == CommandResult {
+      exit_code: 1,
+      stdout: "{start}Within the limits: 0\nInside every band: 0\n",
+    }
+  })
+}
+
+test "a sweep is refused if its limits still allow too many blends" with scenarios {
+  study = with_max_settings(graded(15, _ => `, "cost_per_kg": 1`), 14)
+  with_tool(() => {
+    expect run_command(
+      "sweep -{each("", " --csv", " --tradeoff", " --f2", " --plain")}",
+      input: study,
+    ) == refusal("there are too many blends to count, so use a larger --step")
   })
 }
 
