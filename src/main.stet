@@ -14,6 +14,7 @@ import ./similarity { Yardstick }
 import ./sketches { Sketcher }
 import ./studies { Study }
 import ./sweeps { Plan }
+import ./tallies
 import ./trials { Trial }
 
 // Simulates blends of milled powder dissolving in a test vessel.
@@ -98,6 +99,12 @@ fn sweep(study: Study, options: Sweep) -> Bool {
   claim before sweeps.rank(grid: swept) { has_the_allowed_blends(swept, study, options.step) }
   claim before sweeps.trade_off(grid: swept) { has_the_allowed_blends(swept, study, options.step) }
   claim before print_rows(grid: swept) { has_the_allowed_blends(swept, study, options.step) }
+
+  // A sweep is refused as too large only if too many blends are allowed, and never runs if they
+  // are.
+  spec is_too_large = tallies.blend_count(study.limits(), options.step) > 1 << 56
+  claim if fails Mistake(:too_many_blends) { is_too_large }
+  claim if is_too_large { fails Mistake(_) or fails NamedF2(_) }
 
   // A sweep that's refused prints nothing.
   claim if fails Mistake(_) or fails NamedF2(_) { print never called }

@@ -1,6 +1,11 @@
 // What a tally's counts are.
 part of tallies
 
+// How many blends keep the limits, and have shares that are multiples of `step`.
+pub spec fn blend_count(limits: Limits, step: Step) -> Int {
+  ways(limits.ranges, step, 0, 100 / step, min(limits.max_settings, 100 / step))
+}
+
 // The ways for the settings from `setting` on to share `steps`, with at most `slots` getting any.
 pub spec fn ways(ranges: [Range], step: Step, setting: Int, steps: Int, slots: Int) -> Int {
   below(ranges, step, setting, steps, slots, steps + 1)
