@@ -18,6 +18,7 @@
 12. f2 never decides which blends pass, or their order.
 13. Without `--f2`, no study's answer or speed depends on f2. So a study that has no f2, or has a setting of that name, is refused only with `--f2`.
 14. `sweep --f2` refuses a study with a setting whose name matches `f2`, even if it would list no blend. Every other command accepts that study, including `curve --f2`.
+15. A sweep is refused as too large exactly when more than 2^56 blends are allowed at its step, whichever limits and options it has.
 
 ## Other rules
 - The powder is wet and dispersed at minute 0.
@@ -39,4 +40,4 @@
 - Only the `reference` decides which sampling times count for f2, so they're the same for every blend. The gap and the ranking still cover all the times.
 - A field that the program doesn't know is refused, so that a misspelling can't silently leave a default in force.
 - A sweep that fails one of its own checks stops, and doesn't fall back on the plain version. `--csv` may already have printed some rows by then.
-- `--step` has to divide 100. A sweep of more than 2^56 blends, such as 15 settings at 1%, is refused, however few of them the limits allow. Any smaller one is run, however long it takes, and the report gives its size before it starts.
+- `--step` has to divide 100. A sweep that isn't too large is run, however long it takes, and the report gives its size before it starts.

@@ -38,10 +38,14 @@ pub type Grid {
   pub readonly settings: Size,
   pub readonly step: Step,
   pub readonly size: Size,
-  pub readonly unlimited_size: Size,
+  pub readonly unlimited_size: Size?,  // It's none if there would be too many to count.
   pub readonly tally: Frozen<Tally>,
 } where settings > 0, ways_to_split(100 / step, settings) == unlimited_size
-  claim @unlimited_size == splits(100 / @step, @settings)
+  claim if @unlimited_size is some(count) {
+    count == splits(100 / @step, @settings)
+  } else {
+    splits(100 / @step, @settings) > 1 << 56
+  }
   claim @tally.step == @step and @tally.limits.ranges.size == @settings
   claim @size
     == tallies.ways(@tally.limits.ranges, @step, 0, @tally.start.steps, @tally.start.slots)
@@ -85,6 +89,23 @@ pub proof fn is_in_order(grid: Grid, a: Blend, b: Blend, setting: Size) {
   earlier_place(grid.tally, a.shares, b.shares, setting)
 }
 
+// Returns none if the limits allow too many blends to number. They may allow none.
+pub fn Grid.new(take limits: Limits, step: Step) -> Grid? {
+  require limits.ranges.size > 0
+  claim (result is none) == (tallies.blend_count(old limits, step) > 1 << 56)
+  claim if result is some(grid) { grid.step == step and grid.tally.limits == old limits }
+
+  settings = limits.ranges.size
+  tally = try Tally.new(limits, step)
+  Grid {
+    settings,
+    step,
+    size: tally.ways_below(tally.start, tally.start.steps + 1),
+    unlimited_size: ways_to_split(100 / step, settings),
+    tally: Frozen.of(tally),
+  }
+}
+
 // Returns a grid with no limits, or none if there are too many blends to number.
 pub fn Grid.of(settings: Size, step: Step) -> Grid? {
   require settings > 0
@@ -96,43 +117,26 @@ pub fn Grid.of(settings: Size, step: Step) -> Grid? {
     }
   }
 
-  size = try ways_to_split(100 / step, settings)
-  tally =
-    Tally.new(Limits { max_settings: settings, ranges: List.filled(settings, Range {}) }, step)
-  proof unlimited_ways(
-    tally.limits.ranges,
-    step,
-    0,
-    tally.start.steps,
-    tally.start.slots,
-    tally.start.steps + 1,
-  )
-  Grid { settings, step, size, unlimited_size: size, tally: Frozen.of(tally) }
-}
-
-// Returns the grid that has these limits in place of its own. It may be empty.
-pub fn Grid.within(self, take limits: Limits) -> Grid {
-  require limits.ranges.size == @settings
-  claim result.settings == @settings and result.step == @step and result.tally.limits == old limits
-
-  tally = Tally.new(limits, @step)
-  Grid {
-    ..self,
-    size: tally.ways_below(tally.start, tally.start.steps + 1),
-    tally: Frozen.of(tally),
-  }
+  ranges = List.filled(settings, Range {})
+  proof unlimited_ways(ranges, step, 0, 100 / step, min(settings, 100 / step), 100 / step + 1)
+  Grid.new(Limits { max_settings: settings, ranges }, step)
 }
 
 // Whether its limits leave out any blend.
-pub fn Grid.is_limited(self) -> Bool { @size < @unlimited_size }
+pub fn Grid.is_limited(self) -> Bool { @unlimited_size != @size }
 
 // Returns the grids whose blends are all in this one, from the smallest up to this one itself.
 pub fn Grid.subgrids(self) -> List<Grid> {
   var found = List<Grid>()
   for step in reverse @step..=100 {
     if step % @step != 0 or 100 % step != 0 { continue }
-    unlimited = Grid.of(@settings, step) else panic("it's no larger than this grid")
-    found.push(if @is_limited() { unlimited.within(@tally.limits) } else { unlimited })
+    subgrid = if @is_limited() {
+      Grid.new(copy @tally.limits, step)
+    } else {
+      Grid.of(@settings, step)
+    }
+
+    found.push(subgrid else panic("it's no larger than this grid"))
   }
 
   found

@@ -64,7 +64,7 @@ test "a limited grid has just the allowed blends, in dictionary order" (seed: u3
   (settings, step) =
     rng.choice([(1, 1), (2, 1), (3, 4), (4, 10), (6, 25), (9, 50)]) else panic("there are grids")
   chosen = fixtures.any_limits(settings, edit rng)
-  grid = grid_of(settings, step).within(chosen)
+  grid = fixtures.limited_grid(chosen, step)
   for subgrid in grid.subgrids() {
     all = all_splits(100, settings, subgrid.step)
     allowed = all.filter(shares => chosen.allow(Blend.of(shares) else panic("they total 100")))
@@ -75,9 +75,27 @@ test "a limited grid has just the allowed blends, in dictionary order" (seed: u3
 
 test "the largest grid can be limited" {
   ranges = List.filled(14, Range {})
-  pairs = grid_of(14, 1).within(Limits { max_settings: 2, ranges })
+  pairs = fixtures.limited_grid(Limits { max_settings: 2, ranges }, 1)
   expect pairs.size == 14 + 91 * 99 and pairs.blend(pairs.size - 1) == Blend.unmixed(14, 0)
 
-  loose = grid_of(14, 1).within(Limits { max_settings: Int.max_value(), ranges })
+  loose = fixtures.limited_grid(Limits { max_settings: Int.max_value(), ranges }, 1)
   expect loose.size == loose.unlimited_size
+}
+
+// Each of the first settings takes 0 or 1, and the last few take the rest in exactly one way.
+fn doubling_limits(doublings: Size) -> Limits {
+  fillers = [1, 2, 4, 8, 16, 32, 64].map(share => Range { least: share, most: share })
+  Limits { max_settings: 100, ranges: List.filled(doublings, Range { most: 1 }) + fillers }
+}
+
+test "a grid may have 2^56 blends, and not one more" {
+  set_time_limit(120s)
+
+  var chosen = doubling_limits(56)
+  largest = fixtures.limited_grid(chosen, 1)
+  expect largest.size == 1 << 56 and largest.unlimited_size is none
+  expect largest.blend(largest.size - 1).shares[..56].all(share => share == 1)
+
+  chosen.ranges.insert(each(0, 63), Range { least: 100 })
+  expect Grid.new(chosen, 1) is none
 }

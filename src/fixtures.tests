@@ -130,7 +130,11 @@ pub fn any_limits(settings: Size, edit rng: Rng) -> Limits {
 }
 
 pub fn any_limited_grid(settings: Size, step: Step, edit rng: Rng) -> Grid {
-  (Grid.of(settings, step) else panic("the grid is small")).within(any_limits(settings, edit rng))
+  limited_grid(any_limits(settings, edit rng), step)
+}
+
+pub fn limited_grid(chosen: Limits, step: Step) -> Grid {
+  Grid.new(chosen, step) else panic("the grid is small")
 }
 
 // Returns prices of any size. Some have so few values that many blends cost the same.

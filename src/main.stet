@@ -114,8 +114,7 @@ fn sweep(study: Study, options: Sweep) -> Bool {
 
   extras = Extras { yardstick: yardstick_if(options.f2, study), prices: study.prices() }
   if options.f2 and study.repeated_name(has_f2: true) is some(name) { fail NamedF2 { name } }
-  unlimited = Grid.of(study.settings.size, options.step) else fail Mistake.too_many_blends
-  grid = unlimited.within(study.limits())
+  grid = Grid.new(study.limits(), options.step) else fail Mistake.too_many_blends
   trial = Trial.new(study)
   plan = Plan { is_plain: options.plain }
   if options.tradeoff {

@@ -9,7 +9,7 @@ import ./trials { Trial }
 
 // `settings` has the study's index for each setting in the new order, and `places` undoes that.
 // `sizes[i][steps]` is how many ways the study's settings from `i` on can share `steps` with no
-// limits. It's quicker to read than the grid's tally.
+// limits. It's quicker to read than the grid's tally, and is empty if the grid is limited.
 pub type Order { settings: List<Size>, places: List<Size>, grid: Grid, sizes: List<List<Size>> }
 
 pub fn Order.of(trial: Trial, grid: Grid) -> Order {
@@ -25,7 +25,7 @@ pub fn Order.of(trial: Trial, grid: Grid) -> Order {
   }
 
   places = List.filled_by(grid.settings, i => Size(settings.find(i) else panic("each is placed")))
-  Order { settings, places, grid, sizes: family_sizes(grid) }
+  Order { settings, places, grid, sizes: if grid.is_limited() { [] } else { family_sizes(grid) } }
 }
 
 fn distance(a: [F64], b: [F64]) -> F64 {
@@ -52,7 +52,8 @@ pub fn Order.arrange(self, trial: Trial) -> Trial {
 // Returns the same blends, numbered in the new order.
 pub fn Order.arranged_grid(self) -> Grid {
   own = @grid.tally.limits
-  @grid.within(Limits { ..own, ranges: @settings.map(i => own.ranges[i]) })
+  Grid.new(Limits { ..own, ranges: @settings.map(i => own.ranges[i]) }, @grid.step)
+    else panic("it has the same blends")
 }
 
 // Returns the number in the study's own grid of a blend from the arranged trial.

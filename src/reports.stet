@@ -30,8 +30,8 @@ pub fn introduction(study: Study, trial: Trial, grid: Grid) -> Text {
     rows.push(labeled("all {setting.name}", released_cells(ledgers)))
   }
 
-  var text =
-    "{aligned(rows)}\nBlends in steps of {grid.step}%: {grid.unlimited_size.with_commas()}\n"
+  unlimited = grid.unlimited_size?.with_commas() else "too many to count"
+  var text = "{aligned(rows)}\nBlends in steps of {grid.step}%: {unlimited}\n"
   if study.has_limits() { text.add("Within the limits: {grid.size.with_commas()}\n") }
   text
 }

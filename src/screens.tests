@@ -20,7 +20,7 @@ fn numbers(list: Shortlist) -> List<Int> {
 fn expect_agreement(study: Study, edit rng: Rng, chosen: Limits? = none) {
   step = rng.choice([1, 2, 10, 25]) else panic("there are steps")
   unlimited = Grid.of(study.settings.size, step) else panic("the grid is small")
-  grid = if chosen is some(given) { unlimited.within(given) } else { unlimited }
+  grid = if chosen is some(given) { fixtures.limited_grid(given, step) } else { unlimited }
   if grid.size == 0 { return }
   first = rng.below(grid.size)
   end = min(first + 1 + rng.below(150), grid.size)

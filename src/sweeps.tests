@@ -1,5 +1,6 @@
 import random
 import ./fixtures
+import ./limits
 import ./shortlists { Run }
 import ./studies { Study }
 
@@ -138,13 +139,27 @@ test "limits only take blends out of a sweep's ranking" (seed: u32) {
     .map(number => unlimited.blend(number))
     .filter(blend => chosen.allow(blend))
 
-  (grid, top) = (unlimited.within(chosen), rng.choice([1, 3, 1000]) else panic("there are lengths"))
+  grid = fixtures.limited_grid(chosen, step)
+  top = rng.choice([1, 3, 1000]) else panic("there are lengths")
   plan = Plan { parts: 1 + rng.below(5), blends_per_list: 1 + rng.below(30), scouts: 1 }
   for kind in [plan, Plan { ..plan, least_screened: 0 }, Plan { ..plan, is_plain: true }] {
     ranking = rank(trial, grid, kind, top)
     expect ranking.pass_count == expected.size
     expect ranking.best.map(pass => grid.blend(pass.number)) == expected.first_items(top)
   }
+}
+
+test "a screen ranks a few allowed blends out of too many to count" {
+  set_time_limit(120s)
+
+  var rng = random.new(each(0..2))
+  ranges = List.filled(24, limits.Range { least: 50 })
+  grid = fixtures.limited_grid(limits.Limits { max_settings: 24, ranges }, 1)
+  study = fixtures.with_settings(fixtures.example(), 24, edit rng)
+  trial = fixtures.with_tight_bands(Trial.new(study), grid, 0, grid.size, edit rng)
+  expect grid.size == 300 and grid.unlimited_size is none
+  expect rank(trial, grid, Plan { least_screened: 0, scouts: 1 }, 3)
+    == rank(trial, grid, Plan { is_plain: true }, 3)
 }
 
 test "every kind of trade-off lists the blends that none as cheap outranks" (seed: u32) {

@@ -26,12 +26,18 @@ pub type Tally {
   claim @levels.size == @limits.ranges.size
   claim every setting, level in @levels { level.is_for(@limits.ranges, @step, setting, @start) }
 
-// A setting, which takes either no steps, or from `fewest` to `most`. `later[slots][steps]` is the
-// number of ways for the settings after it to share fewer than `steps` steps.
+// Any count above 2^56 is kept as this, so that 101 of them still fit in an Int. Even a small grid
+// can have such counts, for a rest that none of its blends leaves.
+const too_many = (1 << 56) + 1
+
+// A setting, which takes either no steps, or from `fewest` to `most`. `later[slots][steps]` totals
+// the counts of ways for the settings after it to share each number of steps under `steps`.
 type Level { fewest: Share, most: Share, later: List<List<Int>> }
 
-pub fn Tally.new(take limits: Limits, step: Step) -> Tally {
-  claim result.limits == old limits and result.step == step
+// Returns none if the limits allow too many blends to number.
+pub fn Tally.new(take limits: Limits, step: Step) -> Tally? {
+  claim (result is none) == (blend_count(old limits, step) > 1 << 56)
+  claim if result is some(tally) { tally.limits == old limits and tally.step == step }
 
   steps = 100 / step
   start = Rest { setting: 0, steps, slots: min(limits.max_settings, steps) }
@@ -41,6 +47,7 @@ pub fn Tally.new(take limits: Limits, step: Step) -> Tally {
   var levels = List<Level>()
   for setting, range in reverse limits.ranges {
     invariant are_totals(later, limits.ranges, step, setting, start)
+    invariant ways(limits.ranges, step, setting, steps, start.slots) < too_many
     invariant levels.size == limits.ranges.size - setting
     invariant every i, level in levels {
       level.is_for(limits.ranges, step, limits.ranges.size - 1 - i, start)
@@ -50,10 +57,17 @@ pub fn Tally.new(take limits: Limits, step: Step) -> Tally {
     later = List.filled_by(start.slots + 1, slots => level.running_totals(steps, slots))
     prove every slots in 0..start.slots + 1 {
       every shared in 0..steps + 1 {
-        level.below(shared, slots, shared + 1) == ways(limits.ranges, step, setting, shared, slots)
+        capped(level.below(shared, slots, shared + 1))
+          == capped(ways(limits.ranges, step, setting, shared, slots))
       }
     } by {
       level_counts(level, limits.ranges, step, setting, start, shared, slots, shared + 1)
+    }
+
+    // The earlier settings may always take nothing, so they can only add to this count.
+    if level.ways_below(steps, start.slots, steps + 1) >= too_many {
+      proof more_settings(limits.ranges, step, setting, steps, start.slots)
+      return none
     }
 
     levels.push(level)
@@ -73,18 +87,19 @@ fn Level.running_totals(self, most_steps: Int, slots: Int) -> List<Int> {
   require most_steps >= 0
   claim result.size == most_steps + 2
   claim every steps in 0..most_steps + 1 {
-    result[steps + 1] - result[steps] == @below(steps, slots, steps + 1)
+    result[steps + 1] - result[steps] == capped(@below(steps, slots, steps + 1))
   }
 
   var totals: List<Int> = [0]
   for steps in 0..most_steps + 1 {
-    totals.push(totals[steps] + @ways_below(steps, slots, steps + 1))
+    totals.push(totals[steps] + min(@ways_below(steps, slots, steps + 1), too_many))
   }
 
   totals
 }
 
 // Returns the number of ways to share the rest in which the next setting takes under `taken` steps.
+// That fits a Size if some blend leaves this rest.
 pub fn Tally.ways_below(self, rest: Rest, taken: Int) -> Size {
   claim result == below(@limits.ranges, @step, rest.setting, rest.steps, rest.slots, taken)
 

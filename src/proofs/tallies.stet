@@ -49,6 +49,8 @@ spec fn Level.takes(self, range: Range, step: Step) -> Bool {
     and every taken in 1..101 { admits(range, taken * step) == (@fewest <= taken <= @most) }
 }
 
+spec fn capped(count: Int) -> Int { min(count, too_many) }
+
 // Whether these are the running totals of the ways for the settings from `setting` on.
 spec fn are_totals(
   rows: [List<Int>],
@@ -59,7 +61,7 @@ spec fn are_totals(
 ) -> Bool {
   rows.size == start.slots + 1 and every slots, row in rows {
     row.size == start.steps + 2 and every steps in 0..start.steps + 1 {
-      row[steps + 1] - row[steps] == ways(ranges, step, setting, steps, slots)
+      row[steps + 1] - row[steps] == capped(ways(ranges, step, setting, steps, slots))
     }
   }
 }
@@ -94,7 +96,8 @@ proof fn level_counts(
   require level.is_for(ranges, step, setting, start), start.steps <= 100
   decreases taken
   claim if 0 <= steps <= start.steps and 0 <= slots <= start.slots {
-    level.below(steps, slots, taken) == below(ranges, step, setting, steps, slots, taken)
+    capped(level.below(steps, slots, taken))
+      == capped(below(ranges, step, setting, steps, slots, taken))
   }
 
   if taken > 1 {
@@ -118,6 +121,19 @@ pub proof fn more_taken(
 
   if fewer < more {
     more_taken(ranges, step, setting, steps, slots, fewer, more - 1)
+  }
+}
+
+proof fn more_settings(ranges: [Range], step: Step, setting: Int, steps: Int, slots: Int) {
+  require 0 <= setting <= ranges.size
+  decreases setting
+  claim ways(ranges, step, setting, steps, slots) <= ways(ranges, step, 0, steps, slots)
+
+  if setting > 0 {
+    more_settings(ranges, step, setting - 1, steps, slots)
+    if steps >= 0 {
+      more_taken(ranges, step, setting - 1, steps, slots, 1, steps + 1)
+    }
   }
 }
 
