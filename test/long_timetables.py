@@ -1,10 +1,12 @@
 #!/usr/bin/env python3
 """Times the built program, $PROGRAM, on a probe's long timetables. Each study is swept again with
 enough unused settings to do without a screen, which has to give the same answer, and mustn't be
-much quicker. Times are the processor's, so that other work on the machine matters little."""
+much quicker. Times are the processor's, so that other work on the machine matters little. To try
+more studies than the gate does, pass the first seed and how many."""
 import json
 import os
 import pathlib
+import random
 import resource
 import subprocess
 import sys
@@ -66,3 +68,47 @@ def compare(study, *options, most_times=2.5):
 
 compare(probe_study(24, 2880) | {"max_settings": 3}, "--step", 4)
 compare(probe_study(20, 2880) | {"max_settings": 3}, "--step", 4)
+
+# Where a screen does pay, it has to stay: on a grid with no gaps, and where few blends come close.
+compare(probe_study(5, 200), most_times=0.3)
+hopeless = probe_study(24, 360) | {"max_settings": 4}
+hopeless["timetable"][-1].update(low=1, reference=2, high=3)
+compare(hopeless, "--step", 10, most_times=0.5)
+
+
+def limit_somehow(study, rng):
+    kind = rng.choice(["none", "max_settings", "max_settings", "min_share", "max_share"])
+    if kind == "max_settings":
+        study[kind] = rng.randint(2, 5)
+    for setting in study["settings"]:
+        setting["cost_per_kg"] = rng.randint(10, 100)
+        if kind == "min_share":
+            setting[kind] = rng.randint(15, 35)
+        if kind == "max_share":
+            setting[kind] = rng.choice([0, 20, 20, 50])
+
+
+def finest_step(study, most_blends):
+    """A report gives its size before it starts, so this needn't wait for any sweep."""
+    brief = study | {"timetable": study["timetable"][:1]}
+    for step in (1, 2, 4, 5, 10, 20, 25):
+        command = [PROGRAM, "sweep", "-", "--step", str(step)]
+        pipes = dict(stdin=subprocess.PIPE, stdout=subprocess.PIPE, stderr=subprocess.DEVNULL)
+        with subprocess.Popen(command, text=True, **pipes) as sweep:
+            sweep.stdin.write(json.dumps({"max_settings": 100} | brief))
+            sweep.stdin.close()
+            line = next((line for line in sweep.stdout if line.startswith("Within")), None)
+            sweep.kill()
+        if line and int(line.split()[-1].replace(",", "")) <= most_blends:
+            return step
+    return 50
+
+
+first, count = map(int, sys.argv[1:] or [0, 12])
+for seed in range(first, first + count):
+    rng = random.Random(seed)
+    study = probe_study(rng.randint(6, 24), rng.choice([200, 500, 1200]))
+    limit_somehow(study, rng)
+    options = rng.choice([[], ["--top", 100], ["--tradeoff"], ["--csv"]])
+    step = finest_step(study, 100_000 if "--csv" in options else 1_200_000)
+    compare(study, "--step", step, *options)
