@@ -23,26 +23,37 @@ import ./trials { Band }
 const edges = 16
 type Row = [F32; 2 * edges]
 
-// `weights` has those for each pair of settings i <= j, in order. Each pair takes `depth` rows.
-pub type Screen { settings: Size, depth: Size, weights: List<Row> }
+// `weights` has those for each pair of settings i <= j, in order. Each pair takes `depth` rows. A
+// screen that has left out some bands isn't whole, and can only rule blends out.
+pub type Screen { settings: Size, depth: Size, is_whole: Bool, weights: List<Row> }
 
-// `near_low` and `near_high` have an envelope for each band, which should be tight at that edge.
-pub fn Screen.new(bands: [Band], near_low: [Envelope], near_high: [Envelope]) -> Screen {
-  require near_low[0].least.settings >= 3
+// `near_low` and `near_high` have an envelope for each band, which should be tight at that edge. If
+// more than `most_bands` could fail a blend, it takes the narrowest of each few neighbors.
+pub fn Screen.new(
+  bands: [Band],
+  near_low: [Envelope],
+  near_high: [Envelope],
+  most_bands: Size,
+) -> Screen {
+  require near_low[0].least.settings >= 3, most_bands > 0
 
   settings = near_low[0].least.settings
+  closed = List.filled_by(bands.size, i => i).filter(i => bands[i].low > 0 or bands[i].high < dose)
+  kept = closed.chunks(max(closed.size.ceil_div(most_bands), 1)).map(few => {
+    few.min_by(i => bands[i].high - bands[i].low) else panic("a chunk isn't empty")
+  })
 
   // Spare lanes have weights of 0, which every blend satisfies. So do edges that none can cross.
-  depth = (2 * bands.size).ceil_div(edges)
+  depth = max((2 * kept.size).ceil_div(edges), 1)
   weights = List.filled(pairs(settings) * depth, [F32(0); 2 * edges])
-  var screen = Screen { settings, depth, weights }
-  for i, band in bands {
-    if band.low > 0 {
-      screen.set_edge(2 * i, band.low, 1.0, near_low[i].least, near_low[i].most)
+  var screen = Screen { settings, depth, is_whole: kept.size == closed.size, weights }
+  for place, i in kept {
+    if bands[i].low > 0 {
+      screen.set_edge(2 * place, bands[i].low, 1.0, near_low[i].least, near_low[i].most)
     }
 
-    if band.high < dose {
-      screen.set_edge(2 * i + 1, band.high, -1.0, near_high[i].most, near_high[i].least)
+    if bands[i].high < dose {
+      screen.set_edge(2 * place + 1, bands[i].high, -1.0, near_high[i].most, near_high[i].least)
     }
   }
 
@@ -68,6 +79,40 @@ fn Screen.set_edge(edit self, edge: Size, mass: Mass, inward: F64, worst: Form, 
 
 fn pairs(settings: Size) -> Size { settings * (settings + 1) / 2 }
 
+// The costs of making each weight, of looking along a strip of a plane, and of sketching a blend,
+// at each sample. They were measured, and their unit is the cost of splitting one weight.
+const cost_to_make = 40_000.0
+const cost_of_strip = 32.0
+const cost_to_sketch = 22.0
+
+// A sketch also has work that's the same for any timetable. It's as much as this many samples.
+const samples_per_setting = 14.0
+
+const probes = 256
+
+// Estimates whether a screen that has all of a timetable's bands is quicker than sketching every
+// blend. It isn't if the families are small, as they are when most settings have no share.
+pub fn pays_for_every_band(grid: Grid, samples: Size) -> Bool {
+  require grid.settings >= 3, grid.size > 0, samples > 0
+
+  // Each blend bears its part of the cost of every family that it's in.
+  var total = 0.0
+  for probe in 0..probes {
+    number = grid.size.mul_div(2 * probe + 1, 2 * probes, :down) else panic("it's in the grid")
+    var rest = grid.tally.start
+    for share in grid.blend(number).shares[..grid.settings - 3] {
+      rest = rest.after(share / grid.step)
+      free = grid.settings - rest.setting
+      strips = if free == 3 { rest.steps / lines + 1 } else { 0 }
+      size = grid.tally.ways_below(rest, rest.steps + 1)
+      total += (F64(pairs(free)) + cost_of_strip * F64(strips)) / F64(size)
+    }
+  }
+
+  screening = total / F64(probes) + cost_to_make * F64(pairs(grid.settings)) / F64(grid.size)
+  screening < cost_to_sketch * (1.0 + samples_per_setting * F64(grid.settings) / F64(samples))
+}
+
 // What to do with a blend that surely passes.
 pub type Purpose = count | list
 
@@ -86,7 +131,7 @@ pub fn Screen.sift(
   require first < end <= grid.size, grid.settings == @settings, enough > 0
 
   var walk = Walk {
-    purpose,
+    purpose: if @is_whole { purpose } else { :list },
     enough,
     depth: @depth,
     shares: List.filled(@settings, Share(0)),

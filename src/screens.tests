@@ -8,16 +8,16 @@ import ./studies { Amount, Study }
 import ./surveys { Survey }
 import ./trials { Trial }
 
-fn screen_of(trial: Trial, grid: Grid, scouts: Size) -> Screen {
+fn screen_of(trial: Trial, grid: Grid, scouts: Size, most_bands: Size = 1000) -> Screen {
   survey = Survey.of(trial, Simulator.new(trial), grid, scouts)
-  Screen.new(trial.bands(), survey.low, survey.high)
+  Screen.new(trial.bands(), survey.low, survey.high, most_bands)
 }
 
 fn numbers(list: Shortlist) -> List<Int> {
   list.runs.flat_map(run => List.filled_by(run.size, i => run.first + i))
 }
 
-fn expect_agreement(study: Study, edit rng: Rng, chosen: Limits? = none) {
+fn expect_agreement(study: Study, edit rng: Rng, chosen: Limits? = none, most_bands: Size = 1000) {
   step = rng.choice([1, 2, 10, 25]) else panic("there are steps")
   unlimited = Grid.of(study.settings.size, step) else panic("the grid is small")
   grid = if chosen is some(given) { fixtures.limited_grid(given, step) } else { unlimited }
@@ -26,7 +26,7 @@ fn expect_agreement(study: Study, edit rng: Rng, chosen: Limits? = none) {
   end = min(first + 1 + rng.below(150), grid.size)
   trial = fixtures.with_tight_bands(Trial.new(study), grid, first, end, edit rng)
   passing = plain.passes(trial, grid, first, end).map(pass => Int(pass.number))
-  screen = screen_of(trial, grid, 1)
+  screen = screen_of(trial, grid, 1, most_bands)
 
   listed = screen.sift(grid, first, end, :list, grid.size)
   expect listed.counted == 0 and numbers(listed.list).filter(n => passing.has(n)) == passing
@@ -57,6 +57,26 @@ test "that holds when the edges take more than one row" {
   var rng = random.new(each(0..3))
   timetable = fixtures.open_bands(List.filled_by(21, i => Amount(F64(3 * i + 1))))
   expect_agreement(Study { ..fixtures.example(), timetable }, edit rng)
+}
+
+test "and when the screen leaves out some of the bands" (seed: u32) {
+  var rng = random.new(seed)
+  study = fixtures.with_settings(fixtures.varied_study(edit rng), 3 + rng.below(4), edit rng)
+  most_bands = 1 + rng.below(3)
+  expect_agreement(study, edit rng, none, most_bands)
+}
+
+test "a screen that only leaves out open bands can still count blends" {
+  study = fixtures.example()
+  timetable = fixtures.open_bands([1.0, 2.0, 3.0]) + study.timetable
+  trial = Trial.new(Study { ..study, timetable })
+  grid = Grid.of(3, 1) else panic("the grid is small")
+  expect screen_of(trial, grid, 256, most_bands: 6)
+      .sift(grid, 0, grid.size, :count, grid.size).counted
+    > 0
+  expect screen_of(trial, grid, 256, most_bands: 5)
+      .sift(grid, 0, grid.size, :count, grid.size).counted
+    == 0
 }
 
 test "under a tenth of the example's blends are left to simulate" {
@@ -110,7 +130,7 @@ test "a screen settles a blend only as its forms say" (seed: u32) {
   edge = (masses[rng.below(grid.size)] + rng.float()).to_int_clamped(0, dose)
   (low, high) = if rng.chance(0.5) { (edge, dose) } else { (0, edge) }
   envelope = Envelope { least: form, most: form }
-  screen = Screen.new([Band { low, reference: edge, high }], [envelope], [envelope])
+  screen = Screen.new([Band { low, reference: edge, high }], [envelope], [envelope], 1)
   passes = masses.map(mass => F64(low) <= mass <= F64(high))
   for purpose in Purpose.all {
     sifted = screen.sift(grid, 0, grid.size, purpose, grid.size)

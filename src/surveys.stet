@@ -24,13 +24,13 @@ type Level = low | reference | high
 type Target { level: Level, first: Size, end: Size }
 
 // Returns none if the envelopes say nothing, since the liquid may be saturated from the start.
-pub fn Survey.at_edges(self, bands: [Band]) -> Screen? {
-  if @reference[0].least.reach() == 0.0 { none } else { Screen.new(bands, @low, @high) }
+pub fn Survey.at_edges(self, bands: [Band], most_bands: Size) -> Screen? {
+  if @reference[0].least.reach() == 0.0 { none } else { Screen.new(bands, @low, @high, most_bands) }
 }
 
 // Returns a screen for bands that are much narrower than the study's.
-pub fn Survey.at_reference(self, bands: [Band]) -> Screen {
-  Screen.new(bands, @reference, @reference)
+pub fn Survey.at_reference(self, bands: [Band], most_bands: Size) -> Screen {
+  Screen.new(bands, @reference, @reference, most_bands)
 }
 
 // In a longer timetable, neighboring samples share their centers.

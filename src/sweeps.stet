@@ -19,10 +19,11 @@ pub data Plan {
   parts: Size = 64,               // A core takes a part of the grid at a time,
   blends_per_list: Size = 1024,   // and holds about this many of its blends at once.
   least_screened: Size = 16_384,  // A smaller grid is quicker to simulate than to survey.
+  thin_bands: Size = 16,          // A screen keeps this many bands, if it can't afford them all.
   scouts: Size = 2048,
   audits: Size = 32,               // A sweep checks itself in about this many places,
   least_per_audit: Size = 65_536,  // or in fewer if they'd be closer than this.
-} where parts > 0, blends_per_list > 0, scouts > 0, audits > 0
+} where parts > 0, blends_per_list > 0, thin_bands > 0, scouts > 0, audits > 0
 
 // A screen's work grows with the square of the settings, and a simulation's with their number.
 const most_screened_settings = 24
@@ -31,15 +32,27 @@ fn is_worth_screening(grid: Grid, plan: Plan) -> Bool {
   grid.size >= max(plan.least_screened, 1) and 3 <= grid.settings <= most_screened_settings
 }
 
+// A thin screen saves less than a whole one, so it takes a grid this many times as large to pay
+// for its survey.
+const thin_screen_handicap = 24
+
+// Returns how many bands a screen of this grid should have, or none if it's quicker to have none.
+fn bands_to_screen(trial: Trial, grid: Grid, plan: Plan) -> Size? {
+  if not is_worth_screening(grid, plan) { return none }
+  samples = trial.intervals.size
+  if samples <= plan.thin_bands or screens.pays_for_every_band(grid, samples) { return samples }
+  if grid.size >= thin_screen_handicap * plan.least_screened { plan.thin_bands } else { none }
+}
+
 // A grid and its screen, if it's worth having one.
 pub type Sweep { grid: Grid, plan: Plan, screen: Screen? }
 
 pub fn Sweep.unscreened(grid: Grid, plan: Plan) -> Sweep { Sweep { grid, plan, screen: none } }
 
 pub fn Sweep.new(trial: Trial, sketcher: Sketcher, grid: Grid, plan: Plan) -> Sweep {
-  if not is_worth_screening(grid, plan) { return Sweep.unscreened(grid, plan) }
+  most_bands = bands_to_screen(trial, grid, plan) else return Sweep.unscreened(grid, plan)
   survey = Survey.of(trial, sketcher.simulator, grid, plan.scouts)
-  Sweep { grid, plan, screen: survey.at_edges(trial.bands()) }
+  Sweep { grid, plan, screen: survey.at_edges(trial.bands(), most_bands) }
 }
 
 // Sifts the blends from `first` on, as far as `end` or until it has a list's worth.
@@ -192,13 +205,15 @@ spec fn plain_ranking(trial: Trial, grid: Grid, top: Size) -> Ranking {
   Ranking { pass_count: passes.size, best: passes.first_items(top) }
 }
 
-// Returns none if a screen could decide nothing.
+// Returns none if a screen could decide nothing, or wouldn't pay for itself.
 fn rank_screened(trial: Trial, own_grid: Grid, plan: Plan, top: Size) -> Ranking? {
   order = Order.of(trial, own_grid)
   (arranged, grid) = (order.arrange(trial), order.arranged_grid())
+  most_bands = try bands_to_screen(arranged, grid, plan)
   sketcher = Sketcher.new(arranged)
   survey = Survey.of(arranged, sketcher.simulator, grid, plan.scouts)
-  pass_count = Sweep { grid, plan, screen: try survey.at_edges(trial.bands()) }.count(sketcher)
+  screen = try survey.at_edges(trial.bands(), most_bands)
+  pass_count = Sweep { grid, plan, screen }.count(sketcher)
   if min(pass_count, top) == 0 { return Ranking { pass_count, best: [] } }
 
   // Once a subgrid has enough passing blends, none with a wider gap than the last of its best can
@@ -208,7 +223,7 @@ fn rank_screened(trial: Trial, own_grid: Grid, plan: Plan, top: Size) -> Ranking
     if subgrid.size < top and subgrid.step != grid.step { continue }
     narrow = trial.bands().map(band => band.within(widest))
     judge = sketcher.judging(narrow)
-    sweep = Sweep { grid: subgrid, plan, screen: survey.at_reference(narrow) }
+    sweep = Sweep { grid: subgrid, plan, screen: survey.at_reference(narrow, most_bands) }
     best = sweep.rank(
       judge,
       top,

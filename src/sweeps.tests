@@ -115,6 +115,16 @@ fn leveled_trial(grid: Grid, edit rng: random.Rng) -> Trial {
   trial
 }
 
+// Returns plans with no screen, a whole one and a thin one, and the plain version's.
+fn every_kind(plan: Plan) -> List<Plan> {
+  [
+    plan,
+    Plan { ..plan, least_screened: 0, thin_bands: 1000 },
+    Plan { ..plan, least_screened: 0, thin_bands: 2 },
+    Plan { ..plan, is_plain: true },
+  ]
+}
+
 test "every kind of sweep ranks by gap, then squares, then dictionary order" (seed: u32) {
   var rng = random.new(seed)
   (settings, step) = rng.choice([(3, 5), (3, 10), (4, 20), (5, 25)]) else panic("there are grids")
@@ -123,7 +133,7 @@ test "every kind of sweep ranks by gap, then squares, then dictionary order" (se
   top = rng.choice([1, 3, 10, 1000]) else panic("there are lengths")
   expected = closest_first(trial, grid)
   plan = Plan { parts: 1 + rng.below(5), blends_per_list: 1 + rng.below(100), scouts: 1 }
-  for kind in [plan, Plan { ..plan, least_screened: 0 }, Plan { ..plan, is_plain: true }] {
+  for kind in every_kind(plan) {
     expect rank(trial, grid, kind, top).best.map(pass => Int(pass.number))
       == expected.first_items(top)
   }
@@ -142,7 +152,7 @@ test "limits only take blends out of a sweep's ranking" (seed: u32) {
   grid = fixtures.limited_grid(chosen, step)
   top = rng.choice([1, 3, 1000]) else panic("there are lengths")
   plan = Plan { parts: 1 + rng.below(5), blends_per_list: 1 + rng.below(30), scouts: 1 }
-  for kind in [plan, Plan { ..plan, least_screened: 0 }, Plan { ..plan, is_plain: true }] {
+  for kind in every_kind(plan) {
     ranking = rank(trial, grid, kind, top)
     expect ranking.pass_count == expected.size
     expect ranking.best.map(pass => grid.blend(pass.number)) == expected.first_items(top)
@@ -191,7 +201,7 @@ test "every kind of trade-off lists the blends that none as cheap outranks" (see
   }
 
   plan = Plan { parts: 1 + rng.below(5), blends_per_list: 1 + rng.below(30), scouts: 1 }
-  for kind in [plan, Plan { ..plan, least_screened: 0 }, Plan { ..plan, is_plain: true }] {
+  for kind in every_kind(plan) {
     found = trade_off(trial, grid, prices, kind)
     expect found.pass_count == ranked.size
     expect found.offers.map(offer => grid.blend(offer.pass.number)) == expected
@@ -204,7 +214,7 @@ test "a screen that passes too many blends, or too few, stops the program" {
   (slip, purpose) = each((1, Purpose.count), (-1, Purpose.count), (-1, Purpose.list))
   wrong =
     trial.bands().map(band => trials.Band { ..band, low: band.low - slip * grains.one_percent })
-  screen = Survey.of(trial, sketcher.simulator, grid, 256).at_edges(wrong)
+  screen = Survey.of(trial, sketcher.simulator, grid, 256).at_edges(wrong, wrong.size)
   sweep = Sweep { grid, plan: Plan { blends_per_list: 8, least_per_audit: 0 }, screen }
   expect fixtures.panic_in(() => {
     _ = sweep.fold(sketcher, purpose, 0, (edit _, _) => {}, (edit _, take _) => {})
@@ -216,7 +226,7 @@ test "even the smallest sweep is audited" {
   (open, grid) = (open_trial(5.0), Grid.of(3, each(1, 10, 100)) else panic("the grid is small"))
   sketcher = Sketcher.new(open)
   closed = open.bands().map(band => trials.Band { ..band, low: dose })
-  screen = Survey.of(open, sketcher.simulator, grid, 1).at_edges(closed)
+  screen = Survey.of(open, sketcher.simulator, grid, 1).at_edges(closed, closed.size)
   expect fixtures.panic_in(() => { _ = Sweep { grid, plan: Plan {}, screen }.count(sketcher) })
     == "a sweep and a full simulation disagree about which blends pass"
 }
@@ -236,4 +246,26 @@ test "a blend that's listed twice, or out of its stretch, is noticed" {
   expect not has_none_twice(sifted_of(0, [(11, 3), (13, 1)]))
   expect not has_none_twice(sifted_of(0, [(10, 1)]))
   expect not has_none_twice(sifted_of(0, [(21, 1)]))
+}
+
+// Returns how many bands are screened, in a grid whose only limit is `max_settings`.
+fn screened_bands(settings: Size, max_settings: Int, step: blends.Step, samples: Size) -> Size? {
+  ranges = List.filled(settings, limits.Range {})
+  grid = fixtures.limited_grid(limits.Limits { max_settings, ranges }, step)
+  trial = open_trial(5.0)
+  bands_to_screen(
+    Trial { ..trial, intervals: List.filled(samples, trial.intervals[0]) },
+    grid,
+    Plan {},
+  )
+}
+
+test screened_bands {
+  6, 6, 1, 2880   => 2880
+  12, 3, 1, 8     => 8
+  12, 3, 1, 48    => 48
+  12, 3, 1, 2880  => 16
+  24, 3, 4, 2880  => 16
+  20, 3, 4, 2880  => none
+  24, 24, 20, 360 => none
 }
