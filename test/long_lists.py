@@ -1,0 +1,35 @@
+#!/usr/bin/env python3
+"""Measures the memory that the built program, $PROGRAM, takes to print a very long ranked list."""
+import hashlib
+import json
+import os
+import pathlib
+import subprocess
+import sys
+
+sys.dont_write_bytecode = True
+sys.path.append(str(pathlib.Path(__file__).parent.parent / "bench"))
+from lab_study import lab_study
+
+PROGRAM = os.environ["PROGRAM"]
+
+
+def measure(study, *options):
+    """Returns a report's digest, and the megabytes of its text and of the program's memory."""
+    command = [PROGRAM, "sweep", "-", *map(str, options)]
+    digest, size = hashlib.sha256(), 0
+    with subprocess.Popen(command, stdin=subprocess.PIPE, stdout=subprocess.PIPE) as sweep:
+        sweep.stdin.write(json.dumps(study).encode())
+        sweep.stdin.close()
+        while piece := sweep.stdout.read(1 << 20):
+            digest.update(piece)
+            size += len(piece)
+        _, status, usage = os.wait4(sweep.pid, 0)
+    assert status == 0, command
+    unit = 1 if sys.platform == "darwin" else 1024
+    return digest.hexdigest()[:16], size / 1e6, usage.ru_maxrss * unit / 1e6
+
+
+# The digest is of what the program printed when it laid out the whole table at once.
+digest, _, memory = measure(lab_study(PROGRAM, 5), "--top", 1_000_000)
+assert digest == "02ef448784d4fced" and memory < 400, f"{digest}, in {memory:.0f} MB"
