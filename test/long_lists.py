@@ -33,3 +33,26 @@ def measure(study, *options):
 # The digest is of what the program printed when it laid out the whole table at once.
 digest, _, memory = measure(lab_study(PROGRAM, 5), "--top", 1_000_000)
 assert digest == "02ef448784d4fced" and memory < 400, f"{digest}, in {memory:.0f} MB"
+
+
+def expect_memory_to_follow_text(study, *options):
+    _, text, memory = measure(study, *options)
+    case = f"{len(study['settings'])} settings, {len(study['timetable'])} readings, {options}"
+    assert text > 20, case
+    assert memory < 100 + 2 * text, f"{case}: {memory:.0f} MB for {text:.0f} MB of text"
+
+
+# That holds however many blends pass without being listed, and however wide the list is.
+expect_memory_to_follow_text(lab_study(PROGRAM, 6), "--top", 400_000)
+for setting_count, step, readings, options in [
+    (5, 2, 8, ["--plain"]),
+    (12, 10, 8, ["--f2"]),
+    (4, 1, 300, []),
+]:
+    study = lab_study(PROGRAM, setting_count)
+    study["timetable"] = [
+        {"minute": 90 * (i + 1) / readings, "low": 0, "reference": 50, "high": 100}
+        for i in range(readings)
+    ]
+    top = 4_000_000 // (setting_count + readings)
+    expect_memory_to_follow_text(study, "--step", step, "--top", top, *options)
