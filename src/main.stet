@@ -126,7 +126,15 @@ fn sweep(study: Study, options: Sweep) -> Bool {
   // This comes first, so that nobody waits for a huge sweep without knowing its size.
   print(reports.introduction(study, trial, grid))
   ranking = sweeps.rank(trial, grid, plan, options.top)
-  print(reports.results(study, trial, grid, extras, ranking.pass_count, ranking.best))
+  reports.write_results(
+    study,
+    trial,
+    grid,
+    extras,
+    ranking.pass_count,
+    ranking.best,
+    text => print(text),
+  )
   ranking.pass_count > 0
 }
 
@@ -157,7 +165,7 @@ fn trade_off(
   if is_csv {
     print(reports.csv_rows(trial, grid, extras, listed))
   } else {
-    print(reports.results(study, trial, grid, extras, found.pass_count, listed))
+    reports.write_results(study, trial, grid, extras, found.pass_count, listed, text => print(text))
   }
 
   found.pass_count > 0

@@ -1,12 +1,12 @@
 // The text that the command prints.
 import csv
 import parallel
-import unicode
 import ./blends { Blend, Grid }
 import ./costs { Prices }
 import ./grains { Mass, one_percent }
 import ./headings
 import ./ledgers { Ledger }
+import ./listings { Row, aligned }
 import ./plain
 import ./similarity { Yardstick }
 import ./studies { Hundredths, Study }
@@ -36,27 +36,28 @@ pub fn introduction(study: Study, trial: Trial, grid: Grid) -> Text {
   text
 }
 
-pub fn results(
+// Writes the count and the ranked list, a piece at a time.
+pub fn write_results<E>(
   study: Study,
   trial: Trial,
   grid: Grid,
   extras: Extras,
   pass_count: Size,
   listed: [Pass],
-) -> Text {
-  summary = "Inside every band: {pass_count.with_commas()}\n"
-  if listed.is_empty() { return summary }
-  var rows: List<List<Text>> = [labeled(headings.rank, pass_headings(study, extras))]
-  for i, cells in pass_rows(trial, grid, extras, listed) { rows.push(labeled("{i + 1}", cells)) }
-
-  "{summary}\n{aligned(rows)}"
+  write: fn(Str) fails E,
+) {
+  rows = parallel.map(listed, pass => Row.of(pass_cells(trial, grid, extras, pass)))
+  write("Inside every band: {pass_count.with_commas()}\n")
+  if rows.is_empty() { return }
+  write("\n")
+  listings.write_numbered(labeled(headings.rank, pass_headings(study, extras)), rows, write)
 }
 
 pub fn csv_heading(study: Study, extras: Extras) -> Text { as_csv([pass_headings(study, extras)]) }
 
 // This is for --plain and --tradeoff. Otherwise exports.stet writes the rows.
 pub fn csv_rows(trial: Trial, grid: Grid, extras: Extras, passes: [Pass]) -> Text {
-  as_csv(pass_rows(trial, grid, extras, passes))
+  as_csv(parallel.map(passes, pass => pass_cells(trial, grid, extras, pass)))
 }
 
 // Returns the row of a blend that a sweep has passed.
@@ -96,10 +97,6 @@ fn pass_headings(study: Study, extras: Extras) -> List<Text> {
     + study.figure_headings(has_f2: extras.yardstick is not none)
 }
 
-fn pass_rows(trial: Trial, grid: Grid, extras: Extras, passes: [Pass]) -> List<List<Text>> {
-  parallel.map(passes, pass => pass_cells(trial, grid, extras, pass))
-}
-
 // A sweep keeps no curves, so the plain version works out each one that's shown.
 fn pass_cells(trial: Trial, grid: Grid, extras: Extras, pass: Pass) -> List<Text> {
   blend = grid.blend(pass.number)
@@ -132,13 +129,6 @@ fn released_cells(ledgers: [Ledger]) -> List<Text> {
 fn labeled(label: Str, take cells: List<Text>) -> List<Text> {
   cells.insert(0, label)
   cells
-}
-
-// The first column holds labels, and the rest hold numbers.
-fn aligned(rows: [List<Text>]) -> Text {
-  var alignments = List.filled(rows[0].size, unicode.Align.right)
-  alignments[0] = :left
-  unicode.format_table(rows, alignments)
 }
 
 fn as_csv(rows: [List<Text>]) -> Text {
