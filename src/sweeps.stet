@@ -16,14 +16,15 @@ import ./trials { Pass, Trial }
 
 pub data Plan {
   is_plain: Bool = false,
-  parts: Size = 64,               // A core takes a part of the grid at a time,
-  blends_per_list: Size = 1024,   // and holds about this many of its blends at once.
-  least_screened: Size = 16_384,  // A smaller grid is quicker to simulate than to survey.
-  thin_bands: Size = 16,          // A screen keeps this many bands, if it can't afford them all.
+  parts: Size = 64,                  // A core takes a part of the grid at a time,
+  blends_per_list: Size = 1024,      // and holds about this many of its blends at once.
+  least_screened: Size = 16_384,     // A smaller grid is quicker to simulate than to survey.
+  thin_bands: Size = 16,             // A screen keeps this many bands, if it can't afford them all.
+  passes_per_round: Size = 1 << 21,  // A ranking holds about this many, besides its list.
   scouts: Size = 2048,
   audits: Size = 32,               // A sweep checks itself in about this many places,
   least_per_audit: Size = 65_536,  // or in fewer if they'd be closer than this.
-} where parts > 0, blends_per_list > 0, thin_bands > 0, scouts > 0, audits > 0
+} where parts > 0, blends_per_list > 0, thin_bands > 0, passes_per_round > 0, scouts > 0, audits > 0
 
 // A screen's work grows with the square of the settings, and a simulation's with their number.
 const most_screened_settings = 24
@@ -113,24 +114,34 @@ fn Sweep.sift_all(self, first: Size, end: Size, purpose: Purpose, visit: fn(Sift
   }
 }
 
-// Sifts the whole grid on all cores. Each part adds its results to a `total` of its own. Only a
-// plain sweep has no `auditor`.
+// Sifts the whole grid on all cores. Each part adds its results to a copy of `nothing`, and those
+// are joined after each round of parts. Only a plain sweep has no `auditor`.
 fn Sweep.fold<T: Owned + Copy>(
   self,
   auditor: read Sketcher?,
   purpose: Purpose,
-  total: T,
+  nothing: T,
   add: pure fn(edit T, Sifted),
   join: pure fn(edit T, take T),
+  rounds: Size = 1,
 ) -> T {
-  if @grid.size == 0 { return total }
-  bounds = cut_up(@grid.size, max(@grid.size.ceil_div(@plan.parts), @plan.blends_per_list))
-  parallel.fold(bounds.size - 1, bounds.size - 1, total, (edit so_far, part) => {
-    @sift_all(bounds[part], bounds[part + 1], purpose, sifted => {
-      if auditor is some(sketcher) { @audit(sketcher, sifted, purpose) }
-      add(edit so_far, sifted)
+  bounds = cut_up(@grid.size, max(@grid.size.ceil_div(rounds * @plan.parts), @plan.blends_per_list))
+  var total = copy nothing
+  for first in 0..bounds.size - 1 by @plan.parts {
+    parts = parallel.filled_by(min(@plan.parts, bounds.size - 1 - first), i => {
+      var so_far = copy nothing
+      @sift_all(bounds[first + i], bounds[first + i + 1], purpose, sifted => {
+        if auditor is some(sketcher) { @audit(sketcher, sifted, purpose) }
+        add(edit so_far, sifted)
+      })
+
+      so_far
     })
-  }, join)
+
+    for part in take parts { join(edit total, part) }
+  }
+
+  total
 }
 
 // Returns where each part of `0..size` starts, and then where the last one ends.
@@ -164,18 +175,25 @@ fn count_passes(sketcher: Sketcher, sifted: Sifted) -> Size {
   passed
 }
 
+// Even an empty part takes a little time.
+const most_rounds = 1024
+
 fn Sweep.rank(
   self,
   auditor: read Sketcher?,
   top: Size,
   passes: pure fn(Sifted) -> List<Pass>,
 ) -> Ranking {
+  // Each part keeps its own best until its round ends, so a long list needs smaller parts.
+  is_long = top > @plan.passes_per_round / @plan.parts
+  rounds = if is_long { @grid.size.ceil_div(@plan.passes_per_round) } else { 1 }
   podium = @fold(
     auditor,
     :list,
     Podium.new(top),
     (edit so_far, sifted) => so_far.add(passes(sifted)),
     Podium.join,
+    rounds: rounds.clamp(1, most_rounds),
   )
   podium.ranking()
 }

@@ -31,6 +31,7 @@ test "every blend is tried once, however the grid is cut up" {
       }
     },
     (edit numbers, take more) => numbers.append(more),
+    rounds: each(1, 3),
   )
 
   ranking = rank(trial, small_grid(), plan, 100)
@@ -43,7 +44,14 @@ test "the ranking is the start of the sorted passes, with ties in order" {
   trial = open_trial(each(5.0, 1e6))
   top = each(0, 1, 10, 100)
   sorted = plain.passes(trial, small_grid(), 0, 66).sorted_by(pass => (pass.gap, pass.squares))
-  plan = Plan { parts: 4, blends_per_list: 7, least_screened: each(0, 100), scouts: 1 }
+  plan = Plan {
+    parts: 4,
+    blends_per_list: 7,
+    least_screened: each(0, 100),
+    passes_per_round: each(1, 1000),
+    scouts: 1,
+  }
+
   expect rank(trial, small_grid(), plan, top)
     == Ranking { pass_count: 66, best: sorted.first_items(top) }
 }
