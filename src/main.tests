@@ -153,6 +153,20 @@ test "a setting's name can't break the CSV or run as a formula" with scenarios {
   })
 }
 
+test "the CSV keeps the ' on a mesh size" with scenarios {
+  rows = """
+    "'-200 mesh","'+100 mesh","coarse","5 min","10 min","15 min","30 min","60 min","120 min","gap"
+    20,40,40,37.15,49.58,56.57,69.98,81.72,91.71,4.71
+    40,0,60,40.41,48.76,53.52,64.17,76.84,89.12,4.41
+    """
+
+  study = example.replace("fine", "-200 mesh").replace("medium", "+100 mesh")
+  with_tool(() => {
+    expect run_command("sweep - --step 20 --csv", input: study)
+      == CommandResult { stdout: "{rows}\n" }
+  })
+}
+
 fn leveled_with_names(fine: Str, medium: Str, coarse: Str) -> Text {
   leveled.replace("fine", fine).replace("medium", medium).replace("coarse", coarse)
 }
@@ -625,6 +639,12 @@ test "an f2 below zero is printed as 0.0, and the blend still passes" with scena
   study = with_timetable(start, [(5, 0, 0, 100), (10, 0, 0, 100), (15, 0, 0, 100)])
   with_tool(() => {
     expect run_command("curve - 100 --f2", input: study) == CommandResult { stdout: "{report}\n" }
+  })
+}
+
+test "an f2 just under 50 is rounded like any other" with scenarios {
+  with_tool(() => {
+    expect run_command("curve study.json 10 19 71 --f2").stdout.ends_with("(f2): 50.0\n")
   })
 }
 

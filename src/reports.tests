@@ -75,3 +75,25 @@ test "so it is if two names differ only in marks that printing may change" {
   expect_distinct_headings("{first}a", "{second}a")
   expect_distinct_headings("a{first}b", "a{second}b")
 }
+
+// Returns the heading that a script reads from the CSV. README.md says which names change.
+fn heading_read(name: Text) -> Text { csv.rows(as_csv([[name, "gap"]]), ',')[0][0] }
+
+test heading_read {
+  "under 200 mesh"   => "under 200 mesh"
+  "=a"               => "'=a"
+  "@a"               => "'@a"
+  "\ta"              => "'\ta"
+  "\na"              => "'\na"
+  "-200 mesh"        => "'-200 mesh"
+  "+100 mesh"        => "'+100 mesh"
+  "-200"             => "-200"
+  "-5%"              => "-5%"
+  "+44 20 7946 0958" => "+44 20 7946 0958"
+  "a-b"              => "a-b"
+  "a,-b"             => "a,'-b"
+  "a;=b"             => "a;'=b"
+  "'-200 mesh"       => "''-200 mesh"
+  "\"=a"             => "\"'=a"
+  "＝a"              => "'＝a"
+}
