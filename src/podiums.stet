@@ -77,11 +77,7 @@ fn keep_best(edit worst_first: Heap<Pass>, places: Size, passes: [Pass]) {
   claim worst_first.size == min(places, old worst_first.size + passes.size)
   claim are_best(worst_first.items(), (old worst_first).items() + passes, places)
 
-  for at, pass in passes {
-    invariant worst_first.size == min(places, old worst_first.size + at)
-
-    offer(edit worst_first, places, pass)
-  }
+  for pass in passes { offer(edit worst_first, places, pass) }
 }
 
 fn offer(edit worst_first: Heap<Pass>, places: Size, pass: Pass) {
@@ -93,6 +89,7 @@ fn offer(edit worst_first: Heap<Pass>, places: Size, pass: Pass) {
   if worst_first.size < places {
     worst_first.push(pass, is_worse)
   } else if worst_first.peek() is some(worst) {
+    // The heap's first is the only one that a newcomer has to beat.
     prove every kept in worst_first.items() { not is_worse(kept, worst) }
     if is_worse(worst, pass) { worst_first.replace_first(pass, is_worse) }
   }

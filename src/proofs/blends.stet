@@ -226,10 +226,8 @@ proof fn next_place(tally: Tally, a: [Share], b: [Share], giver: Int) {
   whole_steps(a[giver - 1] / step + 1, step)
   prove b[giver - 1] == (a[giver - 1] / step + 1) * step
     and b[b.size - 1] == (a[giver] / step - 1) * step
-  prove is_on_grid(tally, b)
   same_start(tally, a, b, giver - 1)
   what_is_left(tally, a, giver + 1)
-  prove steps_left(a, step, giver + 1) == 0
   takes_all(tally, a, giver + 1)
   inner_family(tally, a, giver)
   inner_family(tally, a, giver - 1)
@@ -246,10 +244,7 @@ proof fn takes_all(tally: Tally, shares: [Share], setting: Int) {
   claim place(tally, shares, shares.size) == place(tally, shares, setting)
 
   what_is_left(tally, shares, setting)
-  if setting < shares.size {
-    what_is_left(tally, shares, setting + 1)
-    takes_all(tally, shares, setting + 1)
-  }
+  if setting < shares.size { takes_all(tally, shares, setting + 1) }
 }
 
 proof fn takes_none(tally: Tally, shares: [Share], setting: Int) {
