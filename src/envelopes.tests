@@ -37,26 +37,26 @@ test "every blend's curve is inside the envelopes around any center" (seed: u32)
   expect_to_hold(fixtures.varied_study(edit rng), edit rng)
 }
 
-test "they hold at every corner of the allowed ranges" {
+test "the envelopes hold at every corner of the allowed ranges" {
   var rng = random.new(1), study = fixtures.extreme_study(each(0..fixtures.extreme_count))
   study.sample_ml = study.vessel_ml / 4.0
   expect_to_hold(study, edit rng)
 }
 
-test "they hold over a long timetable" {
+test "the envelopes hold over a long timetable" {
   var rng = random.new(1)
   timetable = fixtures.open_bands(List.filled_by(200, i => Amount(F64(i + 1) / 4.0)))
   expect_to_hold(Study { ..fixtures.example(), timetable }, edit rng)
 }
 
-test "they're within a hundredth of a percent at the center" {
+test "the envelopes are within a hundredth of a percent at their center" {
   center = Blend.of([25, 30, 45]) else panic("that's 100")
   for envelope in envelopes_of(Trial.new(fixtures.example()), center) {
     expect value(envelope.most, center) - value(envelope.least, center) < 1e-4
   }
 }
 
-test "they say nothing once the finest setting may saturate the liquid" {
+test "the envelopes say nothing once the finest setting may saturate the liquid" {
   trial = Trial.new(Study { ..fixtures.example(), dose_mg: 3000.0 })
   for envelope in envelopes_of(trial, Blend.unmixed(3, 2)) {
     expect envelope == Envelope { least: Form.constant(3, 0.0), most: Form.constant(3, 1.0) }

@@ -9,7 +9,7 @@ fn expect_plain_rows(trial: Trial, grid: Grid, first: Size, end: Size, extras: E
     == reports.csv_rows(trial, grid, extras, plain.passes(trial, grid, first, end))
 }
 
-test "the rows are the plain version's" (seed: u32) {
+test "exported rows are the plain version's" (seed: u32) {
   var rng = random.new(seed), trial = Trial.new(fixtures.varied_study(edit rng))
   grid = Grid.of(trial.settings(), 1) else panic("the grid is small")
   first = rng.below(grid.size)
@@ -22,7 +22,7 @@ test "the rows are the plain version's" (seed: u32) {
 }
 
 // The reference is one blend's curve, since f2 is most sensitive to a sketch's errors close to it.
-test "so they are with f2" (seed: u32) {
+test "exported rows with f2 are the plain version's" (seed: u32) {
   var rng = random.new(seed), study = fixtures.varied_study(edit rng)
   grid = Grid.of(study.settings.size, 1) else panic("the grid is small")
   first = rng.below(grid.size)
@@ -52,7 +52,7 @@ test "cells of every length are written whole" {
   expect_plain_rows(Trial.new(study), grid, 0, grid.size)
 }
 
-test "so are costs of every length" (seed: u32) {
+test "costs of every length are written whole" (seed: u32) {
   var rng = random.new(seed)
   grid = Grid.of(3, 25) else panic("the grid is small")
   expect_plain_rows(open_trial(fixtures.example()), grid, 0, grid.size, Extras {
@@ -90,7 +90,7 @@ test "a row whose shares don't total 100 stops the program" {
     == "a row's shares don't total 100, or it's outside a band"
 }
 
-test "so does one that's outside a band" {
+test "a row that's outside a band stops the program" {
   open = open_trial(fixtures.example())
   var trial = copy open
   (low, high) = each((0, 1098), (1100, 10_000))  // All coarse releases 10.99%.
@@ -104,7 +104,7 @@ test "so does one that's outside a band" {
     == "a row's shares don't total 100, or it's outside a band"
 }
 
-test "so does a last row whose blend or figures aren't the plain version's" {
+test "a last row whose blend or figures aren't the plain version's stops the program" {
   trial = open_trial(fixtures.example())
   other = open_trial(Study { ..fixtures.example(), density_g_per_ml: 1.31 })
   (sketched, fine) = each((other, 0), (trial, 1))

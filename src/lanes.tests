@@ -42,14 +42,14 @@ test "the lanes pass the plain version's blends" (seed: u32) {
   expect_agreement(fixtures.any_study(edit rng), edit rng)
 }
 
-test "they agree at every corner of the allowed ranges" {
+test "the lanes pass the plain version's blends at every corner of the allowed ranges" {
   var rng = random.new(1), study = fixtures.extreme_study(each(0..fixtures.extreme_count))
   study.sample_ml = study.vessel_ml / 4.0
   study.replace_samples = each(true, false)
   expect_agreement(study, edit rng)
 }
 
-test "they agree on studies that no lab would run" (seed: u32) {
+test "the lanes pass the plain version's blends in studies that no lab would run" (seed: u32) {
   var rng = random.new(seed)
   expect_agreement(fixtures.wild_study(edit rng), edit rng)
 }

@@ -35,7 +35,7 @@ test "a listing is what the whole table would be, whatever its headings" (seed: 
   expect written(headings, rows) == all_at_once(headings, rows)
 }
 
-test "so it is if it takes several pieces, and its last row widens every column" {
+test "a listing of several pieces is the whole table, though its last row widens every column" {
   var rows = List.filled(9_999, List<Text>.filled(1, "0.00"))
   rows.push(["100.00"])
   expect written(["rank", "gap"], rows) == all_at_once(["rank", "gap"], rows)

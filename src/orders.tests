@@ -18,7 +18,7 @@ test "a blend keeps its curve and its number in the new order" (seed: u32) {
     == plain.curve(trial, grid.blend(order.number(batch, 0)))
 }
 
-test "so does each blend of a limited grid" (seed: u32) {
+test "a limited grid's blend keeps its curve and its number in the new order" (seed: u32) {
   var rng = random.new(seed)
   trial = Trial.new(fixtures.with_settings(fixtures.any_study(edit rng), 4, edit rng))
   grid = fixtures.any_limited_grid(4, 5, edit rng)
@@ -34,7 +34,7 @@ test "so does each blend of a limited grid" (seed: u32) {
     == plain.curve(trial, grid.blend(order.number(batch, 0)))
 }
 
-test "the odd one out comes first" {
+test "the most unusual setting comes first in the new order" {
   [fine, _, coarse] = fixtures.example().settings else panic("it has three settings")
   study = Study {
     ..fixtures.example(),

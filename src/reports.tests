@@ -64,13 +64,13 @@ test "a study is accepted just if its headings differ as they're printed" (seed:
   expect_distinct_headings(any_name(edit rng, word), any_name(edit rng, other))
 }
 
-test "so it is if a name is like f2, with or without that column" (seed: u32, has_f2: Bool) {
+test "a name that's like f2 is refused just if f2 is a column" (seed: u32, has_f2: Bool) {
   var rng = random.new(seed)
   word = if rng.chance(0.5) { "f2" } else { "F2" }
   expect_distinct_headings(any_name(edit rng, word), "F1", has_f2)
 }
 
-test "so it is if two names differ only in marks that printing may change" {
+test "names that differ only in marks are accepted just if they print differently" {
   (first, second) = (marks[each(0..marks.size)], marks[each(0..marks.size)])
   expect_distinct_headings("{first}a", "{second}a")
   expect_distinct_headings("a{first}b", "a{second}b")

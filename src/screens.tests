@@ -40,26 +40,26 @@ fn expect_agreement(study: Study, edit rng: Rng, chosen: Limits? = none, most_ba
   }
 }
 
-test "every blend that passes is counted or listed, once" (seed: u32) {
+test "a screen counts or lists every blend that passes, once" (seed: u32) {
   var rng = random.new(seed)
   study = fixtures.varied_study(edit rng)
   expect_agreement(fixtures.with_settings(study, 3 + rng.below(4), edit rng), edit rng)
 }
 
-test "so is every allowed blend that passes, and no other" (seed: u32) {
+test "a screen counts or lists every allowed blend that passes, and no other" (seed: u32) {
   var rng = random.new(seed)
   study = fixtures.with_settings(fixtures.varied_study(edit rng), 3 + rng.below(4), edit rng)
   chosen = fixtures.any_limits(study.settings.size, edit rng)
   expect_agreement(study, edit rng, chosen)
 }
 
-test "that holds when the edges take more than one row" {
+test "a screen whose edges take more than one row loses no passing blend" {
   var rng = random.new(each(0..3))
   timetable = fixtures.open_bands(List.filled_by(21, i => Amount(F64(3 * i + 1))))
   expect_agreement(Study { ..fixtures.example(), timetable }, edit rng)
 }
 
-test "and when the screen leaves out some of the bands" (seed: u32) {
+test "a screen that leaves out some of the bands loses no passing blend" (seed: u32) {
   var rng = random.new(seed)
   study = fixtures.with_settings(fixtures.varied_study(edit rng), 3 + rng.below(4), edit rng)
   most_bands = 1 + rng.below(3)
@@ -89,7 +89,7 @@ test "under a tenth of the example's blends are left to simulate" {
     == 597
 }
 
-test "open bands leave none" {
+test "open bands leave no blend to simulate" {
   trial = Trial.new(Study { ..fixtures.example(), timetable: fixtures.open_bands([5.0, 1e6]) })
   grid = Grid.of(3, 1) else panic("the grid is small")
   expect screen_of(trial, grid, 1).sift(grid, 7, 5000, :count, 1)

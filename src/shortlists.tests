@@ -8,7 +8,7 @@ test "a stretch of the grid is cut into runs that have each blend once" {
   expect_each_once(grid, first, end)
 }
 
-test "so is a stretch of a limited grid" (seed: u32) {
+test "a stretch of a limited grid is cut into runs that have each allowed blend once" (seed: u32) {
   var rng = random.new(seed)
   (settings, step) = rng.choice([(1, 1), (2, 1), (3, 4), (5, 20)]) else panic("there are grids")
   grid = fixtures.any_limited_grid(settings, step, edit rng)

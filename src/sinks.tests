@@ -1,7 +1,7 @@
 import random
 import ./fixtures
 
-test "the curves stay as close to a tangent as it says" (seed: u32) {
+test "the sink curves stay as close to a tangent as it says" (seed: u32) {
   var rng = random.new(seed)
   trial = Trial.new(fixtures.any_study(edit rng))
   curves = SinkCurves.new(trial)

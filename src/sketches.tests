@@ -60,14 +60,14 @@ test "a sketch is as close to the full simulation as it says" (seed: u32) {
   expect_within_limits(fixtures.varied_study(edit rng), edit rng)
 }
 
-test "it is at every corner of the allowed ranges" {
+test "a sketch keeps its error limit at every corner of the allowed ranges" {
   var rng = random.new(1), study = fixtures.extreme_study(each(0..fixtures.extreme_count))
   study.sample_ml = study.vessel_ml / 4.0
   study.replace_samples = each(true, false)
   expect_within_limits(study, edit rng)
 }
 
-test "it is over a long timetable" {
+test "a sketch keeps its error limit over a long timetable" {
   var rng = random.new(1)
   timetable = fixtures.open_bands(List.filled_by(400, i => Amount(F64(i + 1) / 8.0)))
   expect_within_limits(
@@ -122,7 +122,7 @@ test "a sketch that's beyond its limit stops the program" {
     == "a sketch is further off than its limit allows"
 }
 
-test "a range that has a half in it, even at its end, is in doubt" {
+test "a sketch's rounding is in doubt if its range has a half in it, even at its end" {
   (least, most, is_doubtful) = each(
     (49_998, 49_999, false),
     (49_999, 50_000, true),
@@ -145,7 +145,7 @@ test "a sample at the very end of a stage isn't trusted" {
 
 // Some terms are for cases so rare that no test meets them. If this fails, a limit has become
 // narrower. Change the figure only once you've worked out that the new one holds.
-test "the limits are no narrower than when they were derived" {
+test "a sketch's error limits are no narrower than when they were derived" {
   trial = Trial.new(Study { ..fixtures.example(), dose_mg: 280.0 })
   var batch = loaded(Shortlist.between(grid_for(trial), 2000, 2000 + width), trial)
   var total = 0

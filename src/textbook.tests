@@ -94,7 +94,9 @@ test "curves are within 0.05% of the dose of a grain-by-grain model" (seed: u32)
   expect_close(study, grid.blend(rng.below(grid.size)))
 }
 
-test "they are however much of a nearly saturated liquid is replaced" (seed: u32) {
+test "curves match the grain-by-grain model however much nearly saturated liquid is replaced" (
+  seed: u32,
+) {
   var rng = random.new(seed)
   var study = Study { ..fixtures.any_study(edit rng), replace_samples: true }
   study.sample_ml = 0.999 * rng.float() * study.vessel_ml
@@ -121,7 +123,7 @@ test "errors don't build up over a long timetable" {
   expect_close(study, Blend.of([25, 30, 45]) else panic("that's 100"))
 }
 
-test "nor when most of a nearly saturated vessel is replaced at each sample" {
+test "errors don't build up when each sample replaces most of a nearly saturated vessel" {
   study = Study {
     dose_mg: 200.0,
     solubility_mg_per_ml: 0.001,

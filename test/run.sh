@@ -22,10 +22,10 @@ here=$(dirname "$0")
 study=$here/../examples/study.json
 
 expect_exit 0 "$PROGRAM" sweep "$study" --step 5 --top 5
-diff "$here/sweep.out" out
+diff "$here/expected/report_of_the_example.txt" out
 
 expect_exit 0 "$PROGRAM" curve "$study" 25 30 45
-diff "$here/curve.out" out
+diff "$here/expected/curve_of_a_passing_blend.txt" out
 
 # README.md shows every line that its example of limits and costs prints.
 expect_exit 0 "$PROGRAM" sweep "$here/../examples/plant.json" --step 5 --tradeoff

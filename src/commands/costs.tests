@@ -3,7 +3,7 @@ import server/scenarios { CommandResult, run_command }
 import ../main { refusal, with_tool }
 import ./inputs { example, leveled, with_costs, with_fields, with_max_settings }
 
-const tradeoff_report: Str = embed "../../test/tradeoff.out"
+const tradeoff_report: Str = embed "../../test/expected/tradeoff_within_limits.txt"
 
 test "costs add a last column to the ranked list" with scenarios {
   report = """
@@ -35,7 +35,7 @@ test "costs add a last column to the ranked list" with scenarios {
   })
 }
 
-test "they add one to --csv, and change nothing else" with scenarios {
+test "costs add a last column to --csv, and change nothing else" with scenarios {
   command = "sweep - --step 5 --csv{each("", " --plain")}"
   with_tool(() => {
     rows =
@@ -57,7 +57,8 @@ test "--tradeoff shows what paying more buys, and ignores --top" with scenarios 
   })
 }
 
-test "with --csv it prints just those blends, where costs and gaps may tie" with scenarios {
+test "--tradeoff --csv prints just the unbeaten blends, where costs and gaps may tie"
+    with scenarios {
   rows = """
     fine,medium,coarse,2 min,5 min,10 min,15 min,30 min,60 min,gap,cost
     0,70,30,54.59,77.30,90.88,95.94,99.54,100.00,4.41,20.00

@@ -91,7 +91,7 @@ test "--f2 is refused if fewer than three times count" with scenarios {
   })
 }
 
-test "such a study is swept as usual without --f2" with scenarios {
+test "a study that has no f2 is swept as usual without --f2" with scenarios {
   report = """
     % released  5 min  10 min  15 min  30 min
     high        86.00   96.00  100.00  100.00
@@ -145,7 +145,7 @@ test "--f2 adds a column to the ranked list, between gap and cost" with scenario
   })
 }
 
-test "it adds one to --csv, where no time counts after a reference of 85" with scenarios {
+test "--f2 adds a column to --csv, where no time counts after a reference of 85" with scenarios {
   rows = """
     fine,medium,coarse,5 min,10 min,15 min,30 min,60 min,120 min,gap,f2
     40,60,0,56.15,70.50,76.84,88.57,94.69,98.98,4.31,70.4
@@ -169,7 +169,7 @@ test "it adds one to --csv, where no time counts after a reference of 85" with s
   })
 }
 
-test "it adds one to --tradeoff" with scenarios {
+test "--f2 adds a column to --tradeoff" with scenarios {
   report = """
     % released  5 min  10 min  15 min  30 min  60 min  120 min
     high        41.00   53.00   60.00   72.00   83.00   100.00

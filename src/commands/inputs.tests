@@ -5,11 +5,11 @@ pub const example: Str = embed "../../examples/study.json"
 pub const plant: Str = embed "../../examples/plant.json"
 
 // Its reference levels off at 96% while every blend reaches 100, so many have a gap of exactly 4.
-pub const leveled: Str = embed "../../test/leveled.json"
+pub const leveled: Str = embed "../../test/studies/leveled_reference.json"
 
-pub const sweep_report: Str = embed "../../test/sweep.out"
+pub const sweep_report: Str = embed "../../test/expected/report_of_the_example.txt"
 
-pub const curve_report: Str = embed "../../test/curve.out"
+pub const curve_report: Str = embed "../../test/expected/curve_of_a_passing_blend.txt"
 
 // Gives each of a study's fine, medium and coarse settings more fields, unless they're "".
 pub fn with_fields(study: Str, fine: Str, medium: Str, coarse: Str) -> Text {

@@ -3,12 +3,14 @@ import server/scenarios { CommandResult, run_command }
 import ../main { refusal, with_tool }
 import ./inputs { example, graded, sweep_report, with_fields, with_max_settings, with_timetable }
 
-const twelve_report: Str = embed "../../test/twelve.out"
-const fourteen_report: Str = embed "../../test/fourteen.out"
-const fifteen_report: Str = embed "../../test/fifteen.out"
-const twenty_four_report: Str = embed "../../test/twenty_four.out"
-const thirty_four_report: Str = embed "../../test/thirty_four.out"
-const fifteen_tradeoff: Str = embed "../../test/fifteen_tradeoff.out"
+const pairs_of_12: Str = embed "../../test/expected/pairs_of_12_settings.txt"
+const pairs_of_14: Str = embed "../../test/expected/pairs_of_14_settings_all_counted.txt"
+const pairs_of_15: Str = embed "../../test/expected/pairs_of_15_settings_too_many_to_count.txt"
+const pairs_of_24: Str = embed "../../test/expected/pairs_of_24_settings_with_f2.txt"
+const small_shares: Str = embed "../../test/expected/small_shares_of_34_settings.txt"
+
+const tradeoff_among_pairs: Str =
+  embed "../../test/expected/tradeoff_among_pairs_of_15_settings.csv"
 
 test "--csv has just the allowed blends, though the limits aren't on the step" with scenarios {
   rows = """
@@ -89,7 +91,7 @@ test "a sweep of twelve settings, two at a time, never meets the other blends" w
     + (example.cut_text(`"timetable"`).1 else panic("it has a timetable"))
   with_tool(() => {
     expect run_command("sweep - --top 2{each("", " --plain")}", input: study)
-      == CommandResult { stdout: twelve_report }
+      == CommandResult { stdout: pairs_of_12 }
   })
 }
 
@@ -97,9 +99,9 @@ test "a few allowed blends are swept, whether or not the others can be counted" 
   set_time_limit(120s)
 
   (count, options, report) = each(
-    (14, "--top 2", fourteen_report),
-    (15, "--top 3", fifteen_report),
-    (24, "--top 1 --f2", twenty_four_report),
+    (14, "--top 2", pairs_of_14),
+    (15, "--top 3", pairs_of_15),
+    (24, "--top 1 --f2", pairs_of_24),
   )
 
   with_tool(() => {
@@ -108,7 +110,7 @@ test "a few allowed blends are swept, whether or not the others can be counted" 
   })
 }
 
-test "so they are with --tradeoff, --csv and --plain" with scenarios {
+test "--tradeoff --csv sweeps a few allowed blends out of too many to count" with scenarios {
   set_time_limit(120s)
 
   prices = [140, 118, 99, 83, 70, 59, 50, 42, 35, 30, 25, 21, 18, 15, 12]
@@ -120,12 +122,12 @@ test "so they are with --tradeoff, --csv and --plain" with scenarios {
     expect run_command(
       "sweep - --tradeoff --csv{each("", " --plain")}",
       input: with_max_settings(study, 2),
-    ) == CommandResult { stdout: fifteen_tradeoff }
+    ) == CommandResult { stdout: tradeoff_among_pairs }
   })
 }
 
 // Half of the dose could be shared among these settings in more than 2^63 ways.
-test "so they are if only max_share cuts them down" with scenarios {
+test "a sweep runs if max_share alone leaves a few blends out of too many to count" with scenarios {
   set_time_limit(120s)
 
   study = with_timetable(graded(34, _ => `, "max_share": 3`), [
@@ -137,13 +139,13 @@ test "so they are if only max_share cuts them down" with scenarios {
 
   with_tool(() => {
     expect run_command("sweep - --top 0{each("", " --plain")}", input: study)
-      == CommandResult { stdout: thirty_four_report }
+      == CommandResult { stdout: small_shares }
   })
 }
 
 test "limits may allow none of too many blends to count" with scenarios {
   study = with_max_settings(graded(15, _ => `, "max_share": 49`), 2)
-  start = fifteen_report.cut_text("Within").0
+  start = pairs_of_15.cut_text("Within").0
   with_tool(() => {
     expect run_command("sweep -", input: study) == CommandResult {
       exit_code: 1,
@@ -152,7 +154,7 @@ test "limits may allow none of too many blends to count" with scenarios {
   })
 }
 
-test "a grid that can't be swept is refused" with scenarios {
+test "a sweep is refused if it has too many blends, or its step doesn't divide 100" with scenarios {
   var more = `"settings": [`
   for i in 0..12 {
     more += `{"diameters_um": [9], "mass_percent": [100], "name": "` + "{i}" + `"},`

@@ -35,7 +35,7 @@ test "among equal gaps, the blend that's closest over all the samples comes firs
   })
 }
 
-test "it does in a grid that's large enough to be screened" with scenarios {
+test "a screened sweep breaks a tie in gaps by the sum of squares" with scenarios {
   set_time_limit(120s)
 
   sieved = `"name": "sieved", "diameters_um": [60, 75, 90], "mass_percent": [25, 50, 25]`
