@@ -1,7 +1,7 @@
 // Sweeps with costs, and --tradeoff.
 import server/scenarios { CommandResult, run_command }
 import ../main { refusal, with_tool }
-import ./inputs { example, leveled, with_costs, with_fields, with_max_settings }
+import ./inputs { example, leveled, with_costs, with_fields, with_max_settings, with_sieved_before }
 
 const tradeoff_report: Str = embed "../../test/expected/tradeoff_within_limits.txt"
 
@@ -26,9 +26,9 @@ test "costs add a last column to the ranked list" with scenarios {
     3       37       0       0      63  38.23   46.57   51.56   62.69   76.04    88.80  4.31  42.04
     """
 
-  sieved = `"name": "sieved", "diameters_um": [60, 75, 90], "mass_percent": [25, 50, 25]`
-  study = with_max_settings(with_costs(example, "92.5", "41.25", "12.4"), 2)
-    .replace(`"name": "coarse"`, sieved + `, "cost_per_kg": 27}, {"name": "coarse"`)
+  priced = with_sieved_before(with_costs(example, "92.5", "41.25", "12.4"), "coarse")
+    .replace(`"sieved"`, `"sieved", "cost_per_kg": 27`)
+  study = with_max_settings(priced, 2)
   with_tool(() => {
     expect run_command("sweep - --top 3{each("", " --plain")}", input: study)
       == CommandResult { stdout: "{report}\n" }

@@ -1,7 +1,7 @@
 // The curve of one blend.
 import server/scenarios { CommandResult, run_command }
 import ../main { with_tool }
-import ./inputs { curve_report, example, with_fields, with_max_settings }
+import ./inputs { curve_report, example, with_fields, with_max_settings, with_timetable }
 
 test "curve shows a blend's ledger and verdict" with scenarios {
   with_tool(() => {
@@ -58,5 +58,31 @@ test "curve gives a blend's cost" with scenarios {
   )
   with_tool(() => {
     expect run_command("curve - 33 10 57", input: study) == CommandResult { stdout: "{report}\n" }
+  })
+}
+
+test "curve follows every optional field of a study" with scenarios {
+  report = """
+    minute  solid  dissolved  withdrawn  released    low    high    band
+    5       49.23      50.77       0.00     50.77  40.00   60.00  inside
+    15      41.26      55.92       2.82     58.74  50.00   70.00  inside
+    60      37.92      55.97       6.11     62.08  55.00   70.00  inside
+    240     37.89      52.50       9.61     62.11  80.00  100.00   below
+
+    The blend fails.
+    """
+
+  fields = `"sample_ml": 50, "replace_samples": false, "density_g_per_ml": 1.5, `
+    + `"diffusion_cm2_per_s": 8e-06, "max_layer_um": 20`
+  overdosed = example.replace(`"dose_mg": 200`, `"dose_mg": 500`).replace(`"sample_ml": 10`, fields)
+  study = with_timetable(overdosed, [
+    (5, 40, 50, 60),
+    (15, 50, 60, 70),
+    (60, 55, 62, 70),
+    (240, 80, 90, 100),
+  ])
+  with_tool(() => {
+    expect run_command("curve - 50 30 20", input: study)
+      == CommandResult { exit_code: 1, stdout: "{report}\n" }
   })
 }

@@ -23,6 +23,16 @@ pub fn with_fields(study: Str, fine: Str, medium: Str, coarse: Str) -> Text {
   changed
 }
 
+pub fn with_names(study: Str, fine: Str, medium: Str, coarse: Str) -> Text {
+  study.replace("fine", fine).replace("medium", medium).replace("coarse", coarse)
+}
+
+// Adds a fourth setting, called sieved, before the one that's named.
+pub fn with_sieved_before(study: Str, name: Str) -> Text {
+  sieved = `"name": "sieved", "diameters_um": [60, 75, 90], "mass_percent": [25, 50, 25]`
+  study.replace("\"name\": \"{name}\"", "{sieved}}, \{\"name\": \"{name}\"")
+}
+
 pub fn with_max_settings(study: Str, most: Int) -> Text {
   study.replace(`"settings"`, "\"max_settings\": {most}, \"settings\"")
 }

@@ -177,3 +177,11 @@ test "a sweep is refused if its limits still allow too many blends" with scenari
     ) == refusal("there are too many blends to count, so use a larger --step")
   })
 }
+
+test "a min_share above a max_share that isn't 0 is refused" with scenarios {
+  study = with_fields(example, `"min_share": 2, "max_share": 1`, "", "")
+  with_tool(() => {
+    expect run_command("sweep -", input: study)
+      == refusal(`invalid study: "settings[0]": min_share can't exceed max_share`)
+  })
+}

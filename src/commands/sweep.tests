@@ -1,7 +1,9 @@
 // The report and the CSV of a study with no limits or costs.
 import server/scenarios { CommandResult, run_command }
 import ../main { with_tool }
-import ./inputs { example, leveled, sweep_report }
+import ./inputs { example, leveled, sweep_report, with_sieved_before, with_timetable }
+
+const report_of_20_readings: Str = embed "../../test/expected/report_of_20_readings.txt"
 
 test "sweep shows the bands, the settings and the best blends" with scenarios {
   with_tool(() => {
@@ -38,8 +40,7 @@ test "among equal gaps, the blend that's closest over all the samples comes firs
 test "a screened sweep breaks a tie in gaps by the sum of squares" with scenarios {
   set_time_limit(120s)
 
-  sieved = `"name": "sieved", "diameters_um": [60, 75, 90], "mass_percent": [25, 50, 25]`
-  study = leveled.replace(`"name": "medium"`, sieved + `}, {"name": "medium"`)
+  study = with_sieved_before(leveled, "medium")
   report = """
     % released  2 min   5 min  10 min  15 min  30 min  60 min
     high        69.00   86.00   99.00  100.00  100.00  100.00
@@ -130,5 +131,23 @@ test "with open bands, --csv has every blend from the first to the last" with sc
     outcome = run_command("sweep - --step 2 --csv{each("", " --plain")}", input: open)
     rows = outcome.stdout.lines()
     expect rows[1..].map(row => row.split(',').list()[..3].join(",")) == expected
+  })
+}
+
+test "a screened sweep of a probe's 20 readings keeps to narrow bands among open ones"
+    with scenarios {
+  set_time_limit(120s)
+
+  references = [41, 51, 58, 63, 67, 70, 73, 75, 77, 79, 81, 83, 85, 86, 87, 88, 89, 90, 91, 91]
+  samplings = List.filled_by(references.size, i => {
+    (minute, reference) = (6 * (i + 1), references[i])
+    (low, high) = if minute % 60 == 0 { (0, 100) } else { (reference - 1, reference + 1) }
+    (minute, low, reference, high)
+  })
+
+  probed = with_sieved_before(example, "coarse").replace(`"sample_ml": 10`, `"sample_ml": 0`)
+  with_tool(() => {
+    expect run_command("sweep - --step 2 --top 2", input: with_timetable(probed, samplings))
+      == CommandResult { stdout: report_of_20_readings }
   })
 }
