@@ -8,12 +8,13 @@ import ./costs
 import ./exports
 import ./lanes { Simulator }
 import ./plain
+import ./plans { Plan }
 import ./reports { Extras }
 import ./screens { Screen, Sifted }
 import ./similarity { Yardstick }
 import ./sketches { Sketcher }
 import ./studies { Study }
-import ./sweeps { Plan }
+import ./sweeps
 import ./tallies
 import ./trials { Trial }
 
@@ -173,19 +174,16 @@ fn trade_off(
 
 fn export(study: Study, trial: Trial, grid: Grid, extras: Extras, plan: Plan) -> Bool {
   print(reports.csv_heading(study, extras))
-  if plan.is_plain {
-    print_rows(grid, sweeps.Sweep.unscreened(grid, plan), sifted => {
+  listing = sweeps.Sweep.new(trial, grid, plan)
+  print_rows(grid, listing, sifted => {
+    if listing.sketcher() is some(sketcher) {
+      listing.audit(sifted, :list)
+      exports.rows(trial, extras, sketcher, sifted.list)
+    } else {
       passes = plain.passes(trial, grid, sifted.first, sifted.end)
       reports.csv_rows(trial, grid, extras, passes).into_bytes()
-    })
-  } else {
-    sketcher = Sketcher.new(trial)
-    listing = sweeps.Sweep.new(trial, sketcher, grid, plan)
-    print_rows(grid, listing, sifted => {
-      listing.audit(sketcher, sifted, :list)
-      exports.rows(trial, extras, sketcher, sifted.list)
-    })
-  }
+    }
+  })
 }
 
 // Returns whether there were any rows. Cores work out the parts and take turns to print them, so

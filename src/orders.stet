@@ -10,8 +10,22 @@ import ./trials { Trial }
 // `settings` has the study's index for each setting in the new order, and `places` undoes that.
 // `sizes[i][steps]` is how many ways the study's settings from `i` on can share `steps` with no
 // limits. It's quicker to read than the grid's tally, and is empty if the grid is limited.
-pub type Order { settings: List<Size>, places: List<Size>, grid: Grid, sizes: List<List<Size>> }
+pub type Order {
+  settings: List<Size>,
+  places: List<Size>,
+  grid: Grid,
+  pub readonly arranged_grid: Grid,  // The same blends, numbered in the new order.
+  sizes: List<List<Size>>,
+}
 
+// Returns the study's own order.
+pub fn Order.unchanged(grid: Grid) -> Order {
+  settings = List.filled_by(grid.settings, i => Size(i))
+  sizes = if grid.is_limited() { [] } else { family_sizes(grid) }
+  Order { settings, places: settings, grid, arranged_grid: grid, sizes }
+}
+
+// Returns the quickest order.
 pub fn Order.of(trial: Trial, grid: Grid) -> Order {
   curves = List.filled_by(grid.settings, i => {
     plain.curve(trial, Blend.unmixed(grid.settings, i)).map(ledger => F64(ledger.released()))
@@ -25,7 +39,11 @@ pub fn Order.of(trial: Trial, grid: Grid) -> Order {
   }
 
   places = List.filled_by(grid.settings, i => Size(settings.find(i) else panic("each is placed")))
-  Order { settings, places, grid, sizes: if grid.is_limited() { [] } else { family_sizes(grid) } }
+  own = grid.tally.limits
+  arranged_grid = Grid.new(Limits { ..own, ranges: settings.map(i => own.ranges[i]) }, grid.step)
+    else panic("it has the same blends")
+  sizes = if grid.is_limited() { [] } else { family_sizes(grid) }
+  Order { settings, places, grid, arranged_grid, sizes }
 }
 
 fn distance(a: [F64], b: [F64]) -> F64 {
@@ -47,13 +65,6 @@ fn family_sizes(grid: Grid) -> List<List<Size>> {
 pub fn Order.arrange(self, trial: Trial) -> Trial {
   stages = trial.stages.map(stage => Stage { ..stage, losses: @settings.map(i => stage.losses[i]) })
   Trial { ..trial, stages }
-}
-
-// Returns the same blends, numbered in the new order.
-pub fn Order.arranged_grid(self) -> Grid {
-  own = @grid.tally.limits
-  Grid.new(Limits { ..own, ranges: @settings.map(i => own.ranges[i]) }, @grid.step)
-    else panic("it has the same blends")
 }
 
 // Returns the number in the study's own grid of a blend from the arranged trial.

@@ -23,7 +23,7 @@ test "a limited grid's blend keeps its curve and its number in the new order" (s
   trial = Trial.new(fixtures.with_settings(fixtures.any_study(edit rng), 4, edit rng))
   grid = fixtures.any_limited_grid(4, 5, edit rng)
   order = Order.of(trial, grid)
-  arranged = order.arranged_grid()
+  arranged = order.arranged_grid
   expect arranged.size == grid.size
   if grid.size == 0 { return }
 

@@ -77,41 +77,8 @@ fn Screen.set_edge(edit self, edge: Size, mass: Mass, inward: F64, worst: Form, 
   }
 }
 
-fn pairs(settings: Size) -> Size { settings * (settings + 1) / 2 }
-
-// The costs of making each weight, of looking along a strip of a plane, and of sketching a blend,
-// at each sample. They were measured, and their unit is the cost of splitting one weight.
-const cost_to_make = 40_000.0
-const cost_of_strip = 32.0
-const cost_to_sketch = 22.0
-
-// A sketch also has work that's the same for any timetable. It's as much as this many samples.
-const samples_per_setting = 14.0
-
-const probes = 256
-
-// Estimates whether a screen that has all of a timetable's bands is quicker than sketching every
-// blend. It isn't if the families are small, as they are when most settings have no share.
-pub fn pays_for_every_band(grid: Grid, samples: Size) -> Bool {
-  require grid.settings >= 3, grid.size > 0, samples > 0
-
-  // Each blend bears its part of the cost of every family that it's in.
-  var total = 0.0
-  for probe in 0..probes {
-    number = grid.size.mul_div(2 * probe + 1, 2 * probes, :down) else panic("it's in the grid")
-    var rest = grid.tally.start
-    for share in grid.blend(number).shares[..grid.settings - 3] {
-      rest = rest.after(share / grid.step)
-      free = grid.settings - rest.setting
-      strips = if free == 3 { rest.steps / lines + 1 } else { 0 }
-      size = grid.tally.ways_below(rest, rest.steps + 1)
-      total += (F64(pairs(free)) + cost_of_strip * F64(strips)) / F64(size)
-    }
-  }
-
-  screening = total / F64(probes) + cost_to_make * F64(pairs(grid.settings)) / F64(grid.size)
-  screening < cost_to_sketch * (1.0 + samples_per_setting * F64(grid.settings) / F64(samples))
-}
+// The number of pairs of settings i <= j, each of which has a weight in a form.
+pub fn pairs(settings: Size) -> Size { settings * (settings + 1) / 2 }
 
 // What to do with a blend that surely passes.
 pub type Purpose = count | list
@@ -240,7 +207,7 @@ inline fn split(weights: [Row], free: Size, depth: Size, taken: Int, steps: Int,
 }
 
 // A line of a plane goes in each lane. Along it, the last setting's share moves to the one before.
-const lines = 16
+pub const lines = 16
 type Floats = [F32; lines]
 type Ints = [i32; lines]
 

@@ -10,7 +10,7 @@
 import masks { bitmask_x32 }
 import cpu/simd512
 import ./batches { Batch, Floats, Ints, LaneSet, Position, has, mix, width }
-import ./grains { dose, hundredth, max_loss }
+import ./grains { Mass, dose, hundredth, max_loss }
 import ./lanes { Simulator }
 import ./leaps { Leaps }
 import ./rounding
@@ -58,6 +58,11 @@ pub fn Sketcher.new(trial: Trial) -> Sketcher {
   }
 
   Sketcher { simulator: Simulator.new(trial), table, leaps: Leaps.new(trial), legs }
+}
+
+// Returns the part of each of its bands that's within `gap` of the reference.
+pub fn Sketcher.bands_within(self, gap: Mass) -> List<Band> {
+  @simulator.intervals.map(interval => interval.band.within(gap))
 }
 
 // Returns the same trial with other bands.

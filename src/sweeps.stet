@@ -7,61 +7,66 @@ import ./frontiers { Frontier, Offer }
 import ./grains { Mass, dose }
 import ./orders { Order }
 import ./plain
+import ./plans { Plan }
 import ./podiums { Podium, Ranking }
 import ./screens { Purpose, Screen, Sifted }
 import ./shortlists { Shortlist }
 import ./sketches { Sketcher }
 import ./surveys { Survey }
-import ./trials { Pass, Trial }
+import ./trials { Band, Pass, Trial }
 
-pub data Plan {
-  is_plain: Bool = false,
-  parts: Size = 64,                  // A core takes a part of the grid at a time,
-  blends_per_list: Size = 1024,      // and holds about this many of its blends at once.
-  least_screened: Size = 16_384,     // A smaller grid is quicker to simulate than to survey.
-  thin_bands: Size = 16,             // A screen keeps this many bands, if it can't afford them all.
-  passes_per_round: Size = 1 << 21,  // A ranking holds about this many, besides its list.
-  scouts: Size = 2048,
-  audits: Size = 32,               // A sweep checks itself in about this many places,
-  least_per_audit: Size = 65_536,  // or in fewer if they'd be closer than this.
-} where parts > 0, blends_per_list > 0, thin_bands > 0, passes_per_round > 0, scouts > 0, audits > 0
+// A grid, and what its plan's method needs to judge its blends.
+pub data Sweep { grid: Grid, plan: Plan, tools: Tools }
 
-// A screen's work grows with the square of the settings, and a simulation's with their number.
-const most_screened_settings = 24
+pub type Tools = plain | sketched(Sketcher) | screened(Sketcher, Screening)
 
-fn is_worth_screening(grid: Grid, plan: Plan) -> Bool {
-  grid.size >= max(plan.least_screened, 1) and 3 <= grid.settings <= most_screened_settings
+// A screen, and what it takes to make another for narrower bands.
+pub data Screening { screen: Screen, order: Order, survey: Frozen<Survey>, most_bands: Size }
+
+// Returns a screening for bands that are much narrower than the study's.
+pub fn Screening.narrowed(self, bands: [Band]) -> Screening {
+  Screening {
+    screen: @survey.at_reference(bands, @most_bands),
+    order: @order,
+    survey: @survey,
+    most_bands: @most_bands,
+  }
 }
 
-// A thin screen saves less than a whole one, so it takes a grid this many times as large to pay
-// for its survey.
-const thin_screen_handicap = 24
+// If it `may_reorder`, a screened sweep's grid and sketcher have the settings in its screen's
+// order.
+pub fn Sweep.new(trial: Trial, grid: Grid, plan: Plan, may_reorder: Bool = false) -> Sweep {
+  match plan.method(trial, grid, may_reorder) {
+    :plain => return Sweep { grid, plan, tools: :plain }
+    :sketched => {}
+    :screened(order, most_bands) => {
+      arranged = order.arrange(trial)
+      sketcher = Sketcher.new(arranged)
+      survey = Survey.of(arranged, sketcher.simulator, order.arranged_grid, plan.scouts)
+      if survey.at_edges(trial.bands(), most_bands) is some(screen) {
+        screening = Screening { screen, order, survey: Frozen.of(survey), most_bands }
+        return Sweep { grid: order.arranged_grid, plan, tools: :screened(sketcher, screening) }
+      }
+    }
+  }
 
-// Returns how many bands a screen of this grid should have, or none if it's quicker to have none.
-fn bands_to_screen(trial: Trial, grid: Grid, plan: Plan) -> Size? {
-  if not is_worth_screening(grid, plan) { return none }
-  samples = trial.intervals.size
-  if samples <= plan.thin_bands or screens.pays_for_every_band(grid, samples) { return samples }
-  if grid.size >= thin_screen_handicap * plan.least_screened { plan.thin_bands } else { none }
+  Sweep { grid, plan, tools: :sketched(Sketcher.new(trial)) }
 }
 
-// A grid and its screen, if it's worth having one.
-pub type Sweep { grid: Grid, plan: Plan, screen: Screen? }
-
-pub fn Sweep.unscreened(grid: Grid, plan: Plan) -> Sweep { Sweep { grid, plan, screen: none } }
-
-pub fn Sweep.new(trial: Trial, sketcher: Sketcher, grid: Grid, plan: Plan) -> Sweep {
-  most_bands = bands_to_screen(trial, grid, plan) else return Sweep.unscreened(grid, plan)
-  survey = Survey.of(trial, sketcher.simulator, grid, plan.scouts)
-  Sweep { grid, plan, screen: survey.at_edges(trial.bands(), most_bands) }
+// Only a plain sweep has none.
+pub fn Sweep.sketcher(self) -> read Sketcher? {
+  match @tools {
+    :plain => none
+    :sketched(sketcher) | :screened(sketcher, _) => sketcher
+  }
 }
 
 // Sifts the blends from `first` on, as far as `end` or until it has a list's worth.
 pub fn Sweep.sift(self, first: Size, end: Size, purpose: Purpose) -> Sifted {
   claim result.first == first < result.end <= end
 
-  sifted = if @screen is some(screen) {
-    screen.sift(@grid, first, end, purpose, @plan.blends_per_list)
+  sifted = if @tools is :screened(_, screening) {
+    screening.screen.sift(@grid, first, end, purpose, @plan.blends_per_list)
   } else {
     stop = min(first + @plan.blends_per_list, end)
     Sifted { first, end: stop, list: Shortlist.between(@grid, first, stop) }
@@ -89,7 +94,8 @@ fn has_none_twice(sifted: Sifted) -> Bool {
 // If it's time for an audit, counts the passes in a short stretch twice: as a sweep does, and by
 // the full simulation, which is proved. This is what would notice a blend that was wrongly counted
 // or ruled out. That's likeliest next to one that the screen listed, so the stretch is put there.
-pub fn Sweep.audit(self, sketcher: Sketcher, sifted: Sifted, purpose: Purpose) {
+pub fn Sweep.audit(self, sifted: Sifted, purpose: Purpose) {
+  sketcher = @sketcher() else return
   spacing = max(@grid.size.ceil_div(@plan.audits), min(@plan.least_per_audit, @grid.size))
   mark = (sifted.first - spacing / 2).ceil_div(spacing) * spacing + spacing / 2
   if mark >= sifted.end { return }
@@ -115,10 +121,9 @@ fn Sweep.sift_all(self, first: Size, end: Size, purpose: Purpose, visit: fn(Sift
 }
 
 // Sifts the whole grid on all cores. Each part adds its results to a copy of `nothing`, and those
-// are joined after each round of parts. Only a plain sweep has no `auditor`.
+// are joined after each round of parts.
 fn Sweep.fold<T: Owned + Copy>(
   self,
-  auditor: read Sketcher?,
   purpose: Purpose,
   nothing: T,
   add: pure fn(edit T, Sifted),
@@ -131,7 +136,7 @@ fn Sweep.fold<T: Owned + Copy>(
     parts = parallel.filled_by(min(@plan.parts, bounds.size - 1 - first), i => {
       var so_far = copy nothing
       @sift_all(bounds[first + i], bounds[first + i + 1], purpose, sifted => {
-        if auditor is some(sketcher) { @audit(sketcher, sifted, purpose) }
+        @audit(sifted, purpose)
         add(edit so_far, sifted)
       })
 
@@ -161,7 +166,6 @@ fn cut_up(size: Size, part_size: Size) -> List<Size> {
 
 fn Sweep.count(self, sketcher: Sketcher) -> Size {
   @fold(
-    sketcher,
     :count,
     0,
     (edit passed, sifted) => { passed += count_passes(sketcher, sifted) },
@@ -178,17 +182,11 @@ fn count_passes(sketcher: Sketcher, sifted: Sifted) -> Size {
 // Even an empty part takes a little time.
 const most_rounds = 1024
 
-fn Sweep.rank(
-  self,
-  auditor: read Sketcher?,
-  top: Size,
-  passes: pure fn(Sifted) -> List<Pass>,
-) -> Ranking {
+fn Sweep.rank(self, top: Size, passes: pure fn(Sifted) -> List<Pass>) -> Ranking {
   // Each part keeps its own best until its round ends, so a long list needs smaller parts.
   is_long = top > @plan.passes_per_round / @plan.parts
   rounds = if is_long { @grid.size.ceil_div(@plan.passes_per_round) } else { 1 }
   podium = @fold(
-    auditor,
     :list,
     Podium.new(top),
     (edit so_far, sifted) => so_far.add(passes(sifted)),
@@ -202,19 +200,14 @@ pub fn rank(trial: Trial, grid: Grid, plan: Plan, top: Size) -> Ranking {
   require grid.settings == trial.settings()
   tested claim result == plain_ranking(trial, grid, top)
 
-  sweep = Sweep.unscreened(grid, plan)
-  if plan.is_plain {
-    return sweep.rank(none, top, sifted => plain.passes(trial, grid, sifted.first, sifted.end))
+  sweep = Sweep.new(trial, grid, plan, may_reorder: true)
+  match sweep.tools {
+    :plain => sweep.rank(top, sifted => plain.passes(trial, grid, sifted.first, sifted.end))
+    :sketched(sketcher) => sweep.rank(top, sifted => {
+      sketcher.passes(sifted.list, (batch, lane) => batch.numbers[lane])
+    })
+    :screened(sketcher, screening) => rank_screened(sweep, sketcher, screening, top)
   }
-
-  if is_worth_screening(grid, plan) and rank_screened(trial, grid, plan, top) is some(ranking) {
-    return ranking
-  }
-
-  sketcher = Sketcher.new(trial)
-  sweep.rank(sketcher, top, sifted => {
-    sketcher.passes(sifted.list, (batch, lane) => batch.numbers[lane])
-  })
 }
 
 // The sort is stable, so ties stay in the grid's order.
@@ -223,30 +216,22 @@ spec fn plain_ranking(trial: Trial, grid: Grid, top: Size) -> Ranking {
   Ranking { pass_count: passes.size, best: passes.first_items(top) }
 }
 
-// Returns none if a screen could decide nothing, or wouldn't pay for itself.
-fn rank_screened(trial: Trial, own_grid: Grid, plan: Plan, top: Size) -> Ranking? {
-  order = Order.of(trial, own_grid)
-  (arranged, grid) = (order.arrange(trial), order.arranged_grid())
-  most_bands = try bands_to_screen(arranged, grid, plan)
-  sketcher = Sketcher.new(arranged)
-  survey = Survey.of(arranged, sketcher.simulator, grid, plan.scouts)
-  screen = try survey.at_edges(trial.bands(), most_bands)
-  pass_count = Sweep { grid, plan, screen }.count(sketcher)
+fn rank_screened(sweep: Sweep, sketcher: Sketcher, screening: Screening, top: Size) -> Ranking {
+  pass_count = sweep.count(sketcher)
   if min(pass_count, top) == 0 { return Ranking { pass_count, best: [] } }
 
   // Once a subgrid has enough passing blends, none with a wider gap than the last of its best can
   // be wanted. So each larger grid can be screened with narrower bands.
   var widest: Mass = dose, best = List<Pass>()
-  for subgrid in grid.subgrids() {
-    if subgrid.size < top and subgrid.step != grid.step { continue }
-    narrow = trial.bands().map(band => band.within(widest))
+  for subgrid in sweep.grid.subgrids() {
+    if subgrid.size < top and subgrid.step != sweep.grid.step { continue }
+    narrow = sketcher.bands_within(widest)
     judge = sketcher.judging(narrow)
-    sweep = Sweep { grid: subgrid, plan, screen: survey.at_reference(narrow, most_bands) }
-    best = sweep.rank(
-      judge,
-      top,
-      sifted => judge.passes(sifted.list, (batch, lane) => order.number(batch, lane)),
-    ).best
+    tools: Tools = :screened(judge, screening.narrowed(narrow))
+    best = Sweep { grid: subgrid, plan: sweep.plan, tools }.rank(top, sifted => {
+      judge.passes(sifted.list, (batch, lane) => screening.order.number(batch, lane))
+    }).best
+
     if best.get(top - 1) is some(last) { widest = last.gap }
   }
 
@@ -261,25 +246,22 @@ pub data Tradeoff { pass_count: Size, offers: List<Offer> }
 pub fn trade_off(trial: Trial, grid: Grid, prices: Prices, plan: Plan) -> Tradeoff {
   require grid.settings == trial.settings()
 
-  if not plan.is_plain { return trade_off_quickly(trial, grid, prices, plan) }
-  frontier = Sweep.unscreened(grid, plan)
-    .frontier(none, prices, sifted => { plain.passes(trial, grid, sifted.first, sifted.end) })
-
+  sweep = Sweep.new(trial, grid, plan)
+  if sweep.sketcher() is some(sketcher) { return trade_off_quickly(sweep, sketcher, prices) }
+  frontier = sweep.frontier(prices, sifted => plain.passes(trial, grid, sifted.first, sifted.end))
   Tradeoff { pass_count: frontier.entries, offers: frontier.cheapest_first() }
 }
 
-fn trade_off_quickly(trial: Trial, grid: Grid, prices: Prices, plan: Plan) -> Tradeoff {
-  sketcher = Sketcher.new(trial)
-  sweep = Sweep.new(trial, sketcher, grid, plan)
+fn trade_off_quickly(sweep: Sweep, sketcher: Sketcher, prices: Prices) -> Tradeoff {
   pass_count = sweep.count(sketcher)
   if pass_count == 0 { return Tradeoff { pass_count, offers: [] } }
 
   // Each of these subgrids is inside the next, where its offers already beat most of the blends.
   var offers = List<Offer>(), last_step = 100
-  for subgrid in grid.subgrids() {
+  for subgrid in sweep.grid.subgrids() {
     if last_step % subgrid.step != 0 { continue }
     last_step = subgrid.step
-    frontier = Sweep { ..sweep, grid: subgrid }.frontier(sketcher, prices, sifted => {
+    frontier = Sweep { ..sweep, grid: subgrid }.frontier(prices, sifted => {
       contenders(sketcher, sifted.list, prices, offers)
     })
 
@@ -296,19 +278,14 @@ fn contenders(sketcher: Sketcher, list: Shortlist, prices: Prices, rivals: [Offe
   cheapest = list.least_cost(prices) else return []
   rival = frontiers.best_for(rivals, cheapest)?.pass
     else return sketcher.passes(list, (batch, lane) => batch.numbers[lane])
-  narrow = sketcher.simulator.intervals.map(interval => interval.band.within(rival.gap))
+  narrow = sketcher.bands_within(rival.gap)
   var passes = sketcher.judging(narrow).passes(list, (batch, lane) => batch.numbers[lane])
   passes.retain(pass => (pass.gap, pass.squares) <= (rival.gap, rival.squares))
   passes
 }
 
-fn Sweep.frontier(
-  self,
-  auditor: read Sketcher?,
-  prices: Prices,
-  passes: pure fn(Sifted) -> List<Pass>,
-) -> Frontier {
-  @fold(auditor, :list, Frontier.new(), (edit so_far, sifted) => {
+fn Sweep.frontier(self, prices: Prices, passes: pure fn(Sifted) -> List<Pass>) -> Frontier {
+  @fold(:list, Frontier.new(), (edit so_far, sifted) => {
     so_far.add(passes(sifted)
       .map(pass => Offer { cost: prices.cost(@grid.blend(pass.number)), pass }))
   }, Frontier.join)

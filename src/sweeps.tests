@@ -21,8 +21,7 @@ test "every blend is tried once, however the grid is cut up" {
 
   trial = open_trial(5.0)
   sketcher = Sketcher.new(trial)
-  listed = Sweep.new(trial, sketcher, small_grid(), plan).fold(
-    sketcher,
+  listed = Sweep.new(trial, small_grid(), plan).fold(
     :list,
     List<Int>(),
     (edit numbers, sifted) => {
@@ -113,11 +112,7 @@ fn leveled_trial(grid: Grid, edit rng: random.Rng) -> Trial {
   var trial = fixtures.with_tight_bands(Trial.new(study), grid, 0, grid.size, edit rng)
   level = rng.choice([0, 50, 96]) else panic("there are levels")
   for i in early..trial.intervals.size {
-    trial.intervals[i].band = trials.Band {
-      low: 0,
-      reference: level * grains.one_percent,
-      high: dose,
-    }
+    trial.intervals[i].band = Band { low: 0, reference: level * grains.one_percent, high: dose }
   }
 
   trial
@@ -216,16 +211,23 @@ test "every kind of trade-off lists the blends that none as cheap outranks" (see
   }
 }
 
+// Returns a sweep of a trial whose screen was made for other bands.
+fn misscreened(trial: Trial, grid: Grid, plan: Plan, wrong: [Band]) -> Sweep {
+  sweep = Sweep.new(trial, grid, Plan { ..plan, least_screened: 0 })
+  :screened(sketcher, screening) = sweep.tools else panic("the sweep is screened")
+  screen = screening.survey.at_edges(wrong, wrong.size) else panic("the liquid isn't saturated")
+  Sweep { ..sweep, tools: :screened(sketcher, Screening { ..screening, screen }) }
+}
+
 test "a screen that passes too many blends, or too few, stops the program" {
   trial = Trial.new(fixtures.example())
-  (sketcher, grid) = (Sketcher.new(trial), Grid.of(3, 1) else panic("the grid is small"))
+  grid = Grid.of(3, 1) else panic("the grid is small")
   (slip, purpose) = each((1, Purpose.count), (-1, Purpose.count), (-1, Purpose.list))
-  wrong =
-    trial.bands().map(band => trials.Band { ..band, low: band.low - slip * grains.one_percent })
-  screen = Survey.of(trial, sketcher.simulator, grid, 256).at_edges(wrong, wrong.size)
-  sweep = Sweep { grid, plan: Plan { blends_per_list: 8, least_per_audit: 0 }, screen }
+  wrong = trial.bands().map(band => Band { ..band, low: band.low - slip * grains.one_percent })
+  sweep =
+    misscreened(trial, grid, Plan { blends_per_list: 8, scouts: 256, least_per_audit: 0 }, wrong)
   expect fixtures.panic_in(() => {
-    _ = sweep.fold(sketcher, purpose, 0, (edit _, _) => {}, (edit _, take _) => {})
+    _ = sweep.fold(purpose, 0, (edit _, _) => {}, (edit _, take _) => {})
   }) == "a sweep and a full simulation disagree about which blends pass"
 }
 
@@ -233,9 +235,9 @@ test "even the smallest sweep is audited" {
   // Every blend passes, and the screen rules them all out.
   (open, grid) = (open_trial(5.0), Grid.of(3, each(1, 10, 100)) else panic("the grid is small"))
   sketcher = Sketcher.new(open)
-  closed = open.bands().map(band => trials.Band { ..band, low: dose })
-  screen = Survey.of(open, sketcher.simulator, grid, 1).at_edges(closed, closed.size)
-  expect fixtures.panic_in(() => { _ = Sweep { grid, plan: Plan {}, screen }.count(sketcher) })
+  closed = open.bands().map(band => Band { ..band, low: dose })
+  sweep = misscreened(open, grid, Plan { scouts: 1 }, closed)
+  expect fixtures.panic_in(() => { _ = sweep.count(sketcher) })
     == "a sweep and a full simulation disagree about which blends pass"
 }
 
@@ -254,26 +256,4 @@ test "a blend that's listed twice, or out of its stretch, is noticed" {
   expect not has_none_twice(sifted_of(0, [(11, 3), (13, 1)]))
   expect not has_none_twice(sifted_of(0, [(10, 1)]))
   expect not has_none_twice(sifted_of(0, [(21, 1)]))
-}
-
-// Returns how many bands are screened, in a grid whose only limit is `max_settings`.
-fn screened_bands(settings: Size, max_settings: Int, step: blends.Step, samples: Size) -> Size? {
-  ranges = List.filled(settings, limits.Range {})
-  grid = fixtures.limited_grid(limits.Limits { max_settings, ranges }, step)
-  trial = open_trial(5.0)
-  bands_to_screen(
-    Trial { ..trial, intervals: List.filled(samples, trial.intervals[0]) },
-    grid,
-    Plan {},
-  )
-}
-
-test screened_bands {
-  6, 6, 1, 2880   => 2880
-  12, 3, 1, 8     => 8
-  12, 3, 1, 48    => 48
-  12, 3, 1, 2880  => 16
-  24, 3, 4, 2880  => 16
-  20, 3, 4, 2880  => none
-  24, 24, 20, 360 => none
 }
