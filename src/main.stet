@@ -9,6 +9,7 @@ import ./exports
 import ./lanes { Simulator }
 import ./plain
 import ./plans { Plan }
+import ./rankings
 import ./reports { Extras }
 import ./screens { Screen, Sifted }
 import ./similarity { Yardstick }
@@ -16,6 +17,7 @@ import ./sketches { Sketcher }
 import ./studies { Study }
 import ./sweeps
 import ./tallies
+import ./tradeoffs
 import ./trials { Trial }
 
 // Simulates blends of milled powder dissolving in a test vessel.
@@ -97,8 +99,11 @@ fn sweep(study: Study, options: Sweep) -> Bool {
   claim if options.plain { Simulator.new never called }
 
   // Every kind of sweep is given just the allowed blends.
-  claim before sweeps.rank(grid: swept) { has_the_allowed_blends(swept, study, options.step) }
-  claim before sweeps.trade_off(grid: swept) { has_the_allowed_blends(swept, study, options.step) }
+  claim before rankings.rank(grid: swept) { has_the_allowed_blends(swept, study, options.step) }
+  claim before tradeoffs.trade_off(grid: swept) {
+    has_the_allowed_blends(swept, study, options.step)
+  }
+
   claim before print_rows(grid: swept) { has_the_allowed_blends(swept, study, options.step) }
 
   // A sweep is refused as too large only if too many blends are allowed, and never runs if they
@@ -126,7 +131,7 @@ fn sweep(study: Study, options: Sweep) -> Bool {
 
   // This comes first, so that nobody waits for a huge sweep without knowing its size.
   print(reports.introduction(study, trial, grid))
-  ranking = sweeps.rank(trial, grid, plan, options.top)
+  ranking = rankings.rank(trial, grid, plan, options.top)
   reports.write_results(
     study,
     trial,
@@ -161,7 +166,7 @@ fn trade_off(
       reports.introduction(study, trial, grid)
     }
   )
-  found = sweeps.trade_off(trial, grid, prices, plan)
+  found = tradeoffs.trade_off(trial, grid, prices, plan)
   listed = found.offers.map(offer => offer.pass)
   if is_csv {
     print(reports.csv_rows(trial, grid, extras, listed))

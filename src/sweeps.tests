@@ -1,12 +1,11 @@
-import random
 import ./fixtures
-import ./limits
-import ./shortlists { Run }
+import ./grains { dose }
+import ./rankings
 import ./studies { Study }
 
-fn small_grid() -> Grid { Grid.of(3, 10) else panic("the grid is small") }
+pub fn small_grid() -> Grid { Grid.of(3, 10) else panic("the grid is small") }
 
-fn open_trial(minute: F64) -> Trial {
+pub fn open_trial(minute: F64) -> Trial {
   Trial.new(Study { ..fixtures.example(), timetable: fixtures.open_bands([minute]) })
 }
 
@@ -33,182 +32,9 @@ test "every blend is tried once, however the grid is cut up" {
     rounds: each(1, 3),
   )
 
-  ranking = rank(trial, small_grid(), plan, 100)
+  ranking = rankings.rank(trial, small_grid(), plan, 100)
   expect listed == List.filled_by(66, i => i)
   expect ranking.pass_count == 66 and ranking.best.map(pass => Int(pass.number)).sorted() == listed
-}
-
-test "the ranking is the start of the sorted passes, with ties in order" {
-  // By the later time every blend has dissolved, so they all tie.
-  trial = open_trial(each(5.0, 1e6))
-  top = each(0, 1, 10, 100)
-  sorted = plain.passes(trial, small_grid(), 0, 66).sorted_by(pass => (pass.gap, pass.squares))
-  plan = Plan {
-    parts: 4,
-    blends_per_list: 7,
-    least_screened: each(0, 100),
-    passes_per_round: each(1, 1000),
-    scouts: 1,
-  }
-
-  expect rank(trial, small_grid(), plan, top)
-    == Ranking { pass_count: 66, best: sorted.first_items(top) }
-}
-
-test "a screened sweep counts and ranks as the plain one does" (seed: u32) {
-  var rng = random.new(seed)
-  (settings, step) = rng.choice([(3, 5), (3, 10), (4, 20), (5, 25)]) else panic("there are grids")
-  study = fixtures.with_settings(fixtures.varied_study(edit rng), settings, edit rng)
-  grid = Grid.of(settings, step) else panic("the grid is small")
-  trial = fixtures.with_tight_bands(Trial.new(study), grid, 0, grid.size, edit rng)
-  top = rng.below(5)
-  plan = Plan {
-    parts: 1 + rng.below(5),
-    blends_per_list: 1 + rng.below(100),
-    least_screened: 0,
-    scouts: 1,
-    least_per_audit: rng.below(100),
-  }
-
-  // This repeats rank's tested claim, which is skipped on a call that takes many steps.
-  sorted = plain.passes(trial, grid, 0, grid.size).sorted_by(pass => (pass.gap, pass.squares))
-  expected = Ranking { pass_count: sorted.size, best: sorted.first_items(top) }
-  expect rank(trial, grid, plan, top) == expected
-  expect rank(trial, grid, Plan { ..plan, least_screened: grid.size + 1 }, top) == expected
-  expect rank(trial, grid, Plan { is_plain: true }, top) == expected
-}
-
-// Returns the numbers of the passing blends in a report's order, from nothing but their curves.
-fn closest_first(trial: Trial, grid: Grid) -> List<Int> {
-  var keys = List<(Int, i128, Int)>()
-  for number in 0..grid.size {
-    curve = plain.curve(trial, grid.blend(number))
-    if not plain.is_accepted(trial, curve) { continue }
-    distances = List.filled_by(curve.size, i => {
-      (curve[i].released() - trial.intervals[i].band.reference).abs()
-    })
-
-    widest = distances.max() else panic("there's a sample")
-    keys.push((widest, distances.sum(distance => i128(distance) * distance), number))
-  }
-
-  keys.sorted().map(key => key.2)
-}
-
-// Returns a trial whose last samples come after every blend has dissolved, with a reference that
-// has leveled off short of that. There may be enough of them for the squares to pass 2^64.
-fn leveled_trial(grid: Grid, edit rng: random.Rng) -> Trial {
-  var study = fixtures.with_settings(fixtures.soluble_study(edit rng), grid.settings, edit rng)
-
-  // Two settings that are alike give blends whose whole curves tie.
-  if rng.chance(0.3) {
-    study.settings[0] = studies.Setting { ..study.settings[1], name: "twin" }
-  }
-
-  early = study.timetable.size
-  late = List.filled_by(1 + rng.below(40), i => studies.Amount(1e8 + F64(i)))
-  study.sample_ml /= 5.0  // So many samples could otherwise empty the vessel.
-  study.timetable += fixtures.open_bands(late)
-  var trial = fixtures.with_tight_bands(Trial.new(study), grid, 0, grid.size, edit rng)
-  level = rng.choice([0, 50, 96]) else panic("there are levels")
-  for i in early..trial.intervals.size {
-    trial.intervals[i].band = Band { low: 0, reference: level * grains.one_percent, high: dose }
-  }
-
-  trial
-}
-
-// Returns plans with no screen, a whole one and a thin one, and the plain version's.
-fn every_kind(plan: Plan) -> List<Plan> {
-  [
-    plan,
-    Plan { ..plan, least_screened: 0, thin_bands: 1000 },
-    Plan { ..plan, least_screened: 0, thin_bands: 2 },
-    Plan { ..plan, is_plain: true },
-  ]
-}
-
-test "every kind of sweep ranks by gap, then squares, then dictionary order" (seed: u32) {
-  var rng = random.new(seed)
-  (settings, step) = rng.choice([(3, 5), (3, 10), (4, 20), (5, 25)]) else panic("there are grids")
-  grid = Grid.of(settings, step) else panic("the grid is small")
-  trial = leveled_trial(grid, edit rng)
-  top = rng.choice([1, 3, 10, 1000]) else panic("there are lengths")
-  expected = closest_first(trial, grid)
-  plan = Plan { parts: 1 + rng.below(5), blends_per_list: 1 + rng.below(100), scouts: 1 }
-  for kind in every_kind(plan) {
-    expect rank(trial, grid, kind, top).best.map(pass => Int(pass.number))
-      == expected.first_items(top)
-  }
-}
-
-test "limits only take blends out of a sweep's ranking" (seed: u32) {
-  var rng = random.new(seed)
-  (settings, step) = rng.choice([(2, 2), (3, 5), (4, 20), (5, 25)]) else panic("there are grids")
-  unlimited = Grid.of(settings, step) else panic("the grid is small")
-  trial = leveled_trial(unlimited, edit rng)
-  chosen = fixtures.any_limits(settings, edit rng)
-  expected = closest_first(trial, unlimited)
-    .map(number => unlimited.blend(number))
-    .filter(blend => chosen.allow(blend))
-
-  grid = fixtures.limited_grid(chosen, step)
-  top = rng.choice([1, 3, 1000]) else panic("there are lengths")
-  plan = Plan { parts: 1 + rng.below(5), blends_per_list: 1 + rng.below(30), scouts: 1 }
-  for kind in every_kind(plan) {
-    ranking = rank(trial, grid, kind, top)
-    expect ranking.pass_count == expected.size
-    expect ranking.best.map(pass => grid.blend(pass.number)) == expected.first_items(top)
-  }
-}
-
-test "a screen ranks a few allowed blends out of too many to count" {
-  set_time_limit(120s)
-
-  var rng = random.new(each(0..2))
-  ranges = List.filled(24, limits.Range { least: 50 })
-  grid = fixtures.limited_grid(limits.Limits { max_settings: 24, ranges }, 1)
-  study = fixtures.with_settings(fixtures.example(), 24, edit rng)
-  trial = fixtures.with_tight_bands(Trial.new(study), grid, 0, grid.size, edit rng)
-  expect grid.size == 300 and grid.unlimited_size is none
-  expect rank(trial, grid, Plan { least_screened: 0, scouts: 1 }, 3)
-    == rank(trial, grid, Plan { is_plain: true }, 3)
-}
-
-test "every kind of trade-off lists the blends that none as cheap outranks" (seed: u32) {
-  var rng = random.new(seed)
-  (settings, step) = rng.choice([(2, 1), (3, 5), (4, 20), (5, 25)]) else panic("there are grids")
-  unlimited = Grid.of(settings, step) else panic("the grid is small")
-  study = fixtures.with_settings(fixtures.varied_study(edit rng), settings, edit rng)
-  trial = match rng.below(3) {
-    0 => Trial.new(study)
-    1 => fixtures.with_tight_bands(Trial.new(study), unlimited, 0, unlimited.size, edit rng)
-    else => leveled_trial(unlimited, edit rng)
-  }
-
-  grid = if rng.chance(0.5) {
-    unlimited
-  } else {
-    fixtures.any_limited_grid(settings, step, edit rng)
-  }
-
-  prices = fixtures.any_prices(settings, edit rng)
-  ranked = closest_first(trial, unlimited)
-    .map(number => unlimited.blend(number))
-    .filter(blend => grid.tally.limits.allow(blend))
-  var expected = List<blends.Blend>()
-  for place, blend in ranked {
-    if ranked[..place].all(higher => prices.cost(higher) > prices.cost(blend)) {
-      expected.insert(0, blend)
-    }
-  }
-
-  plan = Plan { parts: 1 + rng.below(5), blends_per_list: 1 + rng.below(30), scouts: 1 }
-  for kind in every_kind(plan) {
-    found = trade_off(trial, grid, prices, kind)
-    expect found.pass_count == ranked.size
-    expect found.offers.map(offer => grid.blend(offer.pass.number)) == expected
-  }
 }
 
 // Returns a sweep of a trial whose screen was made for other bands.
@@ -239,21 +65,4 @@ test "even the smallest sweep is audited" {
   sweep = misscreened(open, grid, Plan { scouts: 1 }, closed)
   expect fixtures.panic_in(() => { _ = sweep.count(sketcher) })
     == "a sweep and a full simulation disagree about which blends pass"
-}
-
-fn sifted_of(counted: Size, runs: List<(Size, Size)>) -> Sifted {
-  var list = Shortlist.new(small_grid())
-  for (first, size) in runs {
-    list.add(Run { first, size }, small_grid().blend(first).shares)
-  }
-
-  Sifted { first: 11, end: 21, counted, list }
-}
-
-test "a blend that's listed twice, or out of its stretch, is noticed" {
-  expect has_none_twice(sifted_of(4, [(11, 3), (14, 1), (19, 2)]))
-  expect not has_none_twice(sifted_of(5, [(11, 3), (14, 1), (19, 2)]))
-  expect not has_none_twice(sifted_of(0, [(11, 3), (13, 1)]))
-  expect not has_none_twice(sifted_of(0, [(10, 1)]))
-  expect not has_none_twice(sifted_of(0, [(21, 1)]))
 }
