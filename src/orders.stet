@@ -8,21 +8,17 @@ import ./plain
 import ./trials { Trial }
 
 // `settings` has the study's index for each setting in the new order, and `places` undoes that.
-// `sizes[i][steps]` is how many ways the study's settings from `i` on can share `steps` with no
-// limits. It's quicker to read than the grid's tally, and is empty if the grid is limited.
 pub type Order {
   settings: List<Size>,
   places: List<Size>,
   grid: Grid,
   pub readonly arranged_grid: Grid,  // The same blends, numbered in the new order.
-  sizes: List<List<Size>>,
 }
 
 // Returns the study's own order.
 pub fn Order.unchanged(grid: Grid) -> Order {
   settings = List.filled_by(grid.settings, i => Size(i))
-  sizes = if grid.is_limited() { [] } else { family_sizes(grid) }
-  Order { settings, places: settings, grid, arranged_grid: grid, sizes }
+  Order { settings, places: settings, grid, arranged_grid: grid }
 }
 
 // Returns the quickest order.
@@ -42,23 +38,13 @@ pub fn Order.of(trial: Trial, grid: Grid) -> Order {
   own = grid.tally.limits
   arranged_grid = Grid.new(Limits { ..own, ranges: settings.map(i => own.ranges[i]) }, grid.step)
     else panic("it has the same blends")
-  sizes = if grid.is_limited() { [] } else { family_sizes(grid) }
-  Order { settings, places, grid, arranged_grid, sizes }
+  Order { settings, places, grid, arranged_grid }
 }
 
 fn distance(a: [F64], b: [F64]) -> F64 {
   var total = 0.0
   for i, value in a { total += (value - b[i]).powi(2) }
   total
-}
-
-fn family_sizes(grid: Grid) -> List<List<Size>> {
-  var sizes = List.filled(grid.settings, List.filled(100 / grid.step + 1, Size(1)))
-  for i in reverse 0..grid.settings - 1 {
-    for steps in 1..sizes[i].size { sizes[i][steps] = sizes[i][steps - 1] + sizes[i + 1][steps] }
-  }
-
-  sizes
 }
 
 // A blend's masses are exact sums, so its curve is the same in any order.
@@ -70,14 +56,10 @@ pub fn Order.arrange(self, trial: Trial) -> Trial {
 // Returns the number in the study's own grid of a blend from the arranged trial.
 pub fn Order.number(self, batch: Batch, lane: Size) -> Size {
   var number: Size = 0, rest = @grid.tally.start
-  for i, place in @places[..@places.size - 1] {
-    taken = (batch.shares[place][lane].to_int() else panic("a share is whole")) / @grid.step
-    number += if @grid.is_limited() {
-      @grid.tally.ways_below(rest, taken)
-    } else {
-      @sizes[i][rest.steps] - @sizes[i][rest.steps - taken]
-    }
-
+  for place in @places[..@places.size - 1] {
+    // A share is a whole number of steps, so dividing it as a float is exact, and it's quicker.
+    taken = (batch.shares[place][lane] / F32(@grid.step)).to_int_clamped(0, 100)
+    number += @grid.tally.ways_below(rest, taken)
     rest = rest.after(taken)
   }
 

@@ -13,7 +13,7 @@ import ./forms { Form }
 import ./grains { Mass, dose }
 import ./rounding
 import ./shortlists { Run, Shortlist }
-import ./tallies { Rest }
+import ./tallies { Rest, Tally }
 import ./trials { Band }
 
 // Each edge of a band has two forms. A blend is surely on the right side of the edge if the first
@@ -98,6 +98,7 @@ pub fn Screen.sift(
   require first < end <= grid.size, grid.settings == @settings, enough > 0
 
   var walk = Walk {
+    tally: grid.tally,
     purpose: if @is_whole { purpose } else { :list },
     enough,
     depth: @depth,
@@ -113,11 +114,27 @@ pub fn Screen.sift(
   take walk.found
 }
 
-type Walk { purpose: Purpose, enough: Size, depth: Size, shares: List<Share>, found: Sifted }
+type Walk {
+  tally: read Tally,
+  purpose: Purpose,
+  enough: Size,
+  depth: Size,
+  shares: List<Share>,
+  found: Sifted,
+}
 
 // Its last `free` settings share the `rest`. `first` is its first blend's number, and `size` counts
 // only the blends that keep the grid's limits.
 type Family { free: Size, rest: Rest, first: Size, size: Size }
+
+// Whether the limits allow all of a plane's blends.
+inline fn Family.has_no_gaps(self) -> Bool { @size == @blends_in_lines(@rest.steps + 1) }
+
+// Counts the blends in a plane's first `count` lines, if it has no gaps. Each line is one shorter
+// than the one before.
+inline fn Family.blends_in_lines(self, count: Int) -> Int {
+  count * (2 * @rest.steps + 3 - count) / 2
+}
 
 // `spare` has room for the weights of each smaller family on the way down.
 simd fn Walk.visit(edit self, family: Family, weights: [Row], edit spare: [Row]) {
@@ -142,24 +159,18 @@ simd fn Walk.visit(edit self, family: Family, weights: [Row], edit spare: [Row])
 
   free = family.free - 1
   rows = pairs(free) * @depth
-  var first = family.first, size = family.size * free / (family.rest.steps + free)
+  var first = family.first
   for taken in 0..=family.rest.steps {
-    rest = family.rest.after(taken)
-    if first >= @found.end { return }
-
-    // With no limits, each part's size follows from the last, which is quicker than the tally.
-    if @found.list.grid.is_limited() {
-      size = family.first + @found.list.grid.tally.ways_below(family.rest, taken + 1) - first
-    }
-
-    if size > 0 and first + size > @found.first {
-      @shares[family.rest.setting] = taken * @found.list.grid.step
+    if first >= min(@found.end, family.first + family.size) { return }
+    end = first + @tally.ways_taking(family.rest, taken)
+    if end > max(first, @found.first) {
+      rest = family.rest.after(taken)
+      @shares[family.rest.setting] = taken * @tally.step
       split(weights, free, @depth, taken, rest.steps, edit spare[..rows])
-      @visit(Family { free, rest, first, size }, spare[..rows], edit spare[rows..])
+      @visit(Family { free, rest, first, size: end - first }, spare[..rows], edit spare[rows..])
     }
 
-    first += size
-    size = size * rest.steps / (rest.steps + free - 1)
+    first = end
   }
 }
 
@@ -250,10 +261,10 @@ inline fn Walk.sift_lines(edit self, plane: Family, first_line: Share, weights: 
     }
   }
 
-  if plane.size == pairs(plane.rest.steps + 1) {
+  if plane.has_no_gaps() {
     @report(plane, first_line, maybe.blends(lengths), sure.blends(lengths))
   } else {
-    @report_within_limits(plane, first_line, maybe.blends(lengths), sure.blends(lengths))
+    @report_around_gaps(plane, first_line, maybe.blends(lengths), sure.blends(lengths))
   }
 }
 
@@ -348,6 +359,8 @@ inline fn Spans.blends(self, lengths: Floats) -> Stretches {
   found
 }
 
+// Counts and lists the blends in a strip of a plane that has no gaps. A blend's number then follows
+// from its place, so all the lines are done at once, which is much quicker than asking the tally.
 inline fn Walk.report(
   edit self,
   plane: Family,
@@ -360,6 +373,7 @@ inline fn Walk.report(
   var offsets = [i32(0); lines], counted: i32 = 0
   var before = Stretches { first: offsets, end: offsets }, after = copy before
   for k in 0..lines {
+    // The offset is `blends_in_lines`, worked out in i32s so that it fits in one vector.
     line = i32(first_line) + i32(k)
     offsets[k] = (line * (2 * i32(plane.rest.steps) + 3 - line)) >> 1
     first = max(maybe.first[k], wanted_first -% offsets[k])
@@ -388,28 +402,27 @@ inline fn Walk.report(
 }
 
 // Does what `report` does, one line at a time, for a plane that the limits have left gaps in.
-fn Walk.report_within_limits(
+fn Walk.report_around_gaps(
   edit self,
   plane: Family,
   first_line: Share,
   maybe: Stretches,
   sure: Stretches,
 ) {
-  tally = @found.list.grid.tally
   for k in 0..min(lines, plane.rest.steps + 1 - first_line) {
-    start = plane.first + tally.ways_below(plane.rest, first_line + k)
-    stop = plane.first + tally.ways_below(plane.rest, first_line + k + 1)
+    start = plane.first + @tally.ways_below(plane.rest, first_line + k)
+    stop = plane.first + @tally.ways_below(plane.rest, first_line + k + 1)
     if start == stop { continue }
 
     // A place along the line becomes the number of the first allowed blend from there on.
     line = plane.rest.after(first_line + k)
-    first = max(start + tally.ways_below(line, maybe.first[k]), @found.first)
-    end = min(start + tally.ways_below(line, maybe.end[k]), @found.end)
+    first = max(start + @tally.ways_below(line, maybe.first[k]), @found.first)
+    end = min(start + @tally.ways_below(line, maybe.end[k]), @found.end)
     if first >= end { continue }
     var sure_first = end, sure_end = end
     if @purpose is :count {
-      sure_first = (start + tally.ways_below(line, sure.first[k])).clamp(first, end)
-      sure_end = (start + tally.ways_below(line, sure.end[k])).clamp(sure_first, end)
+      sure_first = (start + @tally.ways_below(line, sure.first[k])).clamp(first, end)
+      sure_end = (start + @tally.ways_below(line, sure.end[k])).clamp(sure_first, end)
     }
 
     @found.counted += sure_end - sure_first
@@ -422,14 +435,14 @@ fn Walk.report_within_limits(
 // Ends the walk after `done` of a plane's lines, if it has listed enough.
 inline fn Walk.stop_if_full(edit self, plane: Family, done: Int) -> Bool {
   if @found.list.size < @enough { return false }
-  @found.end = min(@found.end, plane.first + done * (2 * plane.rest.steps + 3 - done) / 2)
+  @found.end = min(@found.end, plane.first + plane.blends_in_lines(done))
   true
 }
 
 // Shortlists the blends `first..end` of a line, which starts `offset` blends into its plane.
 inline fn Walk.list(edit self, plane: Family, line: Int, offset: Int, first: Int, end: Int) {
   if first == end { return }
-  (at, step) = (@shares.size - 3, @found.list.grid.step)
+  (at, step) = (@shares.size - 3, @tally.step)
   @shares[at] = line * step
   @shares[at + 1] = first * step
   @shares[at + 2] = (plane.rest.steps - line - first) * step

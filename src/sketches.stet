@@ -75,6 +75,7 @@ pub fn Sketcher.judging(self, bands: [Band]) -> Sketcher {
 // Returns the listed blends that pass, in order. `number` says what to call a lane's blend.
 pub fn Sketcher.passes(self, list: Shortlist, number: fn(Batch, Size) -> Size) -> List<Pass> {
   var found = List<Pass>()
+  found.reserve(list.size)
   @each_batch(list, :exact, batch => {
     batch.add_passes(edit found, @simulator.intervals, lane => number(batch, lane))
   })

@@ -100,7 +100,7 @@ fn Level.running_totals(self, most_steps: Int, slots: Int) -> List<Int> {
 
 // Returns the number of ways to share the rest in which the next setting takes under `taken` steps.
 // That fits a Size if some blend leaves this rest.
-pub fn Tally.ways_below(self, rest: Rest, taken: Int) -> Size {
+pub inline fn Tally.ways_below(self, rest: Rest, taken: Int) -> Size {
   claim result == below(@limits.ranges, @step, rest.setting, rest.steps, rest.slots, taken)
 
   proof if 0 <= rest.setting < @levels.size {
@@ -119,7 +119,7 @@ pub fn Tally.ways_below(self, rest: Rest, taken: Int) -> Size {
   @levels[rest.setting].ways_below(rest.steps, rest.slots, taken)
 }
 
-fn Level.ways_below(self, steps: Int, slots: Int, taken: Int) -> Int {
+inline fn Level.ways_below(self, steps: Int, slots: Int, taken: Int) -> Int {
   claim result == @below(steps, slots, taken)
   claim if taken > 0 {
     0 <= slots < @later.size and 0 <= steps < @later[slots].size - 1
@@ -130,6 +130,21 @@ fn Level.ways_below(self, steps: Int, slots: Int, taken: Int) -> Int {
   most = min(@most, min(taken - 1, steps))
   if slots == 0 or most < @fewest { return with_none }
   with_none + @later[slots - 1][steps - @fewest + 1] - @later[slots - 1][steps - most]
+}
+
+// Returns the number of ways to share the rest in which the next setting takes just `taken` steps.
+// A screen asks this for each part of a family, and it reads half as much as `ways_below`.
+pub inline fn Tally.ways_taking(self, rest: Rest, taken: Int) -> Size {
+  require 0 <= taken <= rest.steps
+  claim result
+    == below(@limits.ranges, @step, rest.setting, rest.steps, rest.slots, taken + 1)
+      - below(@limits.ranges, @step, rest.setting, rest.steps, rest.slots, taken)
+
+  level = @levels[rest.setting]
+  left = rest.after(taken)
+  if left.slots < 0 or not (taken == 0 or level.fewest <= taken <= level.most) { return 0 }
+  totals = level.later[left.slots]
+  totals[left.steps + 1] - totals[left.steps]
 }
 
 // Returns how many steps the next setting takes in one way to share the rest. The ways are numbered
