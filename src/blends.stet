@@ -167,9 +167,17 @@ pub fn Grid.blend(self, number: Size) -> Blend {
   Blend { shares }
 }
 
+// Turns the blend before `number` into the one that has it.
+pub fn Grid.move_on(self, edit blend: Blend, number: Size) {
+  @advance(edit blend)
+
+  // Testing the limits would add a tenth to a sweep of 30 settings, so a grid with no gaps doesn't.
+  if @is_limited() and not @tally.limits.allow(blend) { blend = @blend(number) }
+}
+
 // Turns any blend but the last into the next in dictionary order, much faster than `blend` finds
 // it. That one may break the limits.
-pub fn Grid.advance(self, edit blend: Blend) {
+fn Grid.advance(self, edit blend: Blend) {
   claim if @has(old blend) and @tally.limits.are_kept_by(blend.shares) {
     @has(blend) and @number(blend) == @number(old blend) + 1
   }
@@ -182,7 +190,7 @@ pub fn Grid.advance(self, edit blend: Blend) {
   }
 }
 
-fn Blend.transfer(edit self, from: Int, to: Int, amount: Share) {
+pub fn Blend.transfer(edit self, from: Int, to: Int, amount: Share) {
   claim @shares.size == old @shares.size
   claim every i, share in @shares {
     share

@@ -32,24 +32,27 @@ pub fn Shortlist.add_between(edit self, first: Size, end: Size) {
     @add(Run { first: number, size }, blend.shares)
     number += size
     if number == end { return }
-    if @grid.is_limited() {
-      blend = @grid.blend(number)
-    } else {
-      for _ in 0..size { @grid.advance(edit blend) }
-    }
+
+    // Go to the run's last blend, and then to the one after it.
+    blend.transfer(@grid.settings - 1, @grid.settings - 2, (size - 1) * @grid.step)
+    @grid.move_on(edit blend, number)
   }
 }
 
-// Returns the size of a run that can start at a blend. Limits may leave a gap next to a share of 0,
-// so in a limited grid, a blend that lacks one of the last two settings is a run by itself.
+// Returns the size of the run that starts at a blend, and goes on while the limits allow.
 fn longest_run(grid: Grid, shares: [Share]) -> Size {
-  last = grid.settings - 1
-  if not grid.is_limited() { return shares[last] / grid.step + 1 }
-  if shares[last - 1] == 0 or shares[last] == 0 { return 1 }
+  [.., rising, falling] = shares else return 1
+  [.., rising_range, falling_range] = grid.tally.limits.ranges else panic("each share has a range")
+  if falling == 0 { return 1 }
 
-  ranges = grid.tally.limits.ranges
-  room = min(ranges[last - 1].most - shares[last - 1], shares[last] - max(ranges[last].least, 1))
-  room / grid.step + 1
+  // A share can only leave 0, or come down to it, if its range starts at the first step.
+  if rising == 0 {
+    has_slot = shares.count(share => share > 0) < grid.tally.limits.max_settings
+    if not has_slot or rising_range.least > grid.step { return 1 }
+  }
+
+  lowest = if falling_range.least > grid.step { falling_range.least } else { 0 }
+  min(rising_range.most - rising, falling - lowest) / grid.step + 1
 }
 
 pub fn Shortlist.add(edit self, run: Run, first_shares: [Share]) {

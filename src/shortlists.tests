@@ -1,5 +1,6 @@
 import random
 import ./fixtures
+import ./limits { Limits, Range }
 
 test "a stretch of the grid is cut into runs that have each blend once" {
   (settings, step) = each((1, 1), (2, 5), (3, 10), (5, 25), (6, 100))
@@ -45,4 +46,21 @@ test "a list's least cost is its cheapest blend's" (seed: u32) {
   size = min(1 + rng.below(40), grid.size - first)
   expect Shortlist.between(grid, first, first + size).least_cost(prices)
     == List.filled_by(size, i => prices.cost(grid.blend(first + i))).min()
+}
+
+test "with no limits, each line of a grid is one run" {
+  grid = Grid.of(3, 10) else panic("the grid is small")
+  expect Shortlist.between(grid, 0, grid.size).runs.map(run => Int(run.size))
+    == [11, 10, 9, 8, 7, 6, 5, 4, 3, 2, 1]
+}
+
+test "runs have each allowed blend once, wherever the last two ranges start and end" {
+  ranges: List<Range> = [
+    Range {},
+    Range { least: each(0, 20, 21), most: each(0, 19, 60, 100) },
+    Range { least: each(0, 20, 21), most: each(0, 60, 100) },
+  ]
+
+  grid = fixtures.limited_grid(Limits { max_settings: each(1, 2, 3), ranges }, 20)
+  expect_each_once(grid, 0, grid.size)
 }
