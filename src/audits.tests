@@ -1,11 +1,10 @@
+import ./fixtures { grid_of }
 import ./shortlists { Run, Shortlist }
-import ./sweeps { small_grid }
 
 fn sifted_of(counted: Size, runs: List<(Size, Size)>) -> Sifted {
-  var list = Shortlist.new(small_grid())
-  for (first, size) in runs {
-    list.add(Run { first, size }, small_grid().blend(first).shares)
-  }
+  grid = grid_of(3, 10)
+  var list = Shortlist.new(grid)
+  for (first, size) in runs { list.add(Run { first, size }, grid.blend(first).shares) }
 
   Sifted { first: 11, end: 21, counted, list }
 }

@@ -1,8 +1,8 @@
-import ./blends { Grid }
+import ./fixtures { grid_of }
 
 test "batches have a shortlist's blends in order, and whole blends in their spare lanes" {
   (settings, step) = each((1, 1), (2, 1), (3, 5), (5, 25))
-  grid = Grid.of(settings, step) else panic("the grid is small")
+  grid = grid_of(settings, step)
   var next = grid.size / 10, batch = Batch.new(settings, 1), at = Position.start()
   list = Shortlist.between(grid, next, grid.size)
   while batch.load(list, edit at) {

@@ -1,9 +1,5 @@
 import random
-import ./fixtures
-
-fn grid_of(settings: Size, step: Step) -> Grid {
-  Grid.of(settings, step) else panic("the grid is small enough")
-}
+import ./fixtures { grid_of }
 
 // Lists every way to split `total`, in dictionary order.
 fn all_splits(total: Int, settings: Int, step: Step) -> List<List<Share>> {
@@ -43,7 +39,7 @@ test "a grid is refused only when its blends can't be numbered" {
   expect grid_of(5, 1).size == 4_598_126
   largest = grid_of(14, 1)
   expect largest.blend(largest.size - 1) == Blend.unmixed(14, 0)
-  expect Grid.of(15, 1) is none
+  expect Grid.new(fixtures.no_limits(15), 1) is none
   expect grid_of(1000, 50).size == 500_500
 }
 

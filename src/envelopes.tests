@@ -1,6 +1,6 @@
 import random
-import ./blends { Blend, Grid }
-import ./fixtures { fractions, value }
+import ./blends { Blend }
+import ./fixtures { fractions, grid_of, value }
 import ./plain
 import ./studies { Amount, Study }
 import ./trials { Trial }
@@ -20,7 +20,7 @@ fn expect_inside(trial: Trial, envelopes: [Envelope], blend: Blend) {
 // Tries the center and its neighbor, where the limits are tightest, and blends that are far off.
 fn expect_to_hold(study: Study, edit rng: random.Rng) {
   trial = Trial.new(study)
-  grid = Grid.of(trial.settings(), 1) else panic("the grid is small")
+  grid = grid_of(trial.settings(), 1)
   number = rng.below(grid.size)
   envelopes = envelopes_of(trial, grid.blend(number))
   for other in [number, max(number - 1, 0), rng.below(grid.size), rng.below(grid.size)] {
@@ -115,7 +115,7 @@ test "the lag and the withdrawn mass are within their own limits" (seed: u32) {
 
   trial = Trial.new(study)
   curves = SinkCurves.new(trial)
-  grid = Grid.of(trial.settings(), 10) else panic("the grid is small")
+  grid = grid_of(trial.settings(), 10)
   middle = grid.blend(rng.below(grid.size))
   center = fractions(middle)
   var others =

@@ -1,6 +1,6 @@
 import random
 import ./blends { Grid }
-import ./fixtures
+import ./fixtures { grid_of, open_trial }
 import ./plain
 import ./studies { Hundredths, Percent, Sampling, Study }
 
@@ -11,7 +11,7 @@ fn expect_plain_rows(trial: Trial, grid: Grid, first: Size, end: Size, extras: E
 
 test "exported rows are the plain version's" (seed: u32) {
   var rng = random.new(seed), trial = Trial.new(fixtures.varied_study(edit rng))
-  grid = Grid.of(trial.settings(), 1) else panic("the grid is small")
+  grid = grid_of(trial.settings(), 1)
   first = rng.below(grid.size)
   end = min(first + 1 + rng.below(3 * width), grid.size)
   if rng.chance(0.5) {
@@ -24,7 +24,7 @@ test "exported rows are the plain version's" (seed: u32) {
 // The reference is one blend's curve, since f2 is most sensitive to a sketch's errors close to it.
 test "exported rows with f2 are the plain version's" (seed: u32) {
   var rng = random.new(seed), study = fixtures.varied_study(edit rng)
-  grid = Grid.of(study.settings.size, 1) else panic("the grid is small")
+  grid = grid_of(study.settings.size, 1)
   first = rng.below(grid.size)
   for i, ledger in plain.curve(Trial.new(study), grid.blend(first)) {
     reference = Percent(Hundredths.units(min(ledger.released() / hundredth, 8499)))
@@ -41,21 +41,21 @@ test "f2 isn't taken from a sketch" {
   var study = fixtures.example()
   reference = Percent(Hundredths.units(each(5225, 5410, 5505)))
   study.timetable[2] = Sampling { ..study.timetable[2], reference }
-  grid = Grid.of(3, 1) else panic("the grid is small")
+  grid = grid_of(3, 1)
   extras = Extras { yardstick: Yardstick.of(study.timetable) }
   expect_plain_rows(Trial.new(study), grid, 0, grid.size, extras)
 }
 
 test "cells of every length are written whole" {
   study = Study { ..fixtures.example(), timetable: fixtures.open_bands([1e-9, 0.1, 5.0, 1e6]) }
-  grid = Grid.of(3, 5) else panic("the grid is small")
+  grid = grid_of(3, 5)
   expect_plain_rows(Trial.new(study), grid, 0, grid.size)
 }
 
 test "costs of every length are written whole" (seed: u32) {
   var rng = random.new(seed)
-  grid = Grid.of(3, 25) else panic("the grid is small")
-  expect_plain_rows(open_trial(fixtures.example()), grid, 0, grid.size, Extras {
+  grid = grid_of(3, 25)
+  expect_plain_rows(open_trial(fixtures.example(), [5.0]), grid, 0, grid.size, Extras {
     prices: fixtures.any_prices(3, edit rng),
   })
 }
@@ -74,24 +74,20 @@ test "half a hundredth is rounded up" {
     == [cell("12.34,"), cell("12.35,"), cell("100.00,"), cell("0.00,")]
 }
 
-fn open_trial(study: Study) -> Trial {
-  Trial.new(Study { ..study, timetable: fixtures.open_bands([5.0]) })
-}
-
 fn panic_in_rows(trial: Trial, sketched: Trial, shares: List<blends.Share>) -> Text {
-  var list = Shortlist.new(Grid.of(3, 1) else panic("the grid is small"))
+  var list = Shortlist.new(grid_of(3, 1))
   list.add(shortlists.Run { first: 0, size: 1 }, shares)
   fixtures.panic_in(() => { _ = rows(trial, Extras {}, Sketcher.new(sketched), list) })
 }
 
 test "a row whose shares don't total 100 stops the program" {
-  trial = open_trial(fixtures.example())
+  trial = open_trial(fixtures.example(), [5.0])
   expect panic_in_rows(trial, trial, [each(9, 11), 10, 80])
     == "a row's shares don't total 100, or it's outside a band"
 }
 
 test "a row that's outside a band stops the program" {
-  open = open_trial(fixtures.example())
+  open = open_trial(fixtures.example(), [5.0])
   var trial = copy open
   (low, high) = each((0, 1098), (1100, 10_000))  // All coarse releases 10.99%.
   trial.intervals[0].band = trials.Band {
@@ -105,8 +101,8 @@ test "a row that's outside a band stops the program" {
 }
 
 test "a last row whose blend or figures aren't the plain version's stops the program" {
-  trial = open_trial(fixtures.example())
-  other = open_trial(Study { ..fixtures.example(), density_g_per_ml: 1.31 })
+  trial = open_trial(fixtures.example(), [5.0])
+  other = open_trial(Study { ..fixtures.example(), density_g_per_ml: 1.31 }, [5.0])
   (sketched, fine) = each((other, 0), (trial, 1))
   expect panic_in_rows(trial, sketched, [fine, 0, 100 - fine]) == "a row isn't the plain version's"
 }

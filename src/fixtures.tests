@@ -1,14 +1,16 @@
-// Studies for the other modules' tests.
+// Studies, grids and lists of blends for the other modules' tests.
 import random { Rng }
 import runtime
 import sim
 import tasks
+import ./batches { Batch, Position, width }
 import ./blends { Blend, Grid, Step }
 import ./costs { Prices }
 import ./forms { Form }
 import ./grains
 import ./limits { Limits, Range }
 import ./plain
+import ./shortlists { Run, Shortlist }
 import ./studies { Amount, Hundredths, Price, Sampling, Setting, Study }
 import ./trials { Band, Trial }
 
@@ -21,6 +23,11 @@ pub fn example() -> Study {
 // Returns a timetable whose bands accept anything.
 pub fn open_bands(minutes: [Amount]) -> List<Sampling> {
   minutes.map(minute => Sampling { minute, low: 0, reference: 50, high: 100 })
+}
+
+// Returns a study's trial with these sampling times, which every blend passes.
+pub fn open_trial(study: Study, minutes: [Amount]) -> Trial {
+  Trial.new(Study { ..study, timetable: open_bands(minutes) })
 }
 
 // One size of grain, with round numbers: diffusion * solubility / density is 10 square micrometers
@@ -129,12 +136,36 @@ pub fn any_limits(settings: Size, edit rng: Rng) -> Limits {
   Limits { max_settings: 1 + rng.below(settings + 2), ranges }
 }
 
+pub fn no_limits(settings: Size) -> Limits {
+  Limits { max_settings: settings, ranges: List.filled(settings, Range {}) }
+}
+
+pub fn limited_grid(chosen: Limits, step: Step) -> Grid {
+  Grid.new(chosen, step) else panic("a test's grid can be numbered")
+}
+
+pub fn grid_of(settings: Size, step: Step) -> Grid { limited_grid(no_limits(settings), step) }
+
 pub fn any_limited_grid(settings: Size, step: Step, edit rng: Rng) -> Grid {
   limited_grid(any_limits(settings, edit rng), step)
 }
 
-pub fn limited_grid(chosen: Limits, step: Step) -> Grid {
-  Grid.new(chosen, step) else panic("the grid is small")
+// Returns a batch's worth of blends from all over a grid.
+pub fn scattered_list(grid: Grid, edit rng: Rng) -> Shortlist {
+  var list = Shortlist.new(grid)
+  for _ in 0..width {
+    first = rng.below(grid.size)
+    list.add(Run { first, size: 1 }, grid.blend(first).shares)
+  }
+
+  list
+}
+
+// Returns a list's first batch, with room for a trial's results.
+pub fn first_batch(list: Shortlist, trial: Trial) -> Batch {
+  var batch = Batch.new(trial.settings(), trial.intervals.size), at = Position.start()
+  expect batch.load(list, edit at)
+  batch
 }
 
 // Returns prices of any size. Some have so few values that many blends cost the same.

@@ -1,6 +1,6 @@
 import random { Rng }
 import ./batches { Position }
-import ./fixtures
+import ./fixtures { first_batch, grid_of }
 import ./shortlists { Shortlist }
 import ./trials { Pass }
 import ./studies { Study }
@@ -23,7 +23,7 @@ fn passes(trial: Trial, grid: Grid, first: Size, end: Size) -> List<Pass> {
 // Compares the two versions on a stretch of the grid that has blends on every edge.
 fn expect_agreement(study: Study, edit rng: Rng) {
   step = rng.choice([1, 5, 20]) else panic("there are steps")
-  grid = Grid.of(study.settings.size, step) else panic("the grid is small")
+  grid = grid_of(study.settings.size, step)
   first = rng.below(grid.size)
   end = min(first + 1 + rng.below(3 * width), grid.size)
   trial = fixtures.with_tight_bands(Trial.new(study), grid, first, end, edit rng)
@@ -54,24 +54,11 @@ test "the lanes pass the plain version's blends in studies that no lab would run
   expect_agreement(fixtures.wild_study(edit rng), edit rng)
 }
 
-// Returns a batch of blends from all over the grid.
-fn any_batch(trial: Trial, grid: Grid, edit rng: Rng) -> Batch {
-  var list = Shortlist.new(grid)
-  for _ in 0..width {
-    first = rng.below(grid.size)
-    list.add(shortlists.Run { first, size: 1 }, grid.blend(first).shares)
-  }
-
-  var batch = Batch.new(grid.settings, trial.intervals.size), at = Position.start()
-  expect batch.load(list, edit at)
-  batch
-}
-
 test "lanes whose blends are far apart each follow the plain version's curve" (seed: u32) {
   var rng = random.new(seed)
   trial = Trial.new(fixtures.any_study(edit rng))
-  grid = Grid.of(trial.settings(), 1) else panic("the grid is small")
-  var batch = any_batch(trial, grid, edit rng)
+  grid = grid_of(trial.settings(), 1)
+  var batch = first_batch(fixtures.scattered_list(grid, edit rng), trial)
   Simulator.new(trial).simulate(edit batch, trial.intervals.size)
   for k, number in batch.numbers {
     expect batch.released.map(row => Int(row[k]))
@@ -82,8 +69,8 @@ test "lanes whose blends are far apart each follow the plain version's curve" (s
 test "each lane's dissolved and withdrawn masses are the ledger's" (seed: u32) {
   var rng = random.new(seed)
   trial = Trial.new(fixtures.varied_study(edit rng))
-  grid = Grid.of(trial.settings(), 1) else panic("the grid is small")
-  batch = any_batch(trial, grid, edit rng)
+  grid = grid_of(trial.settings(), 1)
+  batch = first_batch(fixtures.scattered_list(grid, edit rng), trial)
   curves = batch.numbers.map(number => plain.curve(trial, grid.blend(number)))
   (rows, mixed) = (Simulator.new(trial).rows, whole_shares(batch))
   var vessels = Vessels.new(rows, mixed)
@@ -100,7 +87,7 @@ test "each lane's dissolved and withdrawn masses are the ledger's" (seed: u32) {
 
 test "a lane that has dissolved everything stays in the last stage" {
   trial = Trial.new(fixtures.one_size(20.0, 1.0, [60.0, 120.0]))
-  grid = Grid.of(1, 1) else panic("the grid is small")
+  grid = grid_of(1, 1)
   expect passes(trial, grid, 0, 1)
     == [Pass { number: 0, gap: grains.dose / 2, squares: grains.dose * grains.dose / 2 }]
 }
@@ -110,7 +97,7 @@ test "a sum of squares is exact beyond 64 bits" {
   minutes = List.filled_by(100, i => studies.Amount(F64(60 + i)))
   var trial = Trial.new(fixtures.one_size(20.0, 1.0, minutes))
   trial.intervals[0].band.reference = grains.dose - 1
-  grid = Grid.of(1, 1) else panic("the grid is small")
+  grid = grid_of(1, 1)
   half = grains.dose / 2
   expected = Pass { number: 0, gap: half, squares: i128(half * half) * 99 + 1 }
   expect passes(trial, grid, 0, 1) == [expected]

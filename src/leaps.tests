@@ -1,6 +1,5 @@
 import random
-import ./blends { Grid }
-import ./fixtures
+import ./fixtures { grid_of }
 import ./forms
 
 // Returns the integral of 1 / pace through some stages, where the pace is 1 at the leap's mean, and
@@ -22,7 +21,7 @@ fn mixed(amounts: [F64], fractions: [F64]) -> F64 { forms.Line { values: amounts
 test "a leap is timed as closely as its roughness says, down to the least pace" (seed: u32) {
   var rng = random.new(seed)
   trial = Trial.new(fixtures.any_study(edit rng))
-  grid = Grid.of(trial.settings(), 25) else panic("the grid is small")
+  grid = grid_of(trial.settings(), 25)
   fractions = fixtures.fractions(grid.blend(rng.below(grid.size)))
   leaps = Leaps.new(trial).all
   for i in 1..leaps.size {

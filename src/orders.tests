@@ -1,6 +1,5 @@
 import random
-import ./batches { Position }
-import ./fixtures
+import ./fixtures { first_batch, grid_of }
 import ./shortlists { Shortlist }
 import ./studies { Study }
 
@@ -9,11 +8,10 @@ test "a blend keeps its curve and its number in the new order" (seed: u32) {
   trial =
     Trial.new(fixtures.with_settings(fixtures.any_study(edit rng), 1 + rng.below(6), edit rng))
   step = rng.choice([1, 5, 50]) else panic("there are steps")
-  grid = Grid.of(trial.settings(), step) else panic("the grid is small")
+  grid = grid_of(trial.settings(), step)
   order = Order.of(trial, grid)
   first = rng.below(grid.size)
-  var batch = Batch.new(grid.settings, 0), at = Position.start()
-  expect batch.load(Shortlist.between(grid, first, first + 1), edit at)
+  batch = first_batch(Shortlist.between(grid, first, first + 1), trial)
   expect plain.curve(order.arrange(trial), grid.blend(first))
     == plain.curve(trial, grid.blend(order.number(batch, 0)))
 }
@@ -28,8 +26,7 @@ test "a limited grid's blend keeps its curve and its number in the new order" (s
   if grid.size == 0 { return }
 
   first = rng.below(grid.size)
-  var batch = Batch.new(grid.settings, 0), at = Position.start()
-  expect batch.load(Shortlist.between(arranged, first, first + 1), edit at)
+  batch = first_batch(Shortlist.between(arranged, first, first + 1), trial)
   expect plain.curve(order.arrange(trial), arranged.blend(first))
     == plain.curve(trial, grid.blend(order.number(batch, 0)))
 }
@@ -41,5 +38,5 @@ test "the most unusual setting comes first in the new order" {
     settings: [fine, coarse, studies.Setting { ..fine, name: "b" }],
   }
 
-  expect Order.of(Trial.new(study), Grid.of(3, 1) else panic("the grid is small")).settings[0] == 1
+  expect Order.of(Trial.new(study), grid_of(3, 1)).settings[0] == 1
 }

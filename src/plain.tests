@@ -1,4 +1,4 @@
-import ./fixtures { one_size }
+import ./fixtures { grid_of, one_size }
 import ./grains { one_percent }
 import ./studies { Study }
 
@@ -39,7 +39,7 @@ test "every corner of the allowed ranges gives a curve" {
 
 test "a blend passes on a band's edge, and fails a billionth outside it at any one time" {
   var trial = Trial.new(fixtures.example())
-  grid = Grid.of(3, 50) else panic("the grid is small")
+  grid = grid_of(3, 50)
   for i, ledger in curve(trial, grid.blend(1)) {
     exact = ledger.released()
     trial.intervals[i].band = trials.Band { low: exact, reference: exact, high: exact }
@@ -57,6 +57,6 @@ test "the gap is the widest at any time, on either side of the reference" {
   // The reference is 50% throughout, and the grains are gone at minute 5.
   (minutes, expected) = each(([1.8, 3.75], 37.5), ([1e-9, 3.75], 50.0), ([1.8, 6.0], 50.0))
   trial = Trial.new(one_size(20.0, 1e-6, minutes.map(minute => studies.Amount(minute))))
-  found = passes(trial, Grid.of(1, 1) else panic("the grid is small"), 0, 1)
+  found = passes(trial, grid_of(1, 1), 0, 1)
   expect percent(found[0].gap).is_near(expected, 0.005)
 }

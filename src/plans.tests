@@ -1,13 +1,12 @@
 import ./blends { Step }
-import ./fixtures
+import ./fixtures { open_trial }
 import ./limits { Limits, Range }
-import ./studies { Study }
 
 // Returns how many bands are screened, in a grid whose only limit is `max_settings`.
 fn screened_bands(settings: Size, max_settings: Int, step: Step, samples: Size) -> Size? {
   ranges = List.filled(settings, Range {})
   grid = fixtures.limited_grid(Limits { max_settings, ranges }, step)
-  brief = Trial.new(Study { ..fixtures.example(), timetable: fixtures.open_bands([5.0]) })
+  brief = open_trial(fixtures.example(), [5.0])
   trial = Trial { ..brief, intervals: List.filled(samples, brief.intervals[0]) }
   :screened(_, most_bands) = Plan {}.method(trial, grid, may_reorder: false) else return none
   most_bands

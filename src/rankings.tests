@@ -1,14 +1,13 @@
 import random
-import ./fixtures
+import ./fixtures { grid_of, open_trial }
 import ./limits
 import ./studies
-import ./sweeps { open_trial, small_grid }
 
 test "the ranking is the start of the sorted passes, with ties in order" {
   // By the later time every blend has dissolved, so they all tie.
-  trial = open_trial(each(5.0, 1e6))
-  top = each(0, 1, 10, 100)
-  sorted = plain.passes(trial, small_grid(), 0, 66).sorted_by(pass => (pass.gap, pass.squares))
+  trial = open_trial(fixtures.example(), [each(5.0, 1e6)])
+  (grid, top) = (grid_of(3, 10), each(0, 1, 10, 100))
+  sorted = plain.passes(trial, grid, 0, 66).sorted_by(pass => (pass.gap, pass.squares))
   plan = Plan {
     parts: 4,
     blends_per_list: 7,
@@ -17,15 +16,14 @@ test "the ranking is the start of the sorted passes, with ties in order" {
     scouts: 1,
   }
 
-  expect rank(trial, small_grid(), plan, top)
-    == Ranking { pass_count: 66, best: sorted.first_items(top) }
+  expect rank(trial, grid, plan, top) == Ranking { pass_count: 66, best: sorted.first_items(top) }
 }
 
 test "a screened sweep counts and ranks as the plain one does" (seed: u32) {
   var rng = random.new(seed)
   (settings, step) = rng.choice([(3, 5), (3, 10), (4, 20), (5, 25)]) else panic("there are grids")
   study = fixtures.with_settings(fixtures.varied_study(edit rng), settings, edit rng)
-  grid = Grid.of(settings, step) else panic("the grid is small")
+  grid = grid_of(settings, step)
   trial = fixtures.with_tight_bands(Trial.new(study), grid, 0, grid.size, edit rng)
   top = rng.below(5)
   plan = Plan {
@@ -101,7 +99,7 @@ pub fn every_kind(plan: Plan) -> List<Plan> {
 test "every kind of sweep ranks by gap, then squares, then dictionary order" (seed: u32) {
   var rng = random.new(seed)
   (settings, step) = rng.choice([(3, 5), (3, 10), (4, 20), (5, 25)]) else panic("there are grids")
-  grid = Grid.of(settings, step) else panic("the grid is small")
+  grid = grid_of(settings, step)
   trial = leveled_trial(grid, edit rng)
   top = rng.choice([1, 3, 10, 1000]) else panic("there are lengths")
   expected = closest_first(trial, grid)
@@ -115,7 +113,7 @@ test "every kind of sweep ranks by gap, then squares, then dictionary order" (se
 test "limits only take blends out of a sweep's ranking" (seed: u32) {
   var rng = random.new(seed)
   (settings, step) = rng.choice([(2, 2), (3, 5), (4, 20), (5, 25)]) else panic("there are grids")
-  unlimited = Grid.of(settings, step) else panic("the grid is small")
+  unlimited = grid_of(settings, step)
   trial = leveled_trial(unlimited, edit rng)
   chosen = fixtures.any_limits(settings, edit rng)
   expected = closest_first(trial, unlimited)

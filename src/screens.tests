@@ -1,5 +1,5 @@
 import random { Rng }
-import ./fixtures
+import ./fixtures { grid_of, open_trial }
 import ./lanes { Simulator }
 import ./limits { Limits }
 import ./plain
@@ -19,7 +19,7 @@ fn numbers(list: Shortlist) -> List<Int> {
 
 fn expect_agreement(study: Study, edit rng: Rng, chosen: Limits? = none, most_bands: Size = 1000) {
   step = rng.choice([1, 2, 10, 25]) else panic("there are steps")
-  unlimited = Grid.of(study.settings.size, step) else panic("the grid is small")
+  unlimited = grid_of(study.settings.size, step)
   grid = if chosen is some(given) { fixtures.limited_grid(given, step) } else { unlimited }
   if grid.size == 0 { return }
   first = rng.below(grid.size)
@@ -70,7 +70,7 @@ test "a screen that only leaves out open bands can still count blends" {
   study = fixtures.example()
   timetable = fixtures.open_bands([1.0, 2.0, 3.0]) + study.timetable
   trial = Trial.new(Study { ..study, timetable })
-  grid = Grid.of(3, 1) else panic("the grid is small")
+  grid = grid_of(3, 1)
   expect screen_of(trial, grid, 256, most_bands: 6)
       .sift(grid, 0, grid.size, :count, grid.size).counted
     > 0
@@ -81,7 +81,7 @@ test "a screen that only leaves out open bands can still count blends" {
 
 test "under a tenth of the example's blends are left to simulate" {
   trial = Trial.new(fixtures.example())
-  grid = Grid.of(3, 1) else panic("the grid is small")
+  grid = grid_of(3, 1)
   sifted = screen_of(trial, grid, 256).sift(grid, 0, grid.size, :count, grid.size)
   expect numbers(sifted.list).size < grid.size / 10
   expect sifted.counted
@@ -90,8 +90,8 @@ test "under a tenth of the example's blends are left to simulate" {
 }
 
 test "open bands leave no blend to simulate" {
-  trial = Trial.new(Study { ..fixtures.example(), timetable: fixtures.open_bands([5.0, 1e6]) })
-  grid = Grid.of(3, 1) else panic("the grid is small")
+  trial = open_trial(fixtures.example(), [5.0, 1e6])
+  grid = grid_of(3, 1)
   expect screen_of(trial, grid, 1).sift(grid, 7, 5000, :count, 1)
     == Sifted { first: 7, end: 5000, counted: 4993, list: Shortlist.new(grid) }
 }
@@ -122,7 +122,7 @@ fn any_form(settings: Size, edit rng: Rng) -> Form {
 test "a screen settles a blend only as its forms say" (seed: u32) {
   var rng = random.new(seed)
   (settings, step) = rng.choice([(3, 2), (3, 4), (4, 10), (5, 20)]) else panic("there are grids")
-  grid = Grid.of(settings, step) else panic("the grid is small")
+  grid = grid_of(settings, step)
   form = any_form(settings, edit rng)
   masses = List.filled_by(grid.size, number => fixtures.value(form, grid.blend(number)) * F64(dose))
 

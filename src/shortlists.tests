@@ -1,10 +1,10 @@
 import random
-import ./fixtures
+import ./fixtures { grid_of }
 import ./limits { Limits, Range }
 
 test "a stretch of the grid is cut into runs that have each blend once" {
   (settings, step) = each((1, 1), (2, 5), (3, 10), (5, 25), (6, 100))
-  grid = Grid.of(settings, step) else panic("the grid is small")
+  grid = grid_of(settings, step)
   (first, end) = each((0, grid.size), (grid.size / 3, grid.size / 2 + 1))
   expect_each_once(grid, first, end)
 }
@@ -40,7 +40,7 @@ fn expect_each_once(grid: Grid, first: Size, end: Size) {
 test "a list's least cost is its cheapest blend's" (seed: u32) {
   var rng = random.new(seed)
   (settings, step) = rng.choice([(1, 1), (2, 1), (3, 4), (5, 20)]) else panic("there are grids")
-  grid = Grid.of(settings, step) else panic("the grid is small")
+  grid = grid_of(settings, step)
   prices = fixtures.any_prices(settings, edit rng)
   first = rng.below(grid.size)
   size = min(1 + rng.below(40), grid.size - first)
@@ -49,7 +49,7 @@ test "a list's least cost is its cheapest blend's" (seed: u32) {
 }
 
 test "with no limits, each line of a grid is one run" {
-  grid = Grid.of(3, 10) else panic("the grid is small")
+  grid = grid_of(3, 10)
   expect Shortlist.between(grid, 0, grid.size).runs.map(run => Int(run.size))
     == [11, 10, 9, 8, 7, 6, 5, 4, 3, 2, 1]
 }

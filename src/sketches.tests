@@ -1,39 +1,24 @@
 import random { Rng }
 import ./blends { Grid }
-import ./fixtures
+import ./fixtures { first_batch, grid_of }
 import ./plain
-import ./shortlists { Run }
 import ./studies { Amount, Study }
-
-fn grid_for(trial: Trial) -> Grid { Grid.of(trial.settings(), 1) else panic("the grid is small") }
 
 // Returns a batch's worth of neighbors, or of blends from all over the grid.
 fn any_list(grid: Grid, edit rng: Rng) -> Shortlist {
   start = rng.below(grid.size)
   if rng.chance(0.5) {
-    return Shortlist.between(grid, start, min(start + width, grid.size))
+    Shortlist.between(grid, start, min(start + width, grid.size))
+  } else {
+    fixtures.scattered_list(grid, edit rng)
   }
-
-  var list = Shortlist.new(grid)
-  for _ in 0..width {
-    first = rng.below(grid.size)
-    list.add(Run { first, size: 1 }, grid.blend(first).shares)
-  }
-
-  list
-}
-
-fn loaded(list: Shortlist, trial: Trial) -> Batch {
-  var batch = Batch.new(trial.settings(), trial.intervals.size), at = Position.start()
-  expect batch.load(list, edit at)
-  batch
 }
 
 // The lanes stand in for the plain version here, since they agree with it to the last bit.
 fn expect_within_limits(study: Study, edit rng: Rng) {
   trial = Trial.new(study)
   sketcher = Sketcher.new(trial)
-  var exact = loaded(any_list(grid_for(trial), edit rng), trial)
+  var exact = first_batch(any_list(grid_of(trial.settings(), 1), edit rng), trial)
   sketcher.simulator.simulate(edit exact, trial.intervals.size)
   mixed = exact.shares[..trial.settings() - 1]
   var vessels = Vessels {}, alive = exact.passing
@@ -78,7 +63,7 @@ test "a sketch keeps its error limit over a long timetable" {
 
 test "blends on the edges of the bands get the plain version's verdicts" (seed: u32) {
   var rng = random.new(seed), trial = Trial.new(fixtures.varied_study(edit rng))
-  grid = grid_for(trial)
+  grid = grid_of(trial.settings(), 1)
   first = rng.below(grid.size)
   end = min(first + 1 + rng.below(3 * width), grid.size)
   trial = fixtures.with_tight_bands(trial, grid, first, end, edit rng)
@@ -95,7 +80,7 @@ test "blends on the edges of the bands get the plain version's verdicts" (seed: 
 test "a list of several groups comes back whole, with few blends in doubt" {
   trial = Trial.new(fixtures.example())
   sketcher = Sketcher.new(trial)
-  list = Shortlist.between(grid_for(trial), 0, 5151)
+  list = Shortlist.between(grid_of(trial.settings(), 1), 0, 5151)
   var passed = 0, doubted = 0
   sketcher.each_batch(list, :hundredths, batch => { passed += batch.passing.count_ones() })
   var batch = Batch.new(3, 6), at = Position.start()
@@ -113,8 +98,8 @@ test "a sketch that's beyond its limit stops the program" {
 
   // An edge goes through the blend's sketch, so that its verdict is in doubt.
   var bands = trial.bands().map(band => Band { ..band, low: 0, high: dose })
-  list = Shortlist.between(grid_for(trial), 2000, 2001)
-  var batch = loaded(list, trial)
+  list = Shortlist.between(grid_of(trial.settings(), 1), 2000, 2001)
+  var batch = first_batch(list, trial)
   _ = sketcher.sketch(edit batch, :verdicts)
   bands[0].high = batch.released[0][0]
   (judge, accuracy) = (sketcher.judging(bands), each(Accuracy.verdicts, :hundredths))
@@ -147,7 +132,8 @@ test "a sample at the very end of a stage isn't trusted" {
 // narrower. Change the figure only once you've worked out that the new one holds.
 test "a sketch's error limits are no narrower than when they were derived" {
   trial = Trial.new(Study { ..fixtures.example(), dose_mg: 280.0 })
-  var batch = loaded(Shortlist.between(grid_for(trial), 2000, 2000 + width), trial)
+  var batch =
+    first_batch(Shortlist.between(grid_of(trial.settings(), 1), 2000, 2000 + width), trial)
   var total = 0
   for samples in 1..=trial.intervals.size {
     sketcher = Sketcher.new(Trial { ..trial, intervals: trial.intervals[..samples] })

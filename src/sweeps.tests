@@ -1,13 +1,6 @@
-import ./fixtures
+import ./fixtures { grid_of, open_trial }
 import ./grains { dose }
 import ./rankings
-import ./studies { Study }
-
-pub fn small_grid() -> Grid { Grid.of(3, 10) else panic("the grid is small") }
-
-pub fn open_trial(minute: F64) -> Trial {
-  Trial.new(Study { ..fixtures.example(), timetable: fixtures.open_bands([minute]) })
-}
 
 test "every blend is tried once, however the grid is cut up" {
   plan = Plan {
@@ -18,9 +11,9 @@ test "every blend is tried once, however the grid is cut up" {
     scouts: 1,
   }
 
-  trial = open_trial(5.0)
-  sketcher = Sketcher.new(trial)
-  listed = Sweep.new(trial, small_grid(), plan).fold(
+  trial = open_trial(fixtures.example(), [5.0])
+  (grid, sketcher) = (grid_of(3, 10), Sketcher.new(trial))
+  listed = Sweep.new(trial, grid, plan).fold(
     :list,
     List<Int>(),
     (edit numbers, sifted) => {
@@ -32,7 +25,7 @@ test "every blend is tried once, however the grid is cut up" {
     rounds: each(1, 3),
   )
 
-  ranking = rankings.rank(trial, small_grid(), plan, 100)
+  ranking = rankings.rank(trial, grid, plan, 100)
   expect listed == List.filled_by(66, i => i)
   expect ranking.pass_count == 66 and ranking.best.map(pass => Int(pass.number)).sorted() == listed
 }
@@ -47,7 +40,7 @@ fn misscreened(trial: Trial, grid: Grid, plan: Plan, wrong: [Band]) -> Sweep {
 
 test "a screen that passes too many blends, or too few, stops the program" {
   trial = Trial.new(fixtures.example())
-  grid = Grid.of(3, 1) else panic("the grid is small")
+  grid = grid_of(3, 1)
   (slip, purpose) = each((1, Purpose.count), (-1, Purpose.count), (-1, Purpose.list))
   wrong = trial.bands().map(band => Band { ..band, low: band.low - slip * grains.one_percent })
   sweep =
@@ -59,7 +52,7 @@ test "a screen that passes too many blends, or too few, stops the program" {
 
 test "even the smallest sweep is audited" {
   // Every blend passes, and the screen rules them all out.
-  (open, grid) = (open_trial(5.0), Grid.of(3, each(1, 10, 100)) else panic("the grid is small"))
+  (open, grid) = (open_trial(fixtures.example(), [5.0]), grid_of(3, each(1, 10, 100)))
   sketcher = Sketcher.new(open)
   closed = open.bands().map(band => Band { ..band, low: dose })
   sweep = misscreened(open, grid, Plan { scouts: 1 }, closed)

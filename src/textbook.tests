@@ -1,8 +1,8 @@
 // A check on the method itself. This model follows every size of grain through thousands of short
 // steps of time, in milligrams, centimeters and seconds, and calls nothing of the program's.
 import random
-import ./blends { Blend, Grid, Share }
-import ./fixtures
+import ./blends { Blend, Share }
+import ./fixtures { grid_of }
 import ./plain
 import ./studies { Amount, Setting, Study }
 import ./trials { Trial }
@@ -90,7 +90,7 @@ fn expect_close(study: Study, blend: Blend) {
 test "curves are within 0.05% of the dose of a grain-by-grain model" (seed: u32) {
   var rng = random.new(seed)
   study = fixtures.any_study(edit rng)
-  grid = Grid.of(study.settings.size, 1) else panic("the grid is small")
+  grid = grid_of(study.settings.size, 1)
   expect_close(study, grid.blend(rng.below(grid.size)))
 }
 
@@ -101,7 +101,7 @@ test "curves match the grain-by-grain model however much nearly saturated liquid
   var study = Study { ..fixtures.any_study(edit rng), replace_samples: true }
   study.sample_ml = 0.999 * rng.float() * study.vessel_ml
   study.dose_mg = study.vessel_ml * study.solubility_mg_per_ml * F64(1000).pow(rng.float())
-  grid = Grid.of(study.settings.size, 1) else panic("the grid is small")
+  grid = grid_of(study.settings.size, 1)
   blend = grid.blend(rng.below(grid.size))
 
   // Between two samples, the liquid gets anything from barely started to within 0.1% of saturated.

@@ -1,11 +1,11 @@
 import random
-import ./fixtures
+import ./fixtures { grid_of }
 import ./rankings { closest_first, every_kind, leveled_trial }
 
 test "every kind of trade-off lists the blends that none as cheap outranks" (seed: u32) {
   var rng = random.new(seed)
   (settings, step) = rng.choice([(2, 1), (3, 5), (4, 20), (5, 25)]) else panic("there are grids")
-  unlimited = Grid.of(settings, step) else panic("the grid is small")
+  unlimited = grid_of(settings, step)
   study = fixtures.with_settings(fixtures.varied_study(edit rng), settings, edit rng)
   trial = match rng.below(3) {
     0 => Trial.new(study)
