@@ -2,7 +2,7 @@
 part proofs/blends
 
 import ./limits { Limits, Range }
-import ./tallies { Tally }
+import ./tallies { Tally, most_blends }
 
 pub type Share = Int where 0 <= it <= 100
 
@@ -44,7 +44,7 @@ pub type Grid {
   claim if @unlimited_size is some(count) {
     count == splits(100 / @step, @settings)
   } else {
-    splits(100 / @step, @settings) > 1 << 56
+    splits(100 / @step, @settings) > most_blends
   }
   claim @tally.step == @step and @tally.limits.ranges.size == @settings
   claim @size
@@ -89,10 +89,25 @@ pub proof fn is_in_order(grid: Grid, a: Blend, b: Blend, setting: Size) {
   earlier_place(grid.tally, a.shares, b.shares, setting)
 }
 
+// Limits that are all at their defaults leave out no blend.
+pub proof fn defaults_allow_all(limits: Limits, step: Step) {
+  spec settings = limits.ranges.size
+
+  require settings > 0, limits.max_settings == settings
+  require every range in limits.ranges { range.least == 0 and range.most == 100 }
+
+  claim tallies.blend_count(limits, step) == splits(100 / step, settings)
+  claim every blend: Blend {
+    if blend.shares.size == settings { limits.are_kept_by(blend.shares) }
+  }
+
+  unlimited_ways(limits.ranges, step, 0, 100 / step, min(settings, 100 / step), 100 / step + 1)
+}
+
 // Returns none if the limits allow too many blends to number. They may allow none.
 pub fn Grid.new(take limits: Limits, step: Step) -> Grid? {
   require limits.ranges.size > 0
-  claim (result is none) == (tallies.blend_count(old limits, step) > 1 << 56)
+  claim (result is none) == (tallies.blend_count(old limits, step) > most_blends)
   claim if result is some(grid) { grid.step == step and grid.tally.limits == old limits }
 
   settings = limits.ranges.size
@@ -106,39 +121,15 @@ pub fn Grid.new(take limits: Limits, step: Step) -> Grid? {
   }
 }
 
-// Returns a grid with no limits, or none if there are too many blends to number.
-pub fn Grid.of(settings: Size, step: Step) -> Grid? {
-  require settings > 0
-  claim (result is none) == (splits(100 / step, settings) > 1 << 56)
-  claim if result is some(grid) { grid.settings == settings and grid.step == step }
-  claim if result is some(grid) {
-    grid.size == grid.unlimited_size and every blend: Blend {
-      if blend.shares.size == settings { grid.tally.limits.are_kept_by(blend.shares) }
-    }
-  }
-
-  ranges = List.filled(settings, Range {})
-  proof unlimited_ways(ranges, step, 0, 100 / step, min(settings, 100 / step), 100 / step + 1)
-  Grid.new(Limits { max_settings: settings, ranges }, step)
-}
-
-// Whether its limits leave out any blend.
-pub fn Grid.is_limited(self) -> Bool { @unlimited_size != @size }
-
 // Returns the grids whose blends are all in this one, from the smallest up to this one itself.
 pub fn Grid.subgrids(self) -> List<Grid> {
   var found = List<Grid>()
-  for step in reverse @step..=100 {
+  for step in reverse @step + 1..=100 {
     if step % @step != 0 or 100 % step != 0 { continue }
-    subgrid = if @is_limited() {
-      Grid.new(copy @tally.limits, step)
-    } else {
-      Grid.of(@settings, step)
-    }
-
-    found.push(subgrid else panic("it's no larger than this grid"))
+    found.push(Grid.new(copy @tally.limits, step) else panic("it's no larger than this grid"))
   }
 
+  found.push(self)
   found
 }
 
@@ -172,7 +163,8 @@ pub fn Grid.move_on(self, edit blend: Blend, number: Size) {
   @advance(edit blend)
 
   // Testing the limits would add a tenth to a sweep of 30 settings, so a grid with no gaps doesn't.
-  if @is_limited() and not @tally.limits.allow(blend) { blend = @blend(number) }
+  has_gaps = @size != @unlimited_size
+  if has_gaps and not @tally.limits.allow(blend) { blend = @blend(number) }
 }
 
 // Turns any blend but the last into the next in dictionary order, much faster than `blend` finds
@@ -206,7 +198,7 @@ pub fn Blend.transfer(edit self, from: Int, to: Int, amount: Share) {
 // Counts the ways to deal out `steps` among `settings`, which is a binomial coefficient.
 fn ways_to_split(steps: Share, settings: Size) -> Size? {
   claim if settings > 0 and result is some(ways) { ways == splits(steps, settings) }
-  claim if result is none { splits(steps, settings) > 1 << 56 }
+  claim if result is none { splits(steps, settings) > most_blends }
 
   (fewer, more) = (min(steps, settings - 1), max(steps, settings - 1))
   proof swapped(fewer, more)

@@ -107,7 +107,7 @@ fn sweep(study: Study, options: Sweep) -> Bool {
   claim before print_rows(grid: swept) { has_the_allowed_blends(swept, study, options.step) }
 
   // A sweep is refused as too large only if too many blends are allowed, and never runs if they
-  // are.
+  // are. The figure is written out, so that a slip in tallies.most_blends would break this.
   spec is_too_large = tallies.blend_count(study.limits(), options.step) > 1 << 56
   claim if fails Mistake(:too_many_blends) { is_too_large }
   claim if is_too_large { fails Mistake(_) or fails NamedF2(_) }

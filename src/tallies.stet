@@ -26,9 +26,12 @@ pub type Tally {
   claim @levels.size == @limits.ranges.size
   claim every setting, level in @levels { level.is_for(@limits.ranges, @step, setting, @start) }
 
-// Any count above 2^56 is kept as this, so that 101 of them still fit in an Int. Even a small grid
-// can have such counts, for a rest that none of its blends leaves.
-const too_many = (1 << 56) + 1
+// A blend's number is a Size, and this is the largest of those.
+pub const most_blends = 1 << 56
+
+// Any larger count is kept as this, so that 101 of them still fit in an Int. Even a small grid can
+// have such counts, for a rest that none of its blends leaves.
+const too_many = most_blends + 1
 
 // A setting, which takes either no steps, or from `fewest` to `most`. `later[slots][steps]` totals
 // the counts of ways for the settings after it to share each number of steps under `steps`.
@@ -36,7 +39,7 @@ type Level { fewest: Share, most: Share, later: List<List<Int>> }
 
 // Returns none if the limits allow too many blends to number.
 pub fn Tally.new(take limits: Limits, step: Step) -> Tally? {
-  claim (result is none) == (blend_count(old limits, step) > 1 << 56)
+  claim (result is none) == (blend_count(old limits, step) > most_blends)
   claim if result is some(tally) { tally.limits == old limits and tally.step == step }
 
   steps = 100 / step
