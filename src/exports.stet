@@ -5,9 +5,10 @@
 import masks { Lane32, bitmask_x32 }
 import cpu/simd512
 import ./batches { Batch, Ints, LaneSet, has, width }
+import ./columns { Columns }
 import ./costs { Cost }
 import ./grains { Mass, hundredth }
-import ./reports { Extras }
+import ./reports
 import ./shortlists { Shortlist }
 import ./similarity { Yardstick }
 import ./sketches { Accuracy, Sketcher }
@@ -37,7 +38,7 @@ fn cell(text: Str) -> Cell {
 type Column = [u32; width]
 
 // Returns a row for each of the listed blends that passes.
-pub fn rows(trial: Trial, extras: Extras, sketcher: Sketcher, list: Shortlist) -> List<u8> {
+pub fn rows(trial: Trial, shown: Columns, sketcher: Sketcher, list: Shortlist) -> List<u8> {
   claim before write(written, lanes, _, _) {
     every k in 0..width {
       if has(lanes, k) {
@@ -52,23 +53,23 @@ pub fn rows(trial: Trial, extras: Extras, sketcher: Sketcher, list: Shortlist) -
   }
 
   // A sketch that rounds to the right hundredths could still give the wrong f2.
-  claim before Sketcher.each_batch(accuracy: asked) { extras.yardstick is none or asked is :exact }
+  claim before Sketcher.each_batch(accuracy: asked) { shown.yardstick is none or asked is :exact }
 
   through_gap = list.grid.settings + trial.intervals.size + 1
-  column_count = through_gap + Int(extras.yardstick is not none)
+  column_count = through_gap + Int(shown.yardstick is not none)
   var columns = List.filled(column_count, [u32(0); width]), text = List<u8>()
   var last: Size? = none
-  cost_size = if extras.prices is none { 0 } else { longest_cost.size }
+  cost_size = if shown.prices is none { 0 } else { longest_cost.size }
   var scratch = List.filled((8 * column_count + cost_size) * width, u8(0))
 
   // The allocator keeps spare blocks of every size that it has given out, so this asks for few
   // sizes.
   text.reserve(1 << ((7 * column_count + cost_size) * list.size).bit_width())
-  accuracy: Accuracy = if extras.yardstick is none { :hundredths } else { :exact }
+  accuracy: Accuracy = if shown.yardstick is none { :hundredths } else { :exact }
   sketcher.each_batch(list, accuracy, batch => {
     if batch.passing == 0 { return }
     fill(edit columns[..through_gap], batch)
-    if extras.yardstick is some(known) { columns[through_gap] = f2_column(known, batch) }
+    if shown.yardstick is some(known) { columns[through_gap] = f2_column(known, batch) }
     if not are_acceptable(
       columns[..through_gap],
       batch.passing,
@@ -79,13 +80,13 @@ pub fn rows(trial: Trial, extras: Extras, sketcher: Sketcher, list: Shortlist) -
     }
 
     size =
-      write(columns, batch.passing, extras.prices.map(known => batch.costs(known)), edit scratch)
+      write(columns, batch.passing, shown.prices.map(known => batch.costs(known)), edit scratch)
     text.extend(scratch[..size])
     last = batch.numbers[batch.passing.bit_width() - 1]
   })
 
   if last is some(number)
-      and not ends_with_row(text, reports.csv_row(trial, list.grid, extras, number)) {
+      and not ends_with_row(text, reports.csv_row(trial, list.grid, shown, number)) {
     panic("a row isn't the plain version's")
   }
 

@@ -1,12 +1,21 @@
 import random
 import ./blends { Grid }
+import ./costs { Prices }
 import ./fixtures { grid_of, open_trial }
 import ./plain
 import ./studies { Hundredths, Percent, Sampling, Study }
 
-fn expect_plain_rows(trial: Trial, grid: Grid, first: Size, end: Size, extras: Extras = Extras {}) {
-  expect rows(trial, extras, Sketcher.new(trial), Shortlist.between(grid, first, end)).utf8_lossy()
-    == reports.csv_rows(trial, grid, extras, plain.passes(trial, grid, first, end))
+fn expect_plain_rows(
+  trial: Trial,
+  grid: Grid,
+  first: Size,
+  end: Size,
+  yardstick: Yardstick? = none,
+  prices: Prices? = none,
+) {
+  shown = Columns { names: [], times: [], yardstick, prices }  // A row has no headings.
+  expect rows(trial, shown, Sketcher.new(trial), Shortlist.between(grid, first, end)).utf8_lossy()
+    == reports.csv_rows(trial, grid, shown, plain.passes(trial, grid, first, end))
 }
 
 test "exported rows are the plain version's" (seed: u32) {
@@ -32,8 +41,15 @@ test "exported rows with f2 are the plain version's" (seed: u32) {
   }
 
   prices = if rng.chance(0.5) { fixtures.any_prices(grid.settings, edit rng) } else { none }
-  extras = Extras { yardstick: Yardstick.of(study.timetable), prices }
-  expect_plain_rows(Trial.new(study), grid, first, min(first + 3 * width, grid.size), extras)
+  yardstick = Yardstick.of(study.timetable)
+  expect_plain_rows(
+    Trial.new(study),
+    grid,
+    first,
+    min(first + 3 * width, grid.size),
+    yardstick,
+    prices,
+  )
 }
 
 // With each of these references, one blend's sketch has the right hundredths and the wrong f2.
@@ -42,8 +58,7 @@ test "f2 isn't taken from a sketch" {
   reference = Percent(Hundredths.units(each(5225, 5410, 5505)))
   study.timetable[2] = Sampling { ..study.timetable[2], reference }
   grid = grid_of(3, 1)
-  extras = Extras { yardstick: Yardstick.of(study.timetable) }
-  expect_plain_rows(Trial.new(study), grid, 0, grid.size, extras)
+  expect_plain_rows(Trial.new(study), grid, 0, grid.size, Yardstick.of(study.timetable))
 }
 
 test "cells of every length are written whole" {
@@ -55,9 +70,8 @@ test "cells of every length are written whole" {
 test "costs of every length are written whole" (seed: u32) {
   var rng = random.new(seed)
   grid = grid_of(3, 25)
-  expect_plain_rows(open_trial(fixtures.example(), [5.0]), grid, 0, grid.size, Extras {
-    prices: fixtures.any_prices(3, edit rng),
-  })
+  prices = fixtures.any_prices(3, edit rng)
+  expect_plain_rows(open_trial(fixtures.example(), [5.0]), grid, 0, grid.size, prices: prices)
 }
 
 test "a cost is written as a report shows it, on both sides of each power of ten" {
@@ -77,7 +91,9 @@ test "half a hundredth is rounded up" {
 fn panic_in_rows(trial: Trial, sketched: Trial, shares: List<blends.Share>) -> Text {
   var list = Shortlist.new(grid_of(3, 1))
   list.add(shortlists.Run { first: 0, size: 1 }, shares)
-  fixtures.panic_in(() => { _ = rows(trial, Extras {}, Sketcher.new(sketched), list) })
+  fixtures.panic_in(() => {
+    _ = rows(trial, Columns.of(fixtures.example(), none), Sketcher.new(sketched), list)
+  })
 }
 
 test "a row whose shares don't total 100 stops the program" {

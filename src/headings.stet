@@ -1,11 +1,6 @@
 // Keeps a setting's name from repeating another heading of the CSV or the ranked list.
 import unicode
 
-pub const rank = "rank"
-pub const gap = "gap"
-pub const f2 = "f2"
-pub const cost = "cost"
-
 // Returns the place of the first name that matches one of the other headings, or an earlier name.
 pub fn find_repeat(names: [Text], others: [Text]) -> Size? {
   find_repeated_key(names.map(key), Set.of(others.map(key)))

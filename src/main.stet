@@ -4,13 +4,14 @@ import cores
 import io
 import json
 import ./blends { Blend, Grid, Share, Step }
+import ./columns { Columns, RepeatedHeading }
 import ./costs
 import ./exports
 import ./lanes { Simulator }
 import ./plain
 import ./plans { Plan }
 import ./rankings
-import ./reports { Extras }
+import ./reports
 import ./screens { Screen, Sifted }
 import ./similarity { Yardstick }
 import ./sketches { Sketcher }
@@ -54,9 +55,6 @@ table Mistake     | message: LogLine {
   too_few_times   | "--f2 needs three sampling times up to the first reference of 85 or more"
 }
 
-// A setting that has the heading of the column that --f2 adds.
-type NamedF2 { name: Text }
-
 type LostOutput { cause: io.Error }
 
 fn main() -> u8 {
@@ -66,8 +64,7 @@ fn main() -> u8 {
       Mistake(mistake) => io.report(2, "dissolve: {mistake.message}")
       io.Error(cause) => io.report(2, "dissolve: {cause}")
       json.Error(cause) => io.report(2, "dissolve: invalid study: {cause}")
-      studies.RepeatedHeading(repeat) => report_repeat("invalid study:", repeat.name)
-      NamedF2(setting) => report_repeat("with --f2,", setting.name)
+      RepeatedHeading(repeat) => report_repeat(repeat)
       LostOutput(lost) if lost.cause.reason is :closed => 141  // As after `| head`.
       LostOutput(lost) => io.report(3, "dissolve: the output is incomplete: {lost.cause}")
     }
@@ -77,8 +74,9 @@ fn main() -> u8 {
 }
 
 // io.report would escape a quote in the name.
-fn report_repeat(opening: Str, name: Str) -> u8 {
-  setting = "the setting \"{name}\""
+fn report_repeat(repeat: RepeatedHeading) -> u8 {
+  opening = if repeat.has_f2 { "with --f2," } else { "invalid study:" }
+  setting = "the setting \"{repeat.name}\""
   io.print_error("dissolve: {opening} {setting} would repeat another column's heading")
   2
 }
@@ -110,37 +108,30 @@ fn sweep(study: Study, options: Sweep) -> Bool {
   // are. The figure is written out, so that a slip in tallies.most_blends would break this.
   spec is_too_large = tallies.blend_count(study.limits(), options.step) > 1 << 56
   claim if fails Mistake(:too_many_blends) { is_too_large }
-  claim if is_too_large { fails Mistake(_) or fails NamedF2(_) }
+  claim if is_too_large { fails Mistake(_) or fails RepeatedHeading(_) }
 
   // A sweep that's refused prints nothing.
-  claim if fails Mistake(_) or fails NamedF2(_) { print never called }
+  claim if fails Mistake(_) or fails RepeatedHeading(_) { print never called }
 
   // Without --f2, a sweep doesn't even ask whether the study has an f2.
   claim if not options.f2 { Yardstick.of never called }
 
-  extras = Extras { yardstick: yardstick_if(options.f2, study), prices: study.prices() }
-  if options.f2 and study.repeated_name(has_f2: true) is some(name) { fail NamedF2 { name } }
+  // Reading the study has already checked its names against every other heading.
+  shown = Columns.of(study, yardstick_if(options.f2, study))
+  if options.f2 { shown.refuse_repeats() }
   grid = Grid.new(study.limits(), options.step) else fail Mistake.too_many_blends
   trial = Trial.new(study)
   plan = Plan { is_plain: options.plain }
   if options.tradeoff {
-    return trade_off(study, trial, grid, extras, plan, options.csv)
+    return trade_off(study, trial, grid, shown, plan, options.csv)
   }
 
-  if options.csv { return export(study, trial, grid, extras, plan) }
+  if options.csv { return export(trial, grid, shown, plan) }
 
   // This comes first, so that nobody waits for a huge sweep without knowing its size.
-  print(reports.introduction(study, trial, grid))
+  print(reports.introduction(study, trial, grid, shown))
   ranking = rankings.rank(trial, grid, plan, options.top)
-  reports.write_results(
-    study,
-    trial,
-    grid,
-    extras,
-    ranking.pass_count,
-    ranking.best,
-    text => print(text),
-  )
+  reports.write_results(trial, grid, shown, ranking.pass_count, ranking.best, text => print(text))
   ranking.pass_count > 0
 }
 
@@ -154,39 +145,39 @@ fn trade_off(
   study: Study,
   trial: Trial,
   grid: Grid,
-  extras: Extras,
+  shown: Columns,
   plan: Plan,
   is_csv: Bool,
 ) -> Bool {
-  prices = extras.prices else fail Mistake.no_costs
+  prices = shown.prices else fail Mistake.no_costs
   print(
     if is_csv {
-      reports.csv_heading(study, extras)
+      reports.csv_heading(shown)
     } else {
-      reports.introduction(study, trial, grid)
+      reports.introduction(study, trial, grid, shown)
     }
   )
   found = tradeoffs.trade_off(trial, grid, prices, plan)
   listed = found.offers.map(offer => offer.pass)
   if is_csv {
-    print(reports.csv_rows(trial, grid, extras, listed))
+    print(reports.csv_rows(trial, grid, shown, listed))
   } else {
-    reports.write_results(study, trial, grid, extras, found.pass_count, listed, text => print(text))
+    reports.write_results(trial, grid, shown, found.pass_count, listed, text => print(text))
   }
 
   found.pass_count > 0
 }
 
-fn export(study: Study, trial: Trial, grid: Grid, extras: Extras, plan: Plan) -> Bool {
-  print(reports.csv_heading(study, extras))
+fn export(trial: Trial, grid: Grid, shown: Columns, plan: Plan) -> Bool {
+  print(reports.csv_heading(shown))
   listing = sweeps.Sweep.new(trial, grid, plan)
   print_rows(grid, listing, sifted => {
     if listing.sketcher() is some(sketcher) {
       listing.audit(sifted, :list)
-      exports.rows(trial, extras, sketcher, sifted.list)
+      exports.rows(trial, shown, sketcher, sifted.list)
     } else {
       passes = plain.passes(trial, grid, sifted.first, sifted.end)
-      reports.csv_rows(trial, grid, extras, passes).into_bytes()
+      reports.csv_rows(trial, grid, shown, passes).into_bytes()
     }
   })
 }

@@ -2,9 +2,9 @@
 import csv
 import parallel
 import ./blends { Blend, Grid }
-import ./costs { Prices }
+import ./columns { Columns }
+import ./costs
 import ./grains { Mass, one_percent }
-import ./headings
 import ./ledgers { Ledger }
 import ./listings { Row, aligned }
 import ./plain
@@ -12,14 +12,11 @@ import ./similarity { Yardstick }
 import ./studies { Hundredths, Study }
 import ./trials { Pass, Trial }
 
-// What's needed for the columns after `gap`, which a list of blends may not have.
-pub data Extras { yardstick: Yardstick? = none, prices: Prices? = none }
-
 // Shows the bands, the curve of each setting by itself, and the size of the sweep.
-pub fn introduction(study: Study, trial: Trial, grid: Grid) -> Text {
+pub fn introduction(study: Study, trial: Trial, grid: Grid, shown: Columns) -> Text {
   bands = trial.bands()
   var rows: List<List<Text>> = [
-    labeled("% released", study.minute_headings()),
+    labeled("% released", shown.times),
     labeled("high", bands.map(band => percent(band.high))),
     labeled("reference", bands.map(band => percent(band.reference))),
     labeled("low", bands.map(band => percent(band.low))),
@@ -38,32 +35,31 @@ pub fn introduction(study: Study, trial: Trial, grid: Grid) -> Text {
 
 // Writes the count and the ranked list, a piece at a time.
 pub fn write_results<E>(
-  study: Study,
   trial: Trial,
   grid: Grid,
-  extras: Extras,
+  shown: Columns,
   pass_count: Size,
   listed: [Pass],
   write: fn(Str) fails E,
 ) {
-  rows = parallel.map(listed, pass => Row.of(pass_cells(trial, grid, extras, pass)))
+  rows = parallel.map(listed, pass => Row.of(pass_cells(trial, grid, shown, pass)))
   write("Inside every band: {pass_count.with_commas()}\n")
   if rows.is_empty() { return }
   write("\n")
-  listings.write_numbered(labeled(headings.rank, pass_headings(study, extras)), rows, write)
+  listings.write_numbered(labeled(columns.rank, shown.headings()), rows, write)
 }
 
-pub fn csv_heading(study: Study, extras: Extras) -> Text { as_csv([pass_headings(study, extras)]) }
+pub fn csv_heading(shown: Columns) -> Text { as_csv([shown.headings()]) }
 
 // This is for --plain and --tradeoff. Otherwise exports.stet writes the rows.
-pub fn csv_rows(trial: Trial, grid: Grid, extras: Extras, passes: [Pass]) -> Text {
-  as_csv(parallel.map(passes, pass => pass_cells(trial, grid, extras, pass)))
+pub fn csv_rows(trial: Trial, grid: Grid, shown: Columns, passes: [Pass]) -> Text {
+  as_csv(parallel.map(passes, pass => pass_cells(trial, grid, shown, pass)))
 }
 
 // Returns the row of a blend that a sweep has passed.
-pub fn csv_row(trial: Trial, grid: Grid, extras: Extras, number: Size) -> Text {
+pub fn csv_row(trial: Trial, grid: Grid, shown: Columns, number: Size) -> Text {
   blend = grid.blend(number)
-  as_csv([blend_cells(trial, extras, blend, plain.curve(trial, blend))])
+  as_csv([blend_cells(trial, shown, blend, plain.curve(trial, blend))])
 }
 
 // Shows where one blend's dose is at each sampling time, beside the band for that time.
@@ -92,23 +88,18 @@ pub fn f2(yardstick: Yardstick, ledgers: [Ledger]) -> Text {
   similarity.text(yardstick.f2(ledgers.map(ledger => ledger.released())))
 }
 
-fn pass_headings(study: Study, extras: Extras) -> List<Text> {
-  study.settings.map(setting => "{setting.name}")
-    + study.figure_headings(has_f2: extras.yardstick is not none)
-}
-
 // A sweep keeps no curves, so the plain version works out each one that's shown.
-fn pass_cells(trial: Trial, grid: Grid, extras: Extras, pass: Pass) -> List<Text> {
+fn pass_cells(trial: Trial, grid: Grid, shown: Columns, pass: Pass) -> List<Text> {
   blend = grid.blend(pass.number)
   ledgers = plain.curve(trial, blend)
   if plain.gap(trial, ledgers) != pass.gap or plain.squares(trial, ledgers) != pass.squares {
     panic("the sweep and the plain version disagree about how close a blend is")
   }
 
-  blend_cells(trial, extras, blend, ledgers)
+  blend_cells(trial, shown, blend, ledgers)
 }
 
-fn blend_cells(trial: Trial, extras: Extras, blend: Blend, ledgers: [Ledger]) -> List<Text> {
+fn blend_cells(trial: Trial, shown: Columns, blend: Blend, ledgers: [Ledger]) -> List<Text> {
   claim plain.stays_in_bands(trial, ledgers)
 
   if not plain.is_accepted(trial, ledgers) {
@@ -117,8 +108,8 @@ fn blend_cells(trial: Trial, extras: Extras, blend: Blend, ledgers: [Ledger]) ->
 
   var cells = blend.shares.map(share => "{share}") + released_cells(ledgers)
   cells.push(percent(plain.gap(trial, ledgers)))
-  if extras.yardstick is some(known) { cells.push(f2(known, ledgers)) }
-  if extras.prices is some(known) { cells.push(costs.text(known.cost(blend))) }
+  if shown.yardstick is some(known) { cells.push(f2(known, ledgers)) }
+  if shown.prices is some(known) { cells.push(costs.text(known.cost(blend))) }
   cells
 }
 

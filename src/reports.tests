@@ -32,11 +32,8 @@ fn are_distinct(texts: [Text]) -> Bool { Set.of(texts).size == texts.size }
 
 // Gives two of the example's settings these names, and reads back the headings.
 fn expect_distinct_headings(first: Text, second: Text, has_f2: Bool = false) {
-  extras = Extras {
-    yardstick: if has_f2 { Yardstick.of(fixtures.example().timetable) } else { none },
-  }
-
-  var row = labeled("rank", pass_headings(fixtures.example(), extras))
+  yardstick = if has_f2 { Yardstick.of(fixtures.example().timetable) } else { none }
+  var row = labeled("rank", Columns.of(fixtures.example(), yardstick).headings())
   (row[1], row[3]) = (first, second)
   listed = row.map(heading => aligned([[heading]]).trim().lower_ascii())
 
@@ -48,13 +45,14 @@ fn expect_distinct_headings(first: Text, second: Text, has_f2: Bool = false) {
     return
   }
 
-  if study.repeated_name(has_f2) is not none {
+  shown = Columns.of(study, yardstick)
+  shown.refuse_repeats() catch _ {
     expect has_f2 and not are_distinct(listed)
     return
   }
 
   expect are_distinct(listed)
-  expect are_distinct(csv.rows(csv_heading(study, extras), ',')[0])
+  expect are_distinct(csv.rows(csv_heading(shown), ',')[0])
 }
 
 test "a study is accepted just if its headings differ as they're printed" (seed: u32) {

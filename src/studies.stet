@@ -1,8 +1,8 @@
 // What the chemists supply. Every range is checked here, as the file is read.
 import json { Json }
 import ./blends { Blend, Share }
+import ./columns { Columns }
 import ./costs { Prices }
-import ./headings
 import ./limits { Limits, Range }
 
 // A physical quantity, in the unit that its field names. The range is far wider than any lab's, and
@@ -61,32 +61,12 @@ pub data Study {
 
 Study is Json { null_is_none = false }
 
-pub data RepeatedHeading { name: Text }
-
 pub fn parse(source: [u8]) -> Study {
   study = json.decode_strict<Study>(source, accepts_non_finite: false)
 
   // This isn't in Study's `where`, whose message couldn't give the name.
-  if study.repeated_name(has_f2: false) is some(name) { fail RepeatedHeading { name } }
+  Columns.of(study, yardstick: none).refuse_repeats()
   study
-}
-
-// Returns the first setting's name that would repeat another heading in a list of blends.
-pub fn Study.repeated_name(self, has_f2: Bool) -> Text? {
-  names = @settings.map(setting => "{setting.name}")
-  names[try headings.find_repeat(names, @figure_headings(has_f2) + [headings.rank])]
-}
-
-pub fn Study.minute_headings(self) -> List<Text> {
-  @timetable.map(sampling => "{sampling.minute} min")
-}
-
-// Returns the headings that come after the settings' names in a list of blends.
-pub fn Study.figure_headings(self, has_f2: Bool) -> List<Text> {
-  var found = @minute_headings() + [headings.gap]
-  if has_f2 { found.push(headings.f2) }
-  if @prices() is not none { found.push(headings.cost) }
-  found
 }
 
 pub fn Study.prices(self) -> Prices? {

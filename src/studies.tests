@@ -1,3 +1,5 @@
+import ./columns { RepeatedHeading }
+
 const example: [u8] = embed "../examples/study.json"
 
 // Returns what's said about the example once `from` is changed to `to`.
@@ -56,7 +58,11 @@ test "a study needs a setting and a sampling time" {
 
 test "a sampling time is matched by its own heading" {
   source = example.replace(": 5,", ": 2.50,")
-  expect parse(source.replace("fine", "2.5 min")) fails RepeatedHeading { name: "2.5 min" }
+  expect parse(source.replace("fine", "2.5 min")) fails RepeatedHeading {
+    name: "2.5 min",
+    has_f2: false,
+  }
+
   name = each("2.50 min", "5 min")
   expect parse(source.replace("fine", name)).settings[0].name == name
 }
