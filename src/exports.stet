@@ -1,18 +1,17 @@
-// Writes the rows of --csv straight from the lanes. They're the same as reports.csv_rows gives.
+// Writes the rows of --csv straight from the lanes. They're the same as Reporter.csv_rows gives.
 //
 // Running the plain version on each row would take many times as long. So each row's shares
 // and bands are checked as it's written, and the plain version works out the last row of each list.
 import masks { Lane32, bitmask_x32 }
 import cpu/simd512
 import ./batches { Batch, Ints, LaneSet, has, width }
-import ./columns { Columns }
 import ./costs { Cost }
 import ./grains { Mass, hundredth }
-import ./reports
+import ./reports { Reporter }
 import ./shortlists { Shortlist }
 import ./similarity { Yardstick }
 import ./sketches { Accuracy, Sketcher }
-import ./trials { Interval, Trial }
+import ./trials { Interval }
 
 // The text of a cell and its comma, first byte lowest, with its length in the top byte.
 type Cell = u64
@@ -38,55 +37,60 @@ fn cell(text: Str) -> Cell {
 type Column = [u32; width]
 
 // Returns a row for each of the listed blends that passes.
-pub fn rows(trial: Trial, shown: Columns, sketcher: Sketcher, list: Shortlist) -> List<u8> {
+pub fn rows(reporter: Reporter, sketcher: Sketcher, list: Shortlist) -> List<u8> {
   claim before write(written, lanes, _, _) {
     every k in 0..width {
       if has(lanes, k) {
         is_acceptable(
-          written[..list.grid.settings + trial.intervals.size + 1],
+          written[..list.grid.settings + reporter.trial.intervals.size + 1],
           k,
           list.grid.settings,
-          trial.intervals,
+          reporter.trial.intervals,
         )
       }
     }
   }
 
   // A sketch that rounds to the right hundredths could still give the wrong f2.
-  claim before Sketcher.each_batch(accuracy: asked) { shown.yardstick is none or asked is :exact }
+  claim before Sketcher.each_batch(accuracy: asked) {
+    reporter.columns.yardstick is none or asked is :exact
+  }
 
-  through_gap = list.grid.settings + trial.intervals.size + 1
-  column_count = through_gap + Int(shown.yardstick is not none)
+  through_gap = list.grid.settings + reporter.trial.intervals.size + 1
+  column_count = through_gap + Int(reporter.columns.yardstick is not none)
   var columns = List.filled(column_count, [u32(0); width]), text = List<u8>()
   var last: Size? = none
-  cost_size = if shown.prices is none { 0 } else { longest_cost.size }
+  cost_size = if reporter.columns.prices is none { 0 } else { longest_cost.size }
   var scratch = List.filled((8 * column_count + cost_size) * width, u8(0))
 
   // The allocator keeps spare blocks of every size that it has given out, so this asks for few
   // sizes.
   text.reserve(1 << ((7 * column_count + cost_size) * list.size).bit_width())
-  accuracy: Accuracy = if shown.yardstick is none { :hundredths } else { :exact }
+  accuracy: Accuracy = if reporter.columns.yardstick is none { :hundredths } else { :exact }
   sketcher.each_batch(list, accuracy, batch => {
     if batch.passing == 0 { return }
     fill(edit columns[..through_gap], batch)
-    if shown.yardstick is some(known) { columns[through_gap] = f2_column(known, batch) }
+    if reporter.columns.yardstick is some(known) { columns[through_gap] = f2_column(known, batch) }
     if not are_acceptable(
       columns[..through_gap],
       batch.passing,
       list.grid.settings,
-      trial.intervals,
+      reporter.trial.intervals,
     ) {
       panic("a row's shares don't total 100, or it's outside a band")
     }
 
-    size =
-      write(columns, batch.passing, shown.prices.map(known => batch.costs(known)), edit scratch)
+    size = write(
+      columns,
+      batch.passing,
+      reporter.columns.prices.map(known => batch.costs(known)),
+      edit scratch,
+    )
     text.extend(scratch[..size])
     last = batch.numbers[batch.passing.bit_width() - 1]
   })
 
-  if last is some(number)
-      and not ends_with_row(text, reports.csv_row(trial, list.grid, shown, number)) {
+  if last is some(number) and not ends_with_row(text, reporter.csv_row(number)) {
     panic("a row isn't the plain version's")
   }
 

@@ -1,9 +1,11 @@
 import random
 import ./blends { Grid }
+import ./columns { Columns }
 import ./costs { Prices }
 import ./fixtures { grid_of, open_trial }
 import ./plain
 import ./studies { Hundredths, Percent, Sampling, Study }
+import ./trials { Trial }
 
 fn expect_plain_rows(
   trial: Trial,
@@ -13,9 +15,10 @@ fn expect_plain_rows(
   yardstick: Yardstick? = none,
   prices: Prices? = none,
 ) {
-  shown = Columns { names: [], times: [], yardstick, prices }  // A row has no headings.
-  expect rows(trial, shown, Sketcher.new(trial), Shortlist.between(grid, first, end)).utf8_lossy()
-    == reports.csv_rows(trial, grid, shown, plain.passes(trial, grid, first, end))
+  columns = Columns { names: [], times: [], yardstick, prices }  // A row has no headings.
+  reporter = Reporter { trial, grid, columns }
+  expect rows(reporter, Sketcher.new(trial), Shortlist.between(grid, first, end)).utf8_lossy()
+    == reporter.csv_rows(plain.passes(trial, grid, first, end))
 }
 
 test "exported rows are the plain version's" (seed: u32) {
@@ -91,9 +94,8 @@ test "half a hundredth is rounded up" {
 fn panic_in_rows(trial: Trial, sketched: Trial, shares: List<blends.Share>) -> Text {
   var list = Shortlist.new(grid_of(3, 1))
   list.add(shortlists.Run { first: 0, size: 1 }, shares)
-  fixtures.panic_in(() => {
-    _ = rows(trial, Columns.of(fixtures.example(), none), Sketcher.new(sketched), list)
-  })
+  reporter = Reporter { trial, grid: list.grid, columns: Columns.of(fixtures.example(), none) }
+  fixtures.panic_in(() => { _ = rows(reporter, Sketcher.new(sketched), list) })
 }
 
 test "a row whose shares don't total 100 stops the program" {

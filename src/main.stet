@@ -5,18 +5,18 @@ import io
 import json
 import ./blends { Blend, Grid, Share, Step }
 import ./columns { Columns, RepeatedHeading }
-import ./costs
+import ./costs { Prices }
 import ./exports
 import ./lanes { Simulator }
 import ./plain
 import ./plans { Plan }
 import ./rankings
-import ./reports
+import ./reports { Reporter }
 import ./screens { Screen, Sifted }
 import ./similarity { Yardstick }
 import ./sketches { Sketcher }
 import ./studies { Study }
-import ./sweeps
+import ./sweeps { Sweep }
 import ./tallies
 import ./tradeoffs
 import ./trials { Trial }
@@ -26,11 +26,11 @@ data Options { command: Command }
 
 type Command =
   // find the blends that stay inside the bands
-  | sweep(study: cli.FileOrDash, Sweep)
+  | sweep(study: cli.FileOrDash, SweepOptions)
   // show one blend, given each setting's share
-  | curve(study: cli.FileOrDash, shares: List<Share>, Curve)
+  | curve(study: cli.FileOrDash, shares: List<Share>, CurveOptions)
 
-data Sweep {
+data SweepOptions {
   step: Step = 1,  // try shares that are multiples of N percent
   top: Size = 10,  // list the N passing blends closest to the reference
   csv: Bool,       // print every passing blend as CSV, in place of the report
@@ -39,13 +39,13 @@ data Sweep {
   plain: Bool,     // simulate one blend at a time, without SIMD
 }
 
-data Curve {
+data CurveOptions {
   f2: Bool,  // show the similarity factor f2
 }
 
 Options is cli.Cli { command as "COMMAND" }
-Sweep is cli.Cli
-Curve is cli.Cli
+SweepOptions is cli.Cli
+CurveOptions is cli.Cli
 
 table Mistake     | message: LogLine {
   share_count     | "give one share for each milling setting"
@@ -89,7 +89,15 @@ fn run(command: Command) -> Bool {
   }
 }
 
-fn sweep(study: Study, options: Sweep) -> Bool {
+// Which of the passing blends a sweep lists.
+type Selection = best(top: Size) | unbeaten(Prices) | all
+
+fn SweepOptions.selection(self, prices: Prices?) -> Selection {
+  if @tradeoff { return :unbeaten(prices else fail Mistake.no_costs) }
+  if @csv { :all } else { :best(@top) }
+}
+
+fn sweep(study: Study, options: SweepOptions) -> Bool {
   // If --plain were ignored, every comparison with it would still pass. These are the only ways to
   // get a screen, a sketch or the lanes.
   claim if options.plain { Screen.new never called }
@@ -102,7 +110,7 @@ fn sweep(study: Study, options: Sweep) -> Bool {
     has_the_allowed_blends(swept, study, options.step)
   }
 
-  claim before print_rows(grid: swept) { has_the_allowed_blends(swept, study, options.step) }
+  claim before print_all(_, swept) { has_the_allowed_blends(swept.grid, study, options.step) }
 
   // A sweep is refused as too large only if too many blends are allowed, and never runs if they
   // are. The figure is written out, so that a slip in tallies.most_blends would break this.
@@ -120,19 +128,34 @@ fn sweep(study: Study, options: Sweep) -> Bool {
   shown = Columns.of(study, yardstick_if(options.f2, study))
   if options.f2 { shown.refuse_repeats() }
   grid = Grid.new(study.limits(), options.step) else fail Mistake.too_many_blends
-  trial = Trial.new(study)
+  selection = options.selection(shown.prices)
+  reporter = Reporter { trial: Trial.new(study), grid, columns: shown }
   plan = Plan { is_plain: options.plain }
-  if options.tradeoff {
-    return trade_off(study, trial, grid, shown, plan, options.csv)
-  }
-
-  if options.csv { return export(trial, grid, shown, plan) }
 
   // This comes first, so that nobody waits for a huge sweep without knowing its size.
-  print(reports.introduction(study, trial, grid, shown))
-  ranking = rankings.rank(trial, grid, plan, options.top)
-  reports.write_results(trial, grid, shown, ranking.pass_count, ranking.best, text => print(text))
-  ranking.pass_count > 0
+  print(
+    if options.csv { reporter.csv_heading() } else { reporter.introduction(study.has_limits()) }
+  )
+
+  (pass_count, listed) = match selection {
+    :all => return print_all(reporter, Sweep.new(reporter.trial, grid, plan))
+    :best(top) => {
+      ranking = rankings.rank(reporter.trial, grid, plan, top)
+      (ranking.pass_count, take ranking.best)
+    }
+    :unbeaten(prices) => {
+      found = tradeoffs.trade_off(reporter.trial, grid, prices, plan)
+      (found.pass_count, found.offers.map(offer => offer.pass))
+    }
+  }
+
+  if options.csv {
+    print(reporter.csv_rows(listed))
+  } else {
+    reporter.write_results(pass_count, listed, text => print(text))
+  }
+
+  pass_count > 0
 }
 
 spec fn has_the_allowed_blends(grid: Grid, study: Study, step: Step) -> Bool {
@@ -141,65 +164,20 @@ spec fn has_the_allowed_blends(grid: Grid, study: Study, step: Step) -> Bool {
   }
 }
 
-fn trade_off(
-  study: Study,
-  trial: Trial,
-  grid: Grid,
-  shown: Columns,
-  plan: Plan,
-  is_csv: Bool,
-) -> Bool {
-  prices = shown.prices else fail Mistake.no_costs
-  print(
-    if is_csv {
-      reports.csv_heading(shown)
-    } else {
-      reports.introduction(study, trial, grid, shown)
-    }
-  )
-  found = tradeoffs.trade_off(trial, grid, prices, plan)
-  listed = found.offers.map(offer => offer.pass)
-  if is_csv {
-    print(reports.csv_rows(trial, grid, shown, listed))
-  } else {
-    reports.write_results(trial, grid, shown, found.pass_count, listed, text => print(text))
-  }
-
-  found.pass_count > 0
-}
-
-fn export(trial: Trial, grid: Grid, shown: Columns, plan: Plan) -> Bool {
-  print(reports.csv_heading(shown))
-  listing = sweeps.Sweep.new(trial, grid, plan)
-  print_rows(grid, listing, sifted => {
-    if listing.sketcher() is some(sketcher) {
-      listing.audit(sifted, :list)
-      exports.rows(trial, shown, sketcher, sifted.list)
-    } else {
-      passes = plain.passes(trial, grid, sifted.first, sifted.end)
-      reports.csv_rows(trial, grid, shown, passes).into_bytes()
-    }
-  })
-}
-
-// Returns whether there were any rows. Cores work out the parts and take turns to print them, so
-// that printing holds none of them up.
-fn print_rows(
-  grid: Grid,
-  listing: sweeps.Sweep,
-  rows_of: concurrent fn(Sifted) -> List<u8>,
-) -> Bool {
+// Prints a row of CSV for every passing blend, and returns whether there were any. Cores work out
+// the parts and take turns to print them, so that printing holds none of them up.
+fn print_all(reporter: Reporter, swept: Sweep) -> Bool {
   (has_passed, _) = cores.fold_stream(
     0,
     (edit next) => {
-      if next == grid.size { return none }
-      sifted = listing.sift(next, grid.size, :list)
+      if next == swept.grid.size { return none }
+      sifted = swept.sift(next, swept.grid.size, :list)
       next = sifted.end
       sifted
     },
     :in_order,
     false,
-    (take sifted) => rows_of(sifted),
+    (take sifted) => csv_rows(reporter, swept, sifted),
     (edit has_passed, take rows) => {
       if rows.is_empty() { return }
       has_passed = true
@@ -210,7 +188,17 @@ fn print_rows(
   has_passed
 }
 
-fn show_curve(study: Study, shares: List<Share>, options: Curve) -> Bool {
+fn csv_rows(reporter: Reporter, swept: Sweep, sifted: Sifted) -> List<u8> {
+  if swept.sketcher() is some(sketcher) {
+    swept.audit(sifted, :list)
+    exports.rows(reporter, sketcher, sifted.list)
+  } else {
+    reporter.csv_rows(plain.passes(reporter.trial, swept.grid, sifted.first, sifted.end))
+      .into_bytes()
+  }
+}
+
+fn show_curve(study: Study, shares: List<Share>, options: CurveOptions) -> Bool {
   claim if fails Mistake(_) { print never called }
   claim if not options.f2 { Yardstick.of never called }
 

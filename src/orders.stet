@@ -17,6 +17,8 @@ pub type Order {
 
 // Returns the study's own order.
 pub fn Order.unchanged(grid: Grid) -> Order {
+  claim identical(result.arranged_grid, grid)
+
   settings = List.filled_by(grid.settings, i => Size(i))
   Order { settings, places: settings, grid, arranged_grid: grid }
 }

@@ -38,6 +38,7 @@ const thin_screen_handicap = 24
 // quicker.
 pub fn Plan.method(self, trial: Trial, grid: Grid, may_reorder: Bool) -> Method {
   claim (result is :plain) == @is_plain
+  claim if result is :screened(order, _) { may_reorder or identical(order.arranged_grid, grid) }
 
   if @is_plain { return :plain }
   if grid.size < max(@least_screened, 1) { return :sketched }

@@ -12,54 +12,75 @@ import ./similarity { Yardstick }
 import ./studies { Hundredths, Study }
 import ./trials { Pass, Trial }
 
+// Writes what a sweep finds, as a report or as CSV.
+pub data Reporter { trial: Trial, grid: Grid, columns: Columns }
+
 // Shows the bands, the curve of each setting by itself, and the size of the sweep.
-pub fn introduction(study: Study, trial: Trial, grid: Grid, shown: Columns) -> Text {
-  bands = trial.bands()
+pub fn Reporter.introduction(self, has_limits: Bool) -> Text {
+  bands = @trial.bands()
   var rows: List<List<Text>> = [
-    labeled("% released", shown.times),
+    labeled("% released", @columns.times),
     labeled("high", bands.map(band => percent(band.high))),
     labeled("reference", bands.map(band => percent(band.reference))),
     labeled("low", bands.map(band => percent(band.low))),
   ]
 
-  for i, setting in study.settings {
-    ledgers = plain.curve(trial, Blend.unmixed(grid.settings, i))
-    rows.push(labeled("all {setting.name}", released_cells(ledgers)))
+  for i, name in @columns.names {
+    ledgers = plain.curve(@trial, Blend.unmixed(@grid.settings, i))
+    rows.push(labeled("all {name}", released_cells(ledgers)))
   }
 
-  unlimited = grid.unlimited_size?.with_commas() else "too many to count"
-  var text = "{aligned(rows)}\nBlends in steps of {grid.step}%: {unlimited}\n"
-  if study.has_limits() { text.add("Within the limits: {grid.size.with_commas()}\n") }
+  unlimited = @grid.unlimited_size?.with_commas() else "too many to count"
+  var text = "{aligned(rows)}\nBlends in steps of {@grid.step}%: {unlimited}\n"
+  if has_limits { text.add("Within the limits: {@grid.size.with_commas()}\n") }
   text
 }
 
 // Writes the count and the ranked list, a piece at a time.
-pub fn write_results<E>(
-  trial: Trial,
-  grid: Grid,
-  shown: Columns,
-  pass_count: Size,
-  listed: [Pass],
-  write: fn(Str) fails E,
-) {
-  rows = parallel.map(listed, pass => Row.of(pass_cells(trial, grid, shown, pass)))
+pub fn Reporter.write_results<E>(self, pass_count: Size, listed: [Pass], write: fn(Str) fails E) {
+  rows = parallel.map(listed, pass => Row.of(@pass_cells(pass)))
   write("Inside every band: {pass_count.with_commas()}\n")
   if rows.is_empty() { return }
   write("\n")
-  listings.write_numbered(labeled(columns.rank, shown.headings()), rows, write)
+  listings.write_numbered(labeled(columns.rank, @columns.headings()), rows, write)
 }
 
-pub fn csv_heading(shown: Columns) -> Text { as_csv([shown.headings()]) }
+pub fn Reporter.csv_heading(self) -> Text { as_csv([@columns.headings()]) }
 
 // This is for --plain and --tradeoff. Otherwise exports.stet writes the rows.
-pub fn csv_rows(trial: Trial, grid: Grid, shown: Columns, passes: [Pass]) -> Text {
-  as_csv(parallel.map(passes, pass => pass_cells(trial, grid, shown, pass)))
+pub fn Reporter.csv_rows(self, passes: [Pass]) -> Text {
+  as_csv(parallel.map(passes, pass => @pass_cells(pass)))
 }
 
 // Returns the row of a blend that a sweep has passed.
-pub fn csv_row(trial: Trial, grid: Grid, shown: Columns, number: Size) -> Text {
-  blend = grid.blend(number)
-  as_csv([blend_cells(trial, shown, blend, plain.curve(trial, blend))])
+pub fn Reporter.csv_row(self, number: Size) -> Text {
+  blend = @grid.blend(number)
+  as_csv([@blend_cells(blend, plain.curve(@trial, blend))])
+}
+
+// A sweep keeps no curves, so the plain version works out each one that's @columns.
+fn Reporter.pass_cells(self, pass: Pass) -> List<Text> {
+  blend = @grid.blend(pass.number)
+  ledgers = plain.curve(@trial, blend)
+  if plain.gap(@trial, ledgers) != pass.gap or plain.squares(@trial, ledgers) != pass.squares {
+    panic("the sweep and the plain version disagree about how close a blend is")
+  }
+
+  @blend_cells(blend, ledgers)
+}
+
+fn Reporter.blend_cells(self, blend: Blend, ledgers: [Ledger]) -> List<Text> {
+  claim plain.stays_in_bands(@trial, ledgers)
+
+  if not plain.is_accepted(@trial, ledgers) {
+    panic("the sweep passed a blend that the plain version fails")
+  }
+
+  var cells = blend.shares.map(share => "{share}") + released_cells(ledgers)
+  cells.push(percent(plain.gap(@trial, ledgers)))
+  if @columns.yardstick is some(known) { cells.push(f2(known, ledgers)) }
+  if @columns.prices is some(known) { cells.push(costs.text(known.cost(blend))) }
+  cells
 }
 
 // Shows where one blend's dose is at each sampling time, beside the band for that time.
@@ -86,31 +107,6 @@ pub fn ledger_table(study: Study, trial: Trial, ledgers: [Ledger]) -> Text {
 
 pub fn f2(yardstick: Yardstick, ledgers: [Ledger]) -> Text {
   similarity.text(yardstick.f2(ledgers.map(ledger => ledger.released())))
-}
-
-// A sweep keeps no curves, so the plain version works out each one that's shown.
-fn pass_cells(trial: Trial, grid: Grid, shown: Columns, pass: Pass) -> List<Text> {
-  blend = grid.blend(pass.number)
-  ledgers = plain.curve(trial, blend)
-  if plain.gap(trial, ledgers) != pass.gap or plain.squares(trial, ledgers) != pass.squares {
-    panic("the sweep and the plain version disagree about how close a blend is")
-  }
-
-  blend_cells(trial, shown, blend, ledgers)
-}
-
-fn blend_cells(trial: Trial, shown: Columns, blend: Blend, ledgers: [Ledger]) -> List<Text> {
-  claim plain.stays_in_bands(trial, ledgers)
-
-  if not plain.is_accepted(trial, ledgers) {
-    panic("the sweep passed a blend that the plain version fails")
-  }
-
-  var cells = blend.shares.map(share => "{share}") + released_cells(ledgers)
-  cells.push(percent(plain.gap(trial, ledgers)))
-  if shown.yardstick is some(known) { cells.push(f2(known, ledgers)) }
-  if shown.prices is some(known) { cells.push(costs.text(known.cost(blend))) }
-  cells
 }
 
 fn released_cells(ledgers: [Ledger]) -> List<Text> {

@@ -52,7 +52,8 @@ fn expect_distinct_headings(first: Text, second: Text, has_f2: Bool = false) {
   }
 
   expect are_distinct(listed)
-  expect are_distinct(csv.rows(csv_heading(shown), ',')[0])
+  reporter = Reporter { trial: Trial.new(study), grid: fixtures.grid_of(3, 100), columns: shown }
+  expect are_distinct(csv.rows(reporter.csv_heading(), ',')[0])
 }
 
 test "a study is accepted just if its headings differ as they're printed" (seed: u32) {

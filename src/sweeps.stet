@@ -31,6 +31,8 @@ pub fn Screening.narrowed(self, bands: [Band]) -> Screening {
 // If it `may_reorder`, a screened sweep's grid and sketcher have the settings in its screen's
 // order.
 pub fn Sweep.new(trial: Trial, grid: Grid, plan: Plan, may_reorder: Bool = false) -> Sweep {
+  claim may_reorder or identical(result.grid, grid)
+
   match plan.method(trial, grid, may_reorder) {
     :plain => return Sweep { grid, plan, tools: :plain }
     :sketched => {}
