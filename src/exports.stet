@@ -16,6 +16,10 @@ import ./trials { Interval }
 // The text of a cell and its comma, first byte lowest, with its length in the top byte.
 type Cell = u64
 
+// A cell is stored as a whole word, though its text is no longer than this.
+const cell_bytes = 8
+const longest_cell = "100.00,"
+
 // Every cell that there can be: the percentages from 0.00 to 100.00, the shares, and then each f2.
 const first_share = 10_001
 const first_f2 = first_share + 101
@@ -41,12 +45,7 @@ pub fn rows(reporter: Reporter, sketcher: Sketcher, list: Shortlist) -> List<u8>
   claim before write(written, lanes, _, _) {
     every k in 0..width {
       if has(lanes, k) {
-        is_acceptable(
-          written[..list.grid.settings + reporter.trial.intervals.size + 1],
-          k,
-          list.grid.settings,
-          reporter.trial.intervals,
-        )
+        is_acceptable(written, k, list.grid.settings, reporter.trial.intervals)
       }
     }
   }
@@ -56,36 +55,30 @@ pub fn rows(reporter: Reporter, sketcher: Sketcher, list: Shortlist) -> List<u8>
     reporter.columns.yardstick is none or asked is :exact
   }
 
+  yardstick = reporter.columns.yardstick
+  prices = reporter.columns.prices
   through_gap = list.grid.settings + reporter.trial.intervals.size + 1
-  column_count = through_gap + Int(reporter.columns.yardstick is not none)
+  column_count = through_gap + Int(yardstick is not none)
   var columns = List.filled(column_count, [u32(0); width]), text = List<u8>()
   var last: Size? = none
-  cost_size = if reporter.columns.prices is none { 0 } else { longest_cost.size }
-  var scratch = List.filled((8 * column_count + cost_size) * width, u8(0))
+  cost_size = if prices is none { 0 } else { longest_cost.size }
 
-  // The allocator keeps spare blocks of every size that it has given out, so this asks for few
-  // sizes.
-  text.reserve(1 << ((7 * column_count + cost_size) * list.size).bit_width())
-  accuracy: Accuracy = if reporter.columns.yardstick is none { :hundredths } else { :exact }
+  // This is room for one batch's rows, as `write` stores them.
+  var scratch = List.filled((cell_bytes * column_count + cost_size) * width, u8(0))
+
+  // This is room for every row, rounded up to a power of two. The allocator keeps spare blocks of
+  // every size that it has given out, so it's best asked for few sizes.
+  text.reserve(1 << ((longest_cell.size * column_count + cost_size) * list.size).bit_width())
+  accuracy: Accuracy = if yardstick is none { :hundredths } else { :exact }
   sketcher.each_batch(list, accuracy, batch => {
     if batch.passing == 0 { return }
     fill(edit columns[..through_gap], batch)
-    if reporter.columns.yardstick is some(known) { columns[through_gap] = f2_column(known, batch) }
-    if not are_acceptable(
-      columns[..through_gap],
-      batch.passing,
-      list.grid.settings,
-      reporter.trial.intervals,
-    ) {
+    if yardstick is some(known) { columns[through_gap] = f2_column(known, batch) }
+    if not are_acceptable(columns, batch.passing, list.grid.settings, reporter.trial.intervals) {
       panic("a row's shares don't total 100, or it's outside a band")
     }
 
-    size = write(
-      columns,
-      batch.passing,
-      reporter.columns.prices.map(known => batch.costs(known)),
-      edit scratch,
-    )
+    size = write(columns, batch.passing, prices.map(known => batch.costs(known)), edit scratch)
     text.extend(scratch[..size])
     last = batch.numbers[batch.passing.bit_width() - 1]
   })
@@ -101,7 +94,7 @@ fn ends_with_row(text: [u8], row: [u8]) -> Bool {
   text.strip_suffix(row) is some(before) and (before.is_empty() or before.ends_with("\n"))
 }
 
-// Whether a lane's cells are shares that total 100, and then percentages inside the bands. A
+// Whether a lane's cells start with shares that total 100, and then percentages inside the bands. A
 // study's bands are in whole hundredths, so rounding them changes nothing.
 spec fn is_acceptable(
   columns: [Column],
@@ -109,7 +102,7 @@ spec fn is_acceptable(
   settings: Size,
   intervals: [Interval],
 ) -> Bool {
-  columns.size == settings + intervals.size + 1
+  columns.size > settings + intervals.size
     and are_shares(columns[..settings], lane, 100)
     and every i, interval in intervals {
       interval.band.low / hundredth
@@ -130,7 +123,7 @@ simd fn are_acceptable(
   settings: Size,
   intervals: [Interval],
 ) -> Bool {
-  require columns.size == settings + intervals.size + 1
+  require columns.size > settings + intervals.size
   claim every k in 0..width {
     if result and has(lanes, k) { is_acceptable(columns, k, settings, intervals) }
   }
@@ -150,9 +143,7 @@ simd fn are_acceptable(
   good = within(good, total, 100, 100)
   for i, interval in intervals {
     invariant every k in 0..width {
-      if has(good, k) {
-        is_acceptable(columns[..settings + i + 1], k, settings, intervals[..i])
-      }
+      if has(good, k) { is_acceptable(columns, k, settings, intervals[..i]) }
     }
 
     (low, high) = (interval.band.low / hundredth, interval.band.high.ceil_div(hundredth))

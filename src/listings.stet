@@ -42,6 +42,8 @@ fn shown_width(heading: Text) -> Size {
   unicode.format_table([["", "|"], [heading]], []).find_or_end('|') - 2
 }
 
+// Only a table knows how to pad any name. The row of zeros makes each of its columns as wide as the
+// real rows need, and is then left off.
 fn heading_line(headings: List<Text>, widths: [Size]) -> Text {
   lines = aligned([headings, widths.map(width => "0".repeat(width))])
   "{lines.cut('\n').0}\n"

@@ -9,6 +9,7 @@ import masks { bitmask_x16 }
 import cpu/simd512
 import ./blends { Grid, Share }
 import ./envelopes { Envelope }
+import ./floats { larger, smaller }
 import ./forms { Form }
 import ./grains { Mass, dose }
 import ./rounding
@@ -19,7 +20,7 @@ import ./trials { Band }
 // Each edge of a band has two forms. A blend is surely on the right side of the edge if the first
 // isn't negative, and is surely on the wrong side if the second is.
 //
-// A row has one weight of the first form for each of 16 edges, and then of the second.
+// A row has one weight of the first form for each of 16 edges, and then of the second. None is NaN.
 const edges = 16
 type Row = [F32; 2 * edges]
 
@@ -219,17 +220,17 @@ inline fn split(weights: [Row], free: Size, depth: Size, taken: Int, steps: Int,
 
 // A line of a plane goes in each lane. Along it, the last setting's share moves to the one before.
 pub const lines = 16
-type Floats = [F32; lines]
-type Ints = [i32; lines]
+type LineFloats = [F32; lines]
+type LineInts = [i32; lines]
 
 // Part of each line, on a scale of 0 to 1. It's empty if `from` is beyond `to`.
-type Spans { from: Floats = [0.0; lines], to: Floats = [1.0; lines] }
+type Spans { from: LineFloats = [0.0; lines], to: LineFloats = [1.0; lines] }
 
 // A form along each line: start * (1 - t)^2 + 2 * middle * t * (1 - t) + end * t^2.
-type Parabolas { start: Floats, middle: Floats, end: Floats }
+type Parabolas { start: LineFloats, middle: LineFloats, end: LineFloats }
 
 // The products of each line's fixed fraction of its plane, and the fraction that's left.
-type Places { near_near: Floats, near_far: Floats, far_far: Floats }
+type Places { near_near: LineFloats, near_far: LineFloats, far_far: LineFloats }
 
 inline fn Walk.sift_lines(edit self, plane: Family, first_line: Share, weights: [Row]) {
   var maybe = Spans {}, sure = Spans {}, lengths = [F32(0); lines]
@@ -346,9 +347,9 @@ inline fn Spans.narrow(edit self, curves: Parabolas, keeps_doubtful: Bool) {
 }
 
 // The blends `first..end` of each line.
-type Stretches { first: Ints, end: Ints }
+type Stretches { first: LineInts, end: LineInts }
 
-inline fn Spans.blends(self, lengths: Floats) -> Stretches {
+inline fn Spans.blends(self, lengths: LineFloats) -> Stretches {
   var found = Stretches { first: [0; lines], end: [0; lines] }
   for k in 0..lines {
     found.first[k] = i32((@from[k] * lengths[k]).ceil().to_int_clamped(0, 101))
@@ -450,12 +451,3 @@ inline fn Walk.list(edit self, plane: Family, line: Int, offset: Int, first: Int
 }
 
 inline fn between(a: F32, b: F32, part: F32) -> F32 { (b - a).mul_add(part, a) }
-
-// Unlike min and max, these are one instruction. No weight is NaN.
-inline fn smaller(a: F32, b: F32) -> F32 {
-  if b < a { b } else { a }
-}
-
-inline fn larger(a: F32, b: F32) -> F32 {
-  if b > a { b } else { a }
-}

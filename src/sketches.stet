@@ -10,6 +10,7 @@
 import masks { bitmask_x32 }
 import cpu/simd512
 import ./batches { Batch, Floats, Ints, LaneSet, Position, has, mix, width }
+import ./floats { larger, smaller }
 import ./grains { Mass, dose, hundredth, max_loss }
 import ./lanes { Simulator }
 import ./leaps { Leaps }
@@ -456,11 +457,3 @@ inline fn mix_exactly(weights: [i32], mixed: [Floats]) -> Ints {
 }
 
 inline fn whole(mass: F32) -> i32 { i32(mass.to_int_clamped(0, 1 << 30)) }
-
-inline fn smaller(a: F32, b: F32) -> F32 {
-  if b < a { b } else { a }
-}
-
-inline fn larger(a: F32, b: F32) -> F32 {
-  if b > a { b } else { a }
-}
