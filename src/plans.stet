@@ -28,6 +28,7 @@ pub type Method =
   | screened(order: Order, most_bands: Size)
 
 // A screen's work grows with the square of the settings, and a simulation's with their number.
+// test/long_timetables.py reads this line, to make studies that get no screen.
 const most_screened_settings = 24
 
 // A thin screen saves less than a whole one, so it takes a grid this many times as large to pay

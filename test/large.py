@@ -1,126 +1,117 @@
 #!/usr/bin/env python3
 """Runs the built program, $PROGRAM, on full-size studies, with its real vector instructions."""
+import functools
 import hashlib
 import json
 import math
-import os
 import pathlib
-import subprocess
-import sys
 
-PROJECT = pathlib.Path(__file__).parent.parent
-EXAMPLE = PROJECT / "examples" / "study.json"
+from lab import lab_study, powders, priced_study, with_fields, with_open_bands
+from program import start, sweep
 
-sys.dont_write_bytecode = True
-sys.path.append(str(PROJECT / "bench"))
-from lab_study import lab_study
+EXAMPLE = pathlib.Path(__file__).parent.parent / "examples" / "study.json"
 
 
-def study_with(setting_count):
-    """Returns the example with log-normal powders in 100 size classes, as a laser sizer gives."""
-    study = json.loads(EXAMPLE.read_text())
-    diameters = [0.5 * 1.08**i for i in range(100)]
-    study["settings"] = []
-    for i in range(setting_count):
-        median = 10 * 10 ** (i / (setting_count - 1))
-        weights = [math.exp(-((math.log(d / median) / 0.55) ** 2) / 2) for d in diameters]
-        percents = [100 * weight / sum(weights) for weight in weights]
-        study["settings"].append(
-            {"name": f"mill{i}", "diameters_um": diameters, "mass_percent": percents}
-        )
-    return study
-
-
-def sweep(study, *options):
-    command = [os.environ["PROGRAM"], "sweep", "-", *options]
-    return subprocess.check_output(command, input=json.dumps(study), text=True)
-
-
-# The lanes and the plain version pass the same blends, out of 176,851.
-passed = sweep(study_with(4), "--csv")
-assert 1000 < passed.count("\n") < 100_000
-assert passed == sweep(study_with(4), "--csv", "--plain")
-
-# So they do with the finer stages of a study that replaces its liquid several times over.
-rinsed = study_with(4) | {"dose_mg": 1500, "sample_ml": 800}
-rinsed["timetable"] = [
-    {"minute": 0.002 * 3**i, "low": 0, "reference": 0, "high": 6 + 6 * i} for i in range(10)
-]
-passed = sweep(rinsed, "--csv", "--step", "2")
-assert 1000 < passed.count("\n") < 20_000
-assert passed == sweep(rinsed, "--csv", "--step", "2", "--plain")
-
-# They rank alike when tens of thousands of blends have the same gap, since all of them dissolve.
-tied = study_with(4)
-for sampling in tied["timetable"]:
-    sampling.update(low=0, high=100)
-tied["timetable"].append({"minute": 100_000, "low": 0, "reference": 85, "high": 100})
-for top in ("10", "20000"):
-    report = sweep(tied, "--top", top)
-    assert report.count(" 15.00\n") == int(top)
-    assert report == sweep(tied, "--top", top, "--plain")
-
-# With open bands no batch stops early, and every blend has to be counted.
-wide_open = study_with(5)
-for sampling in wide_open["timetable"]:
-    sampling.update(low=0, high=100)
-assert "Inside every band: 4,598,126\n" in sweep(wide_open)
-
-# A reader that goes away in the middle of an export stops every core.
-command = [os.environ["PROGRAM"], "sweep", "-", "--csv"]
-with subprocess.Popen(command, stdin=subprocess.PIPE, stdout=subprocess.PIPE, text=True) as export:
-    export.stdin.write(json.dumps(wide_open))
-    export.stdin.close()
-    export.stdout.read(1_000_000)
-    export.stdout.close()
-    assert export.wait() == 141
+def example_with(setting_count):
+    return json.loads(EXAMPLE.read_text()) | {"settings": powders(setting_count, spread=10)}
 
 
 def digest(text):
     return hashlib.sha256(text.encode()).hexdigest()[:16]
 
 
-# These are what a sweep printed when it simulated every blend in full.
-report = sweep(lab_study(os.environ["PROGRAM"], 6))
-assert "Inside every band: 23,027,906\n" in report and digest(report) == "605c74718b2b7858"
-rows = sweep(lab_study(os.environ["PROGRAM"], 5), "--csv")
-assert rows.count("\n") == 924_377 and digest(rows) == "b22b471ad73c0623"
-
-# --f2 only adds a column. The digest is of what --f2 --plain printed.
-with_f2 = sweep(lab_study(os.environ["PROGRAM"], 5), "--csv", "--f2")
-assert [row.rpartition(",")[0] for row in with_f2.splitlines()] == rows.splitlines()
-assert digest(with_f2) == "35388e5b596fdf89"
-ranked = sweep(lab_study(os.environ["PROGRAM"], 6), "--f2").splitlines()
-assert ranked[:-11] + [row.rsplit(maxsplit=1)[0] for row in ranked[-11:]] == report.splitlines()
+@functools.cache
+def lab_output(setting_count, *options):
+    return sweep(lab_study(setting_count), *options)
 
 
-def with_fields(study, field, values):
-    settings = [setting | {field: value} for setting, value in zip(study["settings"], values)]
-    return study | {"settings": settings}
+def check_csv_matches_plain():
+    rows = sweep(example_with(4), "--csv")
+    assert 1000 < rows.count("\n") < 100_000
+    assert rows == sweep(example_with(4), "--csv", "--plain")
 
 
-# Limits take out just the rows that break them.
-least, most = [0, 12, 3, 0, 7], [35, 100, 60, 41, 100]
-limited = with_fields(lab_study(os.environ["PROGRAM"], 5), "min_share", least)
-limited = with_fields(limited, "max_share", most) | {"max_settings": 4}
+def check_csv_matches_plain_with_finer_stages():
+    """A study gets those if it replaces its liquid several times over."""
+    study = example_with(4) | {"dose_mg": 1500, "sample_ml": 800}
+    study["timetable"] = [
+        {"minute": 0.002 * 3**i, "low": 0, "reference": 0, "high": 6 + 6 * i} for i in range(10)
+    ]
+    rows = sweep(study, "--csv", "--step", 2)
+    assert 1000 < rows.count("\n") < 20_000
+    assert rows == sweep(study, "--csv", "--step", 2, "--plain")
 
 
-def is_allowed(row):
-    shares = [int(cell) for cell in row.split(",")[:5]]
-    return 0 in shares and all(s == 0 or a <= s <= b for s, a, b in zip(shares, least, most))
+def check_tied_gaps_rank_as_in_plain():
+    """Tens of thousands of blends have the same gap, since all of them dissolve."""
+    study = with_open_bands(example_with(4))
+    study["timetable"].append({"minute": 100_000, "low": 0, "reference": 85, "high": 100})
+    for top in (10, 20_000):
+        report = sweep(study, "--top", top)
+        assert report.count(" 15.00\n") == top
+        assert report == sweep(study, "--top", top, "--plain")
 
 
-allowed = [row for row in rows.splitlines()[1:] if is_allowed(row)]
-assert len(allowed) > 10_000 and sweep(limited, "--csv").splitlines()[1:] == allowed
-assert f"Inside every band: {len(allowed):,}\n" in sweep(limited)
+def check_open_bands_count_every_blend():
+    assert "Inside every band: 4,598,126\n" in sweep(with_open_bands(example_with(5)))
 
-# A sweep that met the 473 trillion blends outside these limits would never end.
-twelve = lab_study(os.environ["PROGRAM"], 12) | {"max_settings": 3}
-report = sweep(twelve)
-allowed_count = sum(math.comb(12, used) * math.comb(99, used - 1) for used in (1, 2, 3))
-assert f"Within the limits: {allowed_count:,}\n" in report and report == sweep(twelve, "--plain")
 
-# This is what --tradeoff --plain printed, in some minutes.
-costs = [92.5, 61.33, 41.25, 27, 18.07, 12.4]
-priced = with_fields(lab_study(os.environ["PROGRAM"], 6), "cost_per_kg", costs)
-assert digest(sweep(priced, "--tradeoff")) == "186d60ef25fd048e"
+def check_a_lost_reader_stops_every_core():
+    with start(with_open_bands(example_with(5)), "sweep", "--csv") as export:
+        export.stdout.read(1_000_000)
+    assert export.returncode == 141
+
+
+def check_outputs_match_a_full_simulation():
+    """The digests are of what a sweep printed when it simulated every blend in full."""
+    report, rows = lab_output(6), lab_output(5, "--csv")
+    assert "Inside every band: 23,027,906\n" in report and digest(report) == "605c74718b2b7858"
+    assert rows.count("\n") == 924_377 and digest(rows) == "b22b471ad73c0623"
+
+
+def check_f2_only_adds_a_column_to_the_csv():
+    """The digest is of what --f2 --plain printed."""
+    rows = sweep(lab_study(5), "--csv", "--f2")
+    without_f2 = [row.rpartition(",")[0] for row in rows.splitlines()]
+    assert without_f2 == lab_output(5, "--csv").splitlines()
+    assert digest(rows) == "35388e5b596fdf89"
+
+
+def check_f2_only_adds_a_column_to_the_report():
+    lines = sweep(lab_study(6), "--f2").splitlines()
+    introduction, ranked = lines[:-11], lines[-11:]
+    without_f2 = introduction + [row.rsplit(maxsplit=1)[0] for row in ranked]
+    assert without_f2 == lab_output(6).splitlines()
+
+
+def check_limits_take_out_just_the_rows_that_break_them():
+    least, most = [0, 12, 3, 0, 7], [35, 100, 60, 41, 100]
+    study = with_fields(with_fields(lab_study(5), "min_share", least), "max_share", most)
+    study["max_settings"] = 4
+
+    def is_allowed(row):
+        shares = [int(cell) for cell in row.split(",")[:5]]
+        return 0 in shares and all(s == 0 or a <= s <= b for s, a, b in zip(shares, least, most))
+
+    allowed = [row for row in lab_output(5, "--csv").splitlines()[1:] if is_allowed(row)]
+    assert len(allowed) > 10_000 and sweep(study, "--csv").splitlines()[1:] == allowed
+    assert f"Inside every band: {len(allowed):,}\n" in sweep(study)
+
+
+def check_blends_outside_the_limits_take_no_time():
+    """A sweep that met all 473 trillion of them would never end."""
+    study = lab_study(12) | {"max_settings": 3}
+    report = sweep(study)
+    allowed_count = sum(math.comb(12, used) * math.comb(99, used - 1) for used in (1, 2, 3))
+    assert f"Within the limits: {allowed_count:,}\n" in report
+    assert report == sweep(study, "--plain")
+
+
+def check_tradeoff_matches_plain():
+    """The digest is of what --tradeoff --plain printed, in some minutes."""
+    assert digest(sweep(priced_study(), "--tradeoff")) == "186d60ef25fd048e"
+
+
+for name, check in list(globals().items()):
+    if name.startswith("check_"):
+        check()

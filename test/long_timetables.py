@@ -3,37 +3,19 @@
 enough unused settings to do without a screen, which has to give the same answer, and mustn't be
 much quicker. Times are the processor's, so that other work on the machine matters little. To try
 more studies than the gate does, pass the first seed and how many."""
-import json
-import os
 import pathlib
 import random
+import re
 import resource
 import subprocess
 import sys
 
-sys.dont_write_bytecode = True
-sys.path.append(str(pathlib.Path(__file__).parent.parent / "bench"))
-from lab_study import lab_study
+from lab import probe_study
+from program import run, start
 
-PROGRAM = os.environ["PROGRAM"]
-UNSCREENED_SETTINGS = 25
-
-
-def probe_study(setting_count, readings):
-    """Returns a lab's study with readings over two hours, and bands around an even blend's curve."""
-    study = lab_study(PROGRAM, setting_count) | {"sample_ml": 0}
-    study["timetable"] = [
-        {"minute": 120 * (i + 1) / readings, "low": 0, "reference": 50, "high": 100}
-        for i in range(readings)
-    ]
-    shares = [str((100 + i) // setting_count) for i in reversed(range(setting_count))]
-    command = [PROGRAM, "curve", "-", *shares]
-    ledger = subprocess.check_output(command, input=json.dumps(study), text=True)
-    for sampling, row in zip(study["timetable"], ledger.splitlines()[1:]):
-        released = float(row.split()[4])
-        low, high = max(released - 5, 0), min(released + 5, 100)
-        sampling.update(low=round(low, 2), reference=released, high=round(high, 2))
-    return study
+# A study with this many settings never gets a screen.
+PLANS = (pathlib.Path(__file__).parent.parent / "src" / "plans.stet").read_text()
+UNSCREENED_SETTINGS = int(re.search(r"const most_screened_settings = (\d+)", PLANS)[1]) + 1
 
 
 def seconds_used():
@@ -43,12 +25,10 @@ def seconds_used():
 
 def timed_sweep(study, options):
     """Returns the seconds, and the output from its counts on, split into cells."""
-    command = [PROGRAM, "sweep", "-", *map(str, options)]
-    start = seconds_used()
-    done = subprocess.run(command, input=json.dumps(study), stdout=subprocess.PIPE, text=True)
-    assert done.returncode in (0, 1), command
-    lines = done.stdout.rpartition("Inside every band")[2].splitlines()
-    return seconds_used() - start, [line.replace(",", " ").split() for line in lines]
+    before = seconds_used()
+    _, output = run(study, "sweep", *options)
+    lines = output.rpartition("Inside every band")[2].splitlines()
+    return seconds_used() - before, [line.replace(",", " ").split() for line in lines]
 
 
 def compare(study, *options, most_times=2.5):
@@ -90,16 +70,12 @@ def limit_somehow(study, rng):
 
 def finest_step(study, most_blends):
     """A report gives its size before it starts, so this needn't wait for any sweep."""
-    brief = study | {"timetable": study["timetable"][:1]}
+    brief = {"max_settings": 100} | study | {"timetable": study["timetable"][:1]}
     for step in (1, 2, 4, 5, 10, 20, 25):
-        command = [PROGRAM, "sweep", "-", "--step", str(step)]
-        pipes = dict(stdin=subprocess.PIPE, stdout=subprocess.PIPE, stderr=subprocess.DEVNULL)
-        with subprocess.Popen(command, text=True, **pipes) as sweep:
-            sweep.stdin.write(json.dumps({"max_settings": 100} | brief))
-            sweep.stdin.close()
-            line = next((line for line in sweep.stdout if line.startswith("Within")), None)
+        with start(brief, "sweep", "--step", step, stderr=subprocess.DEVNULL) as sweep:
+            line = next((line for line in sweep.stdout if line.startswith(b"Within")), None)
             sweep.kill()
-        if line and int(line.split()[-1].replace(",", "")) <= most_blends:
+        if line and int(line.split()[-1].replace(b",", b"")) <= most_blends:
             return step
     return 50
 

@@ -3,23 +3,15 @@
 screened. Each study is also swept in finer steps, which --plain would take too long over, for the
 program's own checks of its limits. To try more studies than the gate does, pass the first seed and
 how many."""
-import json
 import math
-import os
 import random
-import subprocess
 import sys
+
+from lab import open_timetable, with_bands_around
+from program import run
 
 # The settings, and the step for each of the two sweeps.
 GRIDS = [(4, 2, 1), (5, 4, 1), (6, 5, 4), (8, 10, 5), (9, 10, 10), (17, 20, 20)]
-
-
-def run(study, command, *arguments):
-    """Returns the exit code and the output."""
-    line = [os.environ["PROGRAM"], command, "-", *map(str, arguments)]
-    done = subprocess.run(line, input=json.dumps(study), stdout=subprocess.PIPE, text=True)
-    assert done.returncode in (0, 1), (line, json.dumps(study))
-    return done.returncode, done.stdout
 
 
 def between(rng, low, high):
@@ -27,9 +19,7 @@ def between(rng, low, high):
 
 
 def set_minutes(study, minutes):
-    study["timetable"] = [
-        {"minute": minute, "low": 0, "reference": 0, "high": 100} for minute in sorted(set(minutes))
-    ]
+    study["timetable"] = open_timetable(sorted(set(minutes)))
 
 
 # Each of these strains a different part of the limits in envelopes.stet and sketches.stet.
@@ -114,13 +104,8 @@ def any_study(rng, setting_count):
 
     # The bands are around some blend's curve.
     cuts = [0, *sorted(rng.randint(0, 100) for _ in range(setting_count - 1)), 100]
-    _, ledger = run(study, "curve", *(b - a for a, b in zip(cuts, cuts[1:])))
     width = amount(0.5, 20) if rng.random() < 0.7 else amount(0.01, 0.5)
-    for sampling, row in zip(study["timetable"], ledger.splitlines()[1:]):
-        released = float(row.split()[4])
-        low, high = max(released - width, 0), min(released + width, 100)
-        sampling.update(low=round(low, 2), reference=released, high=round(high, 2))
-    return study
+    return with_bands_around(study, [b - a for a, b in zip(cuts, cuts[1:])], width)
 
 
 def add_limits(study, rng):
