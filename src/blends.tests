@@ -66,6 +66,9 @@ test "a limited grid has just the allowed blends, in dictionary order" (seed: u3
     allowed = all.filter(shares => chosen.allow(Blend.of(shares) else panic("they total 100")))
     expect List.filled_by(subgrid.size, number => subgrid.blend(number).shares) == allowed
     expect subgrid.unlimited_size == all.size
+    for number, shares in allowed {
+      expect subgrid.tally.number(setting => shares[setting] / subgrid.step) == number
+    }
   }
 }
 
@@ -91,6 +94,8 @@ test "a grid may have 2^56 blends, and not one more" {
   largest = fixtures.limited_grid(chosen, 1)
   expect largest.size == 1 << 56 and largest.unlimited_size is none
   expect largest.blend(largest.size - 1).shares[..56].all(share => share == 1)
+  far = largest.blend(largest.size - 12_345)
+  expect largest.tally.number(setting => far.shares[setting]) == largest.size - 12_345
 
   chosen.ranges.insert(each(0, 63), Range { least: 100 })
   expect Grid.new(chosen, 1) is none

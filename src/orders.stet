@@ -57,13 +57,9 @@ pub fn Order.arrange(self, trial: Trial) -> Trial {
 
 // Returns the number in the study's own grid of a blend from the arranged trial.
 pub fn Order.number(self, batch: Batch, lane: Size) -> Size {
-  var number: Size = 0, rest = @grid.tally.start
-  for place in @places[..@places.size - 1] {
-    // A share is a whole number of steps, so dividing it as a float is exact, and it's quicker.
-    taken = (batch.shares[place][lane] / F32(@grid.step)).to_int_clamped(0, 100)
-    number += @grid.tally.ways_below(rest, taken)
-    rest = rest.after(taken)
-  }
-
-  number
+  // A share is a whole number of steps, so dividing it as a float is exact, and it's quicker.
+  step = F32(@grid.step)
+  @grid.tally.number(
+    setting => (batch.shares[@places[setting]][lane] / step).to_int_clamped(0, 100)
+  )
 }

@@ -166,3 +166,21 @@ pub fn Tally.taken_in(self, rest: Rest, way: Size) -> Int {
 
   low
 }
+
+// Returns an allowed blend's number, given the steps that each setting takes in it. That's the
+// total of each setting's `ways_below`, less the tests that an allowed blend doesn't need. They
+// would slow down a sweep in which millions of blends tie, since it numbers them all.
+pub inline fn Tally.number(self, steps_of: fn(Size) -> Share) -> Size {
+  var number = 0, steps = Share(@start.steps), slots = Share(@start.slots)
+  for setting, level in @levels[..@levels.size - 1] {
+    taken = steps_of(setting)
+    if taken == 0 { continue }
+    (if_none, if_some) = (level.later[slots], level.later[slots - 1])
+    number += if_none[steps + 1] - if_none[steps]
+    number += if_some[steps - level.fewest + 1] - if_some[steps - taken + 1]
+    steps -= taken
+    slots -= 1
+  }
+
+  number
+}
