@@ -18,6 +18,11 @@ expect_text() {
   grep -qF -- "$2" "$1" || { echo "expected '$2' in $1, but got: $(cat "$1")"; exit 1; }
 }
 
+expect_readme_to_show() {
+  printf '%s\n' "$1" > printed
+  expect_exit 1 grep -vxFf "$here/../README.md" printed
+}
+
 here=$(dirname "$0")
 study=$here/../examples/study.json
 
@@ -27,15 +32,13 @@ diff "$here/expected/report_of_the_example.txt" out
 expect_exit 0 "$PROGRAM" curve "$study" 25 30 45
 diff "$here/expected/curve_of_a_passing_blend.txt" out
 
-# README.md shows every line that its example of limits and costs prints.
+# README.md shows every line that its first two examples print, and the list that its third ends with.
+expect_exit 0 "$PROGRAM" sweep "$study" --top 3
+expect_readme_to_show "$(cat out)"
 expect_exit 0 "$PROGRAM" sweep "$here/../examples/plant.json" --step 5 --tradeoff
-mv out printed
-expect_exit 1 grep -vxFf "$here/../README.md" printed
-
-# It shows the list that its example of --f2 ends with.
+expect_readme_to_show "$(cat out)"
 expect_exit 0 "$PROGRAM" sweep "$study" --step 5 --top 5 --f2
-tail -n 6 out > printed
-expect_exit 1 grep -vxFf "$here/../README.md" printed
+expect_readme_to_show "$(tail -n 6 out)"
 
 expect_exit 1 "$PROGRAM" curve "$study" 100 0 0
 expect_text out 'The blend fails.'
