@@ -27,6 +27,9 @@ pub type Method =
   // that the liquid may be saturated from the start, every blend is sketched after all.
   | screened(order: Order, most_bands: Size)
 
+// A screen works on planes of blends, which have three settings.
+const fewest_screened_settings = 3
+
 // A screen's work grows with the square of the settings, and a simulation's with their number.
 // test/long_timetables.py reads this line, to make studies that get no screen.
 const most_screened_settings = 24
@@ -43,7 +46,7 @@ pub fn Plan.method(self, trial: Trial, grid: Grid, may_reorder: Bool) -> Method 
 
   if @is_plain { return :plain }
   if grid.size < max(@least_screened, 1) { return :sketched }
-  if not (3 <= grid.settings <= most_screened_settings) { return :sketched }
+  if not (fewest_screened_settings <= grid.settings <= most_screened_settings) { return :sketched }
 
   order = if may_reorder { Order.of(trial, grid) } else { Order.unchanged(grid) }
   samples = trial.intervals.size

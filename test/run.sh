@@ -32,7 +32,7 @@ diff "$here/expected/report_of_the_example.txt" out
 expect_exit 0 "$PROGRAM" curve "$study" 25 30 45
 diff "$here/expected/curve_of_a_passing_blend.txt" out
 
-# README.md shows every line that its first two examples print, and the list that its third ends with.
+# README.md shows all that its first two examples print, and the list that its third ends with.
 expect_exit 0 "$PROGRAM" sweep "$study" --top 3
 expect_readme_to_show "$(cat out)"
 expect_exit 0 "$PROGRAM" sweep "$here/../examples/plant.json" --step 5 --tradeoff
